@@ -1,0 +1,15 @@
+# Notes
+
+## Open questions
+- **Is the number of blocks limited?** SPEC.md fixes only the allowance of magazine capacity. So the depot makes new blocks when it has too few, and an allocation is never refused.
+- **Who calls a checkpoint?** Each thread calls its own, since nobody else can touch its magazines without a lock on every allocation. A thread that sleeps without one keeps its capacity.
+- **Should a busy thread ever give way to another?** SPEC.md takes capacity only from quiet threads. So if busy threads hold the whole allowance, a latecomer keeps its smallest magazines until one of them goes quiet.
+
+## Rules that must always hold
+1. No buffer is handed to two owners, and none goes missing: every block is live or in exactly one free place.
+2. My thread takes no lock to allocate while it holds a free block, or to free while it has room.
+3. Once warmed up, alternating one allocation and one free never visits the depot.
+4. Threads together are never granted more magazine capacity than the allowance, and none holds more than it was granted.
+5. Only a thread above the visit threshold gets larger magazines.
+6. A quiet thread gives capacity back at its checkpoint, and busy threads can never leave another with none.
+7. The statistics tell the truth about each thread's depot visits and idle bytes.
