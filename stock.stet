@@ -1,0 +1,56 @@
+// The depot's free blocks, kept in whole magazines wherever that's possible.
+import ./block { Block, Magazine }
+
+// The magazines of one capacity. Empty ones are kept so that a trade needn't use the heap.
+type Shelf<n> { capacity: Size, full: List<Magazine<n>> = [], empty: List<Magazine<n>> = [] }
+
+// `loose` has the blocks that didn't come in a full magazine, or were left when one was broken up.
+internal type Stock<n> { shelves: List<Shelf<n>> = [], loose: List<Block<n>> = [] }
+
+internal fn Stock.new<n>() -> Stock<n> { Stock {} }
+
+// The number of blocks in stock.
+internal fn Stock.size<n>(self) -> Int {
+  @loose.size + @shelves.sum(shelf => shelf.full.size * shelf.capacity)
+}
+
+// Takes a full magazine, and returns an empty one.
+internal fn Stock.trade_full<n>(edit self, take full: Magazine<n>) -> Magazine<n> {
+  capacity = full.size
+  if edit @shelves.first_where(shelf => shelf.capacity == capacity) is some(shelf) {
+    shelf.full.push(full)
+    return shelf.empty.pop() else []
+  }
+
+  @shelves.push(Shelf { capacity, full: [full] })
+  []
+}
+
+// Takes an empty magazine, and returns one that has `capacity` blocks, or all that are left.
+internal fn Stock.trade_empty<n>(
+  edit self,
+  take empty: Magazine<n>,
+  capacity: Size,
+) -> Magazine<n> {
+  require empty.is_empty()
+
+  if edit @shelves.first_where(shelf => shelf.capacity == capacity) is some(shelf)
+      and shelf.full.pop() is some(full) {
+    shelf.empty.push(empty)
+    return full
+  }
+
+  @remove(capacity)
+}
+
+internal fn Stock.add<n>(edit self, take blocks: List<Block<n>>) { @loose.append(blocks) }
+
+// Returns `count` blocks, or all that are left. It breaks up magazines of any capacity, so that a
+// block isn't stranded when the threads that traded in its size have moved on to another.
+internal fn Stock.remove<n>(edit self, count: Size) -> List<Block<n>> {
+  for edit shelf in @shelves {
+    while @loose.size < count and shelf.full.pop() is some(full) { @loose.append(full) }
+  }
+
+  @loose.split_off(max(@loose.size - count, 0))
+}
