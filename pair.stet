@@ -1,0 +1,63 @@
+// A thread's two magazines. Blocks come from and go to `loaded`. `previous` is always full or
+// empty, so a thread that hovers at the edge of a magazine swaps the two and doesn't need the
+// depot.
+import ./block { Block, Magazine }
+import ./stock { Stock }
+
+// The number of blocks that one magazine can hold.
+internal type Capacity = Size where it >= 1
+
+internal type Pair<n> {
+  internal readonly capacity: Capacity,
+  loaded: Magazine<n> = [],
+  previous: Magazine<n> = [],
+}
+
+internal fn Pair.new<n>(capacity: Capacity) -> Pair<n> { Pair { capacity } }
+
+// The number of blocks in the two magazines.
+internal fn Pair.size<n>(self) -> Int { @loaded.size + @previous.size }
+
+internal fn Pair.is_empty<n>(self) -> Bool { @loaded.is_empty() and @previous.is_empty() }
+
+internal fn Pair.is_full<n>(self) -> Bool { @loaded.size >= @capacity and not @previous.is_empty() }
+
+internal inline fn Pair.pop<n>(edit self) -> Block<n> {
+  require not @is_empty()
+
+  if @loaded.is_empty() { swap(edit @loaded, edit @previous) }
+  @loaded.pop() else panic("one of the magazines has a block")
+}
+
+internal inline fn Pair.push<n>(edit self, take block: Block<n>) {
+  require not @is_full()
+
+  if @loaded.size >= @capacity { swap(edit @loaded, edit @previous) }
+  @loaded.push(block)
+}
+
+// Trades an empty magazine for a full one, or for as many blocks as the stock has.
+internal fn Pair.trade_empty<n>(edit self, edit stock: Stock<n>) {
+  require @is_empty()
+
+  @loaded = stock.trade_empty(@loaded.take(), @capacity)
+}
+
+// Trades a full magazine for an empty one. It gives up `previous`, whose blocks were freed longer
+// ago and so are less likely to be in this core's cache.
+internal fn Pair.trade_full<n>(edit self, edit stock: Stock<n>) {
+  require @is_full()
+
+  @previous = stock.trade_full(@previous.take())
+}
+
+// Fills the loaded magazine with new blocks.
+internal fn Pair.top_up<n>(edit self) {
+  while @loaded.size < @capacity { @loaded.push(Block.new()) }
+}
+
+// Gives every block to the stock.
+internal fn Pair.unload<n>(edit self, edit stock: Stock<n>) {
+  stock.add(@previous.take())
+  stock.add(@loaded.take())
+}

@@ -1,0 +1,32 @@
+test "a pair holds two magazines' worth, and hands blocks back newest first" {
+  var pair = Pair<1>.new(3)
+  for number in 0..6 {
+    expect not pair.is_full()
+    var block = Block<1>.new()
+    block.bytes()[0] = u8(number)
+    pair.push(block)
+  }
+
+  expect pair.is_full()
+  for number in reverse 0..6 { expect pair.pop().bytes()[0] == number }
+  expect pair.is_empty()
+}
+
+test "a trade moves one magazine, and leaves the pair half full" {
+  var stock = Stock<1>.new(), giver = Pair<1>.new(3), taker = Pair<1>.new(3)
+  for _ in 0..6 { giver.push(Block.new()) }
+  giver.trade_full(edit stock)
+  expect giver.size() == 3 and stock.size() == 3
+  taker.trade_empty(edit stock)
+  expect taker.size() == 3 and stock.size() == 0
+}
+
+test "new blocks only make up what the stock lacked" {
+  var stock = Stock<1>.new(), giver = Pair<1>.new(3), taker = Pair<1>.new(3)
+  giver.push(Block.new())
+  giver.unload(edit stock)
+  taker.trade_empty(edit stock)
+  expect giver.is_empty() and taker.size() == 1
+  taker.top_up()
+  expect taker.size() == 3
+}
