@@ -1,0 +1,49 @@
+// Decides how large each thread's magazines may be. It only counts, and never touches a block.
+import ./pair { Capacity }
+import ./settings { BadSettings, Settings }
+
+// A thread's share of the allowance, which is two magazines of this capacity.
+internal data Share { capacity: Capacity, is_open: Bool = false }
+
+// A thread has the smallest share even while it has no cache open, so that others can't use up the
+// allowance before it starts.
+internal type Allowance {
+  internal readonly settings: Settings,
+  internal readonly shares: List<Share>,
+}
+
+pub type CannotOpen = no_such_thread | already_open
+
+pub CannotOpen is Shown {
+  fn text(self) -> Text {
+    match self {
+      :no_such_thread => "a thread's number must be from 0 to one less than the depot's threads"
+      :already_open => "that thread already has a cache open"
+    }
+  }
+}
+
+internal fn Allowance.new(settings: Settings) -> Allowance fails BadSettings {
+  if settings.problem() is some(problem) { fail problem }
+  Allowance {
+    settings,
+    shares: List.filled(settings.threads, Share { capacity: settings.min_capacity }),
+  }
+}
+
+// How many blocks all threads' magazines can hold together.
+internal fn Allowance.granted(self) -> Int { @shares.sum(share => 2 * share.capacity) }
+
+// Returns the capacity that the thread starts with.
+internal fn Allowance.open(edit self, thread: Int) -> Capacity fails CannotOpen {
+  edit share = @shares.get(thread) else fail :no_such_thread
+  if share.is_open { fail :already_open }
+  share.is_open = true
+  share.capacity
+}
+
+internal fn Allowance.close(edit self, thread: Size) {
+  require thread < @shares.size
+
+  @shares[thread].is_open = false
+}
