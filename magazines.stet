@@ -1,7 +1,18 @@
-// A block allocator for threads.
+// A block allocator for threads. Each thread allocates from two magazines of its own, and trades
+// full or empty ones with a locked depot.
 
 pub module
 
+part depot, cache
+
+import hint
+import ./allowance { Allowance }
 import ./block
+import ./pair { Pair }
+import ./settings
+import ./stock { Stock }
 
 pub type Block<n> = block.Block<n>
+pub type Settings = settings.Settings
+pub type BadSettings = settings.BadSettings
+pub type CannotOpen = allowance.CannotOpen

@@ -1,0 +1,59 @@
+// What each thread holds. Its usual calls touch only its own two magazines.
+part of magazines
+
+// One thread's magazines. It has to be closed, or its blocks and its capacity would never go back.
+// Each call has to be given the depot that opened it.
+pub unique type Cache<n> { thread: Size, pair: Pair<n> } must finish
+
+// Opens the cache of the thread that has this number. It starts empty.
+pub fn Cache.open<n>(depot: port Depot<n>, thread: Int) -> Cache<n> fails CannotOpen {
+  pair = depot.open(thread)
+  Cache { thread, pair }
+}
+
+// Returns a block. It visits the depot only if both magazines are empty.
+pub inline fn Cache.allocate<n>(edit self, depot: port Depot<n>) -> Block<n> {
+  if @pair.is_empty() { @refill(depot) }
+  @pair.pop()
+}
+
+// Takes back a block, which any thread may have allocated. It visits the depot only if both
+// magazines are full.
+pub inline fn Cache.free<n>(edit self, depot: port Depot<n>, take block: Block<n>) {
+  if @pair.is_full() { @make_room(depot) }
+  @pair.push(block)
+}
+
+// Gives the cache's blocks and capacity back. Blocks that are still live can be freed to any cache.
+pub fn Cache.close<n>(take self, depot: port Depot<n>) {
+  Cache { thread, pair } = take self
+  var magazines = pair
+  depot.close(thread, edit magazines)
+}
+
+// Opens a thread's cache for the length of `work`, and closes it even if `work` fails.
+pub fn with_cache<n, R: Owned, E>(
+  depot: port Depot<n>,
+  thread: Int,
+  work: fn(edit Cache<n>) -> R fails E,
+) -> R fails CannotOpen | E {
+  var cache = Cache.open(depot, thread)
+  outcome = work(edit cache) catch e {
+    cache.close(depot)
+    fail e
+  }
+
+  cache.close(depot)
+  outcome
+}
+
+fn Cache.refill<n>(edit self, depot: port Depot<n>) {
+  hint.no_inline()
+  depot.trade_empty(@thread, edit @pair)
+  @pair.top_up()
+}
+
+fn Cache.make_room<n>(edit self, depot: port Depot<n>) {
+  hint.no_inline()
+  depot.trade_full(@thread, edit @pair)
+}

@@ -1,0 +1,44 @@
+// What the threads share. A program makes a `locked port` from a Depot, so each method here runs
+// with the lock held.
+part of magazines
+
+pub port type Depot<n> { allowance: Allowance, stock: Stock<n> }
+
+// Returns a depot for blocks of n bytes. It starts with none, and they're made as they're needed.
+pub fn Depot.new<n>(settings: Settings) -> Depot<n> fails BadSettings {
+  Depot { allowance: Allowance.new(settings), stock: Stock.new() }
+}
+
+internal fn Depot.open<n>(edit self, thread: Int) -> Pair<n> fails CannotOpen {
+  Pair.new(@allowance.open(thread))
+}
+
+// A visit by a thread whose magazines are both empty. If the stock is short, the thread makes the
+// rest of the blocks itself, after it has let go of the lock.
+internal fn Depot.trade_empty<n>(edit self, thread: Size, edit pair: Pair<n>) {
+  @check_owner(thread, pair)
+  pair.trade_empty(edit @stock)
+}
+
+// A visit by a thread whose magazines are both full.
+internal fn Depot.trade_full<n>(edit self, thread: Size, edit pair: Pair<n>) {
+  @check_owner(thread, pair)
+  pair.trade_full(edit @stock)
+}
+
+internal fn Depot.close<n>(edit self, thread: Size, edit pair: Pair<n>) {
+  @check_owner(thread, pair)
+  pair.unload(edit @stock)
+  @allowance.close(thread)
+}
+
+// Two depots of one block size have the same type, so a caller can mix them up. This stops a mix-up
+// that would put magazines on the books at a capacity that they don't have.
+fn Depot.check_owner<n>(self, thread: Size, pair: Pair<n>) {
+  is_ours = @allowance.shares.get(thread) is some(share)
+    and share.is_open
+    and share.capacity == pair.capacity
+  if not is_ours {
+    panic("a cache was used with a depot other than the one that opened it")
+  }
+}

@@ -1,0 +1,69 @@
+locked port Buffers = Depot<16>
+
+fn new_depot(threads: Int = 2) -> Depot<16> {
+  Depot<16>.new(Settings { threads, allowance: 8 * threads, min_capacity: 4 })
+}
+
+// Counts the calls that really reached the lock, and not what the depot says about them.
+fn trades() -> Int {
+  Buffers.trade_empty.calls.size + Buffers.trade_full.calls.size
+}
+
+test "a new block is zeroed, and a freed one is the next to be used" with Buffers = new_depot() {
+  with_cache(Buffers, 0, (edit cache) => {
+    var buffer = cache.allocate(Buffers)
+    expect buffer.bytes() == [u8(0); 16]
+    buffer.bytes()[15] = 7
+    cache.free(Buffers, buffer)
+    expect cache.allocate(Buffers).bytes()[15] == 7
+  })
+}
+
+test "one visit serves a whole magazine of allocations" with Buffers = new_depot() {
+  with_cache(Buffers, 0, (edit cache) => {
+    for count in 1..=20 {
+      _ = cache.allocate(Buffers)
+      expect trades() == count.ceil_div(4)
+    }
+  })
+}
+
+test "alternating never visits the depot, however full the magazines are"
+    with Buffers = new_depot() {
+  with_cache(Buffers, 0, (edit cache) => {
+    var live = List.filled_by(20, _ => cache.allocate(Buffers))
+    for _ in 0..each(0..20) { cache.free(Buffers, live.remove(0)) }
+    frees_first = each(false, true)
+    var warm = 0
+    for round in 0..50 {
+      if frees_first { cache.free(Buffers, live.remove(0)) }
+      live.push(cache.allocate(Buffers))
+      if not frees_first { cache.free(Buffers, live.remove(0)) }
+      if round == 0 { warm = trades() }
+    }
+
+    expect trades() == warm
+  })
+}
+
+test "a closed cache's blocks go to the next thread" with Buffers = new_depot() {
+  var buffer = with_cache(Buffers, 0, (edit cache) => cache.allocate(Buffers))
+  buffer.bytes()[0] = 9
+  var other = Cache.open(Buffers, 1) catch _ { panic("thread 1 is free") }
+  other.free(Buffers, buffer)
+  other.close(Buffers)
+  expect with_cache(Buffers, 0, (edit cache) => cache.allocate(Buffers)).bytes()[0] == 9
+}
+
+data Declined {}
+
+test "a cache is closed when its work fails" with Buffers = new_depot() {
+  expect with_cache(Buffers, 0, (edit _) => { fail Declined {} }) fails Declined {}
+  expect with_cache(Buffers, 0, (edit _) => 1) == 1
+}
+
+test "a thread can't open a second cache" with Buffers = new_depot() {
+  with_cache(Buffers, 0, (edit _) => {
+    expect with_cache(Buffers, 0, (edit _) => 1) fails :already_open
+  })
+}
