@@ -3,13 +3,20 @@ import ./pair { Capacity }
 import ./settings { BadSettings, Settings }
 
 // A thread's share of the allowance, which is two magazines of this capacity.
-internal data Share { capacity: Capacity, is_open: Bool = false }
+internal data Share {
+  capacity: Capacity,
+  is_open: Bool = false,
+  // Its visits since its magazines last grew. Each doubling has to be earned afresh.
+  visits_toward_growth: Int = 0,
+}
 
 // A thread has the smallest share even while it has no cache open, so that others can't use up the
 // allowance before it starts.
 internal type Allowance {
   internal readonly settings: Settings,
   internal readonly shares: List<Share>,
+  // How many blocks all threads' magazines can hold together.
+  internal readonly granted: Int,
 }
 
 pub type CannotOpen = no_such_thread | already_open
@@ -28,11 +35,9 @@ internal fn Allowance.new(settings: Settings) -> Allowance fails BadSettings {
   Allowance {
     settings,
     shares: List.filled(settings.threads, Share { capacity: settings.min_capacity }),
+    granted: 2 * settings.min_capacity * settings.threads,
   }
 }
-
-// How many blocks all threads' magazines can hold together.
-internal fn Allowance.granted(self) -> Int { @shares.sum(share => 2 * share.capacity) }
 
 // Returns the capacity that the thread starts with.
 internal fn Allowance.open(edit self, thread: Int) -> Capacity fails CannotOpen {
@@ -42,8 +47,27 @@ internal fn Allowance.open(edit self, thread: Int) -> Capacity fails CannotOpen 
   share.capacity
 }
 
+// Counts a visit to the depot, and returns the thread's capacity from now on.
+internal fn Allowance.visit(edit self, thread: Size) -> Capacity {
+  require thread < @shares.size
+
+  edit share = @shares[thread]
+  share.visits_toward_growth += 1
+  if share.visits_toward_growth > @settings.visit_threshold
+      and share.capacity <= @settings.max_capacity / 2
+      and 2 * share.capacity <= @settings.allowance - @granted {
+    @granted += 2 * share.capacity
+    share.capacity *= 2
+    share.visits_toward_growth = 0
+  }
+
+  share.capacity
+}
+
+// Takes back all but the smallest share.
 internal fn Allowance.close(edit self, thread: Size) {
   require thread < @shares.size
 
-  @shares[thread].is_open = false
+  @granted -= 2 * (@shares[thread].capacity - @settings.min_capacity)
+  @shares[thread] = Share { capacity: @settings.min_capacity }
 }

@@ -7,7 +7,8 @@ pub unique type Cache<n> { thread: Size, pair: Pair<n> } must finish
 
 // Opens the cache of the thread that has this number. It starts empty.
 pub fn Cache.open<n>(depot: port Depot<n>, thread: Int) -> Cache<n> fails CannotOpen {
-  pair = depot.open(thread)
+  var pair = depot.open(thread)
+  pair.reserve()
   Cache { thread, pair }
 }
 
@@ -23,6 +24,9 @@ pub inline fn Cache.free<n>(edit self, depot: port Depot<n>, take block: Block<n
   if @pair.is_full() { @make_room(depot) }
   @pair.push(block)
 }
+
+// How many blocks each of the two magazines can hold.
+pub fn Cache.capacity<n>(self) -> Int { @pair.capacity }
 
 // Gives the cache's blocks and capacity back. Blocks that are still live can be freed to any cache.
 pub fn Cache.close<n>(take self, depot: port Depot<n>) {
@@ -50,10 +54,12 @@ pub fn with_cache<n, R: Owned, E>(
 fn Cache.refill<n>(edit self, depot: port Depot<n>) {
   hint.no_inline()
   depot.trade_empty(@thread, edit @pair)
+  @pair.reserve()
   @pair.top_up()
 }
 
 fn Cache.make_room<n>(edit self, depot: port Depot<n>) {
   hint.no_inline()
   depot.trade_full(@thread, edit @pair)
+  @pair.reserve()
 }

@@ -17,13 +17,13 @@ internal fn Depot.open<n>(edit self, thread: Int) -> Pair<n> fails CannotOpen {
 // rest of the blocks itself, after it has let go of the lock.
 internal fn Depot.trade_empty<n>(edit self, thread: Size, edit pair: Pair<n>) {
   @check_owner(thread, pair)
-  pair.trade_empty(edit @stock)
+  pair.trade_empty(edit @stock, @allowance.visit(thread))
 }
 
 // A visit by a thread whose magazines are both full.
 internal fn Depot.trade_full<n>(edit self, thread: Size, edit pair: Pair<n>) {
   @check_owner(thread, pair)
-  pair.trade_full(edit @stock)
+  pair.trade_full(edit @stock, @allowance.visit(thread))
 }
 
 internal fn Depot.close<n>(edit self, thread: Size, edit pair: Pair<n>) {

@@ -67,3 +67,31 @@ test "a thread can't open a second cache" with Buffers = new_depot() {
     expect with_cache(Buffers, 0, (edit _) => 1) fails :already_open
   })
 }
+
+fn roomy_depot() -> Depot<16> {
+  Depot<16>.new(Settings { threads: 2, allowance: 1000, min_capacity: 4, visit_threshold: 2 })
+}
+
+// Allocates `count` blocks, and then frees them all.
+fn surge(edit cache: Cache<16>, count: Size) {
+  live = List.filled_by(count, _ => cache.allocate(Buffers))
+  for buffer in take live { cache.free(Buffers, buffer) }
+}
+
+test "surges earn magazines that are large enough to absorb them" with Buffers = roomy_depot() {
+  with_cache(Buffers, 0, (edit cache) => {
+    for _ in 0..10 { surge(edit cache, 100) }
+    expect cache.capacity() == 64
+    warm = trades()
+    surge(edit cache, 100)
+    expect trades() == warm
+  })
+}
+
+test "a thread that only frees earns larger magazines too" with Buffers = roomy_depot() {
+  live = with_cache(Buffers, 0, (edit cache) => List.filled_by(17, _ => cache.allocate(Buffers)))
+  var cache = Cache.open(Buffers, 1) catch _ { panic("thread 1 is free") }
+  for buffer in take live { cache.free(Buffers, buffer) }
+  expect cache.capacity() == 8
+  cache.close(Buffers)
+}

@@ -5,7 +5,7 @@ import ./block { Block, Magazine }
 import ./stock { Stock }
 
 // The number of blocks that one magazine can hold.
-internal type Capacity = Size where it >= 1
+internal type Capacity = Int where it >= 1
 
 internal type Pair<n> {
   internal readonly capacity: Capacity,
@@ -36,19 +36,28 @@ internal inline fn Pair.push<n>(edit self, take block: Block<n>) {
   @loaded.push(block)
 }
 
-// Trades an empty magazine for a full one, or for as many blocks as the stock has.
-internal fn Pair.trade_empty<n>(edit self, edit stock: Stock<n>) {
+// Trades an empty magazine for a full one of the new capacity, or for as many blocks as the stock
+// has.
+internal fn Pair.trade_empty<n>(edit self, edit stock: Stock<n>, capacity: Capacity) {
   require @is_empty()
 
+  @capacity = capacity
   @loaded = stock.trade_empty(@loaded.take(), @capacity)
 }
 
 // Trades a full magazine for an empty one. It gives up `previous`, whose blocks were freed longer
 // ago and so are less likely to be in this core's cache.
-internal fn Pair.trade_full<n>(edit self, edit stock: Stock<n>) {
-  require @is_full()
+internal fn Pair.trade_full<n>(edit self, edit stock: Stock<n>, capacity: Capacity) {
+  require @is_full(), capacity >= @capacity
 
+  @capacity = capacity
   @previous = stock.trade_full(@previous.take())
+}
+
+// Makes room for every block that the magazines may hold, so that a push never uses the heap.
+internal fn Pair.reserve<n>(edit self) {
+  @loaded.reserve_exact(@capacity - @loaded.size)
+  @previous.reserve_exact(@capacity - @previous.size)
 }
 
 // Fills the loaded magazine with new blocks.

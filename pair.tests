@@ -15,9 +15,9 @@ test "a pair holds two magazines' worth, and hands blocks back newest first" {
 test "a trade moves one magazine, and leaves the pair half full" {
   var stock = Stock<1>.new(), giver = Pair<1>.new(3), taker = Pair<1>.new(3)
   for _ in 0..6 { giver.push(Block.new()) }
-  giver.trade_full(edit stock)
+  giver.trade_full(edit stock, 3)
   expect giver.size() == 3 and stock.size() == 3
-  taker.trade_empty(edit stock)
+  taker.trade_empty(edit stock, 3)
   expect taker.size() == 3 and stock.size() == 0
 }
 
@@ -25,7 +25,7 @@ test "new blocks only make up what the stock lacked" {
   var stock = Stock<1>.new(), giver = Pair<1>.new(3), taker = Pair<1>.new(3)
   giver.push(Block.new())
   giver.unload(edit stock)
-  taker.trade_empty(edit stock)
+  taker.trade_empty(edit stock, 3)
   expect giver.is_empty() and taker.size() == 1
   taker.top_up()
   expect taker.size() == 3

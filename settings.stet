@@ -7,15 +7,20 @@ pub data Settings {
   allowance: Int,
   // The capacity that a thread's magazines start with.
   min_capacity: Int = 8,
+  // Magazines grow by doubling, but never past this, so that one thread can't take everything.
+  max_capacity: Int = 1024,
+  // A thread's magazines double at a visit that takes it above this many.
+  visit_threshold: Int = 8,
 }
 
-pub type BadSettings = no_threads | bad_capacities | allowance_too_small
+pub type BadSettings = no_threads | bad_capacities | bad_thresholds | allowance_too_small
 
 pub BadSettings is Shown {
   fn text(self) -> Text {
     match self {
       :no_threads => "threads must be at least 1"
-      :bad_capacities => "min_capacity must be at least 1"
+      :bad_capacities => "min_capacity must be from 1 to max_capacity"
+      :bad_thresholds => "visit_threshold can't be negative"
       :allowance_too_small => "allowance must be at least 2 * min_capacity * threads"
     }
   }
@@ -23,7 +28,8 @@ pub BadSettings is Shown {
 
 internal fn Settings.problem(self) -> BadSettings? {
   if @threads < 1 { return :no_threads }
-  if @min_capacity < 1 { return :bad_capacities }
+  if not (1 <= @min_capacity <= @max_capacity) { return :bad_capacities }
+  if @visit_threshold < 0 { return :bad_thresholds }
 
   // This divides, since the product could overflow.
   if @allowance / 2 / @min_capacity < @threads { return :allowance_too_small }

@@ -2,7 +2,7 @@
 import ./block { Block, Magazine }
 
 // The magazines of one capacity. Empty ones are kept so that a trade needn't use the heap.
-type Shelf<n> { capacity: Size, full: List<Magazine<n>> = [], empty: List<Magazine<n>> = [] }
+type Shelf<n> { capacity: Int, full: List<Magazine<n>> = [], empty: List<Magazine<n>> = [] }
 
 // `loose` has the blocks that didn't come in a full magazine, or were left when one was broken up.
 internal type Stock<n> { shelves: List<Shelf<n>> = [], loose: List<Block<n>> = [] }
@@ -27,12 +27,8 @@ internal fn Stock.trade_full<n>(edit self, take full: Magazine<n>) -> Magazine<n
 }
 
 // Takes an empty magazine, and returns one that has `capacity` blocks, or all that are left.
-internal fn Stock.trade_empty<n>(
-  edit self,
-  take empty: Magazine<n>,
-  capacity: Size,
-) -> Magazine<n> {
-  require empty.is_empty()
+internal fn Stock.trade_empty<n>(edit self, take empty: Magazine<n>, capacity: Int) -> Magazine<n> {
+  require empty.is_empty(), capacity >= 0
 
   if edit @shelves.first_where(shelf => shelf.capacity == capacity) is some(shelf)
       and shelf.full.pop() is some(full) {
@@ -47,7 +43,9 @@ internal fn Stock.add<n>(edit self, take blocks: List<Block<n>>) { @loose.append
 
 // Returns `count` blocks, or all that are left. It breaks up magazines of any capacity, so that a
 // block isn't stranded when the threads that traded in its size have moved on to another.
-internal fn Stock.remove<n>(edit self, count: Size) -> List<Block<n>> {
+internal fn Stock.remove<n>(edit self, count: Int) -> List<Block<n>> {
+  require count >= 0
+
   for edit shelf in @shelves {
     while @loose.size < count and shelf.full.pop() is some(full) { @loose.append(full) }
   }
