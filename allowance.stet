@@ -6,7 +6,8 @@ import ./settings { BadSettings, Settings }
 internal data Share {
   capacity: Capacity,
   is_open: Bool = false,
-  // Its visits since its magazines last grew. Each doubling has to be earned afresh.
+  visits_since_checkpoint: Int = 0,
+  // The same, but it also starts again when the magazines grow. Each doubling is earned afresh.
   visits_toward_growth: Int = 0,
 }
 
@@ -52,6 +53,7 @@ internal fn Allowance.visit(edit self, thread: Size) -> Capacity {
   require thread < @shares.size
 
   edit share = @shares[thread]
+  share.visits_since_checkpoint += 1
   share.visits_toward_growth += 1
   if share.visits_toward_growth > @settings.visit_threshold
       and share.capacity <= @settings.max_capacity / 2
@@ -61,6 +63,26 @@ internal fn Allowance.visit(edit self, thread: Size) -> Capacity {
     share.visits_toward_growth = 0
   }
 
+  share.capacity
+}
+
+// Starts a new period for the thread, and returns its capacity from now on.
+internal fn Allowance.checkpoint(edit self, thread: Size) -> Capacity {
+  require thread < @shares.size
+
+  edit share = @shares[thread]
+
+  // Halving roughly doubles a steady thread's visits. From a quarter of the threshold, that still
+  // leaves it well below, so it doesn't shrink and grow by turns.
+  is_quiet = share.visits_since_checkpoint <= @settings.visit_threshold / 4
+  if is_quiet and share.capacity / 2 >= @settings.min_capacity {
+    smaller = share.capacity / 2
+    @granted -= 2 * (share.capacity - smaller)
+    share.capacity = smaller
+  }
+
+  share.visits_since_checkpoint = 0
+  share.visits_toward_growth = 0
   share.capacity
 }
 

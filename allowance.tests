@@ -86,3 +86,21 @@ test "growth toward the largest Int doesn't overflow" {
     Allowance.new(Settings { threads: 1, allowance: most, max_capacity: most, visit_threshold: 0 })
   expect allowance.visit_times(0, 100).last() == 1 << 61
 }
+
+test "a checkpoint halves a thread that made at most a quarter of the threshold's visits" {
+  var allowance = Allowance.new(Settings { threads: 1, allowance: 999 })
+  _ = allowance.visit_times(0, 18)
+  expect allowance.checkpoint(0) == 32
+  visits = each(0..=8)
+  _ = allowance.visit_times(0, visits)
+  capacity = if visits <= 2 { 16 } else { 32 }
+  expect allowance.checkpoint(0) == capacity and allowance.granted == 2 * capacity
+}
+
+test "visits don't add up across checkpoints" {
+  var allowance = Allowance.new(Settings { threads: 1, allowance: 999 })
+  for _ in 0..5 {
+    expect allowance.visit_times(0, 8).last() == 8
+    expect allowance.checkpoint(0) == 8
+  }
+}

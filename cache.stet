@@ -25,6 +25,14 @@ pub inline fn Cache.free<n>(edit self, depot: port Depot<n>, take block: Block<n
   @pair.push(block)
 }
 
+// Ends this thread's period for counting visits, and halves its magazines if it was quiet. Call it
+// at a regular interval, even when there's no work. It takes the lock, but doesn't count as a
+// visit.
+pub fn Cache.checkpoint<n>(edit self, depot: port Depot<n>) {
+  depot.checkpoint(@thread, edit @pair)
+  @pair.reserve()
+}
+
 // How many blocks each of the two magazines can hold.
 pub fn Cache.capacity<n>(self) -> Int { @pair.capacity }
 

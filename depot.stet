@@ -26,6 +26,14 @@ internal fn Depot.trade_full<n>(edit self, thread: Size, edit pair: Pair<n>) {
   pair.trade_full(edit @stock, @allowance.visit(thread))
 }
 
+// A quiet thread's capacity and the blocks that filled it come back in one step, so another thread
+// can't be granted that capacity while it's still in use.
+internal fn Depot.checkpoint<n>(edit self, thread: Size, edit pair: Pair<n>) {
+  @check_owner(thread, pair)
+  capacity = @allowance.checkpoint(thread)
+  if capacity < pair.capacity { pair.shrink(edit @stock, capacity) }
+}
+
 internal fn Depot.close<n>(edit self, thread: Size, edit pair: Pair<n>) {
   @check_owner(thread, pair)
   pair.unload(edit @stock)

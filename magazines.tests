@@ -95,3 +95,39 @@ test "a thread that only frees earns larger magazines too" with Buffers = roomy_
   expect cache.capacity() == 8
   cache.close(Buffers)
 }
+
+test "capacity moves from a thread that has gone quiet to a busy one" {
+  settings = Settings { threads: 2, allowance: 72, min_capacity: 4, visit_threshold: 2 }
+  with Buffers = Depot<16>.new(settings) {
+    with_cache(Buffers, 0, (edit morning) => with_cache(Buffers, 1, (edit evening) => {
+      surge(edit morning, 500)
+      surge(edit evening, 500)
+      expect morning.capacity() == 32 and evening.capacity() == 4
+
+      for capacity in [32, 16, 8, 4, 4] {
+        morning.checkpoint(Buffers)
+        expect morning.capacity() == capacity
+      }
+
+      surge(edit evening, 500)
+      expect evening.capacity() == 32
+    }))
+  }
+}
+
+test "alternating needs no visit even as checkpoints shrink the magazines"
+    with Buffers = roomy_depot() {
+  with_cache(Buffers, 0, (edit cache) => {
+    surge(edit cache, each(100..130))
+    is_midway = each(false, true)
+    warm = trades()
+    for _ in 0..8 {
+      buffer = cache.allocate(Buffers)
+      if is_midway { cache.checkpoint(Buffers) }
+      cache.free(Buffers, buffer)
+      if not is_midway { cache.checkpoint(Buffers) }
+    }
+
+    expect trades() == warm and cache.capacity() == 4
+  })
+}

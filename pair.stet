@@ -54,6 +54,17 @@ internal fn Pair.trade_full<n>(edit self, edit stock: Stock<n>, capacity: Capaci
   @previous = stock.trade_full(@previous.take())
 }
 
+// Keeps at most one smaller magazine's worth of the newest blocks, and gives the rest to the stock.
+// That leaves both a block and room for one, so a thread that's alternating needs no visit after
+// it.
+internal fn Pair.shrink<n>(edit self, edit stock: Stock<n>, capacity: Capacity) {
+  var blocks = @previous.take()
+  blocks.append(@loaded.take())
+  @loaded = blocks.split_off(max(blocks.size - capacity, 0))
+  @capacity = capacity
+  stock.add(blocks)
+}
+
 // Makes room for every block that the magazines may hold, so that a push never uses the heap.
 internal fn Pair.reserve<n>(edit self) {
   @loaded.reserve_exact(@capacity - @loaded.size)

@@ -30,3 +30,17 @@ test "new blocks only make up what the stock lacked" {
   taker.top_up()
   expect taker.size() == 3
 }
+
+test "shrinking keeps the newest blocks, and leaves room for more" {
+  var stock = Stock<1>.new(), pair = Pair<1>.new(4)
+  count = each(1..=8)
+  for number in 0..count {
+    var block = Block<1>.new()
+    block.bytes()[0] = u8(number)
+    pair.push(block)
+  }
+
+  pair.shrink(edit stock, 2)
+  expect pair.size() == min(count, 2) and stock.size() == count - pair.size()
+  expect not pair.is_full() and pair.pop().bytes()[0] == count - 1
+}
