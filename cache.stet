@@ -36,6 +36,9 @@ pub fn Cache.checkpoint<n>(edit self, depot: port Depot<n>) {
 // How many blocks each of the two magazines can hold.
 pub fn Cache.capacity<n>(self) -> Int { @pair.capacity }
 
+// The memory in this thread's magazines right now. It takes no lock.
+pub fn Cache.idle_bytes<n>(self) -> Int { @pair.size() * n }
+
 // Gives the cache's blocks and capacity back. Blocks that are still live can be freed to any cache.
 pub fn Cache.close<n>(take self, depot: port Depot<n>) {
   Cache { thread, pair } = take self

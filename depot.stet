@@ -2,11 +2,39 @@
 // with the lock held.
 part of magazines
 
-pub port type Depot<n> { allowance: Allowance, stock: Stock<n> }
+pub port type Depot<n> {
+  allowance: Allowance,
+  stock: Stock<n>,
+  usage: List<Usage>,
+  blocks_made: Int = 0,
+}
+
+// What's kept about a thread only for the statistics.
+type Usage { visits: Int = 0, idle_blocks: Int = 0 }
 
 // Returns a depot for blocks of n bytes. It starts with none, and they're made as they're needed.
 pub fn Depot.new<n>(settings: Settings) -> Depot<n> fails BadSettings {
-  Depot { allowance: Allowance.new(settings), stock: Stock.new() }
+  Depot {
+    allowance: Allowance.new(settings),
+    stock: Stock.new(),
+    usage: List.filled(settings.threads, Usage {}),
+  }
+}
+
+// Any thread may ask, whether or not it has a cache. It takes the lock, but doesn't count as a
+// visit.
+pub fn Depot.stats<n>(self) -> Stats {
+  Stats {
+    threads: List.filled_by(@usage.size, thread => ThreadStats {
+      is_open: @allowance.shares[thread].is_open,
+      capacity: @allowance.shares[thread].capacity,
+      depot_visits: @usage[thread].visits,
+      idle_bytes: @usage[thread].idle_blocks * n,
+    }),
+    granted: @allowance.granted,
+    depot_idle_bytes: @stock.size() * n,
+    blocks_made: @blocks_made,
+  }
 }
 
 internal fn Depot.open<n>(edit self, thread: Int) -> Pair<n> fails CannotOpen {
@@ -18,12 +46,17 @@ internal fn Depot.open<n>(edit self, thread: Int) -> Pair<n> fails CannotOpen {
 internal fn Depot.trade_empty<n>(edit self, thread: Size, edit pair: Pair<n>) {
   @check_owner(thread, pair)
   pair.trade_empty(edit @stock, @allowance.visit(thread))
+  @blocks_made += pair.capacity - pair.size()
+  @usage[thread].visits += 1
+  @usage[thread].idle_blocks = pair.capacity - 1  // One is about to be allocated.
 }
 
 // A visit by a thread whose magazines are both full.
 internal fn Depot.trade_full<n>(edit self, thread: Size, edit pair: Pair<n>) {
   @check_owner(thread, pair)
   pair.trade_full(edit @stock, @allowance.visit(thread))
+  @usage[thread].visits += 1
+  @usage[thread].idle_blocks = pair.size() + 1  // One is about to be freed.
 }
 
 // A quiet thread's capacity and the blocks that filled it come back in one step, so another thread
@@ -32,12 +65,14 @@ internal fn Depot.checkpoint<n>(edit self, thread: Size, edit pair: Pair<n>) {
   @check_owner(thread, pair)
   capacity = @allowance.checkpoint(thread)
   if capacity < pair.capacity { pair.shrink(edit @stock, capacity) }
+  @usage[thread].idle_blocks = pair.size()
 }
 
 internal fn Depot.close<n>(edit self, thread: Size, edit pair: Pair<n>) {
   @check_owner(thread, pair)
   pair.unload(edit @stock)
   @allowance.close(thread)
+  @usage[thread].idle_blocks = 0
 }
 
 // Two depots of one block size have the same type, so a caller can mix them up. This stops a mix-up

@@ -10,9 +10,12 @@ import ./allowance { Allowance }
 import ./block
 import ./pair { Pair }
 import ./settings
+import ./statistics
 import ./stock { Stock }
 
 pub type Block<n> = block.Block<n>
 pub type Settings = settings.Settings
 pub type BadSettings = settings.BadSettings
 pub type CannotOpen = allowance.CannotOpen
+pub type Stats = statistics.Stats
+pub type ThreadStats = statistics.ThreadStats

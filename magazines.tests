@@ -131,3 +131,26 @@ test "alternating needs no visit even as checkpoints shrink the magazines"
     expect trades() == warm and cache.capacity() == 4
   })
 }
+
+test "statistics show each thread's visits and idle bytes" with Buffers = new_depot() {
+  with_cache(Buffers, 1, (edit cache) => {
+    surge(edit cache, 10)
+    expect trades() == 4 and cache.idle_bytes() == 8 * 16
+    expect Buffers.stats().threads[1].idle_bytes == 5 * 16  // That was at the fourth visit.
+    cache.checkpoint(Buffers)
+    expect Buffers.stats() == Stats {
+      threads: [
+        ThreadStats { is_open: false, capacity: 4, depot_visits: 0, idle_bytes: 0 },
+        ThreadStats { is_open: true, capacity: 4, depot_visits: 4, idle_bytes: 8 * 16 },
+      ],
+      granted: 16,
+      depot_idle_bytes: 4 * 16,
+      blocks_made: 12,
+    }
+  })
+
+  stats = Buffers.stats()
+  expect stats.threads[1]
+    == ThreadStats { is_open: false, capacity: 4, depot_visits: 4, idle_bytes: 0 }
+  expect stats.depot_idle_bytes == 12 * 16
+}

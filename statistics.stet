@@ -1,0 +1,22 @@
+// What a depot reports about itself and its threads.
+
+pub data ThreadStats {
+  is_open: Bool,
+  // How many blocks each of its two magazines can hold.
+  capacity: Int,
+  // The allocations and frees that took the lock, in all the caches that this thread has opened.
+  depot_visits: Int,
+  // What its magazines held just after its latest visit or checkpoint. The depot can't see the
+  // calls in between, since they take no lock, so use `Cache.idle_bytes` for the amount right now.
+  idle_bytes: Int,
+}
+
+pub data Stats {
+  // There's one for each thread, in the order of their numbers.
+  threads: List<ThreadStats>,
+  // How many blocks all threads' magazines can hold together.
+  granted: Int,
+  depot_idle_bytes: Int,
+  // How many blocks have ever been taken from the system's heap.
+  blocks_made: Int,
+}
