@@ -37,6 +37,17 @@ pub fn Depot.stats<n>(self) -> Stats {
   }
 }
 
+// Gives the depot's idle blocks back to the system's heap, apart from `keep` of them, and returns
+// how many went. Without this, the depot keeps all that its largest surge needed.
+pub fn trim<n>(depot: port Depot<n>, keep: Size) -> ignorable Int {
+  // They're dropped here, where that doesn't hold up other threads.
+  depot.remove_surplus(keep).size
+}
+
+internal fn Depot.remove_surplus<n>(edit self, keep: Size) -> List<Block<n>> {
+  @stock.remove(max(@stock.size() - keep, 0))
+}
+
 internal fn Depot.open<n>(edit self, thread: Int) -> Pair<n> fails CannotOpen {
   Pair.new(@allowance.open(thread))
 }

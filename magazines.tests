@@ -154,3 +154,14 @@ test "statistics show each thread's visits and idle bytes" with Buffers = new_de
     == ThreadStats { is_open: false, capacity: 4, depot_visits: 4, idle_bytes: 0 }
   expect stats.depot_idle_bytes == 12 * 16
 }
+
+test "trimming releases only the depot's surplus" with Buffers = new_depot() {
+  with_cache(Buffers, 0, (edit cache) => {
+    surge(edit cache, 40)
+    expect trim(Buffers, keep: 32) == 0
+    expect trim(Buffers, keep: 5) == 27
+    expect Buffers.stats().depot_idle_bytes == 5 * 16 and cache.idle_bytes() == 8 * 16
+    surge(edit cache, 12)
+    expect Buffers.stats().blocks_made == 40
+  })
+}
