@@ -1,0 +1,222 @@
+// Compares the package with a model that only counts, and follows every block by a number in it.
+import magazines { Block, Cache, Depot, Settings, Stats, ThreadStats }
+import random
+
+locked port Buffers = Depot<8>
+
+const threads = 3
+
+type Thread = Int where 0 <= it < threads
+type Count = Int where 1 <= it <= 40
+type Small = Int where 0 <= it <= 8
+
+type Step =
+  | allocate(Thread, Count)
+  | free(Thread, Count)
+  | checkpoint(Thread)
+  | reopen(Thread)
+  | trim(Small)
+
+data ModelThread {
+  capacity: Int,
+  idle: Int = 0,
+  reported_idle: Int = 0,
+  visits: Int = 0,
+  visits_at_checkpoint: Int = 0,
+  visits_at_growth: Int = 0,
+}
+
+data Model { settings: Settings, threads: List<ModelThread>, in_depot: Int = 0, made: Int = 0 }
+
+fn Model.granted(self) -> Int { @threads.sum(thread => 2 * thread.capacity) }
+
+fn Model.visit(edit self, number: Thread) {
+  spare = @settings.allowance - @granted()
+  edit thread = @threads[number]
+  thread.visits += 1
+  recent = thread.visits - max(thread.visits_at_checkpoint, thread.visits_at_growth)
+  larger = 2 * thread.capacity
+  if recent > @settings.visit_threshold and larger <= min(@settings.max_capacity, spare) {
+    thread.capacity = larger
+    thread.visits_at_growth = thread.visits
+  }
+}
+
+fn Model.allocate(edit self, number: Thread) {
+  must_visit = @threads[number].idle == 0
+  if must_visit { @visit(number) }
+  edit thread = @threads[number]
+  if must_visit {
+    reused = min(@in_depot, thread.capacity)
+    @in_depot -= reused
+    @made += thread.capacity - reused
+    thread.idle = thread.capacity
+  }
+
+  thread.idle -= 1
+  if must_visit { thread.reported_idle = thread.idle }
+}
+
+fn Model.free(edit self, number: Thread) {
+  capacity = @threads[number].capacity
+  must_visit = @threads[number].idle == 2 * capacity
+  @threads[number].idle += 1
+  if must_visit {
+    @visit(number)
+    @give_back(number, keep: capacity + 1)
+  }
+}
+
+fn Model.checkpoint(edit self, number: Thread) {
+  edit thread = @threads[number]
+  is_quiet = 4 * (thread.visits - thread.visits_at_checkpoint) <= @settings.visit_threshold
+  thread.visits_at_checkpoint = thread.visits
+  shrinks = is_quiet and thread.capacity > @settings.min_capacity
+  if shrinks { thread.capacity /= 2 }
+  keep = if shrinks { min(thread.idle, thread.capacity) } else { thread.idle }
+  @give_back(number, keep)
+}
+
+fn Model.reopen(edit self, number: Thread) {
+  @give_back(number, keep: 0)
+  edit thread = @threads[number]
+  thread.capacity = @settings.min_capacity
+  thread.visits_at_checkpoint = thread.visits
+}
+
+fn Model.give_back(edit self, number: Thread, keep: Int) {
+  edit thread = @threads[number]
+  @in_depot += thread.idle - keep
+  thread.idle = keep
+  thread.reported_idle = keep
+}
+
+fn Model.stats(self) -> Stats {
+  Stats {
+    threads: @threads.map(thread => ThreadStats {
+      is_open: true,
+      capacity: thread.capacity,
+      depot_visits: thread.visits,
+      idle_bytes: 8 * thread.reported_idle,
+    }),
+    granted: @granted(),
+    depot_idle_bytes: 8 * @in_depot,
+    blocks_made: @made,
+  }
+}
+
+// The live blocks. Each gets a serial number when it's first seen, which it keeps while it's free.
+type Ledger { live: List<Block<8>> = [], is_live: Set<u64> = Set(), serials: u64 = 0 }
+
+// Returns false if the block was live already.
+fn Ledger.add(edit self, take block: Block<8>) -> Bool {
+  if block.bytes().load_le64(0) == 0 {
+    @serials += 1
+    block.bytes().store_le64(0, @serials)
+  }
+
+  was_free = @is_live.add(block.bytes().load_le64(0))
+  @live.push(block)
+  was_free
+}
+
+fn Ledger.remove(edit self) -> Block<8>? {
+  block = try @live.pop()
+  _ = @is_live.swap_remove(block.bytes().load_le64(0))
+  block
+}
+
+fn open(thread: Int) -> Cache<8> {
+  Cache.open(Buffers, thread) catch e { panic("couldn't open a cache: {e}") }
+}
+
+fn follow(settings: Settings, steps: [Step]) {
+  depot = Depot<8>.new(settings)
+  var model = Model {
+    settings,
+    threads: List.filled(threads, ModelThread { capacity: settings.min_capacity }),
+  }
+
+  var ledger = Ledger {}, trimmed = 0
+  with Buffers = depot {
+    var caches = List<Cache<8>>()
+    for thread in 0..threads { caches.push(open(thread)) }
+    for step in steps {
+      match step {
+        :allocate(thread, count) => for _ in 0..count {
+          expect ledger.add(caches[thread].allocate(Buffers))
+          model.allocate(thread)
+        }
+        :free(thread, count) => for _ in 0..count {
+          caches[thread].free(Buffers, ledger.remove() else break)
+          model.free(thread)
+        }
+        :checkpoint(thread) => {
+          caches[thread].checkpoint(Buffers)
+          model.checkpoint(thread)
+        }
+        :reopen(thread) => {
+          caches.remove(thread).close(Buffers)
+          caches.insert(thread, open(thread))
+          model.reopen(thread)
+        }
+        :trim(keep) => {
+          trimmed += magazines.trim(Buffers, keep)
+          model.in_depot = min(model.in_depot, keep)
+        }
+      }
+
+      stats = Buffers.stats()
+      expect stats == model.stats()
+
+      // These are the rules themselves, in case the model shares a mistake with the code.
+      var idle_bytes = stats.depot_idle_bytes, capacity = 0
+      for thread, cache in caches {
+        expect cache.idle_bytes() == 8 * model.threads[thread].idle
+        expect cache.idle_bytes() <= 8 * 2 * cache.capacity()
+        idle_bytes += cache.idle_bytes()
+        capacity += 2 * cache.capacity()
+      }
+
+      expect capacity <= settings.allowance
+      expect ledger.live.size + idle_bytes / 8 + trimmed == stats.blocks_made
+    }
+
+    for cache in take caches { cache.close(Buffers) }
+
+    // Every block that isn't live can be had again, once, without making another.
+    made = Buffers.stats().blocks_made
+    var last = open(0)
+    for _ in 0..made - trimmed - ledger.live.size { expect ledger.add(last.allocate(Buffers)) }
+    expect Buffers.stats().blocks_made - made == last.idle_bytes() / 8
+    last.close(Buffers)
+  }
+}
+
+test "it agrees with the model" (
+  smallest: Thread,
+  spare: u8,
+  visit_threshold: Small,
+  steps: List<Step>,
+) {
+  min_capacity = smallest + 1
+  allowance = 2 * min_capacity * threads + spare
+  follow(Settings { threads, allowance, min_capacity, max_capacity: 20, visit_threshold }, steps)
+}
+
+// Generated lists are short, and seldom shrink a thread that has grown several times.
+test "it agrees with the model through a long day" (seed: u8) {
+  var rng = random.new(seed)
+  steps = List<Step>.filled_by(300, _ => {
+    thread = rng.below(threads)
+    match rng.below(40) {
+      0..=11 => :allocate(thread, 1 + rng.below(40))
+      12..=24 => :free(thread, 1 + rng.below(40))
+      25..=37 => :checkpoint(thread)
+      38 => :reopen(thread)
+      else => :trim(rng.below(9))
+    }
+  })
+
+  follow(Settings { threads, allowance: 60, min_capacity: 2, visit_threshold: 4 }, steps)
+}
