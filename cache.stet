@@ -14,14 +14,14 @@ pub fn Cache.open<n>(depot: port Depot<n>, thread: Int) -> Cache<n> fails Cannot
 
 // Returns a block. It visits the depot only if both magazines are empty.
 pub inline fn Cache.allocate<n>(edit self, depot: port Depot<n>) -> Block<n> {
-  if @pair.is_empty() { @refill(depot) }
+  if not @pair.can_pop() { @refill(depot) }
   @pair.pop()
 }
 
 // Takes back a block, which any thread may have allocated. It visits the depot only if both
 // magazines are full.
 pub inline fn Cache.free<n>(edit self, depot: port Depot<n>, take block: Block<n>) {
-  if @pair.is_full() { @make_room(depot) }
+  if not @pair.can_push() { @make_room(depot) }
   @pair.push(block)
 }
 
@@ -62,15 +62,26 @@ pub fn with_cache<n, R: Owned, E>(
   outcome
 }
 
+// This and make_room stay out of line, swap included. Inlined, the swap makes every usual call move
+// both magazines through registers, which takes three times as long.
 fn Cache.refill<n>(edit self, depot: port Depot<n>) {
   hint.no_inline()
-  depot.trade_empty(@thread, edit @pair)
-  @pair.reserve()
-  @pair.top_up()
+  if @pair.is_empty() {
+    depot.trade_empty(@thread, edit @pair)
+    @pair.reserve()
+    @pair.top_up()
+  } else {
+    @pair.swap()
+  }
 }
 
 fn Cache.make_room<n>(edit self, depot: port Depot<n>) {
   hint.no_inline()
-  depot.trade_full(@thread, edit @pair)
-  @pair.reserve()
+  if @pair.is_full() {
+    depot.trade_full(@thread, edit @pair)
+    @pair.reserve()
+  }
+
+  // If the magazines have just grown, the loaded one has room again.
+  if not @pair.can_push() { @pair.swap() }
 }

@@ -20,21 +20,24 @@ internal fn Pair.size<n>(self) -> Int { @loaded.size + @previous.size }
 
 internal fn Pair.is_empty<n>(self) -> Bool { @loaded.is_empty() and @previous.is_empty() }
 
-internal fn Pair.is_full<n>(self) -> Bool { @loaded.size >= @capacity and not @previous.is_empty() }
+internal fn Pair.is_full<n>(self) -> Bool { not @can_push() and not @previous.is_empty() }
 
-internal inline fn Pair.pop<n>(edit self) -> Block<n> {
-  require not @is_empty()
+internal fn Pair.can_pop<n>(self) -> Bool { not @loaded.is_empty() }
 
-  if @loaded.is_empty() { swap(edit @loaded, edit @previous) }
-  @loaded.pop() else panic("one of the magazines has a block")
+internal fn Pair.can_push<n>(self) -> Bool { @loaded.size < @capacity }
+
+internal fn Pair.pop<n>(edit self) -> Block<n> {
+  @loaded.pop() else panic("the loaded magazine has a block")
 }
 
-internal inline fn Pair.push<n>(edit self, take block: Block<n>) {
-  require not @is_full()
+internal fn Pair.push<n>(edit self, take block: Block<n>) {
+  require @can_push()
 
-  if @loaded.size >= @capacity { swap(edit @loaded, edit @previous) }
   @loaded.push(block)
 }
+
+// Loads the other magazine.
+internal fn Pair.swap<n>(edit self) { swap(edit @loaded, edit @previous) }
 
 // Trades an empty magazine for a full one of the new capacity, or for as many blocks as the stock
 // has.

@@ -1,20 +1,31 @@
+// These two swap magazines as a cache does, but have no depot.
+fn Pair.put<n>(edit self, take block: Block<n>) {
+  if not @can_push() { @swap() }
+  @push(block)
+}
+
+fn Pair.get<n>(edit self) -> Block<n> {
+  if not @can_pop() { @swap() }
+  @pop()
+}
+
 test "a pair holds two magazines' worth, and hands blocks back newest first" {
   var pair = Pair<1>.new(3)
   for number in 0..6 {
     expect not pair.is_full()
     var block = Block<1>.new()
     block.bytes()[0] = u8(number)
-    pair.push(block)
+    pair.put(block)
   }
 
   expect pair.is_full()
-  for number in reverse 0..6 { expect pair.pop().bytes()[0] == number }
+  for number in reverse 0..6 { expect pair.get().bytes()[0] == number }
   expect pair.is_empty()
 }
 
 test "a trade moves one magazine, and leaves the pair half full" {
   var stock = Stock<1>.new(), giver = Pair<1>.new(3), taker = Pair<1>.new(3)
-  for _ in 0..6 { giver.push(Block.new()) }
+  for _ in 0..6 { giver.put(Block.new()) }
   giver.trade_full(edit stock, 3)
   expect giver.size() == 3 and stock.size() == 3
   taker.trade_empty(edit stock, 3)
@@ -23,7 +34,7 @@ test "a trade moves one magazine, and leaves the pair half full" {
 
 test "new blocks only make up what the stock lacked" {
   var stock = Stock<1>.new(), giver = Pair<1>.new(3), taker = Pair<1>.new(3)
-  giver.push(Block.new())
+  giver.put(Block.new())
   giver.unload(edit stock)
   taker.trade_empty(edit stock, 3)
   expect giver.is_empty() and taker.size() == 1
@@ -37,10 +48,10 @@ test "shrinking keeps the newest blocks, and leaves room for more" {
   for number in 0..count {
     var block = Block<1>.new()
     block.bytes()[0] = u8(number)
-    pair.push(block)
+    pair.put(block)
   }
 
   pair.shrink(edit stock, 2)
   expect pair.size() == min(count, 2) and stock.size() == count - pair.size()
-  expect not pair.is_full() and pair.pop().bytes()[0] == count - 1
+  expect not pair.is_full() and pair.get().bytes()[0] == count - 1
 }
