@@ -19,6 +19,24 @@ internal type Allowance {
   // How many blocks all threads' magazines can hold together.
   internal readonly granted: Int,
 }
+  claim @granted == @shares.sum(share => 2 * share.capacity)
+  claim @granted <= @settings.allowance
+  claim @settings.min_capacity >= 1 and @settings.visit_threshold >= 0
+  claim every share in @shares {
+    @settings.min_capacity <= share.capacity <= @settings.max_capacity
+      and share.visits_toward_growth <= share.visits_since_checkpoint
+  }
+
+  // Whatever is called, only a thread above the visit threshold receives more.
+  claim every method {
+    @settings == old @settings
+      and @shares.size == old @shares.size
+      and every thread, share in @shares {
+        if share.capacity > old @shares[thread].capacity {
+          share.visits_since_checkpoint > @settings.visit_threshold
+        }
+      }
+  }
 
 pub type CannotOpen = no_such_thread | already_open
 
@@ -32,6 +50,15 @@ pub CannotOpen is Shown {
 }
 
 internal fn Allowance.new(settings: Settings) -> Allowance fails BadSettings {
+  claim succeeds
+    == (settings.threads >= 1
+      and 1 <= settings.min_capacity <= settings.max_capacity
+      and settings.visit_threshold >= 0
+      and settings.allowance >= 2 * settings.min_capacity * settings.threads)
+  claim if succeeds {
+    result.settings == settings and result.shares.size == settings.threads
+  }
+
   if settings.problem() is some(problem) { fail problem }
   Allowance {
     settings,
@@ -42,6 +69,10 @@ internal fn Allowance.new(settings: Settings) -> Allowance fails BadSettings {
 
 // Returns the capacity that the thread starts with.
 internal fn Allowance.open(edit self, thread: Int) -> Capacity fails CannotOpen {
+  // Nothing that other threads have done can keep one from opening.
+  claim succeeds == (0 <= thread < @shares.size and not old @shares[thread].is_open)
+  claim if succeeds { result == @shares[thread].capacity }
+
   edit share = @shares.get(thread) else fail :no_such_thread
   if share.is_open { fail :already_open }
   share.is_open = true
@@ -51,6 +82,17 @@ internal fn Allowance.open(edit self, thread: Int) -> Capacity fails CannotOpen 
 // Counts a visit to the depot, and returns the thread's capacity from now on.
 internal fn Allowance.visit(edit self, thread: Size) -> Capacity {
   require thread < @shares.size
+
+  spec earlier = old @shares[thread]
+  spec has_earned_more = earlier.visits_toward_growth + 1 > old @settings.visit_threshold
+  spec double_fits = 2 * earlier.capacity <= old @settings.max_capacity
+    and old @granted + 2 * earlier.capacity <= old @settings.allowance
+
+  claim result
+    == if has_earned_more and double_fits { 2 * earlier.capacity } else { earlier.capacity }
+  claim @shares[thread].capacity == result
+  claim @shares[thread].visits_since_checkpoint == earlier.visits_since_checkpoint + 1
+  claim only_changed(old @shares, @shares, thread)
 
   edit share = @shares[thread]
   share.visits_since_checkpoint += 1
@@ -69,6 +111,14 @@ internal fn Allowance.visit(edit self, thread: Size) -> Capacity {
 // Starts a new period for the thread, and returns its capacity from now on.
 internal fn Allowance.checkpoint(edit self, thread: Size) -> Capacity {
   require thread < @shares.size
+
+  spec earlier = old @shares[thread]
+  spec gives_back = 4 * earlier.visits_since_checkpoint <= old @settings.visit_threshold
+    and earlier.capacity >= 2 * old @settings.min_capacity
+
+  claim result == if gives_back { earlier.capacity / 2 } else { earlier.capacity }
+  claim @shares[thread].capacity == result and @shares[thread].visits_since_checkpoint == 0
+  claim only_changed(old @shares, @shares, thread)
 
   edit share = @shares[thread]
 
@@ -90,6 +140,14 @@ internal fn Allowance.checkpoint(edit self, thread: Size) -> Capacity {
 internal fn Allowance.close(edit self, thread: Size) {
   require thread < @shares.size
 
+  claim @shares[thread] == Share { capacity: @settings.min_capacity }
+  claim only_changed(old @shares, @shares, thread)
+
   @granted -= 2 * (@shares[thread].capacity - @settings.min_capacity)
   @shares[thread] = Share { capacity: @settings.min_capacity }
+}
+
+spec fn only_changed(before: [Share], after: [Share], thread: Int) -> Bool {
+  after.size == before.size
+    and every other, share in after { other == thread or share == before[other] }
 }
