@@ -8,6 +8,7 @@ pub port type Depot<n> {
   usage: List<Usage>,
   blocks_made: Int = 0,
 }
+  claim @usage.size == @allowance.shares.size
 
 // What's kept about a thread only for the statistics.
 type Usage { visits: Int = 0, idle_blocks: Int = 0 }
@@ -45,16 +46,28 @@ pub fn trim<n>(depot: port Depot<n>, keep: Size) -> ignorable Int {
 }
 
 internal fn Depot.remove_surplus<n>(edit self, keep: Size) -> List<Block<n>> {
+  claim @stock.count() == min(keep, old @stock.count())
+  claim @stock.count() + result.size == old @stock.count()
+
   @stock.remove(max(@stock.size() - keep, 0))
 }
 
 internal fn Depot.open<n>(edit self, thread: Int) -> Pair<n> fails CannotOpen {
+  claim succeeds
+    == (0 <= thread < @allowance.shares.size and not old @allowance.shares[thread].is_open)
+  claim if succeeds { result.is_empty() and @has_granted(thread, result) }
+
   Pair.new(@allowance.open(thread))
 }
 
 // A visit by a thread whose magazines are both empty. If the stock is short, the thread makes the
 // rest of the blocks itself, after it has let go of the lock.
 internal fn Depot.trade_empty<n>(edit self, thread: Size, edit pair: Pair<n>) {
+  claim @free_blocks(pair) == (old self).free_blocks(old pair) and @has_granted(thread, pair)
+
+  // New blocks are made only when the depot has run out.
+  claim @blocks_made == old @blocks_made or @stock.count() == 0
+
   @check_owner(thread, pair)
   pair.trade_empty(edit @stock, @allowance.visit(thread))
   @blocks_made += pair.capacity - pair.size()
@@ -64,6 +77,9 @@ internal fn Depot.trade_empty<n>(edit self, thread: Size, edit pair: Pair<n>) {
 
 // A visit by a thread whose magazines are both full.
 internal fn Depot.trade_full<n>(edit self, thread: Size, edit pair: Pair<n>) {
+  claim @free_blocks(pair) == (old self).free_blocks(old pair) and @has_granted(thread, pair)
+  claim not pair.is_full()
+
   @check_owner(thread, pair)
   pair.trade_full(edit @stock, @allowance.visit(thread))
   @usage[thread].visits += 1
@@ -73,6 +89,12 @@ internal fn Depot.trade_full<n>(edit self, thread: Size, edit pair: Pair<n>) {
 // A quiet thread's capacity and the blocks that filled it come back in one step, so another thread
 // can't be granted that capacity while it's still in use.
 internal fn Depot.checkpoint<n>(edit self, thread: Size, edit pair: Pair<n>) {
+  claim @free_blocks(pair) == (old self).free_blocks(old pair) and @has_granted(thread, pair)
+
+  // It takes away neither the last block nor the last of the room.
+  claim if not (old pair).is_empty() { not pair.is_empty() }
+  claim if not (old pair).is_full() { not pair.is_full() }
+
   @check_owner(thread, pair)
   capacity = @allowance.checkpoint(thread)
   if capacity < pair.capacity { pair.shrink(edit @stock, capacity) }
@@ -80,6 +102,8 @@ internal fn Depot.checkpoint<n>(edit self, thread: Size, edit pair: Pair<n>) {
 }
 
 internal fn Depot.close<n>(edit self, thread: Size, edit pair: Pair<n>) {
+  claim @free_blocks(pair) == (old self).free_blocks(old pair) and pair.is_empty()
+
   @check_owner(thread, pair)
   pair.unload(edit @stock)
   @allowance.close(thread)
@@ -95,4 +119,13 @@ fn Depot.check_owner<n>(self, thread: Size, pair: Pair<n>) {
   if not is_ours {
     panic("a cache was used with a depot other than the one that opened it")
   }
+}
+
+spec fn Depot.free_blocks<n>(self, pair: Pair<n>) -> Int { @stock.count() + pair.size() }
+
+// The magazines have the capacity that's on the books, and hold no more than that.
+spec fn Depot.has_granted<n>(self, thread: Int, pair: Pair<n>) -> Bool {
+  0 <= thread < @allowance.shares.size
+    and pair.capacity == @allowance.shares[thread].capacity
+    and pair.size() <= 2 * pair.capacity
 }

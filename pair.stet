@@ -12,6 +12,8 @@ internal type Pair<n> {
   loaded: Magazine<n> = [],
   previous: Magazine<n> = [],
 }
+  claim @loaded.size <= @capacity
+  claim @previous.size == 0 or @previous.size == @capacity
 
 internal fn Pair.new<n>(capacity: Capacity) -> Pair<n> { Pair { capacity } }
 
@@ -37,7 +39,11 @@ internal fn Pair.push<n>(edit self, take block: Block<n>) {
 }
 
 // Loads the other magazine.
-internal fn Pair.swap<n>(edit self) { swap(edit @loaded, edit @previous) }
+internal fn Pair.swap<n>(edit self) {
+  require @loaded.is_empty() or not @can_push()
+
+  swap(edit @loaded, edit @previous)
+}
 
 // Trades an empty magazine for a full one of the new capacity, or for as many blocks as the stock
 // has.
@@ -61,6 +67,8 @@ internal fn Pair.trade_full<n>(edit self, edit stock: Stock<n>, capacity: Capaci
 // That leaves both a block and room for one, so a thread that's alternating needs no visit after
 // it.
 internal fn Pair.shrink<n>(edit self, edit stock: Stock<n>, capacity: Capacity) {
+  claim @size() == min(old @size(), capacity)
+
   var blocks = @previous.take()
   blocks.append(@loaded.take())
   @loaded = blocks.split_off(max(blocks.size - capacity, 0))

@@ -3,6 +3,9 @@ import ./block { Block, Magazine }
 
 // The magazines of one capacity. Empty ones are kept so that a trade needn't use the heap.
 type Shelf<n> { capacity: Int, full: List<Magazine<n>> = [], empty: List<Magazine<n>> = [] }
+  claim @capacity >= 0
+  claim every magazine in @full { magazine.size == @capacity }
+  claim every magazine in @empty { magazine.is_empty() }
 
 // `loose` has the blocks that didn't come in a full magazine, or were left when one was broken up.
 internal type Stock<n> { shelves: List<Shelf<n>> = [], loose: List<Block<n>> = [] }
@@ -11,11 +14,15 @@ internal fn Stock.new<n>() -> Stock<n> { Stock {} }
 
 // The number of blocks in stock.
 internal fn Stock.size<n>(self) -> Int {
+  claim result == @count()
+
   @loose.size + @shelves.sum(shelf => shelf.full.size * shelf.capacity)
 }
 
 // Takes a full magazine, and returns an empty one.
 internal fn Stock.trade_full<n>(edit self, take full: Magazine<n>) -> Magazine<n> {
+  claim result.is_empty() and @count() == old @count() + old full.size
+
   capacity = full.size
   if edit @shelves.first_where(shelf => shelf.capacity == capacity) is some(shelf) {
     shelf.full.push(full)
@@ -30,6 +37,8 @@ internal fn Stock.trade_full<n>(edit self, take full: Magazine<n>) -> Magazine<n
 internal fn Stock.trade_empty<n>(edit self, take empty: Magazine<n>, capacity: Int) -> Magazine<n> {
   require empty.is_empty(), capacity >= 0
 
+  claim result.size == min(capacity, old @count()) and @count() == old @count() - result.size
+
   if edit @shelves.first_where(shelf => shelf.capacity == capacity) is some(shelf)
       and shelf.full.pop() is some(full) {
     shelf.empty.push(empty)
@@ -39,16 +48,42 @@ internal fn Stock.trade_empty<n>(edit self, take empty: Magazine<n>, capacity: I
   @remove(capacity)
 }
 
-internal fn Stock.add<n>(edit self, take blocks: List<Block<n>>) { @loose.append(blocks) }
+internal fn Stock.add<n>(edit self, take blocks: List<Block<n>>) {
+  claim @count() == old @count() + old blocks.size
+
+  @loose.append(blocks)
+}
 
 // Returns `count` blocks, or all that are left. It breaks up magazines of any capacity, so that a
 // block isn't stranded when the threads that traded in its size have moved on to another.
 internal fn Stock.remove<n>(edit self, count: Int) -> List<Block<n>> {
   require count >= 0
 
-  for edit shelf in @shelves {
-    while @loose.size < count and shelf.full.pop() is some(full) { @loose.append(full) }
+  claim result.size == min(count, old @count()) and @count() == old @count() - result.size
+
+  for at in 0..@shelves.size {
+    invariant @count() == old @count() and @shelves.size == old @shelves.size
+    invariant @loose.size >= count or every earlier in 0..at { @shelves[earlier].full.is_empty() }
+
+    @shelves[at].break_up(edit @loose, count)
   }
 
   @loose.split_off(max(@loose.size - count, 0))
 }
+
+// Pours full magazines into `loose` until that has `count` blocks, or the shelf has no more.
+fn Shelf.break_up<n>(edit self, edit loose: List<Block<n>>, count: Int) {
+  claim @count() + loose.size == old @count() + old loose.size
+  claim loose.size >= old loose.size and (loose.size >= count or @full.is_empty())
+
+  while loose.size < count and @full.pop() is some(full) {
+    invariant @count() + loose.size == old @count() + old loose.size
+
+    loose.append(full)
+  }
+}
+
+spec fn Shelf.count<n>(self) -> Int { @full.sum(magazine => magazine.size) }
+
+// Counts the blocks in each magazine, and doesn't go by the shelves' labels.
+internal spec fn Stock.count<n>(self) -> Int { @loose.size + @shelves.sum(shelf => shelf.count()) }
