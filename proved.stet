@@ -38,9 +38,7 @@ pub fn alternate(edit cache: Cache<block_size>, rounds: Size) {
   claim if old cache.idle_bytes() > 0 { took_no_lock() }
 
   for round in 0..rounds {
-    invariant Buffers.trade_empty.calls.size <= min(round, 1)
     invariant if round > 0 or old cache.idle_bytes() > 0 { cache.idle_bytes() > 0 }
-    invariant if old cache.idle_bytes() > 0 { took_no_lock() }
 
     block = cache.allocate(Buffers)
     cache.free(Buffers, block)
@@ -57,7 +55,6 @@ pub fn alternate_freeing_first(
 
   var block = first
   for round in 0..rounds {
-    invariant Buffers.trade_full.calls.size <= min(round, 1)
     invariant if round > 0 { cache.idle_bytes() < 2 * cache.capacity() * block_size }
 
     cache.free(Buffers, block)

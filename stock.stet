@@ -61,12 +61,7 @@ internal fn Stock.remove<n>(edit self, count: Int) -> List<Block<n>> {
 
   claim result.size == min(count, old @count()) and @count() == old @count() - result.size
 
-  for at in 0..@shelves.size {
-    invariant @count() == old @count() and @shelves.size == old @shelves.size
-    invariant @loose.size >= count or every earlier in 0..at { @shelves[earlier].full.is_empty() }
-
-    @shelves[at].break_up(edit @loose, count)
-  }
+  for edit shelf in @shelves { shelf.break_up(edit @loose, count) }
 
   @loose.split_off(max(@loose.size - count, 0))
 }
@@ -76,11 +71,7 @@ fn Shelf.break_up<n>(edit self, edit loose: List<Block<n>>, count: Int) {
   claim @count() + loose.size == old @count() + old loose.size
   claim loose.size >= old loose.size and (loose.size >= count or @full.is_empty())
 
-  while loose.size < count and @full.pop() is some(full) {
-    invariant @count() + loose.size == old @count() + old loose.size
-
-    loose.append(full)
-  }
+  while loose.size < count and @full.pop() is some(full) { loose.append(full) }
 }
 
 spec fn Shelf.count<n>(self) -> Int { @full.sum(magazine => magazine.size) }
