@@ -13,3 +13,13 @@
 5. Only a thread above the visit threshold gets larger magazines.
 6. A quiet thread gives capacity back at its checkpoint, and busy threads can never leave another with none.
 7. The statistics tell the truth about each thread's depot visits and idle bytes.
+
+## Other rules
+- A visit is an allocation or a free that takes the lock. Opening, closing, checkpoints, statistics and trimming take it too, but aren't visits.
+- Magazines double during the visit that passes the threshold, and don't wait for a checkpoint. The count toward the next doubling then starts again.
+- A thread that's refused for lack of allowance keeps its count until its checkpoint, so it grows at its next visit if there's room by then.
+- Quiet means few visits, and not few allocations. A busy thread whose magazines absorb all of its work is halved too, and earns them back if it needs them.
+- A thread that shrinks keeps at most one of its new magazines' worth of blocks.
+- Each thread's smallest share counts as granted even while its cache is closed. A reopened cache starts at that size, and its total of visits carries on.
+- A new block is all zeros. One that's dropped instead of freed goes back to the system's heap, and the depot doesn't hear of it.
+- A block can be freed to another depot of the same block size, and then belongs to that one.
