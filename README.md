@@ -57,8 +57,8 @@ These are nanoseconds for an allocation and its free on each thread, from bench/
 
 | | 1 thread, bursts of 1 | 1 thread, 1,000 | 4 threads, 1 | 4 threads, 1,000 | 4 threads, 100,000 |
 |-|-:|-:|-:|-:|-:|
-| Adaptive magazines | 1.6 | 1.3 | 1.6 | 1.4 | 7 |
-| Magazines fixed at 8 | 1.6 | 5 | 2.5 | 180 | 210 |
+| Adaptive magazines | 1.9 | 1.4 | 2.1 | 1.5 | 8 |
+| Magazines fixed at 8 | 2.0 | 5 | 2.8 | 80 | 110 |
 | One locked free list | 10 | 10 | 230 | 310 | 340 |
 | The system's heap, zeroing each block | 6 | 13 | 7 | 94 | 80 |
 

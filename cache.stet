@@ -62,10 +62,9 @@ pub fn with_cache<n, R: Owned, E>(
   outcome
 }
 
-// This and make_room stay out of line, swap included. Inlined, the swap makes every usual call move
-// both magazines through registers, which takes three times as long.
+// The swap belongs here and in make_room. In Pair.pop and Pair.push, it made every usual call move
+// both magazines through registers, which took over twice as long.
 fn Cache.refill<n>(edit self, depot: port Depot<n>) {
-  hint.no_inline()
   if @pair.is_empty() {
     depot.trade_empty(@thread, edit @pair)
     @pair.reserve()
@@ -76,7 +75,6 @@ fn Cache.refill<n>(edit self, depot: port Depot<n>) {
 }
 
 fn Cache.make_room<n>(edit self, depot: port Depot<n>) {
-  hint.no_inline()
   if @pair.is_full() {
     depot.trade_full(@thread, edit @pair)
     @pair.reserve()

@@ -5,7 +5,6 @@ pub module
 
 part depot, cache
 
-import hint
 import ./allowance { Allowance }
 import ./block
 import ./pair { Pair }
