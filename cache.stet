@@ -14,15 +14,13 @@ pub fn Cache.open<n>(depot: port Depot<n>, thread: Int) -> Cache<n> fails Cannot
 
 // Returns a block. It visits the depot only if both magazines are empty.
 pub inline fn Cache.allocate<n>(edit self, depot: port Depot<n>) -> Block<n> {
-  if not @pair.can_pop() { @refill(depot) }
-  @pair.pop()
+  @pair.pop() else @refill_and_pop(depot)
 }
 
 // Takes back a block, which any thread may have allocated. It visits the depot only if both
 // magazines are full.
 pub inline fn Cache.free<n>(edit self, depot: port Depot<n>, take block: Block<n>) {
-  if not @pair.can_push() { @make_room(depot) }
-  @pair.push(block)
+  if @pair.can_push() { @pair.push(block) } else { @make_room_and_push(depot, block) }
 }
 
 // Ends this thread's period for counting visits, and halves its magazines if it was quiet. Call it
@@ -62,9 +60,9 @@ pub fn with_cache<n, R: Owned, E>(
   outcome
 }
 
-// The swap belongs here and in make_room. In Pair.pop and Pair.push, it made every usual call move
-// both magazines through registers, which took over twice as long.
-fn Cache.refill<n>(edit self, depot: port Depot<n>) {
+// These two are `simd` only because that keeps them from being inlined. In a caller's loop they'd
+// take the registers that the usual calls need.
+simd fn Cache.refill_and_pop<n>(edit self, depot: port Depot<n>) -> Block<n> {
   if @pair.is_empty() {
     depot.trade_empty(@thread, edit @pair)
     @pair.reserve()
@@ -72,9 +70,11 @@ fn Cache.refill<n>(edit self, depot: port Depot<n>) {
   } else {
     @pair.swap()
   }
+
+  @pair.pop() else panic("the loaded magazine has a block")
 }
 
-fn Cache.make_room<n>(edit self, depot: port Depot<n>) {
+simd fn Cache.make_room_and_push<n>(edit self, depot: port Depot<n>, take block: Block<n>) {
   if @pair.is_full() {
     depot.trade_full(@thread, edit @pair)
     @pair.reserve()
@@ -82,4 +82,5 @@ fn Cache.make_room<n>(edit self, depot: port Depot<n>) {
 
   // If the magazines have just grown, the loaded one has room again.
   if not @pair.can_push() { @pair.swap() }
+  @pair.push(block)
 }

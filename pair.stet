@@ -1,4 +1,4 @@
-// A thread's two magazines. Blocks come from and go to `loaded`. `previous` is always full or
+// A thread's two magazines. Blocks come from and go to the loaded one. `previous` is always full or
 // empty, so a thread that hovers at the edge of a magazine swaps the two and doesn't need the
 // depot.
 import ./block { Block, Magazine }
@@ -7,42 +7,55 @@ import ./stock { Stock }
 // The number of blocks that one magazine can hold.
 internal type Capacity = Int where it >= 1
 
+// The loaded magazine's last place is `top`, and `loaded` has the others. A free goes to `top`, so
+// it and the next allocation needn't touch a list or a count.
 internal type Pair<n> {
   internal readonly capacity: Capacity,
+  top: Block<n>? = none,
   loaded: Magazine<n> = [],
   previous: Magazine<n> = [],
 }
-  claim @loaded.size <= @capacity
-  claim @previous.size == 0 or @previous.size == @capacity
+  tested claim @loaded.size < @capacity
+  tested claim @previous.size == 0 or @previous.size == @capacity
 
 internal fn Pair.new<n>(capacity: Capacity) -> Pair<n> { Pair { capacity } }
 
 // The number of blocks in the two magazines.
-internal fn Pair.size<n>(self) -> Int { @loaded.size + @previous.size }
+internal fn Pair.size<n>(self) -> Int { Int(@top is not none) + @loaded.size + @previous.size }
 
-internal fn Pair.is_empty<n>(self) -> Bool { @loaded.is_empty() and @previous.is_empty() }
+internal fn Pair.is_empty<n>(self) -> Bool { not @can_pop() and @previous.is_empty() }
 
 internal fn Pair.is_full<n>(self) -> Bool { not @can_push() and not @previous.is_empty() }
 
-internal fn Pair.can_pop<n>(self) -> Bool { not @loaded.is_empty() }
+internal fn Pair.can_pop<n>(self) -> Bool { @top is not none or not @loaded.is_empty() }
 
-internal fn Pair.can_push<n>(self) -> Bool { @loaded.size < @capacity }
+internal fn Pair.can_push<n>(self) -> Bool { @top is none or @loaded.size + 1 < @capacity }
 
-internal fn Pair.pop<n>(edit self) -> Block<n> {
-  @loaded.pop() else panic("the loaded magazine has a block")
+// Returns the loaded magazine's newest block.
+internal inline fn Pair.pop<n>(edit self) -> Block<n>? {
+  if @top is not none { return @top.take() }
+  @loaded.pop()
 }
 
-internal fn Pair.push<n>(edit self, take block: Block<n>) {
+internal inline fn Pair.push<n>(edit self, take block: Block<n>) {
   require @can_push()
 
-  @loaded.push(block)
+  if replace(edit @top, block) is some(below) { @loaded.push(below) }
 }
 
 // Loads the other magazine.
 internal fn Pair.swap<n>(edit self) {
-  require @loaded.is_empty() or not @can_push()
+  require not @can_pop() or not @can_push()
 
+  if @top.take() is some(block) { @loaded.push(block) }
   swap(edit @loaded, edit @previous)
+  @top = @loaded.pop()
+}
+
+fn Pair.take_loaded<n>(edit self) -> Magazine<n> {
+  var magazine = @loaded.take()
+  if @top.take() is some(block) { magazine.push(block) }
+  magazine
 }
 
 // Trades an empty magazine for a full one of the new capacity, or for as many blocks as the stock
@@ -52,6 +65,7 @@ internal fn Pair.trade_empty<n>(edit self, edit stock: Stock<n>, capacity: Capac
 
   @capacity = capacity
   @loaded = stock.trade_empty(@loaded.take(), @capacity)
+  @top = @loaded.pop()
 }
 
 // Trades a full magazine for an empty one. It gives up `previous`, whose blocks were freed longer
@@ -67,11 +81,12 @@ internal fn Pair.trade_full<n>(edit self, edit stock: Stock<n>, capacity: Capaci
 // That leaves both a block and room for one, so a thread that's alternating needs no visit after
 // it.
 internal fn Pair.shrink<n>(edit self, edit stock: Stock<n>, capacity: Capacity) {
-  claim @size() == min(old @size(), capacity)
+  tested claim @size() == min(old @size(), capacity)
 
   var blocks = @previous.take()
-  blocks.append(@loaded.take())
+  blocks.append(@take_loaded())
   @loaded = blocks.split_off(max(blocks.size - capacity, 0))
+  @top = @loaded.pop()
   @capacity = capacity
   stock.add(blocks)
 }
@@ -84,11 +99,11 @@ internal fn Pair.reserve<n>(edit self) {
 
 // Fills the loaded magazine with new blocks.
 internal fn Pair.top_up<n>(edit self) {
-  while @loaded.size < @capacity { @loaded.push(Block.new()) }
+  while @can_push() { @push(Block.new()) }
 }
 
 // Gives every block to the stock.
 internal fn Pair.unload<n>(edit self, edit stock: Stock<n>) {
   stock.add(@previous.take())
-  stock.add(@loaded.take())
+  stock.add(@take_loaded())
 }

@@ -6,7 +6,7 @@ fn Pair.put<n>(edit self, take block: Block<n>) {
 
 fn Pair.get<n>(edit self) -> Block<n> {
   if not @can_pop() { @swap() }
-  @pop()
+  @pop() else panic("the pair has a block")
 }
 
 test "a pair holds two magazines' worth, and hands blocks back newest first" {
@@ -54,4 +54,32 @@ test "shrinking keeps the newest blocks, and leaves room for more" {
   pair.shrink(edit stock, 2)
   expect pair.size() == min(count, 2) and stock.size() == count - pair.size()
   expect not pair.is_full() and pair.get().bytes()[0] == count - 1
+}
+
+type Small = Int where 1 <= it <= 4
+type Step = put(Small) | get(Small) | shrink(Small)
+
+test "a pair acts as one plain stack" (capacity: Small, steps: List<Step>) {
+  var stock = Stock<8>.new(), pair = Pair<8>.new(capacity), plain = List<u64>(), serial = u64(0)
+  for step in steps {
+    match step {
+      :put(count) => for _ in 0..min(count, 2 * pair.capacity - plain.size) {
+        serial += 1
+        var block = Block<8>.new()
+        block.bytes().store_le64(0, serial)
+        pair.put(block)
+        plain.push(serial)
+      }
+      :get(count) => for _ in 0..min(count, plain.size) {
+        expect pair.get().bytes().load_le64(0) == plain.pop()
+      }
+      :shrink(smaller) => {
+        pair.shrink(edit stock, smaller)
+        plain = copy plain.last_items(smaller)
+      }
+    }
+
+    expect pair.size() == plain.size and pair.is_empty() == plain.is_empty()
+    expect pair.is_full() == (plain.size == 2 * pair.capacity)
+  }
 }
