@@ -9,5 +9,9 @@ internal fn Block.new<n>() -> Block<n> { Block { memory: Box.of([u8(0); n]) } }
 // The block's memory, to read or to write. A reused block holds whatever its last owner left in it.
 pub fn Block.bytes<n>(self) -> edit [u8; n] { @memory.value }
 
+// Starts loading the block's first bytes, where a caller usually writes first, into this core's
+// cache.
+internal inline fn Block.prefetch<n>(self) { @memory.value.prefetch(0) }
+
 // A stack of free blocks. Moving one moves a pointer, however many blocks it has.
 internal type Magazine<n> = List<Block<n>>

@@ -71,6 +71,7 @@ simd fn Cache.refill_and_pop<n>(edit self, depot: port Depot<n>) -> Block<n> {
     @pair.swap()
   }
 
+  @pair.prefetch_next()
   @pair.pop() else panic("the loaded magazine has a block")
 }
 

@@ -165,3 +165,16 @@ test "trimming releases only the depot's surplus" with Buffers = new_depot() {
     expect Buffers.stats().blocks_made == 40
   })
 }
+
+locked port Tokens = Depot<0>
+
+test "blocks with no bytes to prefetch are allocated like any others" {
+  with Tokens = Depot<0>.new(Settings { threads: 1, allowance: 200, min_capacity: 100 }) {
+    with_cache(Tokens, 0, (edit cache) => {
+      live = List.filled_by(250, _ => cache.allocate(Tokens))
+      for token in take live { cache.free(Tokens, token) }
+    })
+
+    expect Tokens.stats().blocks_made == 300 and trim(Tokens, keep: 0) == 300
+  }
+}

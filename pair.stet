@@ -7,6 +7,10 @@ import ./stock { Stock }
 // The number of blocks that one magazine can hold.
 internal type Capacity = Int where it >= 1
 
+// A block from the depot is seldom in this core's cache, so it's prefetched this many allocations
+// before its turn.
+const prefetch_distance = 32
+
 // The loaded magazine's last place is `top`, and `loaded` has the others. A free goes to `top`, so
 // it and the next allocation needn't touch a list or a count.
 internal type Pair<n> {
@@ -34,7 +38,13 @@ internal fn Pair.can_push<n>(self) -> Bool { @top is none or @loaded.size + 1 < 
 // Returns the loaded magazine's newest block.
 internal inline fn Pair.pop<n>(edit self) -> Block<n>? {
   if @top is not none { return @top.take() }
+  if @loaded.size > prefetch_distance { @loaded[@loaded.size - 1 - prefetch_distance].prefetch() }
   @loaded.pop()
+}
+
+// Prefetches the blocks of a newly loaded magazine that come too soon for `pop` to do it.
+internal fn Pair.prefetch_next<n>(self) {
+  for block in reverse @loaded.last_items(prefetch_distance) { block.prefetch() }
 }
 
 internal inline fn Pair.push<n>(edit self, take block: Block<n>) {
