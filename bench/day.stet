@@ -1,4 +1,6 @@
-// Times a payment switch's day, as TICKET.md gives it. Its argument is how many days to run.
+// Times a payment switch's day, with lulls, busy spells and surges: `day [DAYS] [waves]`.
+// Usually each arrival pushes out the oldest message. With `waves`, all leave once enough have
+// come.
 import cores
 import magazines { Block, Cache, Depot, Settings, trim, with_cache }
 import random
@@ -106,9 +108,10 @@ fn Worker.empty_inbox(edit self, edit cache: Cache<block_size>) -> ignorable Boo
   is_finished
 }
 
-fn Worker.serve(edit self, edit cache: Cache<block_size>, day: [Spell]) {
+fn Worker.serve(edit self, edit cache: Cache<block_size>, day: [Spell], in_waves: Bool) {
   var received = u64(0), answered = u64(0)
   for spell in day {
+    staying = if in_waves { 0 } else { spell.in_flight - 1 }
     for _ in 0..spell.messages {
       var buffer = cache.allocate(Buffers)
       buffer.bytes().store_le64(0, received)
@@ -116,13 +119,15 @@ fn Worker.serve(edit self, edit cache: Cache<block_size>, day: [Spell]) {
       @in_flight.push_back(buffer)
       received += 1
 
-      while @in_flight.size >= spell.in_flight and @in_flight.pop_front() is some(oldest) {
-        answered += 1
-        if spell.hands_off and answered % 4 == 0 {
-          @outgoing.push(oldest)
-          if @outgoing.size == batch_size { @send_batch() }
-        } else {
-          @read_and_free(edit cache, oldest)
+      if @in_flight.size >= spell.in_flight {
+        while @in_flight.size > staying and @in_flight.pop_front() is some(oldest) {
+          answered += 1
+          if spell.hands_off and answered % 4 == 0 {
+            @outgoing.push(oldest)
+            if @outgoing.size == batch_size { @send_batch() }
+          } else {
+            @read_and_free(edit cache, oldest)
+          }
         }
       }
 
@@ -144,11 +149,11 @@ fn Worker.end_day(edit self, edit cache: Cache<block_size>) {
   while not @empty_inbox(edit cache) and tasks.sleep(50us) is :woke {}
 }
 
-fn run_day(number: Int) {
+fn run_day(number: Int, in_waves: Bool) {
   with Inboxes = List.filled_by(threads, _ => Inbox {}) {
     cores.each(threads, thread => with_cache(Buffers, thread, (edit cache) => {
       var rng = random.new(u64(number * threads + thread)), worker = Worker { thread }
-      worker.serve(edit cache, plan_day(edit rng))
+      worker.serve(edit cache, plan_day(edit rng), in_waves)
       worker.end_day(edit cache)
       Checksum.add(worker.checksum)
     }))
@@ -159,9 +164,10 @@ fn run_day(number: Int) {
 
 fn main() {
   days = Env.args().first()?.to_int() else 20
+  in_waves = Env.args().any(arg => arg == "waves")
   with Buffers = Depot<block_size>.new(Settings { threads, allowance }), Checksum = Sum {} {
     start = Clock.monotonic()
-    for day in 0..days { run_day(day) }
+    for day in 0..days { run_day(day, in_waves) }
     elapsed = Clock.monotonic() - start
 
     // The output is the same in every run. What depends on timing goes to the log.

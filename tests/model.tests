@@ -220,3 +220,20 @@ test "it agrees with the model through a long day" (seed: u8) {
 
   follow(Settings { threads, allowance: 60, min_capacity: 2, visit_threshold: 4 }, steps)
 }
+
+// The magazines here grow large enough for blocks to be prefetched.
+test "it agrees with the model through a switch's lulls and surges, at the default settings" {
+  var steps = List<Step>()
+  for spell, batches in [1, 10, 100, 25, 1, 1, 50, 5, 1] {
+    thread = spell % threads
+    steps.grow_by(batches, :allocate(thread, 40))
+    for _ in 0..batches {
+      steps.extend([:free(thread, 30), :free((thread + 1) % threads, 10)])
+    }
+
+    for other in 0..threads { steps.push(:checkpoint(other)) }
+  }
+
+  steps.push(:trim(8))
+  follow(Settings { threads, allowance: 4096 }, steps)
+}
