@@ -42,14 +42,14 @@ pub fn Depot.stats<n>(self) -> Stats {
 // how many went. Without this, the depot keeps all that its largest surge needed.
 pub fn trim<n>(depot: port Depot<n>, keep: Size) -> ignorable Int {
   // They're dropped here, where that doesn't hold up other threads.
-  depot.remove_surplus(keep).size
+  depot.remove_surplus(keep).sum(magazine => magazine.size)
 }
 
-internal fn Depot.remove_surplus<n>(edit self, keep: Size) -> List<Block<n>> {
+internal fn Depot.remove_surplus<n>(edit self, keep: Size) -> List<Magazine<n>> {
   claim @stock.count() == min(keep, old @stock.count())
-  claim @stock.count() + result.size == old @stock.count()
+  claim @stock.count() + blocks_in(result) == old @stock.count()
 
-  @stock.remove(max(@stock.size() - keep, 0))
+  @stock.remove_magazines(max(@stock.size() - keep, 0))
 }
 
 internal fn Depot.open<n>(edit self, thread: Int) -> Pair<n> fails CannotOpen {

@@ -6,11 +6,11 @@ pub module
 part depot, cache
 
 import ./allowance { Allowance }
-import ./block
+import ./block { Magazine }
 import ./pair { Pair }
 import ./settings
 import ./statistics
-import ./stock { Stock }
+import ./stock { Stock, blocks_in }
 
 pub type Block<n> = block.Block<n>
 pub type Settings = settings.Settings

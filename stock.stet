@@ -1,6 +1,10 @@
 // The depot's free blocks, kept in whole magazines wherever that's possible.
 import ./block { Block, Magazine }
 
+// A shelf needs only a few for steady trading. A surge hands in thousands, which would then sit
+// idle.
+const max_empty_magazines = 16
+
 // The magazines of one capacity. Empty ones are kept so that a trade needn't use the heap.
 type Shelf<n> { capacity: Int, full: List<Magazine<n>> = [], empty: List<Magazine<n>> = [] }
   claim @capacity >= 0
@@ -41,7 +45,7 @@ internal fn Stock.trade_empty<n>(edit self, take empty: Magazine<n>, capacity: I
 
   if edit @shelves.first_where(shelf => shelf.capacity == capacity) is some(shelf)
       and shelf.full.pop() is some(full) {
-    shelf.empty.push(empty)
+    if shelf.empty.size < max_empty_magazines { shelf.empty.push(empty) }
     return full
   }
 
@@ -66,6 +70,38 @@ internal fn Stock.remove<n>(edit self, count: Int) -> List<Block<n>> {
   @loose.split_off(max(@loose.size - count, 0))
 }
 
+// Like `remove`, but for a large `count`. It leaves the blocks in their magazines, and so copies
+// few of them.
+internal fn Stock.remove_magazines<n>(edit self, count: Int) -> List<Magazine<n>> {
+  require count >= 0
+
+  tested claim blocks_in(result) == min(count, old @count())
+  tested claim @count() == old @count() - blocks_in(result)
+
+  var removed = List<Magazine<n>>(), wanted = count
+  for edit shelf in @shelves { wanted -= shelf.move_whole(edit removed, wanted) }
+
+  removed.push(@remove(wanted))
+  removed
+}
+
+// Moves full magazines to `removed`, with at most `most` blocks in all, and returns how many
+// blocks.
+fn Shelf.move_whole<n>(edit self, edit removed: List<Magazine<n>>, most: Int) -> Int {
+  require most >= 0
+
+  tested claim 0 <= result <= most and @count() == old @count() - result
+  tested claim blocks_in(removed) == blocks_in(old removed) + result
+
+  var moved = 0
+  while @capacity <= most - moved and @full.pop() is some(full) {
+    moved += full.size
+    removed.push(full)
+  }
+
+  moved
+}
+
 // Pours full magazines into `loose` until that has `count` blocks, or the shelf has no more.
 fn Shelf.break_up<n>(edit self, edit loose: List<Block<n>>, count: Int) {
   claim @count() + loose.size == old @count() + old loose.size
@@ -74,7 +110,11 @@ fn Shelf.break_up<n>(edit self, edit loose: List<Block<n>>, count: Int) {
   while loose.size < count and @full.pop() is some(full) { loose.append(full) }
 }
 
-spec fn Shelf.count<n>(self) -> Int { @full.sum(magazine => magazine.size) }
+internal spec fn blocks_in<n>(magazines: [Magazine<n>]) -> Int {
+  magazines.sum(magazine => magazine.size)
+}
+
+spec fn Shelf.count<n>(self) -> Int { blocks_in(@full) }
 
 // Counts the blocks in each magazine, and doesn't go by the shelves' labels.
 internal spec fn Stock.count<n>(self) -> Int { @loose.size + @shelves.sum(shelf => shelf.count()) }

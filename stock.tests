@@ -46,8 +46,22 @@ test "empty magazines don't pile up" {
   expect stock.shelves.map(shelf => shelf.empty.size) == [1]
 }
 
+test "a surge doesn't leave all its empty magazines behind" {
+  var stock = Stock<8>.new()
+  for _ in 0..100 { _ = stock.trade_full(numbered(0, 2)) }
+  for _ in 0..100 { _ = stock.trade_empty([], 2) }
+  expect stock.shelves.map(shelf => shelf.empty.size) == [max_empty_magazines]
+}
+
+test "a surplus leaves in whole magazines, apart from the remainder" {
+  var stock = Stock<8>.new()
+  for from in [0, 3, 6] { _ = stock.trade_full(numbered(from, from + 3)) }
+  expect stock.remove_magazines(7).map(numbers) == [[6, 7, 8], [3, 4, 5], [2]]
+  expect numbers(stock.remove(9)) == [0, 1]
+}
+
 type Count = Int where 1 <= it <= 4
-type Step = trade_full(Count) | trade_empty(Count) | add(Count) | remove(Count)
+type Step = trade_full(Count) | trade_empty(Count) | add(Count) | remove(Count) | trim(Count)
 
 test "each block that goes in comes out exactly once" (steps: List<Step>) {
   var stock = Stock<8>.new(), made = 0, out = List<Int>()
@@ -62,6 +76,11 @@ test "each block that goes in comes out exactly once" (steps: List<Step>) {
         blocks = if step is :remove(_) { stock.remove(count) } else { stock.trade_empty([], count) }
         expect blocks.size == min(count, made - out.size)
         out.append(numbers(blocks))
+      }
+      :trim(count) => {
+        removed = stock.remove_magazines(3 * count).flat_map(numbers)
+        expect removed.size == min(3 * count, made - out.size)
+        out.append(removed)
       }
     }
 
