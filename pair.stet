@@ -19,8 +19,8 @@ internal type Pair<n> {
   loaded: Magazine<n> = [],
   previous: Magazine<n> = [],
 }
-  tested claim @loaded.size < @capacity
-  tested claim @previous.size == 0 or @previous.size == @capacity
+  claim @loaded.size < @capacity
+  claim @previous.size == 0 or @previous.size == @capacity
 
 internal fn Pair.new<n>(capacity: Capacity) -> Pair<n> { Pair { capacity } }
 
@@ -91,7 +91,7 @@ internal fn Pair.trade_full<n>(edit self, edit stock: Stock<n>, capacity: Capaci
 // That leaves both a block and room for one, so a thread that's alternating needs no visit after
 // it.
 internal fn Pair.shrink<n>(edit self, edit stock: Stock<n>, capacity: Capacity) {
-  tested claim @size() == min(old @size(), capacity)
+  claim @size() == min(old @size(), capacity)
 
   var blocks = @previous.take()
   blocks.append(@take_loaded())

@@ -75,8 +75,8 @@ internal fn Stock.remove<n>(edit self, count: Int) -> List<Block<n>> {
 internal fn Stock.remove_magazines<n>(edit self, count: Int) -> List<Magazine<n>> {
   require count >= 0
 
-  tested claim blocks_in(result) == min(count, old @count())
-  tested claim @count() == old @count() - blocks_in(result)
+  claim blocks_in(result) == min(count, old @count())
+  claim @count() == old @count() - blocks_in(result)
 
   var removed = List<Magazine<n>>(), wanted = count
   for edit shelf in @shelves { wanted -= shelf.move_whole(edit removed, wanted) }
@@ -90,8 +90,8 @@ internal fn Stock.remove_magazines<n>(edit self, count: Int) -> List<Magazine<n>
 fn Shelf.move_whole<n>(edit self, edit removed: List<Magazine<n>>, most: Int) -> Int {
   require most >= 0
 
-  tested claim 0 <= result <= most and @count() == old @count() - result
-  tested claim blocks_in(removed) == blocks_in(old removed) + result
+  claim 0 <= result <= most and @count() == old @count() - result
+  claim blocks_in(removed) == blocks_in(old removed) + result
 
   var moved = 0
   while @capacity <= most - moved and @full.pop() is some(full) {
