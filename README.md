@@ -53,14 +53,18 @@ Hold a cache for the life of its thread, outside any server request or `tasks.is
 demo/main.stet shows magazines growing and shrinking through a day: `stet build demo/main.stet -o tmp/demo && tmp/demo`.
 
 ## Speed
+bench/day.stet is a payment switch's day: four threads handle 10 million messages each, with 1 to 100,000 in flight, and free some of each other's buffers. On four cores a day takes about 0.27 s and 160 MB. Most of the time goes to the caller's own loop and its cache misses, and most of the memory to the blocks that a surge has in flight. To run it: `stet build bench/day.stet -o tmp/day && tmp/day`.
+
 These are nanoseconds for an allocation and its free on each thread, from bench/main.stet on four cores. A thread allocates a burst of 512-byte blocks, and then frees them. The times with contention vary a good deal from run to run.
 
 | | 1 thread, bursts of 1 | 1 thread, 1,000 | 4 threads, 1 | 4 threads, 1,000 | 4 threads, 100,000 |
 |-|-:|-:|-:|-:|-:|
-| Adaptive magazines | 1.9 | 1.4 | 2.1 | 1.5 | 8 |
-| Magazines fixed at 8 | 2.0 | 5 | 2.8 | 80 | 110 |
-| One locked free list | 10 | 10 | 230 | 310 | 340 |
-| The system's heap, zeroing each block | 6 | 13 | 7 | 94 | 80 |
+| Adaptive magazines | 2.3 | 3.5 | 2.4 | 4.1 | 11 |
+| Magazines fixed at 8 | 2.3 | 10 | 2.7 | 150 | 260 |
+| One locked free list | 10 | 10 | 350 | 340 | 420 |
+| The system's heap, zeroing each block | 12 | 24 | 15 | 110 | 140 |
+
+A block's first bytes are prefetched shortly before it's allocated. That pays in the switch's day, but not in these bare bursts, where it costs adaptive magazines about 1 ns at 1,000 blocks, and 5 ns or more at 100,000.
 
 ## What's proved
 The proofs count blocks. They're checked for the block sizes that this project uses, and not for all sizes at once. Those about the lock are for 512 bytes.
@@ -74,5 +78,6 @@ The compiler refuses a double free, a use after a free, and a cache that isn't c
 
 ## What's only tested, or checked at run time
 - A test against a model checks the statistics, and that each visit and checkpoint is counted once. It also follows every block by a serial number, from when it's made.
+- That a thread's magazines hand blocks back newest first is tested against a plain stack.
 - Threads that act at the same time are tested in simulated orders, and by eight real threads in test/stress.stet.
 - Each visit checks that the depot has that thread open at that capacity, and panics if not, which ends the program. That catches a cache that's given the wrong depot, though not while the two happen to agree.
