@@ -24,8 +24,11 @@ internal type Allowance {
   claim @settings.min_capacity >= 1 and @settings.visit_threshold >= 0
   claim every share in @shares {
     @settings.min_capacity <= share.capacity <= @settings.max_capacity
-      and share.visits_toward_growth <= share.visits_since_checkpoint
+      and 0 <= share.visits_toward_growth <= share.visits_since_checkpoint
   }
+
+  // So halving leads all the way back to the smallest share.
+  claim every share in @shares { is_doubled_from(share.capacity, @settings.min_capacity) }
 
   // Whatever is called, only a thread above the visit threshold receives more.
   claim every method {
@@ -56,7 +59,9 @@ internal fn Allowance.new(settings: Settings) -> Allowance fails BadSettings {
       and settings.visit_threshold >= 0
       and settings.allowance >= 2 * settings.min_capacity * settings.threads)
   claim if succeeds {
-    result.settings == settings and result.shares.size == settings.threads
+    result.settings == settings
+      and result.shares.size == settings.threads
+      and every share in result.shares { share == Share { capacity: settings.min_capacity } }
   }
 
   if settings.problem() is some(problem) { fail problem }
@@ -71,7 +76,12 @@ internal fn Allowance.new(settings: Settings) -> Allowance fails BadSettings {
 internal fn Allowance.open(edit self, thread: Int) -> Capacity fails CannotOpen {
   // Nothing that other threads have done can keep one from opening.
   claim succeeds == (0 <= thread < @shares.size and not old @shares[thread].is_open)
-  claim if succeeds { result == @shares[thread].capacity }
+  claim if fails { @shares == old @shares }
+  claim if succeeds {
+    result == @shares[thread].capacity
+      and @shares[thread] == Share { ..old @shares[thread], is_open: true }
+      and only_changed(old @shares, @shares, thread)
+  }
 
   edit share = @shares.get(thread) else fail :no_such_thread
   if share.is_open { fail :already_open }
@@ -90,8 +100,12 @@ internal fn Allowance.visit(edit self, thread: Size) -> Capacity {
 
   claim result
     == if has_earned_more and double_fits { 2 * earlier.capacity } else { earlier.capacity }
-  claim @shares[thread].capacity == result
+  claim @shares[thread].capacity == result and @shares[thread].is_open == earlier.is_open
   claim @shares[thread].visits_since_checkpoint == earlier.visits_since_checkpoint + 1
+
+  // The count starts again when the magazines grow. A thread that's refused keeps it.
+  claim @shares[thread].visits_toward_growth
+    == if result > earlier.capacity { 0 } else { earlier.visits_toward_growth + 1 }
   claim only_changed(old @shares, @shares, thread)
 
   edit share = @shares[thread]
@@ -114,10 +128,10 @@ internal fn Allowance.checkpoint(edit self, thread: Size) -> Capacity {
 
   spec earlier = old @shares[thread]
   spec gives_back = 4 * earlier.visits_since_checkpoint <= old @settings.visit_threshold
-    and earlier.capacity >= 2 * old @settings.min_capacity
+    and earlier.capacity > old @settings.min_capacity
 
   claim result == if gives_back { earlier.capacity / 2 } else { earlier.capacity }
-  claim @shares[thread].capacity == result and @shares[thread].visits_since_checkpoint == 0
+  claim @shares[thread] == Share { capacity: result, is_open: earlier.is_open }
   claim only_changed(old @shares, @shares, thread)
 
   edit share = @shares[thread]
@@ -150,4 +164,15 @@ internal fn Allowance.close(edit self, thread: Size) {
 spec fn only_changed(before: [Share], after: [Share], thread: Int) -> Bool {
   after.size == before.size
     and every other, share in after { other == thread or share == before[other] }
+}
+
+// The capacity is `smallest`, doubled any number of times.
+spec fn is_doubled_from(capacity: Int, smallest: Int) -> Bool {
+  decreases capacity
+
+  capacity == smallest
+    or (capacity > 0
+      and capacity >= 2 * smallest
+      and capacity % 2 == 0
+      and is_doubled_from(capacity / 2, smallest))
 }
