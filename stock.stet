@@ -26,6 +26,7 @@ internal fn Stock.size<n>(self) -> Int {
 // Takes a full magazine, and returns an empty one.
 internal fn Stock.trade_full<n>(edit self, take full: Magazine<n>) -> Magazine<n> {
   claim result.is_empty() and @count() == old @count() + old full.size
+  claim every block: Block<n> { @copies(block) == old @copies(block) + full.count_of(block) }
 
   capacity = full.size
   if edit @shelves.first_where(shelf => shelf.capacity == capacity) is some(shelf) {
@@ -42,6 +43,9 @@ internal fn Stock.trade_empty<n>(edit self, take empty: Magazine<n>, capacity: I
   require empty.is_empty(), capacity >= 0
 
   claim result.size == min(capacity, old @count()) and @count() == old @count() - result.size
+  claim every block: Block<n> {
+    @copies(block) + result.count_of(block) == old @copies(block)
+  }
 
   if edit @shelves.first_where(shelf => shelf.capacity == capacity) is some(shelf)
       and shelf.full.pop() is some(full) {
@@ -54,6 +58,9 @@ internal fn Stock.trade_empty<n>(edit self, take empty: Magazine<n>, capacity: I
 
 internal fn Stock.add<n>(edit self, take blocks: List<Block<n>>) {
   claim @count() == old @count() + old blocks.size
+  claim every block: Block<n> {
+    @copies(block) == old @copies(block) + blocks.count_of(block)
+  }
 
   @loose.append(blocks)
 }
@@ -64,6 +71,9 @@ internal fn Stock.remove<n>(edit self, count: Int) -> List<Block<n>> {
   require count >= 0
 
   claim result.size == min(count, old @count()) and @count() == old @count() - result.size
+  claim every block: Block<n> {
+    @copies(block) + result.count_of(block) == old @copies(block)
+  }
 
   for edit shelf in @shelves { shelf.break_up(edit @loose, count) }
 
@@ -77,6 +87,9 @@ internal fn Stock.remove_magazines<n>(edit self, count: Int) -> List<Magazine<n>
 
   claim blocks_in(result) == min(count, old @count())
   claim @count() == old @count() - blocks_in(result)
+  claim every block: Block<n> {
+    @copies(block) + copies_in(result, block) == old @copies(block)
+  }
 
   var removed = List<Magazine<n>>(), wanted = count
   for edit shelf in @shelves { wanted -= shelf.move_whole(edit removed, wanted) }
@@ -92,6 +105,9 @@ fn Shelf.move_whole<n>(edit self, edit removed: List<Magazine<n>>, most: Int) ->
 
   claim 0 <= result <= most and @count() == old @count() - result
   claim blocks_in(removed) == blocks_in(old removed) + result
+  claim every block: Block<n> {
+    @copies(block) + copies_in(removed, block) == old @copies(block) + copies_in(old removed, block)
+  }
 
   var moved = 0
   while @capacity <= most - moved and @full.pop() is some(full) {
@@ -106,6 +122,9 @@ fn Shelf.move_whole<n>(edit self, edit removed: List<Magazine<n>>, most: Int) ->
 fn Shelf.break_up<n>(edit self, edit loose: List<Block<n>>, count: Int) {
   claim @count() + loose.size == old @count() + old loose.size
   claim loose.size >= old loose.size and (loose.size >= count or @full.is_empty())
+  claim every block: Block<n> {
+    @copies(block) + loose.count_of(block) == old @copies(block) + (old loose).count_of(block)
+  }
 
   while loose.size < count and @full.pop() is some(full) { loose.append(full) }
 }
@@ -118,3 +137,16 @@ spec fn Shelf.count<n>(self) -> Int { blocks_in(@full) }
 
 // Counts the blocks in each magazine, and doesn't go by the shelves' labels.
 internal spec fn Stock.count<n>(self) -> Int { @loose.size + @shelves.sum(shelf => shelf.count()) }
+
+// A proof tells blocks apart by their bytes, so "each block is in just one place" is stated as: for
+// any bytes, the number of blocks that hold them doesn't change. Unlike a plain count, that's
+// broken by swapping a block for a new one, or by writing to a free one.
+internal spec fn copies_in<n>(magazines: [Magazine<n>], block: Block<n>) -> Int {
+  magazines.sum(magazine => magazine.count_of(block))
+}
+
+spec fn Shelf.copies<n>(self, block: Block<n>) -> Int { copies_in(@full, block) }
+
+internal spec fn Stock.copies<n>(self, block: Block<n>) -> Int {
+  @loose.count_of(block) + @shelves.sum(shelf => shelf.copies(block))
+}
