@@ -22,14 +22,33 @@ internal type Pair<n> {
   claim @loaded.size < @capacity
   claim @previous.size == 0 or @previous.size == @capacity
 
+// All the blocks as one plain stack, with the newest last.
+internal spec fn Pair.blocks<n>(self) -> [Block<n>] {
+  @previous + @loaded + if @top is some(block) { [block] } else { [] }
+}
+
+internal spec fn Pair.copies<n>(self, block: Block<n>) -> Int { @blocks().count_of(block) }
+
 internal fn Pair.new<n>(capacity: Capacity) -> Pair<n> { Pair { capacity } }
 
 // The number of blocks in the two magazines.
-internal fn Pair.size<n>(self) -> Int { Int(@top is not none) + @loaded.size + @previous.size }
+internal fn Pair.size<n>(self) -> Int {
+  claim result == @blocks().size and result <= 2 * @capacity
 
-internal fn Pair.is_empty<n>(self) -> Bool { not @can_pop() and @previous.is_empty() }
+  Int(@top is not none) + @loaded.size + @previous.size
+}
 
-internal fn Pair.is_full<n>(self) -> Bool { not @can_push() and not @previous.is_empty() }
+internal fn Pair.is_empty<n>(self) -> Bool {
+  claim result == @blocks().is_empty()
+
+  not @can_pop() and @previous.is_empty()
+}
+
+internal fn Pair.is_full<n>(self) -> Bool {
+  claim result == (@blocks().size == 2 * @capacity)
+
+  not @can_push() and not @previous.is_empty()
+}
 
 internal fn Pair.can_pop<n>(self) -> Bool { @top is not none or not @loaded.is_empty() }
 
@@ -37,6 +56,12 @@ internal fn Pair.can_push<n>(self) -> Bool { @top is none or @loaded.size + 1 < 
 
 // Returns the loaded magazine's newest block.
 internal inline fn Pair.pop<n>(edit self) -> Block<n>? {
+  claim (result is not none) == old @can_pop()
+  claim identical(
+    old @blocks(),
+    if result is some(block) { @blocks() + [block] } else { @blocks() },
+  )
+
   if @top is not none { return @top.take() }
   if @loaded.size > prefetch_distance { @loaded[@loaded.size - 1 - prefetch_distance].prefetch() }
   @loaded.pop()
@@ -50,12 +75,17 @@ internal fn Pair.prefetch_next<n>(self) {
 internal inline fn Pair.push<n>(edit self, take block: Block<n>) {
   require @can_push()
 
+  claim identical(@blocks(), old @blocks() + [block])
+
   if replace(edit @top, block) is some(below) { @loaded.push(below) }
 }
 
 // Loads the other magazine.
 internal fn Pair.swap<n>(edit self) {
   require not @can_pop() or not @can_push()
+
+  // A cache swaps only when one of the two is empty.
+  claim if old (not @can_pop() or @previous.is_empty()) { identical(@blocks(), old @blocks()) }
 
   if @top.take() is some(block) { @loaded.push(block) }
   swap(edit @loaded, edit @previous)
@@ -73,6 +103,11 @@ fn Pair.take_loaded<n>(edit self) -> Magazine<n> {
 internal fn Pair.trade_empty<n>(edit self, edit stock: Stock<n>, capacity: Capacity) {
   require @is_empty()
 
+  claim @capacity == capacity and @size() == min(capacity, old stock.count())
+  claim every block: Block<n> {
+    @copies(block) + stock.copies(block) == old stock.copies(block)
+  }
+
   @capacity = capacity
   @loaded = stock.trade_empty(@loaded.take(), @capacity)
   @top = @loaded.pop()
@@ -83,6 +118,11 @@ internal fn Pair.trade_empty<n>(edit self, edit stock: Stock<n>, capacity: Capac
 internal fn Pair.trade_full<n>(edit self, edit stock: Stock<n>, capacity: Capacity) {
   require @is_full(), capacity >= @capacity
 
+  claim @capacity == capacity and identical(@blocks(), (old @blocks())[old @capacity..])
+  claim every block: Block<n> {
+    @copies(block) + stock.copies(block) == old @copies(block) + old stock.copies(block)
+  }
+
   @capacity = capacity
   @previous = stock.trade_full(@previous.take())
 }
@@ -92,6 +132,10 @@ internal fn Pair.trade_full<n>(edit self, edit stock: Stock<n>, capacity: Capaci
 // it.
 internal fn Pair.shrink<n>(edit self, edit stock: Stock<n>, capacity: Capacity) {
   claim @size() == min(old @size(), capacity)
+  claim @capacity == capacity and identical(@blocks(), (old @blocks()).last_items(capacity))
+  claim every block: Block<n> {
+    @copies(block) + stock.copies(block) == old @copies(block) + old stock.copies(block)
+  }
 
   var blocks = @previous.take()
   blocks.append(@take_loaded())
@@ -103,17 +147,31 @@ internal fn Pair.shrink<n>(edit self, edit stock: Stock<n>, capacity: Capacity) 
 
 // Makes room for every block that the magazines may hold, so that a push never uses the heap.
 internal fn Pair.reserve<n>(edit self) {
+  claim identical(self, old self)
+
   @loaded.reserve_exact(@capacity - @loaded.size)
   @previous.reserve_exact(@capacity - @previous.size)
 }
 
 // Fills the loaded magazine with new blocks.
 internal fn Pair.top_up<n>(edit self) {
+  // It makes as many as `Depot.trade_empty` has booked, and keeps the blocks that it had.
+  claim if old @previous.is_empty() { @size() == @capacity and @previous.is_empty() }
+  claim @capacity == old @capacity and @can_pop()
+  claim every block: Block<n> {
+    @copies(block) == old @copies(block) + if block.is_zeroed() { @size() - old @size() } else { 0 }
+  }
+
   while @can_push() { @push(Block.new()) }
 }
 
 // Gives every block to the stock.
 internal fn Pair.unload<n>(edit self, edit stock: Stock<n>) {
+  claim @is_empty()
+  claim every block: Block<n> {
+    stock.copies(block) == old stock.copies(block) + old @copies(block)
+  }
+
   stock.add(@previous.take())
   stock.add(@take_loaded())
 }
