@@ -25,6 +25,11 @@ pub fn Depot.new<n>(settings: Settings) -> Depot<n> fails BadSettings {
 // Any thread may ask, whether or not it has a cache. It takes the lock, but doesn't count as a
 // visit.
 pub fn Depot.stats<n>(self) -> Stats {
+  claim result.depot_idle_bytes == n * @stock.count()
+  claim result.granted == result.threads.sum(thread => 2 * thread.capacity)
+  claim result.threads.size == @usage.size
+  claim every thread, stats in result.threads { stats.idle_bytes == n * @usage[thread].idle_blocks }
+
   Stats {
     threads: List.filled_by(@usage.size, thread => ThreadStats {
       is_open: @allowance.shares[thread].is_open,
@@ -48,6 +53,9 @@ pub fn trim<n>(depot: port Depot<n>, keep: Size) -> ignorable Int {
 internal fn Depot.remove_surplus<n>(edit self, keep: Size) -> List<Magazine<n>> {
   claim @stock.count() == min(keep, old @stock.count())
   claim @stock.count() + blocks_in(result) == old @stock.count()
+  claim every block: Block<n> {
+    @stock.copies(block) + copies_in(result, block) == old @stock.copies(block)
+  }
 
   @stock.remove_magazines(max(@stock.size() - keep, 0))
 }
@@ -64,9 +72,11 @@ internal fn Depot.open<n>(edit self, thread: Int) -> Pair<n> fails CannotOpen {
 // rest of the blocks itself, after it has let go of the lock.
 internal fn Depot.trade_empty<n>(edit self, thread: Size, edit pair: Pair<n>) {
   claim @free_blocks(pair) == (old self).free_blocks(old pair) and @has_granted(thread, pair)
+  claim @has_same_blocks(pair, old self, old pair) and @has_counted_visit(old self, thread)
 
-  // New blocks are made only when the depot has run out.
+  // New blocks are made only when the depot has run out, and only to fill one magazine.
   claim @blocks_made == old @blocks_made or @stock.count() == 0
+  claim @blocks_made == old @blocks_made + pair.capacity - pair.size()
 
   @check_owner(thread, pair)
   pair.trade_empty(edit @stock, @allowance.visit(thread))
@@ -78,6 +88,7 @@ internal fn Depot.trade_empty<n>(edit self, thread: Size, edit pair: Pair<n>) {
 // A visit by a thread whose magazines are both full.
 internal fn Depot.trade_full<n>(edit self, thread: Size, edit pair: Pair<n>) {
   claim @free_blocks(pair) == (old self).free_blocks(old pair) and @has_granted(thread, pair)
+  claim @has_same_blocks(pair, old self, old pair) and @has_counted_visit(old self, thread)
   claim not pair.is_full()
 
   @check_owner(thread, pair)
@@ -90,6 +101,10 @@ internal fn Depot.trade_full<n>(edit self, thread: Size, edit pair: Pair<n>) {
 // can't be granted that capacity while it's still in use.
 internal fn Depot.checkpoint<n>(edit self, thread: Size, edit pair: Pair<n>) {
   claim @free_blocks(pair) == (old self).free_blocks(old pair) and @has_granted(thread, pair)
+  claim @has_same_blocks(pair, old self, old pair)
+
+  // It reaches the allowance just once, and isn't a visit.
+  claim Allowance.checkpoint.calls.size == 1 and Allowance.visit never called
 
   // It takes away neither the last block nor the last of the room.
   claim if not (old pair).is_empty() { not pair.is_empty() }
@@ -103,6 +118,7 @@ internal fn Depot.checkpoint<n>(edit self, thread: Size, edit pair: Pair<n>) {
 
 internal fn Depot.close<n>(edit self, thread: Size, edit pair: Pair<n>) {
   claim @free_blocks(pair) == (old self).free_blocks(old pair) and pair.is_empty()
+  claim @has_same_blocks(pair, old self, old pair)
 
   @check_owner(thread, pair)
   pair.unload(edit @stock)
@@ -122,6 +138,28 @@ fn Depot.check_owner<n>(self, thread: Size, pair: Pair<n>) {
 }
 
 spec fn Depot.free_blocks<n>(self, pair: Pair<n>) -> Int { @stock.count() + pair.size() }
+
+// The stock and the magazines have just the blocks that they had between them before.
+spec fn Depot.has_same_blocks<n>(
+  self,
+  pair: Pair<n>,
+  earlier: Depot<n>,
+  earlier_pair: Pair<n>,
+) -> Bool {
+  every block: Block<n> {
+    @stock.copies(block) + pair.copies(block)
+      == earlier.stock.copies(block) + earlier_pair.copies(block)
+  }
+}
+
+// Both the statistics and the allowance have counted just one more visit by this thread.
+spec fn Depot.has_counted_visit<n>(self, earlier: Depot<n>, thread: Int) -> Bool {
+  0 <= thread < @usage.size
+    and @usage.size == earlier.usage.size
+    and @usage[thread].visits == earlier.usage[thread].visits + 1
+    and @allowance.shares[thread].visits_since_checkpoint
+      == earlier.allowance.shares[thread].visits_since_checkpoint + 1
+}
 
 // The magazines have the capacity that's on the books, and hold no more than that.
 spec fn Depot.has_granted<n>(self, thread: Int, pair: Pair<n>) -> Bool {

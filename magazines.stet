@@ -10,7 +10,7 @@ import ./block { Magazine }
 import ./pair { Pair }
 import ./settings
 import ./statistics
-import ./stock { Stock, blocks_in }
+import ./stock { Stock, blocks_in, copies_in }
 
 pub type Block<n> = block.Block<n>
 pub type Settings = settings.Settings
