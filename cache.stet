@@ -14,12 +14,24 @@ pub fn Cache.open<n>(depot: port Depot<n>, thread: Int) -> Cache<n> fails Cannot
 
 // Returns a block. It visits the depot only if both magazines are empty.
 pub inline fn Cache.allocate<n>(edit self, depot: port Depot<n>) -> Block<n> {
+  claim Cache.refill.calls.size == Int(old @is_empty()) and Cache.make_room never called
+  claim if not old @is_empty() { identical(old @blocks(), @blocks() + [result]) }
+
+  // It leaves room, so a free that follows needs no visit.
+  claim not @is_full()
+
   @pair.pop() else @refill_and_pop(depot)
 }
 
 // Takes back a block, which any thread may have allocated. It visits the depot only if both
 // magazines are full.
 pub inline fn Cache.free<n>(edit self, depot: port Depot<n>, take block: Block<n>) {
+  claim Cache.make_room.calls.size == Int(old @is_full()) and Cache.refill never called
+  claim if not old @is_full() { identical(@blocks(), old @blocks() + [block]) }
+
+  // It leaves that block on top, so an allocation that follows needs no visit.
+  claim @blocks().last() is some(newest) and identical(newest, block)
+
   if @pair.can_push() { @pair.push(block) } else { @make_room_and_push(depot, block) }
 }
 
@@ -35,7 +47,11 @@ pub fn Cache.checkpoint<n>(edit self, depot: port Depot<n>) {
 pub fn Cache.capacity<n>(self) -> Int { @pair.capacity }
 
 // The memory in this thread's magazines right now. It takes no lock.
-pub fn Cache.idle_bytes<n>(self) -> Int { @pair.size() * n }
+pub fn Cache.idle_bytes<n>(self) -> Int {
+  claim result == n * @blocks().size
+
+  @pair.size() * n
+}
 
 // Gives the cache's blocks and capacity back. Blocks that are still live can be freed to any cache.
 pub fn Cache.close<n>(take self, depot: port Depot<n>) {
@@ -63,25 +79,36 @@ pub fn with_cache<n, R: Owned, E>(
 // These two are `simd` only because that keeps them from being inlined. In a caller's loop they'd
 // take the registers that the usual calls need.
 simd fn Cache.refill_and_pop<n>(edit self, depot: port Depot<n>) -> Block<n> {
-  if @pair.is_empty() {
-    depot.trade_empty(@thread, edit @pair)
-    @pair.reserve()
-    @pair.top_up()
-  } else {
-    @pair.swap()
-  }
+  if @pair.is_empty() { @refill(depot) } else { @pair.swap() }
 
   @pair.prefetch_next()
   @pair.pop() else panic("the loaded magazine has a block")
 }
 
 simd fn Cache.make_room_and_push<n>(edit self, depot: port Depot<n>, take block: Block<n>) {
-  if @pair.is_full() {
-    depot.trade_full(@thread, edit @pair)
-    @pair.reserve()
-  }
+  if @pair.is_full() { @make_room(depot) }
 
   // If the magazines have just grown, the loaded one has room again.
   if not @pair.can_push() { @pair.swap() }
   @pair.push(block)
 }
+
+// These two are the visits. A claim can't name the calls of a port that's a parameter, so those
+// that are for any block size name these. proved.stet shows that nothing else takes the lock.
+inline fn Cache.refill<n>(edit self, depot: port Depot<n>) {
+  depot.trade_empty(@thread, edit @pair)
+  @pair.reserve()
+  @pair.top_up()
+}
+
+inline fn Cache.make_room<n>(edit self, depot: port Depot<n>) {
+  depot.trade_full(@thread, edit @pair)
+  @pair.reserve()
+}
+
+// The free blocks that this thread holds, with the newest last.
+internal spec fn Cache.blocks<n>(self) -> [Block<n>] { @pair.blocks() }
+
+internal spec fn Cache.is_empty<n>(self) -> Bool { @blocks().is_empty() }
+
+internal spec fn Cache.is_full<n>(self) -> Bool { @blocks().size == 2 * @capacity() }

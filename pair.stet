@@ -84,6 +84,8 @@ internal inline fn Pair.push<n>(edit self, take block: Block<n>) {
 internal fn Pair.swap<n>(edit self) {
   require not @can_pop() or not @can_push()
 
+  claim @can_pop() == (old @previous.size > 0)
+
   // A cache swaps only when one of the two is empty.
   claim if old (not @can_pop() or @previous.is_empty()) { identical(@blocks(), old @blocks()) }
 

@@ -2,43 +2,36 @@
 // package's users can't import it.
 import ./magazines { Block, Cache, Depot }
 
+// A port is made for one size. test/sizes.sh proves these laws again at others.
 const block_size = 512
 
 pub locked port Buffers = Depot<block_size>
 
-spec fn took_no_lock() -> Bool {
-  Buffers.trade_empty never called
-    and Buffers.trade_full never called
-    and Buffers.checkpoint never called
-    and Buffers.open never called
-    and Buffers.close never called
-    and Buffers.remove_surplus never called
-    and Buffers.stats never called
-}
-
-pub fn allocate_while_holding_a_block(edit cache: Cache<block_size>) -> Block<block_size> {
-  require cache.idle_bytes() > 0
-
-  claim took_no_lock() and cache.idle_bytes() == old cache.idle_bytes() - block_size
+// An allocation takes the lock once if the thread has no free block, and otherwise not at all.
+pub fn allocate(edit cache: Cache<block_size>) -> Block<block_size> {
+  claim never uses Buffers except [Buffers.trade_empty]
+  claim Buffers.trade_empty.calls.size == Int(old cache.is_empty())
 
   cache.allocate(Buffers)
 }
 
-pub fn free_while_there_is_room(edit cache: Cache<block_size>, take block: Block<block_size>) {
-  require cache.idle_bytes() < 2 * cache.capacity() * block_size
-
-  claim took_no_lock() and cache.idle_bytes() == old cache.idle_bytes() + block_size
+// A free takes the lock once if the thread has no room, and otherwise not at all.
+pub fn free(edit cache: Cache<block_size>, take block: Block<block_size>) {
+  claim never uses Buffers except [Buffers.trade_full]
+  claim Buffers.trade_full.calls.size == Int(old cache.is_full())
 
   cache.free(Buffers, block)
 }
 
 // From any state, only the first allocation can need the depot.
 pub fn alternate(edit cache: Cache<block_size>, rounds: Size) {
-  claim Buffers.trade_empty.calls.size <= 1 and Buffers.trade_full never called
-  claim if old cache.idle_bytes() > 0 { took_no_lock() }
+  claim never uses Buffers except [Buffers.trade_empty, Buffers.trade_full]
+  claim Buffers.trade_empty.calls.size == Int(rounds > 0 and old cache.is_empty())
+  claim Buffers.trade_full never called
 
   for round in 0..rounds {
-    invariant if round > 0 or old cache.idle_bytes() > 0 { cache.idle_bytes() > 0 }
+    invariant cache.is_empty() == (round == 0 and old cache.is_empty())
+    invariant Buffers.trade_empty.calls.size == Int(round > 0 and old cache.is_empty())
 
     block = cache.allocate(Buffers)
     cache.free(Buffers, block)
@@ -51,11 +44,14 @@ pub fn alternate_freeing_first(
   take first: Block<block_size>,
   rounds: Size,
 ) {
-  claim Buffers.trade_full.calls.size <= 1 and Buffers.trade_empty never called
+  claim never uses Buffers except [Buffers.trade_empty, Buffers.trade_full]
+  claim Buffers.trade_full.calls.size == Int(rounds > 0 and old cache.is_full())
+  claim Buffers.trade_empty never called
 
   var block = first
   for round in 0..rounds {
-    invariant if round > 0 { cache.idle_bytes() < 2 * cache.capacity() * block_size }
+    invariant cache.is_full() == (round == 0 and old cache.is_full())
+    invariant Buffers.trade_full.calls.size == Int(round > 0 and old cache.is_full())
 
     cache.free(Buffers, block)
     block = cache.allocate(Buffers)
