@@ -3,15 +3,15 @@
 part of magazines
 
 pub port type Depot<n> {
-  allowance: Allowance,
-  stock: Stock<n>,
-  usage: List<Usage>,
-  blocks_made: Int = 0,
+  internal readonly allowance: Allowance,
+  internal readonly stock: Stock<n>,
+  internal readonly usage: List<Usage>,
+  internal readonly blocks_made: Int = 0,
 }
   claim @usage.size == @allowance.shares.size
 
 // What's kept about a thread only for the statistics.
-type Usage { visits: Int = 0, idle_blocks: Int = 0 }
+internal data Usage { visits: Int = 0, idle_blocks: Int = 0 }
 
 // Returns a depot for blocks of n bytes. It starts with none, and they're made as they're needed.
 pub fn Depot.new<n>(settings: Settings) -> Depot<n> fails BadSettings {

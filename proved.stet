@@ -1,6 +1,10 @@
 // Laws about the calls that reach a locked depot. This file is only here for its proofs, and the
 // package's users can't import it.
-import ./magazines { Block, Cache, Depot }
+part laws/watched
+
+import ./block { Magazine }
+import ./magazines { BadSettings, Block, Cache, CannotOpen, Depot, Settings, Stats }
+import ./pair { Pair }
 
 // A port is made for one size. test/sizes.sh proves these laws again at others.
 const block_size = 512

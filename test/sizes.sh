@@ -6,7 +6,7 @@ set -eu
 [ $# -gt 0 ] || set -- 0 1 4096
 work=$(mktemp -d)
 trap 'rm -rf "$work"' EXIT
-cp ./*.stet "$work"
+cp -R ./*.stet laws "$work"
 
 for size in "$@"; do
   sed "s/^const block_size = .*/const block_size = $size/" proved.stet > "$work/proved.stet"

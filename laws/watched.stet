@@ -1,0 +1,59 @@
+// A real depot, with a separate count of the calls that reach it. Its claims say that the depot's
+// own books always agree with that count.
+part of proved
+
+// One thread's visits.
+data Tally { total: Int = 0, since_checkpoint: Int = 0, since_growth: Int = 0 }
+
+pub type WatchedDepot { depot: Depot<block_size>, tallies: List<Tally> }
+  claim @tallies.size == @depot.usage.size
+  claim every thread, tally in @tallies {
+    @depot.usage[thread].visits == tally.total
+      and @depot.allowance.shares[thread].visits_since_checkpoint == tally.since_checkpoint
+      and @depot.allowance.shares[thread].visits_toward_growth == tally.since_growth
+  }
+
+pub fn WatchedDepot.new(settings: Settings) -> WatchedDepot fails BadSettings {
+  WatchedDepot { depot: Depot.new(settings), tallies: List.filled(settings.threads, Tally {}) }
+}
+
+fn Tally.after_visit(self, has_grown: Bool) -> Tally {
+  Tally {
+    total: @total + 1,
+    since_checkpoint: @since_checkpoint + 1,
+    since_growth: if has_grown { 0 } else { @since_growth + 1 },
+  }
+}
+
+// Each operation is passed on unchanged.
+WatchedDepot is Buffers {
+  fn open(edit self, thread: Int) -> Pair<block_size> fails CannotOpen { @depot.open(thread) }
+
+  fn trade_empty(edit self, thread: Size, edit pair: Pair<block_size>) {
+    capacity = pair.capacity
+    @depot.trade_empty(thread, edit pair)
+    @tallies[thread] = @tallies[thread].after_visit(has_grown: pair.capacity > capacity)
+  }
+
+  fn trade_full(edit self, thread: Size, edit pair: Pair<block_size>) {
+    capacity = pair.capacity
+    @depot.trade_full(thread, edit pair)
+    @tallies[thread] = @tallies[thread].after_visit(has_grown: pair.capacity > capacity)
+  }
+
+  fn checkpoint(edit self, thread: Size, edit pair: Pair<block_size>) {
+    @depot.checkpoint(thread, edit pair)
+    @tallies[thread] = Tally { total: @tallies[thread].total }
+  }
+
+  fn close(edit self, thread: Size, edit pair: Pair<block_size>) {
+    @depot.close(thread, edit pair)
+    @tallies[thread] = Tally { total: @tallies[thread].total }
+  }
+
+  fn remove_surplus(edit self, keep: Size) -> List<Magazine<block_size>> {
+    @depot.remove_surplus(keep)
+  }
+
+  fn stats(self) -> Stats { @depot.stats() }
+}
