@@ -3,7 +3,7 @@ part of magazines
 
 // One thread's magazines. It has to be closed, or its blocks and its capacity would never go back.
 // Each call has to be given the depot that opened it.
-pub unique type Cache<n> { thread: Size, pair: Pair<n> } must finish
+pub unique type Cache<n> { internal readonly thread: Size, pair: Pair<n> } must finish
 
 // Opens the cache of the thread that has this number. It starts empty.
 pub fn Cache.open<n>(depot: port Depot<n>, thread: Int) -> Cache<n> fails CannotOpen {

@@ -76,6 +76,9 @@ internal inline fn Pair.push<n>(edit self, take block: Block<n>) {
   require @can_push()
 
   claim identical(@blocks(), old @blocks() + [block])
+  claim every other: Block<n> {
+    @copies(other) == old @copies(other) + Int(identical(other, block))
+  }
 
   if replace(edit @top, block) is some(below) { @loaded.push(below) }
 }
@@ -85,6 +88,7 @@ internal fn Pair.swap<n>(edit self) {
   require not @can_pop() or not @can_push()
 
   claim @can_pop() == (old @previous.size > 0)
+  claim every block: Block<n> { @copies(block) == old @copies(block) }
 
   // A cache swaps only when one of the two is empty.
   claim if old (not @can_pop() or @previous.is_empty()) { identical(@blocks(), old @blocks()) }

@@ -1,6 +1,6 @@
 // Laws about the calls that reach a locked depot. This file is only here for its proofs, and the
 // package's users can't import it.
-part laws/watched
+part laws/watched, laws/program
 
 import ./block { Magazine }
 import ./magazines { BadSettings, Block, Cache, CannotOpen, Depot, Settings, Stats }

@@ -1,0 +1,123 @@
+// Any program that uses the package, as its threads' calls in any order. Each method makes one real
+// call, so the claims on the type hold whatever has been called so far.
+part of proved
+
+// A thread's cache, if it has one open.
+type Slot = Cache<block_size>?
+
+pub type Program {
+  watched: WatchedDepot,
+  slots: List<Slot>,
+  // Allocations less frees.
+  live: Int = 0,
+  trimmed: Int = 0,
+}
+  claim @slots.size == @watched.tallies.size
+
+  // The depot's books describe the real caches.
+  claim every thread, slot in @slots {
+    share = @watched.depot.allowance.shares[thread]
+    share.is_open == (slot is not none)
+      and share.capacity == capacity_of(slot, @watched.depot.allowance.settings)
+      and if slot is some(cache) { cache.thread == thread }
+  }
+
+  // Every block that was booked as made is live, in a magazine, in the depot, or trimmed.
+  claim @watched.depot.blocks_made
+    == @live + @slots.sum(slot => blocks_of(slot).size) + @watched.depot.stock.count() + @trimmed
+
+pub fn Program.new(settings: Settings) -> Program fails BadSettings {
+  claim if succeeds { result.settings() == settings and result.made() == 0 }
+
+  watched = WatchedDepot.new(settings)
+  var slots = List<Slot>()
+  for _ in 0..settings.threads { slots.push(none) }
+  Program { watched, slots }
+}
+
+pub fn Program.open(edit self, thread: Int) fails CannotOpen {
+  claim succeeds == (0 <= thread < @slots.size and not (old self).has_cache(thread))
+  claim @has_same_free_blocks(old self)
+
+  cache = with Buffers = edit @watched { Cache.open(Buffers, thread) }
+  if replace(edit @slots[thread], cache) is not none { panic("the thread had no cache") }
+}
+
+pub fn Program.allocate(edit self, thread: Size) -> Block<block_size> {
+  require @has_cache(thread)
+
+  // The block has left its free place. Those that were booked have been made, and no others.
+  claim every block: Block<block_size> {
+    @free_copies(block) + Int(identical(block, result))
+      == old @free_copies(block) + if block.is_zeroed() { @made() - old @made() } else { 0 }
+  }
+
+  edit cache = @slots[thread] else panic("the thread has a cache")
+  @live += 1
+  with Buffers = edit @watched { cache.allocate(Buffers) }
+}
+
+pub fn Program.free(edit self, thread: Size, take freed: Block<block_size>) {
+  require @has_cache(thread)
+
+  // The block is now in one free place.
+  claim every block: Block<block_size> {
+    @free_copies(block) == old @free_copies(block) + Int(identical(block, freed))
+  }
+
+  edit cache = @slots[thread] else panic("the thread has a cache")
+  @live -= 1
+  with Buffers = edit @watched { cache.free(Buffers, freed) }
+}
+
+pub fn Program.checkpoint(edit self, thread: Size) {
+  require @has_cache(thread)
+
+  claim @has_same_free_blocks(old self)
+
+  edit cache = @slots[thread] else panic("the thread has a cache")
+  with Buffers = edit @watched { cache.checkpoint(Buffers) }
+}
+
+pub fn Program.close(edit self, thread: Size) {
+  require @has_cache(thread)
+
+  claim @has_same_free_blocks(old self)
+
+  cache = @slots[thread].take() else panic("the thread has a cache")
+  with Buffers = edit @watched { cache.close(Buffers) }
+}
+
+pub fn Program.trim(edit self, keep: Size) {
+  claim @watched.depot.stock.count() == min(keep, old @watched.depot.stock.count())
+  claim every block: Block<block_size> { @free_copies(block) <= old @free_copies(block) }
+
+  count = with Buffers = edit @watched { magazines.trim(Buffers, keep) }
+  @trimmed += count
+}
+
+fn Program.has_cache(self, thread: Int) -> Bool {
+  0 <= thread < @slots.size and @slots[thread] is not none
+}
+
+spec fn Program.settings(self) -> Settings { @watched.depot.allowance.settings }
+
+spec fn Program.made(self) -> Int { @watched.depot.blocks_made }
+
+// How many free blocks have these bytes, in the depot and in all the magazines.
+spec fn Program.free_copies(self, block: Block<block_size>) -> Int {
+  @watched.depot.stock.copies(block) + @slots.sum(slot => blocks_of(slot).count_of(block))
+}
+
+spec fn Program.has_same_free_blocks(self, earlier: Program) -> Bool {
+  every block: Block<block_size> { @free_copies(block) == earlier.free_copies(block) }
+}
+
+spec fn blocks_of(slot: Slot) -> [Block<block_size>] {
+  if slot is some(cache) { cache.blocks() } else { [] }
+}
+
+// A thread with no cache keeps the smallest share.
+spec fn capacity_of(slot: Slot, settings: Settings) -> Int {
+  if slot is some(cache) { cache.capacity() } else { settings.min_capacity }
+}
