@@ -8,17 +8,20 @@ type Slot = Cache<block_size>?
 pub type Program {
   watched: WatchedDepot,
   slots: List<Slot>,
+  // How many blocks each thread held just after its latest visit, checkpoint or close.
+  held_when_seen: ProofOnly<List<Int>>,
   // Allocations less frees.
   live: Int = 0,
   trimmed: Int = 0,
 }
-  claim @slots.size == @watched.tallies.size
+  claim @slots.size == @watched.tallies.size and @held_when_seen.size == @slots.size
 
   // The depot's books describe the real caches.
   claim every thread, slot in @slots {
     share = @watched.depot.allowance.shares[thread]
     share.is_open == (slot is not none)
       and share.capacity == capacity_of(slot, @watched.depot.allowance.settings)
+      and @watched.depot.usage[thread].idle_blocks == @held_when_seen[thread]
       and if slot is some(cache) { cache.thread == thread }
   }
 
@@ -32,7 +35,7 @@ pub fn Program.new(settings: Settings) -> Program fails BadSettings {
   watched = WatchedDepot.new(settings)
   var slots = List<Slot>()
   for _ in 0..settings.threads { slots.push(none) }
-  Program { watched, slots }
+  Program { watched, slots, held_when_seen: proof_only(slots.map(_ => 0)) }
 }
 
 pub fn Program.open(edit self, thread: Int) fails CannotOpen {
@@ -54,7 +57,10 @@ pub fn Program.allocate(edit self, thread: Size) -> Block<block_size> {
 
   edit cache = @slots[thread] else panic("the thread has a cache")
   @live += 1
-  with Buffers = edit @watched { cache.allocate(Buffers) }
+  visits = @watched.tallies[thread].total
+  block = with Buffers = edit @watched { cache.allocate(Buffers) }
+  if @watched.tallies[thread].total > visits { see(edit @held_when_seen, cache) }
+  block
 }
 
 pub fn Program.free(edit self, thread: Size, take freed: Block<block_size>) {
@@ -67,7 +73,9 @@ pub fn Program.free(edit self, thread: Size, take freed: Block<block_size>) {
 
   edit cache = @slots[thread] else panic("the thread has a cache")
   @live -= 1
+  visits = @watched.tallies[thread].total
   with Buffers = edit @watched { cache.free(Buffers, freed) }
+  if @watched.tallies[thread].total > visits { see(edit @held_when_seen, cache) }
 }
 
 pub fn Program.checkpoint(edit self, thread: Size) {
@@ -77,6 +85,7 @@ pub fn Program.checkpoint(edit self, thread: Size) {
 
   edit cache = @slots[thread] else panic("the thread has a cache")
   with Buffers = edit @watched { cache.checkpoint(Buffers) }
+  see(edit @held_when_seen, cache)
 }
 
 pub fn Program.close(edit self, thread: Size) {
@@ -86,6 +95,7 @@ pub fn Program.close(edit self, thread: Size) {
 
   cache = @slots[thread].take() else panic("the thread has a cache")
   with Buffers = edit @watched { cache.close(Buffers) }
+  @held_when_seen = proof_only(@held_when_seen.with_item_at(thread, 0))
 }
 
 pub fn Program.trim(edit self, keep: Size) {
@@ -96,6 +106,29 @@ pub fn Program.trim(edit self, keep: Size) {
   @trimmed += count
 }
 
+// The statistics tell the truth.
+pub fn Program.stats(edit self) -> Stats {
+  claim result.threads.size == @slots.size
+  claim every thread, stats in result.threads {
+    stats.is_open == @has_cache(thread)
+      and stats.capacity == @capacity(thread)
+      and stats.depot_visits == @watched.tallies[thread].total
+      and stats.idle_bytes == block_size * @held_when_seen[thread]
+  }
+
+  claim result.granted == @granted()
+  claim result.depot_idle_bytes == block_size * @watched.depot.stock.count()
+  claim result.blocks_made == @made()
+
+  with Buffers = edit @watched { Buffers.stats() }
+}
+
+fn see(edit held: ProofOnly<List<Int>>, cache: Cache<block_size>) {
+  proved require cache.thread < held.size
+
+  held = proof_only(held.with_item_at(cache.thread, cache.blocks().size))
+}
+
 fn Program.has_cache(self, thread: Int) -> Bool {
   0 <= thread < @slots.size and @slots[thread] is not none
 }
@@ -103,6 +136,13 @@ fn Program.has_cache(self, thread: Int) -> Bool {
 spec fn Program.settings(self) -> Settings { @watched.depot.allowance.settings }
 
 spec fn Program.made(self) -> Int { @watched.depot.blocks_made }
+
+spec fn Program.capacity(self, thread: Int) -> Int {
+  if @slots.get(thread) is some(slot) { capacity_of(slot, @settings()) } else { 0 }
+}
+
+// What the real magazines can hold together, with the share that's kept for each closed cache.
+spec fn Program.granted(self) -> Int { @slots.sum(slot => 2 * capacity_of(slot, @settings())) }
 
 // How many free blocks have these bytes, in the depot and in all the magazines.
 spec fn Program.free_copies(self, block: Block<block_size>) -> Int {
