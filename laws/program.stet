@@ -29,6 +29,25 @@ pub type Program {
   claim @watched.depot.blocks_made
     == @live + @slots.sum(slot => blocks_of(slot).size) + @watched.depot.stock.count() + @trimmed
 
+  // Whatever is called, a thread receives more only at a visit that puts it above the threshold.
+  claim every method {
+    @settings() == old @settings()
+      and @slots.size == old @slots.size
+      and every thread in 0..@slots.size {
+        if @capacity(thread) > (old self).capacity(thread) {
+          @watched.tallies[thread].since_checkpoint > @settings().visit_threshold
+            and @has_earned_more(old self, thread)
+        }
+      }
+  }
+
+// The real magazines stay within the allowance, and hold no more than they were granted.
+pub proof fn stays_within_allowance(program: Program) {
+  claim program.granted() == program.watched.depot.allowance.granted
+  claim program.granted() <= program.settings().allowance
+  claim every thread, slot in program.slots { blocks_of(slot).size <= 2 * program.capacity(thread) }
+}
+
 pub fn Program.new(settings: Settings) -> Program fails BadSettings {
   claim if succeeds { result.settings() == settings and result.made() == 0 }
 
@@ -41,6 +60,9 @@ pub fn Program.new(settings: Settings) -> Program fails BadSettings {
 pub fn Program.open(edit self, thread: Int) fails CannotOpen {
   claim succeeds == (0 <= thread < @slots.size and not (old self).has_cache(thread))
   claim @has_same_free_blocks(old self)
+  claim if succeeds {
+    @has_cache(thread) and @capacity(thread) == @settings().min_capacity
+  }
 
   cache = with Buffers = edit @watched { Cache.open(Buffers, thread) }
   if replace(edit @slots[thread], cache) is not none { panic("the thread had no cache") }
@@ -55,6 +77,9 @@ pub fn Program.allocate(edit self, thread: Size) -> Block<block_size> {
       == old @free_copies(block) + if block.is_zeroed() { @made() - old @made() } else { 0 }
   }
 
+  claim @has_grown_if_earned(old self, thread)
+
+  proof stays_within_allowance(self)
   edit cache = @slots[thread] else panic("the thread has a cache")
   @live += 1
   visits = @watched.tallies[thread].total
@@ -71,6 +96,9 @@ pub fn Program.free(edit self, thread: Size, take freed: Block<block_size>) {
     @free_copies(block) == old @free_copies(block) + Int(identical(block, freed))
   }
 
+  claim @has_grown_if_earned(old self, thread)
+
+  proof stays_within_allowance(self)
   edit cache = @slots[thread] else panic("the thread has a cache")
   @live -= 1
   visits = @watched.tallies[thread].total
@@ -81,7 +109,13 @@ pub fn Program.free(edit self, thread: Size, take freed: Block<block_size>) {
 pub fn Program.checkpoint(edit self, thread: Size) {
   require @has_cache(thread)
 
+  spec capacity = (old self).capacity(thread)
+  spec is_quiet =
+    4 * old @watched.tallies[thread].since_checkpoint <= old @settings().visit_threshold
+
   claim @has_same_free_blocks(old self)
+  claim @capacity(thread)
+    == if is_quiet and capacity > @settings().min_capacity { capacity / 2 } else { capacity }
 
   edit cache = @slots[thread] else panic("the thread has a cache")
   with Buffers = edit @watched { cache.checkpoint(Buffers) }
@@ -143,6 +177,22 @@ spec fn Program.capacity(self, thread: Int) -> Int {
 
 // What the real magazines can hold together, with the share that's kept for each closed cache.
 spec fn Program.granted(self) -> Int { @slots.sum(slot => 2 * capacity_of(slot, @settings())) }
+
+// The thread has just made a visit, which took its count toward growth above the threshold.
+spec fn Program.has_earned_more(self, earlier: Program, thread: Int) -> Bool {
+  @watched.tallies.get(thread) is some(now)
+    and earlier.watched.tallies.get(thread) is some(before)
+    and now.total == before.total + 1
+    and before.since_growth + 1 > @settings().visit_threshold
+}
+
+spec fn Program.has_grown_if_earned(self, earlier: Program, thread: Int) -> Bool {
+  doubled = 2 * earlier.capacity(thread)
+  fits =
+    doubled <= @settings().max_capacity and earlier.granted() + doubled <= @settings().allowance
+  @capacity(thread)
+    == if @has_earned_more(earlier, thread) and fits { doubled } else { earlier.capacity(thread) }
+}
 
 // How many free blocks have these bytes, in the depot and in all the magazines.
 spec fn Program.free_copies(self, block: Block<block_size>) -> Int {
