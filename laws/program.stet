@@ -45,7 +45,9 @@ pub type Program {
 pub proof fn stays_within_allowance(program: Program) {
   claim program.granted() == program.watched.depot.allowance.granted
   claim program.granted() <= program.settings().allowance
-  claim every thread, slot in program.slots { blocks_of(slot).size <= 2 * program.capacity(thread) }
+  claim every thread in 0..program.slots.size {
+    program.held(thread) <= 2 * program.capacity(thread)
+  }
 }
 
 pub fn Program.new(settings: Settings) -> Program fails BadSettings {
@@ -58,6 +60,7 @@ pub fn Program.new(settings: Settings) -> Program fails BadSettings {
 }
 
 pub fn Program.open(edit self, thread: Int) fails CannotOpen {
+  claim never panics
   claim succeeds == (0 <= thread < @slots.size and not (old self).has_cache(thread))
   claim @has_same_free_blocks(old self)
   claim if succeeds {
@@ -70,6 +73,9 @@ pub fn Program.open(edit self, thread: Int) fails CannotOpen {
 
 pub fn Program.allocate(edit self, thread: Size) -> Block<block_size> {
   require @has_cache(thread)
+  proved require @counts_have_room(thread)
+
+  claim never panics
 
   // The block has left its free place. Those that were booked have been made, and no others.
   claim every block: Block<block_size> {
@@ -90,6 +96,9 @@ pub fn Program.allocate(edit self, thread: Size) -> Block<block_size> {
 
 pub fn Program.free(edit self, thread: Size, take freed: Block<block_size>) {
   require @has_cache(thread)
+  proved require @counts_have_room(thread)
+
+  claim never panics
 
   // The block is now in one free place.
   claim every block: Block<block_size> {
@@ -113,9 +122,15 @@ pub fn Program.checkpoint(edit self, thread: Size) {
   spec is_quiet =
     4 * old @watched.tallies[thread].since_checkpoint <= old @settings().visit_threshold
 
+  claim never panics
   claim @has_same_free_blocks(old self)
+  claim @watched.tallies[thread] == Tally { total: old @watched.tallies[thread].total }
   claim @capacity(thread)
     == if is_quiet and capacity > @settings().min_capacity { capacity / 2 } else { capacity }
+
+  // So a thread that's alternating needs no visit after it, whichever call comes next.
+  claim if (old self).held(thread) > 0 { @held(thread) > 0 }
+  claim if (old self).held(thread) < 2 * capacity { @held(thread) < 2 * @capacity(thread) }
 
   edit cache = @slots[thread] else panic("the thread has a cache")
   with Buffers = edit @watched { cache.checkpoint(Buffers) }
@@ -125,6 +140,7 @@ pub fn Program.checkpoint(edit self, thread: Size) {
 pub fn Program.close(edit self, thread: Size) {
   require @has_cache(thread)
 
+  claim never panics
   claim @has_same_free_blocks(old self)
 
   cache = @slots[thread].take() else panic("the thread has a cache")
@@ -134,6 +150,7 @@ pub fn Program.close(edit self, thread: Size) {
 
 pub fn Program.trim(edit self, keep: Size) {
   claim @watched.depot.stock.count() == min(keep, old @watched.depot.stock.count())
+  claim @made() == old @made()
   claim every block: Block<block_size> { @free_copies(block) <= old @free_copies(block) }
 
   count = with Buffers = edit @watched { magazines.trim(Buffers, keep) }
@@ -173,6 +190,19 @@ spec fn Program.made(self) -> Int { @watched.depot.blocks_made }
 
 spec fn Program.capacity(self, thread: Int) -> Int {
   if @slots.get(thread) is some(slot) { capacity_of(slot, @settings()) } else { 0 }
+}
+
+// No count is about to overflow.
+spec fn Program.counts_have_room(self, thread: Int) -> Bool {
+  most = Int.max_value()
+  @watched.tallies.get(thread) is some(tally)
+    and max(tally.total, tally.since_checkpoint) < most
+    and -most < @live < most
+    and @made() + 2 * @capacity(thread) <= most
+}
+
+spec fn Program.held(self, thread: Int) -> Int {
+  if @slots.get(thread) is some(slot) { blocks_of(slot).size } else { 0 }
 }
 
 // What the real magazines can hold together, with the share that's kept for each closed cache.

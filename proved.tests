@@ -1,0 +1,24 @@
+// The laws would hold of a Program that could never be made or run, so this runs one.
+test "a program goes through a surge, a lull and a trim" {
+  var program =
+    Program.new(Settings { threads: 2, allowance: 16, min_capacity: 2, visit_threshold: 1 })
+  for thread in 0..2 {
+    program.open(thread) catch e { panic("couldn't open a cache: {e}") }
+  }
+
+  live = List.filled_by(20, _ => program.allocate(0))
+  for block in take live { program.free(1, block) }
+  expect program.stats().threads.map(stats => (stats.capacity, stats.depot_visits))
+    == [(4, 6), (4, 4)]
+
+  for _ in 0..2 { program.checkpoint(0) }
+  expect program.stats().granted == 12
+
+  for thread in 0..2 { program.close(thread) }
+  program.trim(keep: 1)
+  expect program.trimmed == 21 and program.stats().blocks_made == 22
+  Program { slots, .. } = take program
+  for slot in take slots {
+    if slot is some(_cache) { panic("every cache was closed") }
+  }
+}
