@@ -1,6 +1,7 @@
 // Several threads at once, in many orders, and the ways that a caller can misuse a depot.
 import cores
-import magazines { Block, Cache, Depot, Settings, with_cache }
+import magazines { Block, Cache, Depot, Settings, trim, with_cache }
+import runtime
 import sim
 import tasks
 
@@ -52,6 +53,68 @@ test "threads that free each other's blocks lose none, and stay within the allow
     expect stats.threads.sum(thread => thread.depot_visits)
       == Buffers.trade_empty.calls.size + Buffers.trade_full.calls.size
   }
+}
+
+// A trim, a close or a report can land between a visit and the making of the blocks that it booked.
+test "threads that trim and reopen in the middle of each other's visits lose no block" {
+  with Buffers = Depot<8>.new(tight), Wire = Handoff {} {
+    trimmed = simulate(only: [], () => cores.map([0, 1, 2], thread => {
+      with_cache(Buffers, thread, trade_with_others)
+      count = trim(Buffers, keep: 1)
+      with_cache(Buffers, thread, trade_with_others)
+      count
+    }))
+
+    stats = Buffers.stats()
+    expect stats.depot_idle_bytes == 8 * (stats.blocks_made - trimmed.sum())
+    expect stats.granted == 6 and stats.threads.all(thread => thread.idle_bytes == 0)
+  }
+}
+
+test "a block that's freed to another depot belongs to that one" {
+  with Buffers = Depot<8>.new(tight), Others = Depot<8>.new(tight) {
+    var block = with_cache(Buffers, 0, (edit cache) => cache.allocate(Buffers))
+    block.bytes()[0] = 7
+    var cache = Cache.open(Others, 0) catch _ { panic("thread 0 is free") }
+    cache.free(Others, block)
+    cache.close(Others)
+
+    expect Buffers.stats().depot_idle_bytes == 0 and Others.stats().depot_idle_bytes == 8
+    expect with_cache(Others, 1, (edit next) => next.allocate(Others)).bytes()[0] == 7
+    expect Others.stats().blocks_made == 0
+  }
+}
+
+type Call = allocate | free | checkpoint | close
+
+// The other depot has this thread open too, but with smaller magazines.
+test "each call that locks panics on a depot that granted another capacity" {
+  sim.allow_panics(1)
+  call = each(Call.all)
+  settings = Settings { threads: 1, allowance: 4, min_capacity: 1, visit_threshold: 0 }
+  report = tasks.isolated(() => {
+    with Buffers = Depot<8>.new(settings), Others = Depot<8>.new(settings) {
+      with_cache(Others, 0, (edit _) => {
+        var cache = Cache.open(Buffers, 0) catch _ { panic("thread 0 is free") }
+        live = List.filled_by(6, _ => cache.allocate(Buffers))
+        match call {
+          :allocate => _ = cache.allocate(Others)
+          :free => for block in take live { cache.free(Others, block) }
+          :checkpoint => cache.checkpoint(Others)
+          :close => cache.close(Others)
+        }
+
+        // Closing the two caches could panic too, and hide that this call didn't.
+        panic("the mix-up went unnoticed")
+      })
+    }
+
+    "no panic"
+  }) catch _ {
+    runtime.last_stop()?.message else "no report"
+  }
+
+  expect report == "a cache was used with a depot other than the one that opened it"
 }
 
 test "a cache that's given the wrong depot panics" {
