@@ -142,6 +142,8 @@ pub fn Program.close(edit self, thread: Size) {
 
   claim never panics
   claim @has_same_free_blocks(old self)
+  claim not @has_cache(thread)
+  claim @watched.tallies[thread] == Tally { total: old @watched.tallies[thread].total }
 
   cache = @slots[thread].take() else panic("the thread has a cache")
   with Buffers = edit @watched { cache.close(Buffers) }
