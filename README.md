@@ -67,17 +67,35 @@ These are nanoseconds for an allocation and its free on each thread, from bench/
 A block's first bytes are prefetched shortly before it's allocated. That pays in the switch's day, but not in these bare bursts, where it costs adaptive magazines about 1 ns at 1,000 blocks, and 5 ns or more at 100,000.
 
 ## What's proved
-The proofs count blocks. They're checked for the block sizes that this project uses, and not for all sizes at once. Those about the lock are for 512 bytes.
-- An allocation takes no lock if the thread holds a free block, and a free takes none if it has room.
-- From any state, alternating one allocation and one free visits the depot at most once, and not at all if the thread starts with a block and allocates first. A checkpoint takes away neither a thread's last block nor the last of its room.
-- Granted capacity never exceeds the allowance. Each visit and checkpoint leaves a thread with magazines of just the capacity that it was granted, and no magazine holds more than its capacity.
-- Only a thread above the visit threshold receives more, and a quiet one is halved at its checkpoint, down to `min_capacity`. That goes by the allowance's own count of visits and checkpoints. Whatever the others do, a thread can open its cache with at least that much.
-- A trade, a checkpoint or a close leaves the number of free blocks as it was, and the depot asks for new blocks only when it has run out.
+These hold for any number of threads on one depot, whatever they call and in whatever order. The laws are in proved.stet and laws/, and make the real calls.
 
-The compiler refuses a double free, a use after a free, and a cache that isn't closed.
+**Blocks**
+- Every block that was made is live, in one thread's magazines, in the depot, or given back by a trim. No call loses, repeats or writes to a free block.
+- New blocks are zeroed, and are made only when the depot has run out. A thread makes exactly as many as the depot booked for it.
+- Between its visits and checkpoints, a thread's blocks come back newest first.
+- A trim leaves the depot with `keep` blocks, or all that it had if that's fewer, and returns how many went.
+
+**The lock**
+- An allocation takes the lock once if the thread holds no free block, and a free takes it once if the thread has no room. Otherwise they don't take it.
+- From any state, alternating one allocation and one free visits the depot only on the first call, if at all. A checkpoint takes away neither a thread's last block nor the last of its room.
+
+**Capacity**
+- The threads' magazines together never have more capacity than the allowance, and none holds more than its capacity.
+- Magazines grow only at a visit that puts their thread above the threshold, counting its real visits since its last checkpoint or doubling. They then do double, if the allowance and `max_capacity` have room.
+- A quiet thread is halved at its checkpoint, all the way down to `min_capacity`, and a busy one isn't. Whatever the others do, a thread can open its cache with that much.
+
+**Statistics and panics**
+- `stats()` gives each thread's real visits and capacity, and the bytes that it held just after its latest visit, checkpoint or close. Its totals are right too, and so is `cache.idle_bytes()`.
+- Opening, allocating, freeing, a checkpoint and closing don't panic on the cache's own depot, unless a count overflows 64 bits or memory runs out.
+
+### Where the proofs stop
+- **Block sizes.** Stet proves one size at a time. `stet prove` covers all of the above for 512 bytes, and test/sizes.sh proves it again for 0, 1 and 4,096. For yours, run `test/sizes.sh 1500`.
+- **Overlapping calls.** The proofs take one whole call at a time, and rely on the runtime's lock. Real calls overlap in the work that each does on its own magazines, which is only tested. So `stats()` on another thread may count a visit, and its new blocks, just before that call finishes.
+- **Two owners.** The proofs tell blocks apart by their bytes. That a live block has one owner is up to the compiler, which refuses a double free, a use after a free, and a cache that isn't closed. test/misuse.sh checks that it still does.
+- **Dropped blocks.** One that's dropped instead of freed still counts as live.
 
 ## What's only tested, or checked at run time
-- A test against a model checks the statistics, and that each visit and checkpoint is counted once. It also follows every block by a serial number, from when it's made.
-- That a thread's magazines hand blocks back newest first is tested against a plain stack.
+- `with_cache` closes its cache even if the work fails, and a block can be freed to another depot. Those are tested. That `stats()` and `trim` don't panic is only tested too.
 - Threads that act at the same time are tested in simulated orders, and by eight real threads in test/stress.stet.
-- Each visit checks that the depot has that thread open at that capacity, and panics if not, which ends the program. That catches a cache that's given the wrong depot, though not while the two happen to agree.
+- A test against a model, in tests/model.tests, checks the counts and the statistics a second way, and follows every block by a serial number.
+- Each visit, checkpoint and close checks that the depot has that thread open at that capacity, and panics if not, which ends the program. That catches a cache that's given the wrong depot, though not while the two happen to agree.
