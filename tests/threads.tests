@@ -125,3 +125,23 @@ test "a cache that's given the wrong depot panics" {
     }
   }) fails tasks.StopReport(_)
 }
+
+test "a cache can't outgrow its depot's allowance by visiting a roomier depot" {
+  sim.allow_panics(1)
+  report = tasks.isolated(() => {
+    small = Depot<8>.new(Settings { threads: 1, allowance: 16 })
+    roomy = Depot<8>.new(Settings { threads: 1, allowance: 4096 })
+    with Buffers = small, Others = roomy {
+      with_cache(Others, 0, (edit _) => with_cache(Buffers, 0, (edit cache) => {
+        for _ in 0..5000 { _ = cache.allocate(Others) }
+        if 2 * cache.capacity() > 16 { panic("the cache outgrew its allowance") }
+      }))
+    }
+
+    "no panic"
+  }) catch _ {
+    runtime.last_stop()?.message else "no report"
+  }
+
+  expect report == "a cache was used with a depot other than the one that opened it"
+}
