@@ -1,6 +1,6 @@
 // Several threads at once, in many orders, and the ways that a caller can misuse a depot.
 import cores
-import magazines { Block, Cache, Depot, Settings, trim, with_cache }
+import magazines { BadSettings, Block, Cache, CannotOpen, Depot, Settings, trim, with_cache }
 import runtime
 import sim
 import tasks
@@ -85,6 +85,13 @@ test "a block that's freed to another depot belongs to that one" {
   }
 }
 
+const wrong_depot = "a cache was used with a depot other than the one that opened it"
+
+fn panic_message(work: concurrent fn() fails BadSettings | CannotOpen) -> Text {
+  tasks.isolated(work) catch _ { return runtime.last_stop()?.message else "no report" }
+  "no panic"
+}
+
 type Call = allocate | free | checkpoint | close
 
 // The other depot has this thread open too, but with smaller magazines.
@@ -92,7 +99,7 @@ test "each call that locks panics on a depot that granted another capacity" {
   sim.allow_panics(1)
   call = each(Call.all)
   settings = Settings { threads: 1, allowance: 4, min_capacity: 1, visit_threshold: 0 }
-  report = tasks.isolated(() => {
+  report = panic_message(() => {
     with Buffers = Depot<8>.new(settings), Others = Depot<8>.new(settings) {
       with_cache(Others, 0, (edit _) => {
         var cache = Cache.open(Buffers, 0) catch _ { panic("thread 0 is free") }
@@ -108,13 +115,9 @@ test "each call that locks panics on a depot that granted another capacity" {
         panic("the mix-up went unnoticed")
       })
     }
+  })
 
-    "no panic"
-  }) catch _ {
-    runtime.last_stop()?.message else "no report"
-  }
-
-  expect report == "a cache was used with a depot other than the one that opened it"
+  expect report == wrong_depot
 }
 
 test "a cache that's given the wrong depot panics" {
@@ -128,7 +131,7 @@ test "a cache that's given the wrong depot panics" {
 
 test "a cache can't outgrow its depot's allowance by visiting a roomier depot" {
   sim.allow_panics(1)
-  report = tasks.isolated(() => {
+  report = panic_message(() => {
     small = Depot<8>.new(Settings { threads: 1, allowance: 16 })
     roomy = Depot<8>.new(Settings { threads: 1, allowance: 4096 })
     with Buffers = small, Others = roomy {
@@ -137,11 +140,47 @@ test "a cache can't outgrow its depot's allowance by visiting a roomier depot" {
         if 2 * cache.capacity() > 16 { panic("the cache outgrew its allowance") }
       }))
     }
+  })
 
-    "no panic"
-  }) catch _ {
-    runtime.last_stop()?.message else "no report"
-  }
+  expect report == wrong_depot
+}
 
-  expect report == "a cache was used with a depot other than the one that opened it"
+type Thread = Int where 0 <= it <= 1
+type Blocks = Int where 0 <= it <= 12
+
+// A depot's settings, and what one of its threads has done so far.
+data Past { is_roomy: Bool, thread: Thread, allocations: Blocks }
+
+fn Past.depot(self) -> Depot<8> {
+  Depot<8>.new(if @is_roomy { Settings { ..tight, allowance: 64 } } else { tight })
+}
+
+fn Past.cache(self, depot: port Depot<8>) -> Cache<8> {
+  var cache = Cache.open(depot, @thread) catch _ { panic("the thread is free") }
+  for _ in 0..@allocations { _ = cache.allocate(depot) }
+  cache
+}
+
+test "no depot serves another's cache, however alike the two are" (ours: Past, other: Past) {
+  sim.allow_panics(1)
+  call = each(Call.all)
+  theirs = each(ours, other)
+  report = panic_message(() => {
+    with Buffers = ours.depot(), Others = theirs.depot() {
+      live =
+        with_cache(Buffers, 2, (edit cache) => List.filled_by(99, _ => cache.allocate(Buffers)))
+      var cache = ours.cache(Buffers)
+      _rightful = theirs.cache(Others)
+      match call {
+        :allocate => for _ in 0..99 { _ = cache.allocate(Others) }
+        :free => for block in take live { cache.free(Others, block) }
+        :checkpoint => cache.checkpoint(Others)
+        :close => cache.close(Others)
+      }
+
+      panic("the mix-up went unnoticed")
+    }
+  })
+
+  expect report == wrong_depot
 }
