@@ -2,7 +2,7 @@
 A block allocator for threads that have sharp surges, such as a payment switch's. Each thread allocates from two *magazines*, which are small stacks of free blocks, and takes no lock to do so. When both are empty or both are full, it swaps one with a locked *depot*. A thread that visits the depot often earns larger magazines from a fixed allowance, and a quiet one gives capacity back at its checkpoints.
 
 ## Using it
-Add the package with `stet add PATH-TO-THIS-FOLDER local/magazines`.
+Add the package with `stet add PATH-TO-THIS-FOLDER local/magazines`, and put the line `may use tasks` under its entry in your package.stet. It needs that to tell caches apart, and starts no task.
 
 ```stet
 import cores
@@ -98,4 +98,4 @@ These hold for any number of threads on one depot, whatever they call and in wha
 - `with_cache` closes its cache even if the work fails, and a block can be freed to another depot. Those are tested. That `stats()` and `trim` don't panic is only tested too.
 - Threads that act at the same time are tested in simulated orders, and by eight real threads in test/stress.stet.
 - A test against a model, in tests/model.tests, checks the counts and the statistics a second way, and follows every block by a serial number.
-- Each visit, checkpoint and close checks that the depot has that thread open at that capacity, and panics if not, which ends the program. That catches a cache that's given the wrong depot, though not while the two happen to agree.
+- Each visit, checkpoint and close checks that this depot opened the cache, and panics if not, which ends the program. A call that takes no lock doesn't touch the depot, and so doesn't check it.

@@ -3,13 +3,13 @@ part of magazines
 
 // One thread's magazines. It has to be closed, or its blocks and its capacity would never go back.
 // Each call has to be given the depot that opened it.
-pub unique type Cache<n> { internal readonly thread: Size, pair: Pair<n> } must finish
+pub unique type Cache<n> { internal readonly ticket: Ticket, pair: Pair<n> } must finish
 
 // Opens the cache of the thread that has this number. It starts empty.
 pub fn Cache.open<n>(depot: port Depot<n>, thread: Int) -> Cache<n> fails CannotOpen {
-  var pair = depot.open(thread)
-  pair.reserve()
-  Cache { thread, pair }
+  var cache = depot.open(thread)
+  cache.pair.reserve()
+  cache
 }
 
 // Returns a block. It visits the depot only if both magazines are empty.
@@ -39,7 +39,7 @@ pub inline fn Cache.free<n>(edit self, depot: port Depot<n>, take block: Block<n
 // at a regular interval, even when there's no work. It takes the lock, but doesn't count as a
 // visit.
 pub fn Cache.checkpoint<n>(edit self, depot: port Depot<n>) {
-  depot.checkpoint(@thread, edit @pair)
+  depot.checkpoint(@ticket, edit @pair)
   @pair.reserve()
 }
 
@@ -55,9 +55,9 @@ pub fn Cache.idle_bytes<n>(self) -> Int {
 
 // Gives the cache's blocks and capacity back. Blocks that are still live can be freed to any cache.
 pub fn Cache.close<n>(take self, depot: port Depot<n>) {
-  Cache { thread, pair } = take self
+  Cache { ticket, pair } = take self
   var magazines = pair
-  depot.close(thread, edit magazines)
+  depot.close(ticket, edit magazines)
 }
 
 // Opens a thread's cache for the length of `work`, and closes it even if `work` fails.
@@ -96,13 +96,13 @@ simd fn Cache.make_room_and_push<n>(edit self, depot: port Depot<n>, take block:
 // These two are the visits. A claim can't name the calls of a port that's a parameter, so those
 // that are for any block size name these. proved.stet shows that nothing else takes the lock.
 inline fn Cache.refill<n>(edit self, depot: port Depot<n>) {
-  depot.trade_empty(@thread, edit @pair)
+  depot.trade_empty(@ticket, edit @pair)
   @pair.reserve()
   @pair.top_up()
 }
 
 inline fn Cache.make_room<n>(edit self, depot: port Depot<n>) {
-  depot.trade_full(@thread, edit @pair)
+  depot.trade_full(@ticket, edit @pair)
   @pair.reserve()
 }
 

@@ -5,10 +5,15 @@ part of magazines
 pub port type Depot<n> {
   internal readonly allowance: Allowance,
   internal readonly stock: Stock<n>,
+  // Each thread's ticket, while its cache is open.
+  internal readonly tickets: List<Ticket?>,
   internal readonly usage: List<Usage>,
   internal readonly blocks_made: Int = 0,
 }
-  claim @usage.size == @allowance.shares.size
+  claim @usage.size == @allowance.shares.size and @tickets.size == @usage.size
+
+// What a cache shows to its depot. No two caches get the same key, even from different depots.
+internal data Ticket { thread: Size, key: tasks.Notify }
 
 // What's kept about a thread only for the statistics.
 internal data Usage { visits: Int = 0, idle_blocks: Int = 0 }
@@ -18,6 +23,7 @@ pub fn Depot.new<n>(settings: Settings) -> Depot<n> fails BadSettings {
   Depot {
     allowance: Allowance.new(settings),
     stock: Stock.new(),
+    tickets: List.filled(settings.threads, none),
     usage: List.filled(settings.threads, Usage {}),
   }
 }
@@ -60,25 +66,28 @@ internal fn Depot.remove_surplus<n>(edit self, keep: Size) -> List<Magazine<n>> 
   @stock.remove_magazines(max(@stock.size() - keep, 0))
 }
 
-internal fn Depot.open<n>(edit self, thread: Int) -> Pair<n> fails CannotOpen {
+internal fn Depot.open<n>(edit self, thread: Int) -> Cache<n> fails CannotOpen uses tasks {
   claim succeeds
     == (0 <= thread < @allowance.shares.size and not old @allowance.shares[thread].is_open)
-  claim if succeeds { result.is_empty() and @has_granted(thread, result) }
+  claim if succeeds { result.is_empty() and @has_granted(thread, result.pair) }
 
-  Pair.new(@allowance.open(thread))
+  pair = Pair<n>.new(@allowance.open(thread))
+  ticket = Ticket { thread, key: tasks.Notify.new() }
+  @tickets[thread] = ticket
+  Cache { ticket, pair }
 }
 
 // A visit by a thread whose magazines are both empty. If the stock is short, the thread makes the
 // rest of the blocks itself, after it has let go of the lock.
-internal fn Depot.trade_empty<n>(edit self, thread: Size, edit pair: Pair<n>) {
-  claim @free_blocks(pair) == (old self).free_blocks(old pair) and @has_granted(thread, pair)
-  claim @has_same_blocks(pair, old self, old pair) and @has_counted_visit(old self, thread)
+internal fn Depot.trade_empty<n>(edit self, ticket: Ticket, edit pair: Pair<n>) {
+  claim @free_blocks(pair) == (old self).free_blocks(old pair) and @has_granted(ticket.thread, pair)
+  claim @has_same_blocks(pair, old self, old pair) and @has_counted_visit(old self, ticket.thread)
 
   // New blocks are made only when the depot has run out, and only to fill one magazine.
   claim @blocks_made == old @blocks_made or @stock.count() == 0
   claim @blocks_made == old @blocks_made + pair.capacity - pair.size()
 
-  @check_owner(thread, pair)
+  thread = @holder_of(ticket, pair)
   pair.trade_empty(edit @stock, @allowance.visit(thread))
   @blocks_made += pair.capacity - pair.size()
   @usage[thread].visits += 1
@@ -86,12 +95,12 @@ internal fn Depot.trade_empty<n>(edit self, thread: Size, edit pair: Pair<n>) {
 }
 
 // A visit by a thread whose magazines are both full.
-internal fn Depot.trade_full<n>(edit self, thread: Size, edit pair: Pair<n>) {
-  claim @free_blocks(pair) == (old self).free_blocks(old pair) and @has_granted(thread, pair)
-  claim @has_same_blocks(pair, old self, old pair) and @has_counted_visit(old self, thread)
+internal fn Depot.trade_full<n>(edit self, ticket: Ticket, edit pair: Pair<n>) {
+  claim @free_blocks(pair) == (old self).free_blocks(old pair) and @has_granted(ticket.thread, pair)
+  claim @has_same_blocks(pair, old self, old pair) and @has_counted_visit(old self, ticket.thread)
   claim not pair.is_full()
 
-  @check_owner(thread, pair)
+  thread = @holder_of(ticket, pair)
   pair.trade_full(edit @stock, @allowance.visit(thread))
   @usage[thread].visits += 1
   @usage[thread].idle_blocks = pair.size() + 1  // One is about to be freed.
@@ -99,8 +108,8 @@ internal fn Depot.trade_full<n>(edit self, thread: Size, edit pair: Pair<n>) {
 
 // A quiet thread's capacity and the blocks that filled it come back in one step, so another thread
 // can't be granted that capacity while it's still in use.
-internal fn Depot.checkpoint<n>(edit self, thread: Size, edit pair: Pair<n>) {
-  claim @free_blocks(pair) == (old self).free_blocks(old pair) and @has_granted(thread, pair)
+internal fn Depot.checkpoint<n>(edit self, ticket: Ticket, edit pair: Pair<n>) {
+  claim @free_blocks(pair) == (old self).free_blocks(old pair) and @has_granted(ticket.thread, pair)
   claim @has_same_blocks(pair, old self, old pair)
 
   // It reaches the allowance just once, and isn't a visit.
@@ -110,31 +119,34 @@ internal fn Depot.checkpoint<n>(edit self, thread: Size, edit pair: Pair<n>) {
   claim if not (old pair).is_empty() { not pair.is_empty() }
   claim if not (old pair).is_full() { not pair.is_full() }
 
-  @check_owner(thread, pair)
+  thread = @holder_of(ticket, pair)
   capacity = @allowance.checkpoint(thread)
   if capacity < pair.capacity { pair.shrink(edit @stock, capacity) }
   @usage[thread].idle_blocks = pair.size()
 }
 
-internal fn Depot.close<n>(edit self, thread: Size, edit pair: Pair<n>) {
+internal fn Depot.close<n>(edit self, ticket: Ticket, edit pair: Pair<n>) {
   claim @free_blocks(pair) == (old self).free_blocks(old pair) and pair.is_empty()
   claim @has_same_blocks(pair, old self, old pair)
 
-  @check_owner(thread, pair)
+  thread = @holder_of(ticket, pair)
   pair.unload(edit @stock)
   @allowance.close(thread)
+  @tickets[thread] = none
   @usage[thread].idle_blocks = 0
 }
 
-// Two depots of one block size have the same type, so a caller can mix them up. This stops a mix-up
-// that would put magazines on the books at a capacity that they don't have.
-fn Depot.check_owner<n>(self, thread: Size, pair: Pair<n>) {
-  is_ours = @allowance.shares.get(thread) is some(share)
-    and share.is_open
-    and share.capacity == pair.capacity
+// Returns the thread that this depot gave the ticket to. Two depots of one block size have the same
+// type, so a caller can mix them up.
+fn Depot.holder_of<n>(self, ticket: Ticket, pair: Pair<n>) -> Size {
+  is_ours = @tickets.get(ticket.thread) is some(issued)
+    and issued == ticket
+    and @allowance.shares[ticket.thread].capacity == pair.capacity
   if not is_ours {
     panic("a cache was used with a depot other than the one that opened it")
   }
+
+  ticket.thread
 }
 
 spec fn Depot.free_blocks<n>(self, pair: Pair<n>) -> Int { @stock.count() + pair.size() }

@@ -5,6 +5,7 @@ pub module
 
 part depot, cache
 
+import tasks
 import ./allowance { Allowance }
 import ./block { Magazine }
 import ./pair { Pair }

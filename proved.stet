@@ -3,7 +3,7 @@
 part laws/watched, laws/program
 
 import ./block { Magazine }
-import ./magazines { BadSettings, Block, Cache, CannotOpen, Depot, Settings, Stats }
+import ./magazines { BadSettings, Block, Cache, CannotOpen, Depot, Settings, Stats, Ticket }
 import ./pair { Pair }
 
 // A port is made for one size. test/sizes.sh proves these laws again at others.

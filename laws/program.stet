@@ -22,7 +22,9 @@ pub type Program {
     share.is_open == (slot is not none)
       and share.capacity == capacity_of(slot, @watched.depot.allowance.settings)
       and @watched.depot.usage[thread].idle_blocks == @held_when_seen[thread]
-      and if slot is some(cache) { cache.thread == thread }
+      and if slot is some(cache) {
+        cache.ticket.thread == thread and @watched.depot.tickets[thread] == cache.ticket
+      }
   }
 
   // Every block that was booked as made is live, in a magazine, in the depot, or trimmed.
@@ -177,9 +179,9 @@ pub fn Program.stats(edit self) -> Stats {
 }
 
 fn see(edit held: ProofOnly<List<Int>>, cache: Cache<block_size>) {
-  proved require cache.thread < held.size
+  proved require cache.ticket.thread < held.size
 
-  held = proof_only(held.with_item_at(cache.thread, cache.blocks().size))
+  held = proof_only(held.with_item_at(cache.ticket.thread, cache.blocks().size))
 }
 
 fn Program.has_cache(self, thread: Int) -> Bool {

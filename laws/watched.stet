@@ -27,28 +27,30 @@ fn Tally.after_visit(self, has_grown: Bool) -> Tally {
 
 // Each operation is passed on unchanged.
 WatchedDepot is Buffers {
-  fn open(edit self, thread: Int) -> Pair<block_size> fails CannotOpen { @depot.open(thread) }
+  fn open(edit self, thread: Int) -> Cache<block_size> fails CannotOpen { @depot.open(thread) }
 
-  fn trade_empty(edit self, thread: Size, edit pair: Pair<block_size>) {
+  fn trade_empty(edit self, ticket: Ticket, edit pair: Pair<block_size>) {
     capacity = pair.capacity
-    @depot.trade_empty(thread, edit pair)
-    @tallies[thread] = @tallies[thread].after_visit(has_grown: pair.capacity > capacity)
+    @depot.trade_empty(ticket, edit pair)
+    @tallies[ticket.thread] =
+      @tallies[ticket.thread].after_visit(has_grown: pair.capacity > capacity)
   }
 
-  fn trade_full(edit self, thread: Size, edit pair: Pair<block_size>) {
+  fn trade_full(edit self, ticket: Ticket, edit pair: Pair<block_size>) {
     capacity = pair.capacity
-    @depot.trade_full(thread, edit pair)
-    @tallies[thread] = @tallies[thread].after_visit(has_grown: pair.capacity > capacity)
+    @depot.trade_full(ticket, edit pair)
+    @tallies[ticket.thread] =
+      @tallies[ticket.thread].after_visit(has_grown: pair.capacity > capacity)
   }
 
-  fn checkpoint(edit self, thread: Size, edit pair: Pair<block_size>) {
-    @depot.checkpoint(thread, edit pair)
-    @tallies[thread] = Tally { total: @tallies[thread].total }
+  fn checkpoint(edit self, ticket: Ticket, edit pair: Pair<block_size>) {
+    @depot.checkpoint(ticket, edit pair)
+    @tallies[ticket.thread] = Tally { total: @tallies[ticket.thread].total }
   }
 
-  fn close(edit self, thread: Size, edit pair: Pair<block_size>) {
-    @depot.close(thread, edit pair)
-    @tallies[thread] = Tally { total: @tallies[thread].total }
+  fn close(edit self, ticket: Ticket, edit pair: Pair<block_size>) {
+    @depot.close(ticket, edit pair)
+    @tallies[ticket.thread] = Tally { total: @tallies[ticket.thread].total }
   }
 
   fn remove_surplus(edit self, keep: Size) -> List<Magazine<block_size>> {

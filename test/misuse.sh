@@ -56,4 +56,4 @@ refuse not-finished "$free"
 refuse use-after-move "$close" "$free"
 refuse use-after-move "$close" "$close"
 refuse not-public '_ = Buffers.open(0) catch _ { panic("open") }' "$close"
-refuse private-field 'cache.thread = 1' "$close"
+refuse private-field 'cache.ticket.thread = 1' "$close"
