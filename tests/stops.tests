@@ -1,5 +1,5 @@
 // What becomes of a cache when a panic or a limit stops its work, and the program carries on.
-import magazines { Depot, Settings, with_cache }
+import magazines { Cache, CannotOpen, Depot, Settings, with_cache }
 import sim
 import tasks
 
@@ -15,4 +15,79 @@ test "a thread serves its next request after one has panicked" with Buffers = De
   })) fails tasks.StopReport(_)
 
   expect with_cache(Buffers, 0, (edit cache) => cache.capacity()) == 1
+}
+
+type Ending = returns | declines | panics | runs_out_of_memory | is_canceled
+type Thread = Int where 0 <= it <= 1
+
+data Request { thread: Thread, allocations: u8, ending: Ending }
+data Declined {}
+
+fn handle(edit cache: Cache<8>, request: Request) {
+  for _ in 0..request.allocations { _ = cache.allocate(Buffers) }
+  match request.ending {
+    :returns => {}
+    :declines => fail Declined {}
+    :panics => panic("a bad message")
+    :runs_out_of_memory => expect List.filled(4 << 20, u8(0)).is_empty()
+    :is_canceled => expect tasks.sleep(1h) is not :woke
+  }
+}
+
+// Fails only if the request couldn't open its cache.
+fn serve(request: Request) fails CannotOpen {
+  tasks.limit_waits(1s, () => tasks.isolated(limits: tasks.Limits { memory: 1 << 20 }, () => {
+    with_cache(
+      Buffers,
+      request.thread,
+      (edit cache) => handle(edit cache, request),
+    ) catch Declined(_) {}
+  })) catch tasks.StopReport(_) {}
+}
+
+test "however a thread's requests end, it can open again, and the allowance comes back" (
+  requests: [Request; 4],
+) with Buffers = Depot<8>.new(tight) {
+  sim.allow_panics(requests.count(request => request.ending is :panics | :runs_out_of_memory))
+  for request in requests { serve(request) }
+
+  expect with_cache(Buffers, 0, (edit cache) => (cache.capacity(), cache.idle_bytes())) == (1, 0)
+  with_cache(Buffers, 1, (edit cache) => {
+    stats = Buffers.stats()
+    expect stats.granted == 4 and stats.threads.all(thread => thread.idle_bytes == 0)
+    for _ in 0..100 { _ = cache.allocate(Buffers) }
+    expect cache.capacity() == 16
+  })
+}
+
+test "a request that's still running keeps its cache" with Buffers = Depot<8>.new(tight) {
+  _ = tasks.all(
+    () => serve(Request { thread: 0, allocations: 9, ending: :is_canceled }),
+    () => {
+      _ = tasks.sleep(1ms)
+      expect serve(Request { thread: 0, allocations: 0, ending: :returns }) fails :already_open
+    },
+  )
+}
+
+port Parked {
+  put(take cache: Cache<8>)
+}
+
+locked type Parking { caches: List<Cache<8>> = [] }
+
+Parking is Parked {
+  fn put(edit self, take cache: Cache<8>) { @caches.push(cache) }
+}
+
+test "a cache that a program keeps outlives the request that opened it"
+    with Buffers = Depot<8>.new(tight) {
+  var parking = Parking {}
+  with Parked = edit parking {
+    tasks.isolated(() => Parked.put(Cache.open(Buffers, 0))) catch _ { panic("thread 0 is free") }
+  }
+
+  expect with_cache(Buffers, 0, (edit _) => 1) fails :already_open
+  Parking { caches } = take parking
+  for cache in take caches { cache.close(Buffers) }
 }
