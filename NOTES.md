@@ -21,5 +21,6 @@
 - Quiet means few visits, and not few allocations. A busy thread whose magazines absorb all of its work is halved too, and earns them back if it needs them.
 - A thread that shrinks keeps at most one of its new magazines' worth of blocks.
 - Each thread's smallest share counts as granted even while its cache is closed. A reopened cache starts at that size, and its total of visits carries on.
+- A `with_cache` that a panic or a limit stopped counts as open, and keeps its capacity, until its thread next opens. Its cache mustn't be swapped out to be used after its request has ended.
 - A new block is all zeros. One that's dropped instead of freed goes back to the system's heap, and the depot doesn't hear of it.
 - A block can be freed to another depot of the same block size, and then belongs to that one.

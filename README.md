@@ -48,7 +48,7 @@ fn main() {
 | `min_capacity`, `max_capacity` | 8, 1024 | The limits on one magazine, in blocks. |
 | `visit_threshold` | 8 | Magazines double when a thread makes more visits than this between two checkpoints, if the allowance has room. They halve at a checkpoint if it made at most a quarter as many. |
 
-Hold a cache for the life of its thread, outside any server request or `tasks.isolated` call. Inside one, the runtime may copy the magazines at each visit, and a panic would leave the cache open for good.
+Hold a cache for the life of its thread, outside any server request or `tasks.isolated` call. Inside one, the runtime copies the blocks at each visit, which can make a surge 15 times as slow. If you do open one there, use `with_cache`. When a panic or a limit stops its work, the blocks that it held go back to the heap, and the thread's next open takes back its capacity. A cache from `Cache.open` would stay open for good.
 
 demo/main.stet shows magazines growing and shrinking through a day: `stet build demo/main.stet -o tmp/demo && tmp/demo`.
 
@@ -70,7 +70,7 @@ A block's first bytes are prefetched shortly before it's allocated. That pays in
 These hold for any number of threads on one depot, whatever they call and in whatever order. The laws are in proved.stet and laws/, and make the real calls.
 
 **Blocks**
-- Every block that was made is live, in one thread's magazines, in the depot, or given back by a trim. No call loses, repeats or writes to a free block.
+- Every block that was made is live, in one thread's magazines, in the depot, given back by a trim, or lost with work that was stopped. No call loses, repeats or writes to a free block.
 - New blocks are zeroed, and are made only when the depot has run out. A thread makes exactly as many as the depot booked for it.
 - Between its visits and checkpoints, a thread's blocks come back newest first.
 - A trim leaves the depot with `keep` blocks, or all that it had if that's fewer, and returns how many went.
@@ -95,7 +95,7 @@ These hold for any number of threads on one depot, whatever they call and in wha
 - **Dropped blocks.** One that's dropped instead of freed still counts as live.
 
 ## What's only tested, or checked at run time
-- `with_cache` closes its cache even if the work fails, and a block can be freed to another depot. Those are tested. That `stats()` and `trim` don't panic is only tested too.
+- `with_cache` closes its cache even if the work fails, a thread can open again after that work was stopped, and a block can be freed to another depot. Those are tested. That `stats()` and `trim` don't panic is only tested too.
 - Threads that act at the same time are tested in simulated orders, and by eight real threads in test/stress.stet.
 - A test against a model, in tests/model.tests, checks the counts and the statistics a second way, and follows every block by a serial number.
 - Each visit, checkpoint and close checks that this depot opened the cache, and panics if not, which ends the program. A call that takes no lock doesn't touch the depot, and so doesn't check it.

@@ -5,9 +5,15 @@ part of magazines
 // Each call has to be given the depot that opened it.
 pub unique type Cache<n> { internal readonly ticket: Ticket, pair: Pair<n> } must finish
 
-// Opens the cache of the thread that has this number. It starts empty.
+// Opens the cache of the thread that has this number. It starts empty. If a panic loses it, the
+// thread stays open for good, so inside a request use `with_cache`.
 pub fn Cache.open<n>(depot: port Depot<n>, thread: Int) -> Cache<n> fails CannotOpen {
-  var cache = depot.open(thread)
+  Cache.open_in(depot, thread, unit: none)
+}
+
+internal fn Cache.open_in<n>(depot: port Depot<n>, thread: Int, unit: tasks.UnitId?) -> Cache<n>
+    fails CannotOpen {
+  var cache = depot.open(thread, unit)
   cache.pair.reserve()
   cache
 }
@@ -60,13 +66,14 @@ pub fn Cache.close<n>(take self, depot: port Depot<n>) {
   depot.close(ticket, edit magazines)
 }
 
-// Opens a thread's cache for the length of `work`, and closes it even if `work` fails.
+// Opens a thread's cache for the length of `work`, and closes it even if `work` fails. If a
+// panic or a limit stops `work`, the thread's next open takes back its number and its capacity.
 pub fn with_cache<n, R: Owned, E>(
   depot: port Depot<n>,
   thread: Int,
   work: fn(edit Cache<n>) -> R fails E,
-) -> R fails CannotOpen | E {
-  var cache = Cache.open(depot, thread)
+) -> R fails CannotOpen | E uses tasks {
+  var cache = Cache.open_in(depot, thread, tasks.current_unit())
   outcome = work(edit cache) catch e {
     cache.close(depot)
     fail e

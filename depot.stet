@@ -11,9 +11,24 @@ pub port type Depot<n> {
   internal readonly blocks_made: Int = 0,
 }
   claim @usage.size == @allowance.shares.size and @tickets.size == @usage.size
+  claim every thread, ticket in @tickets {
+    @allowance.shares[thread].is_open == (ticket is not none)
+  }
 
 // What a cache shows to its depot. No two caches get the same key, even from different depots.
-internal data Ticket { thread: Size, key: tasks.Notify }
+internal data Ticket {
+  thread: Size,
+  key: tasks.Notify,
+  // The request, or other unit of work, that the cache won't outlive. A cache that a program keeps
+  // for itself has none, since it may be passed from one to the next.
+  unit: tasks.UnitId?,
+}
+
+internal fn Ticket.is_abandoned(self) -> Bool {
+  claim if @unit is none { not result }
+
+  @unit is some(unit) and unit.has_ended()
+}
 
 // What's kept about a thread only for the statistics.
 internal data Usage { visits: Int = 0, idle_blocks: Int = 0 }
@@ -66,13 +81,18 @@ internal fn Depot.remove_surplus<n>(edit self, keep: Size) -> List<Magazine<n>> 
   @stock.remove_magazines(max(@stock.size() - keep, 0))
 }
 
-internal fn Depot.open<n>(edit self, thread: Int) -> Cache<n> fails CannotOpen uses tasks {
+internal fn Depot.open<n>(edit self, thread: Int, unit: tasks.UnitId?) -> Cache<n> fails CannotOpen
+    uses tasks {
   claim succeeds
-    == (0 <= thread < @allowance.shares.size and not old @allowance.shares[thread].is_open)
+    == (0 <= thread < @allowance.shares.size
+      and (not old @allowance.shares[thread].is_open or Ticket.is_abandoned returned true))
   claim if succeeds { result.is_empty() and @has_granted(thread, result.pair) }
 
+  // The stopped work's blocks have already gone back to the heap.
+  if @tickets.get(thread) is some(some(earlier)) and earlier.is_abandoned() { @release(thread) }
+
   pair = Pair<n>.new(@allowance.open(thread))
-  ticket = Ticket { thread, key: tasks.Notify.new() }
+  ticket = Ticket { thread, key: tasks.Notify.new(), unit }
   @tickets[thread] = ticket
   Cache { ticket, pair }
 }
@@ -131,6 +151,11 @@ internal fn Depot.close<n>(edit self, ticket: Ticket, edit pair: Pair<n>) {
 
   thread = @holder_of(ticket, pair)
   pair.unload(edit @stock)
+  @release(thread)
+}
+
+// Frees the thread's number, and all but its smallest share.
+fn Depot.release<n>(edit self, thread: Size) {
   @allowance.close(thread)
   @tickets[thread] = none
   @usage[thread].idle_blocks = 0

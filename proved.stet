@@ -2,6 +2,7 @@
 // package's users can't import it.
 part laws/watched, laws/program
 
+import tasks
 import ./block { Magazine }
 import ./magazines { BadSettings, Block, Cache, CannotOpen, Depot, Settings, Stats, Ticket }
 import ./pair { Pair }

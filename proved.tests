@@ -17,7 +17,8 @@ test "a program goes through a surge, a lull and a trim" {
   for thread in 0..2 { program.close(thread) }
   program.trim(keep: 1)
   expect program.trimmed == 21 and program.stats().blocks_made == 22
-  Program { slots, .. } = take program
+  Program { slots, lost, .. } = take program
+  lost.drop_empty()
   for slot in take slots {
     if slot is some(_cache) { panic("every cache was closed") }
   }

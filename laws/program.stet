@@ -13,6 +13,8 @@ pub type Program {
   // Allocations less frees.
   live: Int = 0,
   trimmed: Int = 0,
+  // The caches whose work was stopped, and whose threads have opened again.
+  lost: List<Slot> = [],
 }
   claim @slots.size == @watched.tallies.size and @held_when_seen.size == @slots.size
 
@@ -22,14 +24,17 @@ pub type Program {
     share.is_open == (slot is not none)
       and share.capacity == capacity_of(slot, @watched.depot.allowance.settings)
       and @watched.depot.usage[thread].idle_blocks == @held_when_seen[thread]
-      and if slot is some(cache) {
-        cache.ticket.thread == thread and @watched.depot.tickets[thread] == cache.ticket
-      }
+      and @watched.depot.tickets[thread] == slot?.ticket
+      and if slot is some(cache) { cache.ticket.thread == thread }
   }
 
-  // Every block that was booked as made is live, in a magazine, in the depot, or trimmed.
+  // Every block that was booked as made is live, in a magazine, in the depot, trimmed or lost.
   claim @watched.depot.blocks_made
-    == @live + @slots.sum(slot => blocks_of(slot).size) + @watched.depot.stock.count() + @trimmed
+    == @live
+      + @slots.sum(slot => blocks_of(slot).size)
+      + @watched.depot.stock.count()
+      + @trimmed
+      + @lost.sum(slot => blocks_of(slot).size)
 
   // Whatever is called, a thread receives more only at a visit that puts it above the threshold.
   claim every method {
@@ -61,16 +66,39 @@ pub fn Program.new(settings: Settings) -> Program fails BadSettings {
   Program { watched, slots, held_when_seen: proof_only(slots.map(_ => 0)) }
 }
 
-pub fn Program.open(edit self, thread: Int) fails CannotOpen {
+// `with_cache` gives its unit of work, and `Cache.open` gives none.
+pub fn Program.open(edit self, thread: Int, unit: tasks.UnitId? = none) fails CannotOpen {
+  spec was_open = (old self).has_cache(thread)
+
   claim never panics
-  claim succeeds == (0 <= thread < @slots.size and not (old self).has_cache(thread))
-  claim @has_same_free_blocks(old self)
-  claim if succeeds {
-    @has_cache(thread) and @capacity(thread) == @settings().min_capacity
+  claim if not was_open { succeeds == (0 <= thread < @slots.size) }
+
+  // A thread's cache is replaced only if the work that held it has ended, and then it always is.
+  claim if was_open {
+    succeeds
+      == (old @slots[thread] is some(earlier) and Ticket.is_abandoned(earlier.ticket) returned true)
   }
 
-  cache = with Buffers = edit @watched { Cache.open(Buffers, thread) }
-  if replace(edit @slots[thread], cache) is not none { panic("the thread had no cache") }
+  claim if fails or not was_open {
+    @has_same_free_blocks(old self) and identical(@lost, old @lost)
+  }
+
+  claim identical(@watched.depot.stock, old @watched.depot.stock)
+  claim if succeeds {
+    @has_cache(thread)
+      and @capacity(thread) == @settings().min_capacity
+      and @slots[thread] is some(opened)
+      and opened.ticket.unit == unit
+  }
+
+  cache = with Buffers = edit @watched {
+    if unit is none { Cache.open(Buffers, thread) } else { Cache.open_in(Buffers, thread, unit) }
+  }
+
+  if replace(edit @slots[thread], cache) is some(earlier) {
+    @lost.push(earlier)
+    @held_when_seen = proof_only(@held_when_seen.with_item_at(thread, 0))
+  }
 }
 
 pub fn Program.allocate(edit self, thread: Size) -> Block<block_size> {

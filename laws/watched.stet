@@ -11,6 +11,7 @@ pub type WatchedDepot { depot: Depot<block_size>, tallies: List<Tally> }
     @depot.usage[thread].visits == tally.total
       and @depot.allowance.shares[thread].visits_since_checkpoint == tally.since_checkpoint
       and @depot.allowance.shares[thread].visits_toward_growth == tally.since_growth
+      and (@depot.allowance.shares[thread].is_open or tally.since_checkpoint == 0)
   }
 
 pub fn WatchedDepot.new(settings: Settings) -> WatchedDepot fails BadSettings {
@@ -27,7 +28,11 @@ fn Tally.after_visit(self, has_grown: Bool) -> Tally {
 
 // Each operation is passed on unchanged.
 WatchedDepot is Buffers {
-  fn open(edit self, thread: Int) -> Cache<block_size> fails CannotOpen { @depot.open(thread) }
+  fn open(edit self, thread: Int, unit: tasks.UnitId?) -> Cache<block_size> fails CannotOpen {
+    cache = @depot.open(thread, unit)
+    @tallies[thread] = Tally { total: @tallies[thread].total }
+    cache
+  }
 
   fn trade_empty(edit self, ticket: Ticket, edit pair: Pair<block_size>) {
     capacity = pair.capacity

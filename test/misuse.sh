@@ -55,5 +55,5 @@ refuse not-public 'cache.free(Buffers, Block<8>.new())' "$close"
 refuse not-finished "$free"
 refuse use-after-move "$close" "$free"
 refuse use-after-move "$close" "$close"
-refuse not-public '_ = Buffers.open(0) catch _ { panic("open") }' "$close"
+refuse not-public '_ = Buffers.open(0, none) catch _ { panic("open") }' "$close"
 refuse private-field 'cache.ticket.thread = 1' "$close"

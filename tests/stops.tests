@@ -91,3 +91,18 @@ test "a cache that a program keeps outlives the request that opened it"
   Parking { caches } = take parking
   for cache in take caches { cache.close(Buffers) }
 }
+
+test "just one of the requests that race for a stopped one's thread gets it"
+    with Buffers = Depot<8>.new(tight) {
+  sim.allow_panics(1)
+  serve(Request { thread: 0, allocations: 99, ending: :panics })
+  opened = simulate(only: [], () => tasks.map_index(3, _ => {
+    serve(Request { thread: 0, allocations: 9, ending: :is_canceled }) catch :already_open {
+      return false
+    }
+
+    true
+  }))
+
+  expect opened.count(has_opened => has_opened) == 1 and Buffers.stats().granted == 4
+}
