@@ -80,13 +80,14 @@ These hold for any number of threads on one depot, whatever they call and in wha
 - From any state, alternating one allocation and one free visits the depot only on the first call, if at all. A checkpoint takes away neither a thread's last block nor the last of its room.
 
 **Capacity**
+- `Depot.new` accepts exactly the settings that have a thread, a `min_capacity` from 1 to `max_capacity`, a threshold that isn't negative, and enough allowance.
 - The threads' magazines together never have more capacity than the allowance, and none holds more than its capacity.
 - Magazines grow only at a visit that puts their thread above the threshold, counting its real visits since its last checkpoint or doubling. They then do double, if the allowance and `max_capacity` have room.
-- A quiet thread is halved at its checkpoint, all the way down to `min_capacity`, and a busy one isn't. Whatever the others do, a thread can open its cache with that much.
+- A quiet thread is halved at its checkpoint, all the way down to `min_capacity`, and a busy one keeps its capacity and all its blocks. Whatever the others do, a thread can open its cache with that much.
 
 **Statistics and panics**
 - `stats()` gives each thread's real visits and capacity, and the bytes that it held just after its latest visit, checkpoint or close. Its totals are right too, and so is `cache.idle_bytes()`.
-- Opening, allocating, freeing, a checkpoint and closing don't panic on the cache's own depot, unless a count overflows 64 bits or memory runs out.
+- Opening, allocating, freeing, a checkpoint and closing don't panic on the cache's own depot, and nor does a trim, unless a count overflows 64 bits or memory runs out.
 
 ### Where the proofs stop
 - **Block sizes.** Stet proves one size at a time. `stet prove` covers all of the above for 512 bytes, and test/sizes.sh proves it again for 0, 1 and 4,096. For yours, run `test/sizes.sh 1500`.
@@ -95,7 +96,7 @@ These hold for any number of threads on one depot, whatever they call and in wha
 - **Dropped blocks.** One that's dropped instead of freed still counts as live.
 
 ## What's only tested, or checked at run time
-- `with_cache` closes its cache even if the work fails, a thread can open again after that work was stopped, and a block can be freed to another depot. Those are tested. That `stats()` and `trim` don't panic is only tested too.
+- `with_cache` closes its cache even if the work fails, a thread can open again after that work was stopped, and a block can be freed to another depot. Those are tested. That `stats()` doesn't panic is only tested too.
 - Threads that act at the same time are tested in simulated orders, and by eight real threads in test/stress.stet.
 - A test against a model, in tests/model.tests, checks the counts and the statistics a second way, and follows every block by a serial number.
 - Each visit, checkpoint and close checks that this depot opened the cache, and panics if not, which ends the program. A call that takes no lock doesn't touch the depot, and so doesn't check it.

@@ -6,6 +6,7 @@ import tasks
 import ./block { Magazine }
 import ./magazines { BadSettings, Block, Cache, CannotOpen, Depot, Settings, Stats, Ticket }
 import ./pair { Pair }
+import ./stock { Stock }
 
 // A port is made for one size. test/sizes.sh proves these laws again at others.
 const block_size = 512

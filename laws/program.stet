@@ -58,6 +58,7 @@ pub proof fn stays_within_allowance(program: Program) {
 }
 
 pub fn Program.new(settings: Settings) -> Program fails BadSettings {
+  claim succeeds == (settings.problem() is none)
   claim if succeeds { result.settings() == settings and result.made() == 0 }
 
   watched = WatchedDepot.new(settings)
@@ -158,7 +159,12 @@ pub fn Program.checkpoint(edit self, thread: Size) {
   claim @capacity(thread)
     == if is_quiet and capacity > @settings().min_capacity { capacity / 2 } else { capacity }
 
-  // So a thread that's alternating needs no visit after it, whichever call comes next.
+  // A thread that isn't halved keeps every block, in order.
+  claim if @capacity(thread) == capacity {
+    identical(blocks_of(@slots[thread]), blocks_of(old @slots[thread]))
+  }
+
+  // A thread that's alternating needs no visit after it, whichever call comes next.
   claim if (old self).held(thread) > 0 { @held(thread) > 0 }
   claim if (old self).held(thread) < 2 * capacity { @held(thread) < 2 * @capacity(thread) }
 
@@ -181,6 +187,10 @@ pub fn Program.close(edit self, thread: Size) {
 }
 
 pub fn Program.trim(edit self, keep: Size) {
+  proved require @watched.depot.stock.count() + max(@trimmed, 0) <= Int.max_value()
+
+  // These two only add up blocks, and so can only overflow.
+  claim never panics except [Stock.size, prelude.Slice.sum]
   claim @watched.depot.stock.count() == min(keep, old @watched.depot.stock.count())
   claim @made() == old @made()
   claim every block: Block<block_size> { @free_copies(block) <= old @free_copies(block) }
@@ -204,6 +214,14 @@ pub fn Program.stats(edit self) -> Stats {
   claim result.blocks_made == @made()
 
   with Buffers = edit @watched { Buffers.stats() }
+}
+
+pub fn Program.idle_bytes(self, thread: Size) -> Int {
+  require @has_cache(thread)
+
+  claim result == block_size * @held(thread)
+
+  @slots[thread]?.idle_bytes() else panic("the thread has a cache")
 }
 
 fn see(edit held: ProofOnly<List<Int>>, cache: Cache<block_size>) {
