@@ -136,8 +136,9 @@ internal fn Allowance.checkpoint(edit self, thread: Size) -> Capacity {
 
   edit share = @shares[thread]
 
-  // Halving roughly doubles a steady thread's visits. From a quarter of the threshold, that still
-  // leaves it well below, so it doesn't shrink and grow by turns.
+  // Halving doubles the visits of a thread that only allocates or only frees. From a quarter of the
+  // threshold, that still leaves it well below. But one whose bursts only just fit its magazines
+  // goes from no visits to many, and so shrinks and grows by turns.
   is_quiet = share.visits_since_checkpoint <= @settings.visit_threshold / 4
   if is_quiet and share.capacity / 2 >= @settings.min_capacity {
     smaller = share.capacity / 2
