@@ -162,8 +162,11 @@ fn run_day(number: Int, in_waves: Bool) {
   trim(Buffers, keep: 4096)
 }
 
+// The report gives averages for a day, so there has to be one.
+type Days = Int where it >= 1
+
 fn main() {
-  days = Env.args().first()?.to_int() else 20
+  days: Days = Env.args().first()?.to_int() else 20
   in_waves = Env.args().any(arg => arg == "waves")
   with Buffers = Depot<block_size>.new(Settings { threads, allowance }), Checksum = Sum {} {
     start = Clock.monotonic()
