@@ -165,8 +165,12 @@ fn run_day(number: Int, in_waves: Bool) {
 // The report gives averages for a day, so there has to be one.
 type Days = Int where it >= 1
 
-fn main() {
-  days: Days = Env.args().first()?.to_int() else 20
+fn main() -> u8 {
+  days = Days.of(Env.args().first()?.to_int() else 20) else {
+    Log.line("the benchmark needs at least one day")
+    return 2
+  }
+
   in_waves = Env.args().any(arg => arg == "waves")
   with Buffers = Depot<block_size>.new(Settings { threads, allowance }), Checksum = Sum {} {
     start = Clock.monotonic()
@@ -181,4 +185,6 @@ fn main() {
       "each day: {(elapsed / days).ms()} ms, {visits / days} visits, {stats.blocks_made / days} blocks made"
     )
   }
+
+  0
 }
