@@ -9,6 +9,8 @@ internal data Share {
   visits_since_checkpoint: Int = 0,
   // The same, but it also starts again when the magazines grow. Each doubling is earned afresh.
   visits_toward_growth: Int = 0,
+  // It earned a doubling that it had no room for, and has been above the threshold ever since.
+  is_waiting: Bool = false,
 }
 
 // A thread has the smallest share even while it has no cache open, so that others can't use up the
@@ -95,11 +97,12 @@ internal fn Allowance.visit(edit self, thread: Size) -> Capacity {
 
   spec earlier = old @shares[thread]
   spec has_earned_more = earlier.visits_toward_growth + 1 > old @settings.visit_threshold
-  spec double_fits = 2 * earlier.capacity <= old @settings.max_capacity
-    and old @granted + 2 * earlier.capacity <= old @settings.allowance
+    and 2 * earlier.capacity <= old @settings.max_capacity
+  spec had_room = (old self).can_double(earlier.capacity)
 
-  claim result
-    == if has_earned_more and double_fits { 2 * earlier.capacity } else { earlier.capacity }
+  claim result == if has_earned_more and had_room { 2 * earlier.capacity } else { earlier.capacity }
+  claim @shares[thread].is_waiting
+    == if has_earned_more { not had_room } else { earlier.is_waiting }
   claim @shares[thread].capacity == result and @shares[thread].is_open == earlier.is_open
   claim @shares[thread].visits_since_checkpoint == earlier.visits_since_checkpoint + 1
 
@@ -108,18 +111,25 @@ internal fn Allowance.visit(edit self, thread: Size) -> Capacity {
     == if result > earlier.capacity { 0 } else { earlier.visits_toward_growth + 1 }
   claim only_changed(old @shares, @shares, thread)
 
-  edit share = @shares[thread]
-  share.visits_since_checkpoint += 1
-  share.visits_toward_growth += 1
+  @shares[thread].visits_since_checkpoint += 1
+  @shares[thread].visits_toward_growth += 1
+  share = @shares[thread]
   if share.visits_toward_growth > @settings.visit_threshold
-      and share.capacity <= @settings.max_capacity / 2
-      and 2 * share.capacity <= @settings.allowance - @granted {
-    @granted += 2 * share.capacity
-    share.capacity *= 2
-    share.visits_toward_growth = 0
+      and share.capacity <= @settings.max_capacity / 2 {
+    if @has_room(share.capacity) {
+      @granted += 2 * share.capacity
+      @shares[thread] = Share {
+        ..share,
+        capacity: 2 * share.capacity,
+        visits_toward_growth: 0,
+        is_waiting: false,
+      }
+    } else {
+      @shares[thread].is_waiting = true
+    }
   }
 
-  share.capacity
+  @shares[thread].capacity
 }
 
 // Starts a new period for the thread, and returns its capacity from now on.
@@ -131,7 +141,12 @@ internal fn Allowance.checkpoint(edit self, thread: Size) -> Capacity {
     and earlier.capacity > old @settings.min_capacity
 
   claim result == if gives_back { earlier.capacity / 2 } else { earlier.capacity }
-  claim @shares[thread] == Share { capacity: result, is_open: earlier.is_open }
+  claim @shares[thread] == Share {
+    capacity: result,
+    is_open: earlier.is_open,
+    is_waiting: earlier.is_waiting and earlier.visits_since_checkpoint > @settings.visit_threshold,
+  }
+
   claim only_changed(old @shares, @shares, thread)
 
   edit share = @shares[thread]
@@ -146,6 +161,7 @@ internal fn Allowance.checkpoint(edit self, thread: Size) -> Capacity {
     share.capacity = smaller
   }
 
+  if share.visits_since_checkpoint <= @settings.visit_threshold { share.is_waiting = false }
   share.visits_since_checkpoint = 0
   share.visits_toward_growth = 0
   share.capacity
@@ -160,6 +176,32 @@ internal fn Allowance.close(edit self, thread: Size) {
 
   @granted -= 2 * (@shares[thread].capacity - @settings.min_capacity)
   @shares[thread] = Share { capacity: @settings.min_capacity }
+}
+
+// Whether a thread of this capacity can double, and leave enough for each smaller waiting thread.
+fn Allowance.has_room(self, capacity: Capacity) -> Bool {
+  claim result == @can_double(capacity)
+
+  wanted = @shares.sum(share => if share.is_waiting and share.capacity < capacity {
+    2 * share.capacity
+  } else {
+    0
+  })
+
+  capacity <= (@settings.allowance - @granted - wanted) / 2
+}
+
+spec fn Allowance.can_double(self, capacity: Int) -> Bool {
+  @granted + 2 * capacity + wanted_below(@shares, capacity) <= @settings.allowance
+}
+
+// What it takes for every waiting thread that's smaller than this to double once.
+spec fn wanted_below(shares: [Share], capacity: Int) -> Int {
+  shares.sum(share => if share.is_waiting and share.capacity < capacity {
+    2 * share.capacity
+  } else {
+    0
+  })
 }
 
 spec fn only_changed(before: [Share], after: [Share], thread: Int) -> Bool {

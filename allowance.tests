@@ -104,3 +104,53 @@ test "visits don't add up across checkpoints" {
     expect allowance.checkpoint(0) == 8
   }
 }
+
+// Thread 0 has 32, which leaves too little for thread 1 to double from 8.
+fn crowded() -> Allowance {
+  var allowance =
+    Allowance.new(Settings { threads: 2, allowance: 80, max_capacity: 32, visit_threshold: 4 })
+  _ = allowance.visit_times(0, 15)
+  allowance
+}
+
+test "a thread waits from the visit that earns a doubling, unless it's at the largest capacity" {
+  var allowance = crowded()
+  expect allowance.shares[0].capacity == 32 and not allowance.shares[0].is_waiting
+  for visits in 1..=6 {
+    expect allowance.visit(1) == 8 and allowance.shares[1].is_waiting == (visits > 4)
+  }
+}
+
+test "a wait ends with a period that has no more visits than the threshold" {
+  var allowance = crowded()
+  visits = each(0..=6)
+  for count in [5, visits] {
+    _ = allowance.visit_times(1, count)
+    _ = allowance.checkpoint(1)
+    expect allowance.shares[1].is_waiting == (count > 4)
+  }
+}
+
+test "a thread leaves room for a smaller waiting thread, but not for its equal" {
+  spare = each(0, 1)
+  var allowance = Allowance.new(Settings {
+    threads: 5,
+    allowance: 22 + spare,
+    min_capacity: 1,
+    visit_threshold: 0,
+  })
+
+  expect allowance.visit_times(0, 2) == [2, 4]
+  for thread in 1..=3 { expect allowance.visit(thread) == 2 }
+  expect allowance.visit(4) == 1 and allowance.visit(2) == 2
+
+  // This frees 6, of which thread 4 needs 2.
+  allowance.close(0)
+  expect allowance.visit(1) == 4
+
+  // Now there are 4, which would do for thread 2 if thread 4 weren't waiting.
+  allowance.close(3)
+  expect allowance.visit(2) == 2 and allowance.granted == 18
+  allowance.close(4)
+  expect allowance.visit(2) == 4
+}

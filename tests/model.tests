@@ -24,19 +24,27 @@ data ModelThread {
   visits: Int = 0,
   visits_at_checkpoint: Int = 0,
   visits_at_growth: Int = 0,
+  is_waiting: Bool = false,
 }
 
 data Model { settings: Settings, threads: List<ModelThread>, in_depot: Int = 0, made: Int = 0 }
 
 fn Model.granted(self) -> Int { @threads.sum(thread => 2 * thread.capacity) }
 
+fn Model.has_room(self, thread: ModelThread) -> Bool {
+  ahead = @threads.filter(other => other.is_waiting and other.capacity < thread.capacity)
+  @granted() + (ahead + [thread]).sum(other => 2 * other.capacity) <= @settings.allowance
+}
+
 fn Model.visit(edit self, number: Thread) {
-  spare = @settings.allowance - @granted()
+  has_room = @has_room(@threads[number])
   edit thread = @threads[number]
   thread.visits += 1
   recent = thread.visits - max(thread.visits_at_checkpoint, thread.visits_at_growth)
   larger = 2 * thread.capacity
-  if recent > @settings.visit_threshold and larger <= min(@settings.max_capacity, spare) {
+  if recent <= @settings.visit_threshold or larger > @settings.max_capacity { return }
+  thread.is_waiting = not has_room
+  if has_room {
     thread.capacity = larger
     thread.visits_at_growth = thread.visits
   }
@@ -69,7 +77,9 @@ fn Model.free(edit self, number: Thread) {
 
 fn Model.checkpoint(edit self, number: Thread) {
   edit thread = @threads[number]
-  is_quiet = 4 * (thread.visits - thread.visits_at_checkpoint) <= @settings.visit_threshold
+  recent = thread.visits - thread.visits_at_checkpoint
+  is_quiet = 4 * recent <= @settings.visit_threshold
+  if recent <= @settings.visit_threshold { thread.is_waiting = false }
   thread.visits_at_checkpoint = thread.visits
   shrinks = is_quiet and thread.capacity > @settings.min_capacity
   if shrinks { thread.capacity /= 2 }
@@ -81,6 +91,7 @@ fn Model.reopen(edit self, number: Thread) {
   @give_back(number, keep: 0)
   edit thread = @threads[number]
   thread.capacity = @settings.min_capacity
+  thread.is_waiting = false
   thread.visits_at_checkpoint = thread.visits
 }
 
