@@ -139,8 +139,13 @@ internal fn Allowance.checkpoint(edit self, thread: Size) -> Capacity {
   spec earlier = old @shares[thread]
   spec gives_back = 4 * earlier.visits_since_checkpoint <= old @settings.visit_threshold
     and earlier.capacity > old @settings.min_capacity
+  spec gives_way = any other in old @shares {
+    other.is_waiting
+      and 4 * other.capacity <= earlier.capacity
+      and not (old self).can_double(other.capacity)
+  }
 
-  claim result == if gives_back { earlier.capacity / 2 } else { earlier.capacity }
+  claim result == if gives_back or gives_way { earlier.capacity / 2 } else { earlier.capacity }
   claim @shares[thread] == Share {
     capacity: result,
     is_open: earlier.is_open,
@@ -149,13 +154,14 @@ internal fn Allowance.checkpoint(edit self, thread: Size) -> Capacity {
 
   claim only_changed(old @shares, @shares, thread)
 
+  is_in_the_way = @is_in_the_way(@shares[thread].capacity)
   edit share = @shares[thread]
 
   // Halving doubles the visits of a thread that only allocates or only frees. From a quarter of the
   // threshold, that still leaves it well below. But one whose bursts only just fit its magazines
   // goes from no visits to many, and so shrinks and grows by turns.
   is_quiet = share.visits_since_checkpoint <= @settings.visit_threshold / 4
-  if is_quiet and share.capacity / 2 >= @settings.min_capacity {
+  if is_in_the_way or (is_quiet and share.capacity / 2 >= @settings.min_capacity) {
     smaller = share.capacity / 2
     @granted -= 2 * (share.capacity - smaller)
     share.capacity = smaller
@@ -189,6 +195,14 @@ fn Allowance.has_room(self, capacity: Capacity) -> Bool {
   })
 
   capacity <= (@settings.allowance - @granted - wanted) / 2
+}
+
+// Whether a thread of this capacity has to give way. It doesn't for one that has half as much,
+// since the two would only change places, over and over.
+fn Allowance.is_in_the_way(self, capacity: Capacity) -> Bool {
+  @shares.any(
+    other => other.is_waiting and other.capacity <= capacity / 4 and not @has_room(other.capacity)
+  )
 }
 
 spec fn Allowance.can_double(self, capacity: Int) -> Bool {

@@ -154,3 +154,17 @@ test "a thread leaves room for a smaller waiting thread, but not for its equal" 
   allowance.close(4)
   expect allowance.visit(2) == 4
 }
+
+test "a checkpoint halves once, even if the thread is both quiet and in the way" {
+  var allowance = crowded()
+  expect allowance.checkpoint(0) == 32
+  _ = allowance.visit_times(1, 5)
+  expect allowance.checkpoint(0) == 16
+}
+
+test "after its checkpoint, a waiting thread has to pass the threshold again" {
+  var allowance = crowded()
+  _ = allowance.visit_times(1, 5)
+  expect allowance.checkpoint(0) == 16 and allowance.checkpoint(1) == 8
+  expect allowance.visit_times(1, 5) == [8, 8, 8, 8, 16]
+}

@@ -41,9 +41,9 @@ pub inline fn Cache.free<n>(edit self, depot: port Depot<n>, take block: Block<n
   if @pair.can_push() { @pair.push(block) } else { @make_room_and_push(depot, block) }
 }
 
-// Ends this thread's period for counting visits, and halves its magazines if it was quiet. Call it
-// at a regular interval, even when there's no work. It takes the lock, but doesn't count as a
-// visit.
+// Ends this thread's period for counting visits, and halves its magazines if it was quiet, or has
+// to give way to a much smaller thread. Call it at a regular interval, even when there's no work.
+// It takes the lock, but doesn't count as a visit.
 pub fn Cache.checkpoint<n>(edit self, depot: port Depot<n>) {
   depot.checkpoint(@ticket, edit @pair)
   @pair.reserve()

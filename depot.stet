@@ -126,7 +126,7 @@ internal fn Depot.trade_full<n>(edit self, ticket: Ticket, edit pair: Pair<n>) {
   @usage[thread].idle_blocks = pair.size() + 1  // One is about to be freed.
 }
 
-// A quiet thread's capacity and the blocks that filled it come back in one step, so another thread
+// A halved thread's capacity and the blocks that filled it come back in one step, so another thread
 // can't be granted that capacity while it's still in use.
 internal fn Depot.checkpoint<n>(edit self, ticket: Ticket, edit pair: Pair<n>) {
   claim @free_blocks(pair) == (old self).free_blocks(old pair) and @has_granted(ticket.thread, pair)

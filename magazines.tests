@@ -101,10 +101,11 @@ test "capacity moves from a thread that has gone quiet to a busy one" {
   with Buffers = Depot<16>.new(settings) {
     with_cache(Buffers, 0, (edit morning) => with_cache(Buffers, 1, (edit evening) => {
       surge(edit morning, 500)
+      morning.checkpoint(Buffers)
       surge(edit evening, 500)
       expect morning.capacity() == 32 and evening.capacity() == 4
 
-      for capacity in [32, 16, 8, 4, 4] {
+      for capacity in [16, 8, 4, 4] {
         morning.checkpoint(Buffers)
         expect morning.capacity() == capacity
       }

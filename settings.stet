@@ -10,7 +10,7 @@ pub data Settings {
   // Magazines grow by doubling, but never past this, so that one thread can't take everything.
   max_capacity: Int = 1024,
   // A thread's magazines double once it has made more visits than this between two checkpoints.
-  // They halve at a checkpoint if it has made at most a quarter as many.
+  // They halve at a checkpoint if it has made at most a quarter as many, or to give way to another.
   visit_threshold: Int = 8,
 }
 

@@ -76,12 +76,14 @@ fn Model.free(edit self, number: Thread) {
 }
 
 fn Model.checkpoint(edit self, number: Thread) {
+  stuck = @threads.filter(other => other.is_waiting and not @has_room(other))
   edit thread = @threads[number]
   recent = thread.visits - thread.visits_at_checkpoint
   is_quiet = 4 * recent <= @settings.visit_threshold
   if recent <= @settings.visit_threshold { thread.is_waiting = false }
   thread.visits_at_checkpoint = thread.visits
-  shrinks = is_quiet and thread.capacity > @settings.min_capacity
+  gives_way = stuck.any(other => 4 * other.capacity <= thread.capacity)
+  shrinks = gives_way or (is_quiet and thread.capacity > @settings.min_capacity)
   if shrinks { thread.capacity /= 2 }
   keep = if shrinks { min(thread.idle, thread.capacity) } else { thread.idle }
   @give_back(number, keep)

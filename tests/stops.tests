@@ -106,3 +106,19 @@ test "just one of the requests that race for a stopped one's thread gets it"
 
   expect opened.count(has_opened => has_opened) == 1 and Buffers.stats().granted == 4
 }
+
+test "a stopped thread waits until its cache is taken back" with Buffers = Depot<8>.new(tight) {
+  sim.allow_panics(1)
+  reopens = each(false, true)
+  with_cache(Buffers, 0, (edit cache) => {
+    for _ in 0..100 { _ = cache.allocate(Buffers) }
+    serve(Request { thread: 1, allocations: 1, ending: :panics })
+    if reopens {
+      with_cache(Buffers, 1, (edit _) => cache.checkpoint(Buffers))
+    } else {
+      cache.checkpoint(Buffers)
+    }
+
+    expect cache.capacity() == if reopens { 16 } else { 8 }
+  })
+}

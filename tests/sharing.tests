@@ -1,0 +1,95 @@
+// How busy threads share an allowance that's too small for them all.
+import magazines { Cache, Depot, Settings, with_cache }
+
+locked port Buffers = Depot<8>
+
+const tight = Settings { threads: 2, allowance: 18, min_capacity: 1, visit_threshold: 0 }
+
+fn allocate(edit cache: Cache<8>, count: Int) {
+  for _ in 0..count { _ = cache.allocate(Buffers) }
+}
+
+fn held(cache: Cache<8>) -> Int { cache.idle_bytes() / 8 }
+
+fn visits(thread: Int) -> Int { Buffers.stats().threads[thread].depot_visits }
+
+// Thread 0 takes all that it can, and then thread 1 is refused, and is waiting.
+fn with_latecomer(work: fn(edit Cache<8>, edit Cache<8>)) {
+  with_cache(Buffers, 0, (edit early) => with_cache(Buffers, 1, (edit late) => {
+    allocate(edit early, 7)
+    allocate(edit late, 1)
+    expect early.capacity() == 8 and held(early) == 7 and late.capacity() == 1
+    work(edit early, edit late)
+  }))
+}
+
+test "a busy thread gives way to a latecomer" with Buffers = Depot<8>.new(tight) {
+  with_latecomer((edit early, edit _) => {
+    early.checkpoint(Buffers)
+    expect early.capacity() == 4 and held(early) == 4
+    expect Buffers.stats().depot_idle_bytes == 3 * 8 and Buffers.stats().granted == 10
+  })
+}
+
+test "a thread that has given way can't snatch the room back, and needn't give more"
+    with Buffers = Depot<8>.new(tight) {
+  with_latecomer((edit early, edit _) => {
+    early.checkpoint(Buffers)
+    before = visits(0)
+    allocate(edit early, 5)
+    expect visits(0) == before + 1 and early.capacity() == 4
+    early.checkpoint(Buffers)
+    expect early.capacity() == 4
+  })
+}
+
+test "a latecomer catches up, and equals don't give way" with Buffers = Depot<8>.new(tight) {
+  with_latecomer((edit early, edit late) => {
+    early.checkpoint(Buffers)
+    allocate(edit late, 3)
+    expect late.capacity() == 4
+    allocate(edit early, 5)
+    early.checkpoint(Buffers)
+    allocate(edit late, 5)
+    late.checkpoint(Buffers)
+    expect early.capacity() == 4 and late.capacity() == 4 and Buffers.stats().granted == 16
+  })
+}
+
+test "a wait outlasts a checkpoint that ends a busy period" with Buffers = Depot<8>.new(tight) {
+  with_latecomer((edit early, edit late) => {
+    late.checkpoint(Buffers)
+    early.checkpoint(Buffers)
+    expect early.capacity() == 4
+  })
+}
+
+test "nobody gives way to a thread that has gone quiet" with Buffers = Depot<8>.new(tight) {
+  with_latecomer((edit early, edit late) => {
+    for _ in 0..2 { late.checkpoint(Buffers) }
+    early.checkpoint(Buffers)
+    expect early.capacity() == 8 and held(early) == 7
+  })
+}
+
+test "nobody gives way to a thread that has closed" with Buffers = Depot<8>.new(tight) {
+  with_cache(Buffers, 0, (edit early) => {
+    allocate(edit early, 7)
+    with_cache(Buffers, 1, (edit late) => allocate(edit late, 1))
+    early.checkpoint(Buffers)
+    expect early.capacity() == 8 and held(early) == 7
+  })
+}
+
+test "a thread that has given way is halved again if it's quiet"
+    with Buffers = Depot<8>.new(tight) {
+  with_latecomer((edit early, edit late) => {
+    late.checkpoint(Buffers)
+    for capacity in [4, 2] {
+      early.checkpoint(Buffers)
+      expect early.capacity() == capacity
+    }
+
+    expect late.capacity() == 1
+  })
+}
