@@ -1,3 +1,5 @@
+import random
+
 test "settings that can't work are refused" {
   expect Allowance.new(Settings { threads: each(0, -1), allowance: 99 }) fails :no_threads
   expect Allowance.new(Settings {
@@ -167,4 +169,44 @@ test "after its checkpoint, a waiting thread has to pass the threshold again" {
   _ = allowance.visit_times(1, 5)
   expect allowance.checkpoint(0) == 16 and allowance.checkpoint(1) == 8
   expect allowance.visit_times(1, 5) == [8, 8, 8, 8, 16]
+}
+
+// Each thread ends at least one period above the threshold. Their calls come in any order.
+fn Allowance.busy_round(edit self, threads: Int, edit rng: random.Rng) {
+  var has_ended = List.filled(threads, false)
+  while has_ended.has(false) {
+    thread = rng.below(threads)
+    if @shares[thread].visits_since_checkpoint > @settings.visit_threshold and rng.below(3) == 0 {
+      _ = @checkpoint(thread)
+      has_ended[thread] = true
+    } else {
+      _ = @visit(thread)
+    }
+  }
+}
+
+test "busy threads settle, with none holding more than twice another's capacity" (seed: u64) {
+  var rng = random.new(seed)
+  threads = 2 + rng.below(6)
+  min_capacity = 1 + rng.below(5)
+  var allowance = Allowance.new(Settings {
+    threads,
+    allowance: 2 * min_capacity * threads + rng.below(1 << rng.below(13)),
+    min_capacity,
+    max_capacity: min_capacity + rng.below(1024),
+    visit_threshold: rng.below(5),
+  })
+
+  // They join one at a time, so the first have taken all that they can.
+  for busy in 1..=threads {
+    for _ in 0..rng.below(10) { allowance.busy_round(busy, edit rng) }
+  }
+
+  for _ in 0..100 { allowance.busy_round(threads, edit rng) }
+  settled = allowance.shares.map(share => share.capacity)
+  expect settled.all(one => settled.all(other => one <= 2 * other))
+  for _ in 0..20 {
+    allowance.busy_round(threads, edit rng)
+    expect allowance.shares.map(share => share.capacity) == settled
+  }
 }

@@ -1,5 +1,7 @@
 // How busy threads share an allowance that's too small for them all.
+import cores
 import magazines { Cache, Depot, Settings, with_cache }
+import tasks
 
 locked port Buffers = Depot<8>
 
@@ -92,4 +94,53 @@ test "a thread that has given way is halved again if it's quiet"
 
     expect late.capacity() == 1
   })
+}
+
+test "giving way keeps the newest blocks, and costs an alternating thread no visit"
+    with Buffers = Depot<8>.new(tight) {
+  with_latecomer((edit early, edit _) => {
+    var live = List.filled_by(23, _ => early.allocate(Buffers))
+    for number, edit block in live { block.bytes()[0] = u8(number + 1) }
+    freed = each(1..=16)
+    for _ in 0..freed { early.free(Buffers, live.remove(0)) }
+    expect held(early) == freed
+
+    is_midway = each(false, true)
+    before = visits(0)
+    for round in 0..3 {
+      block = early.allocate(Buffers)
+      expect block.bytes()[0] == freed
+      if round == 0 and is_midway { early.checkpoint(Buffers) }
+      early.free(Buffers, block)
+      if round == 0 and not is_midway { early.checkpoint(Buffers) }
+    }
+
+    expect early.capacity() == 4 and visits(0) == before
+  })
+}
+
+test "threads that act at the same time give way only once, and leave the latecomer its room" {
+  with Buffers = Depot<8>.new(Settings { ..tight, threads: 3, max_capacity: 4 }) {
+    // The sleeps only separate the stages. Within each, the threads' calls come in any order.
+    capacities = simulate(only: [], () => cores.map([0, 1, 2], thread => {
+      with_cache(Buffers, thread, (edit cache) => {
+        is_late = thread == 2
+        if not is_late { allocate(edit cache, 3) }
+        _ = tasks.sleep(1h)
+        if is_late { allocate(edit cache, 1) }
+        _ = tasks.sleep(1h)
+        if not is_late {
+          cache.checkpoint(Buffers)
+          allocate(edit cache, 9)
+        }
+
+        _ = tasks.sleep(1h)
+        allocate(edit cache, 9)
+        _ = tasks.sleep(1h)
+        cache.capacity()
+      })
+    }))
+
+    expect capacities[..2].sorted() == [2, 4] and capacities[2] == 2
+  }
 }
