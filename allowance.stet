@@ -1,6 +1,7 @@
 // Decides how large each thread's magazines may be. It only counts, and never touches a block.
 import ./pair { Capacity }
 import ./settings { BadSettings, Settings }
+import ./waiting { Waiting, room_at, room_below }
 
 // A thread's share of the allowance, which is two magazines of this capacity.
 internal data Share {
@@ -20,6 +21,7 @@ internal type Allowance {
   internal readonly shares: List<Share>,
   // How many blocks all threads' magazines can hold together.
   internal readonly granted: Int,
+  waiting: Waiting,
 }
   claim @granted == @shares.sum(share => 2 * share.capacity)
   claim @granted <= @settings.allowance
@@ -31,6 +33,14 @@ internal type Allowance {
 
   // So halving leads all the way back to the smallest share.
   claim every share in @shares { is_doubled_from(share.capacity, @settings.min_capacity) }
+
+  // The totals are those of the threads that really are waiting.
+  claim every capacity: Int {
+    room_at(@waiting.needs, capacity) == wanted_at(@shares, capacity)
+  }
+  claim every capacity: Int {
+    room_below(@waiting.needs, capacity) == wanted_below(@shares, capacity)
+  }
 
   // Whatever is called, only a thread above the visit threshold receives more.
   claim every method {
@@ -71,6 +81,7 @@ internal fn Allowance.new(settings: Settings) -> Allowance fails BadSettings {
     settings,
     shares: List.filled(settings.threads, Share { capacity: settings.min_capacity }),
     granted: 2 * settings.min_capacity * settings.threads,
+    waiting: Waiting.new(),
   }
 }
 
@@ -117,6 +128,7 @@ internal fn Allowance.visit(edit self, thread: Size) -> Capacity {
   if share.visits_toward_growth > @settings.visit_threshold
       and share.capacity <= @settings.max_capacity / 2 {
     if @has_room(share.capacity) {
+      if share.is_waiting { @waiting.remove(share.capacity) }
       @granted += 2 * share.capacity
       @shares[thread] = Share {
         ..share,
@@ -124,7 +136,8 @@ internal fn Allowance.visit(edit self, thread: Size) -> Capacity {
         visits_toward_growth: 0,
         is_waiting: false,
       }
-    } else {
+    } else if not share.is_waiting {
+      @waiting.add(share.capacity)
       @shares[thread].is_waiting = true
     }
   }
@@ -156,6 +169,7 @@ internal fn Allowance.checkpoint(edit self, thread: Size) -> Capacity {
 
   is_in_the_way = @is_in_the_way(@shares[thread].capacity)
   edit share = @shares[thread]
+  if share.is_waiting { @waiting.remove(share.capacity) }
 
   // Halving doubles the visits of a thread that only allocates or only frees. From a quarter of the
   // threshold, that still leaves it well below. But one whose bursts only just fit its magazines
@@ -168,6 +182,7 @@ internal fn Allowance.checkpoint(edit self, thread: Size) -> Capacity {
   }
 
   if share.visits_since_checkpoint <= @settings.visit_threshold { share.is_waiting = false }
+  if share.is_waiting { @waiting.add(share.capacity) }
   share.visits_since_checkpoint = 0
   share.visits_toward_growth = 0
   share.capacity
@@ -180,6 +195,7 @@ internal fn Allowance.close(edit self, thread: Size) {
   claim @shares[thread] == Share { capacity: @settings.min_capacity }
   claim only_changed(old @shares, @shares, thread)
 
+  if @shares[thread].is_waiting { @waiting.remove(@shares[thread].capacity) }
   @granted -= 2 * (@shares[thread].capacity - @settings.min_capacity)
   @shares[thread] = Share { capacity: @settings.min_capacity }
 }
@@ -188,20 +204,18 @@ internal fn Allowance.close(edit self, thread: Size) {
 fn Allowance.has_room(self, capacity: Capacity) -> Bool {
   claim result == @can_double(capacity)
 
-  wanted = @shares.sum(share => if share.is_waiting and share.capacity < capacity {
-    2 * share.capacity
-  } else {
-    0
-  })
-
-  capacity <= (@settings.allowance - @granted - wanted) / 2
+  2 * capacity <= @settings.allowance - @granted - @waiting.needed_below(capacity)
 }
 
 // Whether a thread of this capacity has to give way. It doesn't for one that has half as much,
 // since the two would only change places, over and over.
 fn Allowance.is_in_the_way(self, capacity: Capacity) -> Bool {
-  @shares.any(
-    other => other.is_waiting and other.capacity <= capacity / 4 and not @has_room(other.capacity)
+  claim result == any other in @shares {
+    other.is_waiting and 4 * other.capacity <= capacity and not @can_double(other.capacity)
+  }
+
+  @waiting.needs.any(
+    need => need.room > 0 and need.capacity <= capacity / 4 and not @has_room(need.capacity)
   )
 }
 
@@ -212,6 +226,14 @@ spec fn Allowance.can_double(self, capacity: Int) -> Bool {
 // What it takes for every waiting thread that's smaller than this to double once.
 spec fn wanted_below(shares: [Share], capacity: Int) -> Int {
   shares.sum(share => if share.is_waiting and share.capacity < capacity {
+    2 * share.capacity
+  } else {
+    0
+  })
+}
+
+spec fn wanted_at(shares: [Share], capacity: Int) -> Int {
+  shares.sum(share => if share.is_waiting and share.capacity == capacity {
     2 * share.capacity
   } else {
     0
