@@ -167,6 +167,10 @@ internal fn Allowance.checkpoint(edit self, thread: Size) -> Capacity {
 
   claim only_changed(old @shares, @shares, thread)
 
+  // No total can overflow, even if this thread moves to the one below.
+  prove wanted_at(@shares, earlier.capacity) <= @granted
+  prove wanted_at(@shares, earlier.capacity / 2) + wanted_at(@shares, earlier.capacity) <= @granted
+
   is_in_the_way = @is_in_the_way(@shares[thread].capacity)
   edit share = @shares[thread]
   if share.is_waiting { @waiting.remove(share.capacity) }
@@ -203,8 +207,10 @@ internal fn Allowance.close(edit self, thread: Size) {
 // Whether a thread of this capacity can double, and leave enough for each smaller waiting thread.
 fn Allowance.has_room(self, capacity: Capacity) -> Bool {
   claim result == @can_double(capacity)
+  claim never panics
 
-  2 * capacity <= @settings.allowance - @granted - @waiting.needed_below(capacity)
+  prove wanted_below(@shares, capacity) <= @granted
+  capacity <= (@settings.allowance - @granted - @waiting.needed_below(capacity)) / 2
 }
 
 // Whether a thread of this capacity has to give way. It doesn't for one that has half as much,
@@ -212,6 +218,13 @@ fn Allowance.has_room(self, capacity: Capacity) -> Bool {
 fn Allowance.is_in_the_way(self, capacity: Capacity) -> Bool {
   claim result == any other in @shares {
     other.is_waiting and 4 * other.capacity <= capacity and not @can_double(other.capacity)
+  }
+
+  prove every other in @shares {
+    if other.is_waiting { @waiting.has(other.capacity) }
+  } by {
+    prove wanted_at(@shares, other.capacity) > 0
+    waiting.is_listed(@waiting, other.capacity)
   }
 
   @waiting.needs.any(
@@ -224,7 +237,7 @@ spec fn Allowance.can_double(self, capacity: Int) -> Bool {
 }
 
 // What it takes for every waiting thread that's smaller than this to double once.
-spec fn wanted_below(shares: [Share], capacity: Int) -> Int {
+internal spec fn wanted_below(shares: [Share], capacity: Int) -> Int {
   shares.sum(share => if share.is_waiting and share.capacity < capacity {
     2 * share.capacity
   } else {

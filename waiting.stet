@@ -7,6 +7,9 @@ import ./pair { Capacity }
 internal data Need { capacity: Capacity, room: Int }
 
 internal type Waiting { internal readonly needs: List<Need> = [] }
+  claim every i, need in @needs {
+    every j in 0..i { @needs[j].capacity != need.capacity }
+  }
   claim every need in @needs {
     need.room >= 0 and need.room == room_at(@needs, need.capacity)
   }
@@ -55,4 +58,14 @@ spec fn Waiting.has_changed(self, earlier: Waiting, capacity: Int, change: Int) 
       and room_below(@needs, other)
         == room_below(earlier.needs, other) + (if capacity < other { change } else { 0 })
   }
+}
+
+internal spec fn Waiting.has(self, capacity: Int) -> Bool {
+  any need in @needs { need.capacity == capacity and need.room > 0 }
+}
+
+internal proof fn is_listed(waiting: Waiting, capacity: Int) {
+  require room_at(waiting.needs, capacity) > 0
+
+  claim waiting.has(capacity)
 }

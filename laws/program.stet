@@ -152,12 +152,19 @@ pub fn Program.checkpoint(edit self, thread: Size) {
   spec capacity = (old self).capacity(thread)
   spec is_quiet =
     4 * old @watched.tallies[thread].since_checkpoint <= old @settings().visit_threshold
+  spec gives_way = any other in 0..(old @slots).size {
+    (old self).is_stuck(other) and 4 * (old self).capacity(other) <= capacity
+  }
 
   claim never panics
   claim @has_same_free_blocks(old self)
-  claim @watched.tallies[thread] == Tally { total: old @watched.tallies[thread].total }
+  claim @watched.tallies[thread] == (old @watched.tallies[thread]).after_checkpoint(@settings())
   claim @capacity(thread)
-    == if is_quiet and capacity > @settings().min_capacity { capacity / 2 } else { capacity }
+    == if gives_way or (is_quiet and capacity > @settings().min_capacity) {
+      capacity / 2
+    } else {
+      capacity
+    }
 
   // A thread that isn't halved keeps every block, in order.
   claim if @capacity(thread) == capacity {
@@ -168,6 +175,7 @@ pub fn Program.checkpoint(edit self, thread: Size) {
   claim if (old self).held(thread) > 0 { @held(thread) > 0 }
   claim if (old self).held(thread) < 2 * capacity { @held(thread) < 2 * @capacity(thread) }
 
+  proof stays_within_allowance(self)
   edit cache = @slots[thread] else panic("the thread has a cache")
   with Buffers = edit @watched { cache.checkpoint(Buffers) }
   see(edit @held_when_seen, cache)
@@ -266,10 +274,24 @@ spec fn Program.has_earned_more(self, earlier: Program, thread: Int) -> Bool {
     and before.since_growth + 1 > @settings().visit_threshold
 }
 
+spec fn Program.is_waiting(self, thread: Int) -> Bool {
+  @watched.tallies.get(thread) is some(tally) and tally.is_waiting
+}
+
+// The allowance covers this thread's doubling, and one for each smaller waiting thread. The claims
+// on Program and WatchedDepot tie the shares to the real capacities and waits.
+spec fn Program.has_room(self, thread: Int) -> Bool {
+  wanted = wanted_below(@watched.depot.allowance.shares, @capacity(thread))
+  @granted() + 2 * @capacity(thread) + wanted <= @settings().allowance
+}
+
+spec fn Program.is_stuck(self, thread: Int) -> Bool {
+  @is_waiting(thread) and not @has_room(thread)
+}
+
 spec fn Program.has_grown_if_earned(self, earlier: Program, thread: Int) -> Bool {
   doubled = 2 * earlier.capacity(thread)
-  fits =
-    doubled <= @settings().max_capacity and earlier.granted() + doubled <= @settings().allowance
+  fits = doubled <= @settings().max_capacity and earlier.has_room(thread)
   @capacity(thread)
     == if @has_earned_more(earlier, thread) and fits { doubled } else { earlier.capacity(thread) }
 }

@@ -2,8 +2,13 @@
 // own books always agree with that count.
 part of proved
 
-// One thread's visits.
-data Tally { total: Int = 0, since_checkpoint: Int = 0, since_growth: Int = 0 }
+// One thread's visits, and whether they've left it waiting.
+data Tally {
+  total: Int = 0,
+  since_checkpoint: Int = 0,
+  since_growth: Int = 0,
+  is_waiting: Bool = false,
+}
 
 pub type WatchedDepot { depot: Depot<block_size>, tallies: List<Tally> }
   claim @tallies.size == @depot.usage.size
@@ -11,19 +16,30 @@ pub type WatchedDepot { depot: Depot<block_size>, tallies: List<Tally> }
     @depot.usage[thread].visits == tally.total
       and @depot.allowance.shares[thread].visits_since_checkpoint == tally.since_checkpoint
       and @depot.allowance.shares[thread].visits_toward_growth == tally.since_growth
-      and (@depot.allowance.shares[thread].is_open or tally.since_checkpoint == 0)
+      and @depot.allowance.shares[thread].is_waiting == tally.is_waiting
+      and (@depot.allowance.shares[thread].is_open
+        or (tally.since_checkpoint == 0 and not tally.is_waiting))
   }
 
 pub fn WatchedDepot.new(settings: Settings) -> WatchedDepot fails BadSettings {
   WatchedDepot { depot: Depot.new(settings), tallies: List.filled(settings.threads, Tally {}) }
 }
 
-fn Tally.after_visit(self, has_grown: Bool) -> Tally {
+// The visit took the thread's capacity from `before` to `after`.
+fn Tally.after_visit(self, settings: Settings, before: Int, after: Int) -> Tally {
+  has_grown = after > before
+  has_earned_more =
+    @since_growth + 1 > settings.visit_threshold and before <= settings.max_capacity / 2
   Tally {
     total: @total + 1,
     since_checkpoint: @since_checkpoint + 1,
     since_growth: if has_grown { 0 } else { @since_growth + 1 },
+    is_waiting: (@is_waiting or has_earned_more) and not has_grown,
   }
+}
+
+fn Tally.after_checkpoint(self, settings: Settings) -> Tally {
+  Tally { total: @total, is_waiting: @is_waiting and @since_checkpoint > settings.visit_threshold }
 }
 
 // Each operation is passed on unchanged.
@@ -38,19 +54,19 @@ WatchedDepot is Buffers {
     capacity = pair.capacity
     @depot.trade_empty(ticket, edit pair)
     @tallies[ticket.thread] =
-      @tallies[ticket.thread].after_visit(has_grown: pair.capacity > capacity)
+      @tallies[ticket.thread].after_visit(@depot.allowance.settings, capacity, pair.capacity)
   }
 
   fn trade_full(edit self, ticket: Ticket, edit pair: Pair<block_size>) {
     capacity = pair.capacity
     @depot.trade_full(ticket, edit pair)
     @tallies[ticket.thread] =
-      @tallies[ticket.thread].after_visit(has_grown: pair.capacity > capacity)
+      @tallies[ticket.thread].after_visit(@depot.allowance.settings, capacity, pair.capacity)
   }
 
   fn checkpoint(edit self, ticket: Ticket, edit pair: Pair<block_size>) {
     @depot.checkpoint(ticket, edit pair)
-    @tallies[ticket.thread] = Tally { total: @tallies[ticket.thread].total }
+    @tallies[ticket.thread] = @tallies[ticket.thread].after_checkpoint(@depot.allowance.settings)
   }
 
   fn close(edit self, ticket: Ticket, edit pair: Pair<block_size>) {
