@@ -117,6 +117,13 @@ internal fn Allowance.visit(edit self, thread: Size) -> Capacity {
   claim @shares[thread].capacity == result and @shares[thread].is_open == earlier.is_open
   claim @shares[thread].visits_since_checkpoint == earlier.visits_since_checkpoint + 1
 
+  // It never takes the room that a smaller waiting thread needs.
+  claim every other in @shares {
+    if other.is_waiting and other.capacity < earlier.capacity < result {
+      @can_double(other.capacity)
+    }
+  }
+
   // The count starts again when the magazines grow. A thread that's refused keeps it.
   claim @shares[thread].visits_toward_growth
     == if result > earlier.capacity { 0 } else { earlier.visits_toward_growth + 1 }
@@ -166,6 +173,17 @@ internal fn Allowance.checkpoint(edit self, thread: Size) -> Capacity {
   }
 
   claim only_changed(old @shares, @shares, thread)
+
+  // It never holds on to more than twice the capacity of a waiting thread that has no room.
+  claim every other in old @shares {
+    if result == earlier.capacity
+        and other.is_waiting
+        and not (old self).can_double(other.capacity) {
+      result <= 2 * other.capacity
+    }
+  } by {
+    nothing_between(earlier.capacity, other.capacity, @settings.min_capacity)
+  }
 
   // No total can overflow, even if this thread moves to the one below.
   prove wanted_at(@shares, earlier.capacity) <= @granted
@@ -267,4 +285,14 @@ spec fn is_doubled_from(capacity: Int, smallest: Int) -> Bool {
       and capacity >= 2 * smallest
       and capacity % 2 == 0
       and is_doubled_from(capacity / 2, smallest))
+}
+
+// No capacity is between twice and four times another.
+proof fn nothing_between(one: Int, other: Int, smallest: Int) {
+  require smallest >= 1, is_doubled_from(one, smallest), is_doubled_from(other, smallest)
+  decreases one
+
+  claim one <= 2 * other or one >= 4 * other
+
+  if one > smallest and other > smallest { nothing_between(one / 2, other / 2, smallest) }
 }

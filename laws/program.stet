@@ -115,6 +115,7 @@ pub fn Program.allocate(edit self, thread: Size) -> Block<block_size> {
   }
 
   claim @has_grown_if_earned(old self, thread)
+  claim @has_left_room(old self, thread)
 
   proof stays_within_allowance(self)
   edit cache = @slots[thread] else panic("the thread has a cache")
@@ -137,6 +138,7 @@ pub fn Program.free(edit self, thread: Size, take freed: Block<block_size>) {
   }
 
   claim @has_grown_if_earned(old self, thread)
+  claim @has_left_room(old self, thread)
 
   proof stays_within_allowance(self)
   edit cache = @slots[thread] else panic("the thread has a cache")
@@ -169,6 +171,21 @@ pub fn Program.checkpoint(edit self, thread: Size) {
   // A thread that isn't halved keeps every block, in order.
   claim if @capacity(thread) == capacity {
     identical(blocks_of(@slots[thread]), blocks_of(old @slots[thread]))
+  }
+
+  // One that's halved, for either reason, keeps a magazine of its newest.
+  claim if @capacity(thread) < capacity {
+    identical(
+      blocks_of(@slots[thread]),
+      blocks_of(old @slots[thread]).last_items(@capacity(thread)),
+    )
+  }
+
+  // No thread holds on to more than twice the capacity of one that's stuck waiting.
+  claim every other in 0..@slots.size {
+    if @capacity(thread) == capacity and (old self).is_stuck(other) {
+      capacity <= 2 * @capacity(other)
+    }
   }
 
   // A thread that's alternating needs no visit after it, whichever call comes next.
@@ -294,6 +311,13 @@ spec fn Program.has_grown_if_earned(self, earlier: Program, thread: Int) -> Bool
   fits = doubled <= @settings().max_capacity and earlier.has_room(thread)
   @capacity(thread)
     == if @has_earned_more(earlier, thread) and fits { doubled } else { earlier.capacity(thread) }
+}
+
+// If the thread has grown, each waiting thread that was smaller than it still has room.
+spec fn Program.has_left_room(self, earlier: Program, thread: Int) -> Bool {
+  every other in 0..@slots.size {
+    if @capacity(other) < earlier.capacity(thread) < @capacity(thread) { not @is_stuck(other) }
+  }
 }
 
 // How many free blocks have these bytes, in the depot and in all the magazines.
