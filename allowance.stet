@@ -242,7 +242,6 @@ fn Allowance.is_in_the_way(self, capacity: Capacity) -> Bool {
     if other.is_waiting { @waiting.has(other.capacity) }
   } by {
     prove wanted_at(@shares, other.capacity) > 0
-    waiting.is_listed(@waiting, other.capacity)
   }
 
   @waiting.needs.any(

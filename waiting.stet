@@ -63,9 +63,3 @@ spec fn Waiting.has_changed(self, earlier: Waiting, capacity: Int, change: Int) 
 internal spec fn Waiting.has(self, capacity: Int) -> Bool {
   any need in @needs { need.capacity == capacity and need.room > 0 }
 }
-
-internal proof fn is_listed(waiting: Waiting, capacity: Int) {
-  require room_at(waiting.needs, capacity) > 0
-
-  claim waiting.has(capacity)
-}
