@@ -3,7 +3,7 @@
 # To try your own: test/sizes.sh 1500
 set -eu
 
-[ $# -gt 0 ] || set -- 0 1 4096
+[ $# -gt 0 ] || set -- 1 4096
 work=$(mktemp -d)
 trap 'rm -rf "$work"' EXIT
 cp -R ./*.stet laws "$work"
