@@ -1,30 +1,40 @@
 # Notes
 
 ## Open questions
-- **Should a thread that sleeps or was stopped go on waiting?** Today it does, since only its own calls end its wait. So larger threads give way until there's room for its one doubling, and leave that room free. Ending the wait sooner would need a clock, or a count of other threads' checkpoints.
+- **Should a thread with no work hand in its last blocks too?** Today it keeps up to `min_capacity`, so that it can alternate with no visit. So with a limit of 4 and a `min_capacity` of 4, one thread can hold all 4 idle while another is refused for good. A limit should be well above `min_capacity * threads`.
+- **Should giving back another depot's block lower this depot's total?** Today it does, since a block doesn't say who made it. So a depot that's given such blocks, and then trims them, can have more of its own live than its total or its limit.
 
 ## Rules that must always hold
-1. No buffer is handed to two owners, and none goes missing: every block is live or in exactly one free place.
-2. My thread takes no lock to allocate while it holds a free block, or to free while it has room.
-3. Once warmed up, alternating one allocation and one free never visits the depot, even if the thread gives way.
+1. No buffer is handed to two owners, and none goes missing: every block is live or in exactly one free place, until a trim or the limit gives it back to the heap.
+2. My thread takes no lock to allocate or to try while it holds a free block, or to free while it has room.
+3. Once warmed up, alternating either kind of allocation with a free never visits the depot, whatever the limit is, and even if the thread gives way or hands in.
 4. Threads together are never granted more magazine capacity than the allowance, and none holds more than it was granted.
 5. Only a thread above the visit threshold gets larger magazines.
 6. A quiet thread gives capacity back at its checkpoint, and busy threads can never leave another with none.
-7. The statistics tell the truth about each thread's depot visits and idle bytes.
+7. The statistics tell the truth about each thread's depot visits, refusals and idle bytes, and about the limit, the total and the peak.
 8. No thread takes the room that a smaller waiting thread needs, so one that has given way can't snatch it back.
 9. Threads that all stay above the threshold and keep making checkpoints settle, with none holding more than twice another's capacity.
+10. A try never raises the total above the limit, however many threads try at once. It's refused only at a dry visit, and an ordinary allocation never is.
+11. Whenever the total is over the limit, the depot holds no idle block.
+12. After a dry visit, or while the total is over the limit, no open cache keeps more than `min_capacity` blocks past its next checkpoint.
 
 ## Other rules
-- A visit is an allocation or a free that takes the lock. Opening, closing, checkpoints, statistics and trimming take it too, but aren't visits.
+- A visit is an allocation, a try or a free that takes the lock. Opening, closing, checkpoints, statistics, trimming and setting the limit take it too, but aren't visits.
 - Magazines double during the visit that passes the threshold, and don't wait for a checkpoint. The count toward the next doubling then starts again.
 - A waiting thread keeps its count until its checkpoint, so it grows at its next visit if it has room by then. After its checkpoint it has to pass the threshold again.
 - A thread that gives way while it's waiting goes on waiting, at its new capacity.
+- A waiting thread that sleeps or is stopped goes on waiting. Larger threads give way until there's room for its one doubling, and leave that room free.
+- A period with only dry visits is a quiet one, so its checkpoint halves the thread and ends its wait.
 - Quiet means few visits, even if a thread's magazines absorb steady work. So a thread with steady bursts can shrink and grow by turns.
 - A thread that shrinks, for being quiet or to give way, keeps at most one of its new magazines' worth of blocks.
-- Each thread calls its own checkpoint. One that sleeps keeps its capacity, and so does a stopped one until it opens again.
+- Each thread calls its own checkpoint. One that sleeps keeps its capacity and its blocks, and a stopped one keeps its capacity until it opens again.
 - The allowance limits magazine capacity, and not the number of blocks.
+- A try gets a block that its thread holds, even while the total is over the limit.
+- A checkpoint goes by the total as it finds it, before any of the thread's own blocks go back to the heap.
+- A dry visit still makes each open cache hand in once, even if the limit has been raised or lifted since.
+- Setting or lifting the limit doesn't reset the peak.
 - Each thread's smallest share counts as granted even while its cache is closed. A reopened cache starts at that size, and its total of visits carries on.
-- A `with_cache` that a panic or a limit stopped counts as open until its thread next opens. Its cache mustn't be swapped out to be used after its request has ended.
+- A `with_cache` that a panic or a request's limit stopped counts as open until its thread next opens. Its cache mustn't be swapped out to be used after its request has ended.
 - A new block is all zeros.
 - A trim keeps the room in the depot's lists, which was up to 16 MB after a surge of 2 million blocks. The heap decides when trimmed memory goes back to the system.
-- A block can be freed to another depot of the same block size, and then belongs to that one.
+- A block can be freed to another depot of the same block size, and then belongs to that one, though it stays in its maker's total.
