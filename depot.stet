@@ -9,6 +9,7 @@ pub port type Depot<n> {
   internal readonly tickets: List<Ticket?>,
   internal readonly usage: List<Usage>,
   internal readonly blocks_made: Int = 0,
+  internal readonly meter: Meter,
 }
   claim @usage.size == @allowance.shares.size and @tickets.size == @usage.size
   claim every thread, ticket in @tickets {
@@ -40,6 +41,7 @@ pub fn Depot.new<n>(settings: Settings) -> Depot<n> fails BadSettings {
     stock: Stock.new(),
     tickets: List.filled(settings.threads, none),
     usage: List.filled(settings.threads, Usage {}),
+    meter: Meter.new(),
   }
 }
 
@@ -61,6 +63,8 @@ pub fn Depot.stats<n>(self) -> Stats {
     granted: @allowance.granted,
     depot_idle_bytes: @stock.size() * n,
     blocks_made: @blocks_made,
+    total: @meter.total,
+    peak: @meter.peak,
   }
 }
 
@@ -78,7 +82,9 @@ internal fn Depot.remove_surplus<n>(edit self, keep: Size) -> List<Magazine<n>> 
     @stock.copies(block) + copies_in(result, block) == old @stock.copies(block)
   }
 
-  @stock.remove_magazines(max(@stock.size() - keep, 0))
+  count = max(@stock.size() - keep, 0)
+  @meter.remove(count)
+  @stock.remove_magazines(count)
 }
 
 internal fn Depot.open<n>(edit self, thread: Int, unit: tasks.UnitId?) -> Cache<n> fails CannotOpen
@@ -109,7 +115,9 @@ internal fn Depot.trade_empty<n>(edit self, ticket: Ticket, edit pair: Pair<n>) 
 
   thread = @holder_of(ticket, pair)
   pair.trade_empty(edit @stock, @allowance.visit(thread))
-  @blocks_made += pair.capacity - pair.size()
+  new_blocks = pair.capacity - pair.size()
+  @blocks_made += new_blocks
+  @meter.add(new_blocks)
   @usage[thread].visits += 1
   @usage[thread].idle_blocks = pair.capacity - 1  // One is about to be allocated.
 }

@@ -19,4 +19,9 @@ pub data Stats {
   depot_idle_bytes: Int,
   // How many blocks have ever been taken from the system's heap.
   blocks_made: Int,
+  // It rises for each block that's made, and falls for each that the depot gives back to the heap,
+  // but never below 0.
+  total: Int,
+  // The highest total so far.
+  peak: Int,
 }

@@ -27,7 +27,14 @@ data ModelThread {
   is_waiting: Bool = false,
 }
 
-data Model { settings: Settings, threads: List<ModelThread>, in_depot: Int = 0, made: Int = 0 }
+data Model {
+  settings: Settings,
+  threads: List<ModelThread>,
+  in_depot: Int = 0,
+  made: Int = 0,
+  total: Int = 0,
+  peak: Int = 0,
+}
 
 fn Model.granted(self) -> Int { @threads.sum(thread => 2 * thread.capacity) }
 
@@ -50,17 +57,34 @@ fn Model.visit(edit self, number: Thread) {
   }
 }
 
+fn Model.make_block(edit self, number: Thread) {
+  @threads[number].idle += 1
+  @made += 1
+  @total += 1
+  if @total > @peak { @peak = @total }
+}
+
+fn Model.return_to_heap(edit self) {
+  @in_depot -= 1
+  if @total > 0 { @total -= 1 }
+}
+
+fn Model.refill(edit self, number: Thread) {
+  @visit(number)
+  for _ in 0..@threads[number].capacity {
+    if @in_depot > 0 {
+      @in_depot -= 1
+      @threads[number].idle += 1
+    } else {
+      @make_block(number)
+    }
+  }
+}
+
 fn Model.allocate(edit self, number: Thread) {
   must_visit = @threads[number].idle == 0
-  if must_visit { @visit(number) }
+  if must_visit { @refill(number) }
   edit thread = @threads[number]
-  if must_visit {
-    reused = min(@in_depot, thread.capacity)
-    @in_depot -= reused
-    @made += thread.capacity - reused
-    thread.idle = thread.capacity
-  }
-
   thread.idle -= 1
   if must_visit { thread.reported_idle = thread.idle }
 }
@@ -115,6 +139,8 @@ fn Model.stats(self) -> Stats {
     granted: @granted(),
     depot_idle_bytes: 8 * @in_depot,
     blocks_made: @made,
+    total: @total,
+    peak: @peak,
   }
 }
 
@@ -175,7 +201,7 @@ fn follow(settings: Settings, steps: [Step]) {
         }
         :trim(keep) => {
           trimmed += magazines.trim(Buffers, keep)
-          model.in_depot = min(model.in_depot, keep)
+          while model.in_depot > keep { model.return_to_heap() }
         }
       }
 
