@@ -45,7 +45,7 @@ pub inline fn Cache.free<n>(edit self, depot: port Depot<n>, take block: Block<n
 // to give way to a much smaller thread. Call it at a regular interval, even when there's no work.
 // It takes the lock, but doesn't count as a visit.
 pub fn Cache.checkpoint<n>(edit self, depot: port Depot<n>) {
-  depot.checkpoint(@ticket, edit @pair)
+  _ = depot.checkpoint(@ticket, edit @pair)
   @pair.reserve()
 }
 
@@ -63,7 +63,7 @@ pub fn Cache.idle_bytes<n>(self) -> Int {
 pub fn Cache.close<n>(take self, depot: port Depot<n>) {
   Cache { ticket, pair } = take self
   var magazines = pair
-  depot.close(ticket, edit magazines)
+  _ = depot.close(ticket, edit magazines)
 }
 
 // Opens a thread's cache for the length of `work`, and closes it even if `work` fails. If a
@@ -109,7 +109,7 @@ inline fn Cache.refill<n>(edit self, depot: port Depot<n>) {
 }
 
 inline fn Cache.make_room<n>(edit self, depot: port Depot<n>) {
-  depot.trade_full(@ticket, edit @pair)
+  _ = depot.trade_full(@ticket, edit @pair)
   @pair.reserve()
 }
 

@@ -16,6 +16,9 @@ pub port type Depot<n> {
     @allowance.shares[thread].is_open == (ticket is not none)
   }
 
+  // While the total is over the limit, no block is idle here.
+  claim if @meter.limit is some(limit) and @meter.total > limit { @stock.count() == 0 }
+
 // What a cache shows to its depot. No two caches get the same key, even from different depots.
 internal data Ticket {
   thread: Size,
@@ -63,6 +66,7 @@ pub fn Depot.stats<n>(self) -> Stats {
     granted: @allowance.granted,
     depot_idle_bytes: @stock.size() * n,
     blocks_made: @blocks_made,
+    limit: @meter.limit,
     total: @meter.total,
     peak: @meter.peak,
   }
@@ -87,6 +91,24 @@ internal fn Depot.remove_surplus<n>(edit self, keep: Size) -> List<Magazine<n>> 
   @stock.remove_magazines(count)
 }
 
+// Limits the depot's total to a number of blocks, or lifts the limit if it's given none. Any thread
+// may call it, whether or not it has a cache. It takes the lock, but doesn't count as a visit.
+pub fn set_limit<n>(depot: port Depot<n>, limit: Limit?) { _ = depot.change_limit(limit) }
+
+internal fn Depot.change_limit<n>(edit self, limit: Limit?) -> List<Magazine<n>> {
+  @meter.limit = limit
+  remove_excess(edit @stock, edit @meter)
+}
+
+// Takes out idle blocks until the total is at the limit, or there are none left. Each call that
+// lowers the limit or adds to the stock returns these, so that they're dropped outside the lock.
+fn remove_excess<n>(edit stock: Stock<n>, edit meter: Meter) -> List<Magazine<n>> {
+  if meter.excess() == 0 { return [] }
+  count = min(meter.excess(), stock.size())
+  meter.remove(count)
+  stock.remove_magazines(count)
+}
+
 internal fn Depot.open<n>(edit self, thread: Int, unit: tasks.UnitId?) -> Cache<n> fails CannotOpen
     uses tasks {
   claim succeeds
@@ -106,8 +128,8 @@ internal fn Depot.open<n>(edit self, thread: Int, unit: tasks.UnitId?) -> Cache<
 // A visit by a thread whose magazines are both empty. If the stock is short, the thread makes the
 // rest of the blocks itself, after it has let go of the lock.
 internal fn Depot.trade_empty<n>(edit self, ticket: Ticket, edit pair: Pair<n>) {
-  claim @free_blocks(pair) == (old self).free_blocks(old pair) and @has_granted(ticket.thread, pair)
-  claim @has_same_blocks(pair, old self, old pair) and @has_counted_visit(old self, ticket.thread)
+  claim @has_same_blocks(pair, old self, old pair, apart_from: [])
+  claim @has_granted(ticket.thread, pair) and @has_counted_visit(old self, ticket.thread)
 
   // New blocks are made only when the depot has run out, and only to fill one magazine.
   claim @blocks_made == old @blocks_made or @stock.count() == 0
@@ -123,22 +145,31 @@ internal fn Depot.trade_empty<n>(edit self, ticket: Ticket, edit pair: Pair<n>) 
 }
 
 // A visit by a thread whose magazines are both full.
-internal fn Depot.trade_full<n>(edit self, ticket: Ticket, edit pair: Pair<n>) {
-  claim @free_blocks(pair) == (old self).free_blocks(old pair) and @has_granted(ticket.thread, pair)
-  claim @has_same_blocks(pair, old self, old pair) and @has_counted_visit(old self, ticket.thread)
+internal fn Depot.trade_full<n>(
+  edit self,
+  ticket: Ticket,
+  edit pair: Pair<n>,
+) -> List<Magazine<n>> {
+  claim @has_same_blocks(pair, old self, old pair, apart_from: result)
+  claim @has_granted(ticket.thread, pair) and @has_counted_visit(old self, ticket.thread)
   claim not pair.is_full()
 
   thread = @holder_of(ticket, pair)
   pair.trade_full(edit @stock, @allowance.visit(thread))
   @usage[thread].visits += 1
   @usage[thread].idle_blocks = pair.size() + 1  // One is about to be freed.
+  remove_excess(edit @stock, edit @meter)
 }
 
 // A halved thread's capacity and the blocks that filled it come back in one step, so another thread
 // can't be granted that capacity while it's still in use.
-internal fn Depot.checkpoint<n>(edit self, ticket: Ticket, edit pair: Pair<n>) {
-  claim @free_blocks(pair) == (old self).free_blocks(old pair) and @has_granted(ticket.thread, pair)
-  claim @has_same_blocks(pair, old self, old pair)
+internal fn Depot.checkpoint<n>(
+  edit self,
+  ticket: Ticket,
+  edit pair: Pair<n>,
+) -> List<Magazine<n>> {
+  claim @has_same_blocks(pair, old self, old pair, apart_from: result)
+  claim @has_granted(ticket.thread, pair)
 
   // It reaches the allowance just once, and isn't a visit.
   claim Allowance.checkpoint.calls.size == 1 and Allowance.visit never called
@@ -151,15 +182,16 @@ internal fn Depot.checkpoint<n>(edit self, ticket: Ticket, edit pair: Pair<n>) {
   capacity = @allowance.checkpoint(thread)
   if capacity < pair.capacity { pair.shrink(edit @stock, capacity) }
   @usage[thread].idle_blocks = pair.size()
+  remove_excess(edit @stock, edit @meter)
 }
 
-internal fn Depot.close<n>(edit self, ticket: Ticket, edit pair: Pair<n>) {
-  claim @free_blocks(pair) == (old self).free_blocks(old pair) and pair.is_empty()
-  claim @has_same_blocks(pair, old self, old pair)
+internal fn Depot.close<n>(edit self, ticket: Ticket, edit pair: Pair<n>) -> List<Magazine<n>> {
+  claim @has_same_blocks(pair, old self, old pair, apart_from: result) and pair.is_empty()
 
   thread = @holder_of(ticket, pair)
-  pair.unload(edit @stock)
   @release(thread)
+  pair.unload(edit @stock)
+  remove_excess(edit @stock, edit @meter)
 }
 
 // Frees the thread's number, and all but its smallest share.
@@ -184,17 +216,20 @@ fn Depot.holder_of<n>(self, ticket: Ticket, pair: Pair<n>) -> Size {
 
 spec fn Depot.free_blocks<n>(self, pair: Pair<n>) -> Int { @stock.count() + pair.size() }
 
-// The stock and the magazines have just the blocks that they had between them before.
+// The stock and the magazines have just the blocks that they had between them before, apart from
+// those that were taken out for the heap.
 spec fn Depot.has_same_blocks<n>(
   self,
   pair: Pair<n>,
   earlier: Depot<n>,
   earlier_pair: Pair<n>,
+  apart_from: [Magazine<n>],
 ) -> Bool {
-  every block: Block<n> {
-    @stock.copies(block) + pair.copies(block)
-      == earlier.stock.copies(block) + earlier_pair.copies(block)
-  }
+  @free_blocks(pair) + blocks_in(apart_from) == earlier.free_blocks(earlier_pair)
+    and every block: Block<n> {
+      @stock.copies(block) + pair.copies(block) + copies_in(apart_from, block)
+        == earlier.stock.copies(block) + earlier_pair.copies(block)
+    }
 }
 
 // Both the statistics and the allowance have counted just one more visit by this thread.

@@ -18,5 +18,6 @@ pub type Block<n> = block.Block<n>
 pub type Settings = settings.Settings
 pub type BadSettings = settings.BadSettings
 pub type CannotOpen = allowance.CannotOpen
+pub type Limit = meter.Limit
 pub type Stats = statistics.Stats
 pub type ThreadStats = statistics.ThreadStats

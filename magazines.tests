@@ -147,6 +147,7 @@ test "statistics show each thread's visits and idle bytes" with Buffers = new_de
       granted: 16,
       depot_idle_bytes: 4 * 16,
       blocks_made: 12,
+      limit: none,
       total: 12,
       peak: 12,
     }

@@ -1,9 +1,21 @@
-// Counts the blocks that a depot has out of the heap. It only counts, and never touches a block.
+// Counts the blocks that a depot has out of the heap, against its limit. It never touches a block.
 
-internal type Meter { internal readonly total: Int = 0, internal readonly peak: Int = 0 }
+// A number of blocks.
+pub type Limit = Int where it >= 0
+
+internal type Meter {
+  internal limit: Limit? = none,
+  internal readonly total: Int = 0,
+  internal readonly peak: Int = 0,
+}
   claim 0 <= @total <= @peak
 
 internal fn Meter.new() -> Meter { Meter {} }
+
+// How far the total is over the limit, or 0 if it isn't.
+internal fn Meter.excess(self) -> Int {
+  if @limit is some(limit) and @total > limit { @total - limit } else { 0 }
+}
 
 // Counts blocks that are made.
 internal fn Meter.add(edit self, count: Int) {

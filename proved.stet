@@ -5,7 +5,7 @@ part laws/watched, laws/program
 import tasks
 import ./allowance { wanted_below }
 import ./block { Magazine }
-import ./magazines { BadSettings, Block, Cache, CannotOpen, Depot, Settings, Stats, Ticket }
+import ./magazines { BadSettings, Block, Cache, CannotOpen, Depot, Limit, Settings, Stats, Ticket }
 import ./pair { Pair }
 import ./stock { Stock }
 

@@ -1,4 +1,5 @@
 // What a depot reports about itself and its threads.
+import ./meter { Limit }
 
 pub data ThreadStats {
   is_open: Bool,
@@ -19,6 +20,8 @@ pub data Stats {
   depot_idle_bytes: Int,
   // How many blocks have ever been taken from the system's heap.
   blocks_made: Int,
+  // In blocks, as `set_limit` last set it.
+  limit: Limit?,
   // It rises for each block that's made, and falls for each that the depot gives back to the heap,
   // but never below 0.
   total: Int,

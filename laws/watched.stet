@@ -57,21 +57,36 @@ WatchedDepot is Buffers {
       @tallies[ticket.thread].after_visit(@depot.allowance.settings, capacity, pair.capacity)
   }
 
-  fn trade_full(edit self, ticket: Ticket, edit pair: Pair<block_size>) {
+  fn trade_full(
+    edit self,
+    ticket: Ticket,
+    edit pair: Pair<block_size>,
+  ) -> List<Magazine<block_size>> {
     capacity = pair.capacity
-    @depot.trade_full(ticket, edit pair)
+    excess = @depot.trade_full(ticket, edit pair)
     @tallies[ticket.thread] =
       @tallies[ticket.thread].after_visit(@depot.allowance.settings, capacity, pair.capacity)
+    excess
   }
 
-  fn checkpoint(edit self, ticket: Ticket, edit pair: Pair<block_size>) {
-    @depot.checkpoint(ticket, edit pair)
+  fn checkpoint(
+    edit self,
+    ticket: Ticket,
+    edit pair: Pair<block_size>,
+  ) -> List<Magazine<block_size>> {
+    excess = @depot.checkpoint(ticket, edit pair)
     @tallies[ticket.thread] = @tallies[ticket.thread].after_checkpoint(@depot.allowance.settings)
+    excess
   }
 
-  fn close(edit self, ticket: Ticket, edit pair: Pair<block_size>) {
-    @depot.close(ticket, edit pair)
+  fn close(edit self, ticket: Ticket, edit pair: Pair<block_size>) -> List<Magazine<block_size>> {
+    excess = @depot.close(ticket, edit pair)
     @tallies[ticket.thread] = Tally { total: @tallies[ticket.thread].total }
+    excess
+  }
+
+  fn change_limit(edit self, limit: Limit?) -> List<Magazine<block_size>> {
+    @depot.change_limit(limit)
   }
 
   fn remove_surplus(edit self, keep: Size) -> List<Magazine<block_size>> {

@@ -1,5 +1,5 @@
 // How a depot keeps its total, and what happens at its limit.
-import magazines { Block, Cache, Depot, Settings, trim, with_cache }
+import magazines { Block, Cache, Depot, Settings, set_limit, trim, with_cache }
 
 locked port Buffers = Depot<8>
 locked port Others = Depot<8>
@@ -19,6 +19,12 @@ fn surge(edit cache: Cache<8>, count: Size) {
   live = allocate(edit cache, count)
   free(edit cache, live)
 }
+
+fn held(cache: Cache<8>) -> Int { cache.idle_bytes() / 8 }
+
+fn in_depot() -> Int { Buffers.stats().depot_idle_bytes / 8 }
+
+fn visits(thread: Int) -> Int { Buffers.stats().threads[thread].depot_visits }
 
 fn total() -> Int { Buffers.stats().total }
 
@@ -45,4 +51,36 @@ test "trimming another depot's blocks lowers the total, but not below 0"
   expect total() == 4
   expect trim(Buffers, keep: 0) == count
   expect total() == expected and peak() == 4
+}
+
+test "a limit can be set and lifted without a cache" with Buffers = Depot<8>.new(usual) {
+  expect Buffers.stats().limit is none
+  limit = each(0, 6, Int.max_value())
+  set_limit(Buffers, limit)
+  expect Buffers.stats().limit == limit
+  set_limit(Buffers, none)
+  expect Buffers.stats().limit is none and visits(0) == 0 and visits(1) == 0
+}
+
+test "lowering the limit gives idle blocks back to the heap" with Buffers = Depot<8>.new(usual) {
+  with_cache(Buffers, 0, (edit cache) => {
+    surge(edit cache, 20)
+    expect held(cache) == 8 and in_depot() == 12
+    set_limit(Buffers, 10)
+    expect in_depot() == 2 and total() == 10
+    set_limit(Buffers, 5)
+    expect in_depot() == 0 and total() == 8
+  })
+}
+
+test "blocks that a free or a close brings go to the heap, until the total is at the limit"
+    with Buffers = Depot<8>.new(usual) {
+  with_cache(Buffers, 0, (edit cache) => {
+    live = allocate(edit cache, 20)
+    set_limit(Buffers, 3)
+    free(edit cache, live)
+    expect held(cache) == 8 and in_depot() == 0 and total() == 8
+  })
+
+  expect in_depot() == 3 and total() == 3
 }

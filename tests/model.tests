@@ -139,6 +139,7 @@ fn Model.stats(self) -> Stats {
     granted: @granted(),
     depot_idle_bytes: 8 * @in_depot,
     blocks_made: @made,
+    limit: none,
     total: @total,
     peak: @peak,
   }
