@@ -103,9 +103,9 @@ simd fn Cache.make_room_and_push<n>(edit self, depot: port Depot<n>, take block:
 // These two are the visits. A claim can't name the calls of a port that's a parameter, so those
 // that are for any block size name these. proved.stet shows that nothing else takes the lock.
 inline fn Cache.refill<n>(edit self, depot: port Depot<n>) {
-  depot.trade_empty(@ticket, edit @pair)
+  new_blocks = depot.trade_empty(@ticket, edit @pair)
   @pair.reserve()
-  @pair.top_up()
+  @pair.top_up(new_blocks)
 }
 
 inline fn Cache.make_room<n>(edit self, depot: port Depot<n>) {

@@ -125,24 +125,36 @@ internal fn Depot.open<n>(edit self, thread: Int, unit: tasks.UnitId?) -> Cache<
   Cache { ticket, pair }
 }
 
-// A visit by a thread whose magazines are both empty. If the stock is short, the thread makes the
-// rest of the blocks itself, after it has let go of the lock.
-internal fn Depot.trade_empty<n>(edit self, ticket: Ticket, edit pair: Pair<n>) {
+// A visit by a thread whose magazines are both empty. Returns how many new blocks it has booked.
+// The thread makes those itself, after it has let go of the lock.
+internal fn Depot.trade_empty<n>(edit self, ticket: Ticket, edit pair: Pair<n>) -> Int {
   claim @has_same_blocks(pair, old self, old pair, apart_from: [])
-  claim @has_granted(ticket.thread, pair) and @has_counted_visit(old self, ticket.thread)
+  claim @has_granted(ticket.thread, pair)
+  claim if not old @is_dry() { @has_counted_visit(old self, ticket.thread) }
 
   // New blocks are made only when the depot has run out, and only to fill one magazine.
   claim @blocks_made == old @blocks_made or @stock.count() == 0
-  claim @blocks_made == old @blocks_made + pair.capacity - pair.size()
+  claim @blocks_made == old @blocks_made + result and pair.size() + result <= pair.capacity
+  claim pair.size() + result == pair.capacity or @meter.has_reached_limit()
 
   thread = @holder_of(ticket, pair)
-  pair.trade_empty(edit @stock, @allowance.visit(thread))
-  new_blocks = pair.capacity - pair.size()
+  new_blocks = if @is_dry() {
+    // Larger magazines wouldn't have helped, so the allowance isn't told of this visit.
+    1
+  } else {
+    pair.trade_empty(edit @stock, @allowance.visit(thread))
+    @meter.allowed(pair.capacity - pair.size())
+  }
+
   @blocks_made += new_blocks
   @meter.add(new_blocks)
   @usage[thread].visits += 1
-  @usage[thread].idle_blocks = pair.capacity - 1  // One is about to be allocated.
+  @usage[thread].idle_blocks = pair.size() + new_blocks - 1  // One is about to be allocated.
+  new_blocks
 }
+
+// It has no block to give, and the limit allows no new one.
+fn Depot.is_dry<n>(self) -> Bool { @meter.has_reached_limit() and @stock.size() == 0 }
 
 // A visit by a thread whose magazines are both full.
 internal fn Depot.trade_full<n>(

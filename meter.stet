@@ -17,6 +17,15 @@ internal fn Meter.excess(self) -> Int {
   if @limit is some(limit) and @total > limit { @total - limit } else { 0 }
 }
 
+internal fn Meter.has_reached_limit(self) -> Bool { @limit is some(limit) and @total >= limit }
+
+// How many of the blocks that are wanted can be made without going over the limit.
+internal fn Meter.allowed(self, wanted: Int) -> Int {
+  require @excess() == 0
+
+  if @limit is some(limit) { min(wanted, limit - @total) } else { wanted }
+}
+
 // Counts blocks that are made.
 internal fn Meter.add(edit self, count: Int) {
   require count >= 0

@@ -159,16 +159,18 @@ internal fn Pair.reserve<n>(edit self) {
   @previous.reserve_exact(@capacity - @previous.size)
 }
 
-// Fills the loaded magazine with new blocks.
-internal fn Pair.top_up<n>(edit self) {
+// Adds new blocks to the loaded magazine, which has to have room for them.
+internal fn Pair.top_up<n>(edit self, count: Int) {
+  require count >= 0
+
   // It makes as many as `Depot.trade_empty` has booked, and keeps the blocks that it had.
-  claim if old @previous.is_empty() { @size() == @capacity and @previous.is_empty() }
-  claim @capacity == old @capacity and @can_pop()
+  claim @size() == old @size() + count and identical(@previous, old @previous)
+  claim @capacity == old @capacity and @can_pop() == (count > 0 or old @can_pop())
   claim every block: Block<n> {
     @copies(block) == old @copies(block) + if block.is_zeroed() { @size() - old @size() } else { 0 }
   }
 
-  while @can_push() { @push(Block.new()) }
+  for _ in 0..count { @push(Block.new()) }
 }
 
 // Gives every block to the stock.

@@ -38,7 +38,7 @@ test "new blocks only make up what the stock lacked" {
   giver.unload(edit stock)
   taker.trade_empty(edit stock, 3)
   expect giver.is_empty() and taker.size() == 1
-  taker.top_up()
+  taker.top_up(2)
   expect taker.size() == 3
 }
 

@@ -50,11 +50,19 @@ WatchedDepot is Buffers {
     cache
   }
 
-  fn trade_empty(edit self, ticket: Ticket, edit pair: Pair<block_size>) {
+  fn trade_empty(edit self, ticket: Ticket, edit pair: Pair<block_size>) -> Int {
     capacity = pair.capacity
-    @depot.trade_empty(ticket, edit pair)
-    @tallies[ticket.thread] =
-      @tallies[ticket.thread].after_visit(@depot.allowance.settings, capacity, pair.capacity)
+    is_dry =
+      @depot.meter.limit is some(limit) and @depot.meter.total >= limit and @depot.stock.size() == 0
+    new_blocks = @depot.trade_empty(ticket, edit pair)
+    edit tally = @tallies[ticket.thread]
+    if is_dry {
+      tally.total += 1
+    } else {
+      tally = tally.after_visit(@depot.allowance.settings, capacity, pair.capacity)
+    }
+
+    new_blocks
   }
 
   fn trade_full(

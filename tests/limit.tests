@@ -84,3 +84,27 @@ test "blocks that a free or a close brings go to the heap, until the total is at
 
   expect in_depot() == 3 and total() == 3
 }
+
+test "a visit takes the depot's blocks first, and makes only what the limit allows"
+    with Buffers = Depot<8>.new(usual) {
+  _live = with_cache(Buffers, 1, (edit cache) => allocate(edit cache, 3))
+  (limit, expected) = each((4, 4), (5, 5), (7, 7), (Int.max_value(), 7))
+  set_limit(Buffers, limit)
+  with_cache(Buffers, 0, (edit cache) => {
+    _ = cache.allocate(Buffers)
+    expect total() == expected and held(cache) == expected - 4 and in_depot() == 0
+  })
+}
+
+test "a dry visit makes one block, and doesn't keep its thread from being quiet"
+    with Buffers = Depot<8>.new(Settings { ..usual, visit_threshold: 0 }) {
+  with_cache(Buffers, 0, (edit cache) => {
+    _ = allocate(edit cache, 8)
+    cache.checkpoint(Buffers)
+    set_limit(Buffers, 8)
+    _ = allocate(edit cache, 20)
+    expect total() == 28 and visits(0) == 21 and held(cache) == 0 and cache.capacity() == 8
+    cache.checkpoint(Buffers)
+    expect cache.capacity() == 4
+  })
+}

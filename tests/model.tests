@@ -1,5 +1,5 @@
 // Compares the package with a model that only counts, and follows every block by a number in it.
-import magazines { Block, Cache, Depot, Settings, Stats, ThreadStats }
+import magazines { Block, Cache, Depot, Limit, Settings, Stats, ThreadStats }
 import random
 
 locked port Buffers = Depot<8>
@@ -9,6 +9,7 @@ const threads = 3
 type Thread = Int where 0 <= it < threads
 type Count = Int where 1 <= it <= 40
 type Small = Int where 0 <= it <= 8
+type LowLimit = Int where 0 <= it <= 200
 
 type Step =
   | allocate(Thread, Count)
@@ -16,12 +17,15 @@ type Step =
   | checkpoint(Thread)
   | reopen(Thread)
   | trim(Small)
+  | set_limit(LowLimit?)
 
 data ModelThread {
   capacity: Int,
   idle: Int = 0,
   reported_idle: Int = 0,
+  // The dry visits aren't among these.
   visits: Int = 0,
+  dry_visits: Int = 0,
   visits_at_checkpoint: Int = 0,
   visits_at_growth: Int = 0,
   is_waiting: Bool = false,
@@ -32,8 +36,11 @@ data Model {
   threads: List<ModelThread>,
   in_depot: Int = 0,
   made: Int = 0,
+  limit: Limit? = none,
   total: Int = 0,
   peak: Int = 0,
+  // The blocks that went back to the heap because the total was over the limit.
+  shed: Int = 0,
 }
 
 fn Model.granted(self) -> Int { @threads.sum(thread => 2 * thread.capacity) }
@@ -69,13 +76,32 @@ fn Model.return_to_heap(edit self) {
   if @total > 0 { @total -= 1 }
 }
 
+fn Model.is_over(self) -> Bool { @limit is some(limit) and @total > limit }
+
+fn Model.can_make(self) -> Bool {
+  if @limit is some(limit) { @total + 1 <= limit } else { true }
+}
+
+fn Model.return_excess(edit self) {
+  while @is_over() and @in_depot > 0 {
+    @return_to_heap()
+    @shed += 1
+  }
+}
+
 fn Model.refill(edit self, number: Thread) {
+  if @in_depot == 0 and not @can_make() {
+    @threads[number].dry_visits += 1
+    @make_block(number)
+    return
+  }
+
   @visit(number)
   for _ in 0..@threads[number].capacity {
     if @in_depot > 0 {
       @in_depot -= 1
       @threads[number].idle += 1
-    } else {
+    } else if @can_make() {
       @make_block(number)
     }
   }
@@ -126,6 +152,7 @@ fn Model.give_back(edit self, number: Thread, keep: Int) {
   @in_depot += thread.idle - keep
   thread.idle = keep
   thread.reported_idle = keep
+  @return_excess()
 }
 
 fn Model.stats(self) -> Stats {
@@ -133,13 +160,13 @@ fn Model.stats(self) -> Stats {
     threads: @threads.map(thread => ThreadStats {
       is_open: true,
       capacity: thread.capacity,
-      depot_visits: thread.visits,
+      depot_visits: thread.visits + thread.dry_visits,
       idle_bytes: 8 * thread.reported_idle,
     }),
     granted: @granted(),
     depot_idle_bytes: 8 * @in_depot,
     blocks_made: @made,
-    limit: none,
+    limit: @limit,
     total: @total,
     peak: @peak,
   }
@@ -204,6 +231,11 @@ fn follow(settings: Settings, steps: [Step]) {
           trimmed += magazines.trim(Buffers, keep)
           while model.in_depot > keep { model.return_to_heap() }
         }
+        :set_limit(limit) => {
+          magazines.set_limit(Buffers, limit)
+          model.limit = limit
+          model.return_excess()
+        }
       }
 
       stats = Buffers.stats()
@@ -219,15 +251,21 @@ fn follow(settings: Settings, steps: [Step]) {
       }
 
       expect capacity <= settings.allowance
-      expect ledger.live.size + idle_bytes / 8 + trimmed == stats.blocks_made
+      expect ledger.live.size + idle_bytes / 8 + trimmed + model.shed == stats.blocks_made
+      expect ledger.live.size + idle_bytes / 8 == stats.total
+      if stats.limit is some(limit) and stats.total > limit { expect stats.depot_idle_bytes == 0 }
     }
 
+    magazines.set_limit(Buffers, none)
     for cache in take caches { cache.close(Buffers) }
 
     // Every block that isn't live can be had again, once, without making another.
     made = Buffers.stats().blocks_made
     var last = open(0)
-    for _ in 0..made - trimmed - ledger.live.size { expect ledger.add(last.allocate(Buffers)) }
+    for _ in 0..made - trimmed - model.shed - ledger.live.size {
+      expect ledger.add(last.allocate(Buffers))
+    }
+
     expect Buffers.stats().blocks_made - made == last.idle_bytes() / 8
     last.close(Buffers)
   }
@@ -259,6 +297,24 @@ test "it agrees with the model through a long day" (seed: u8) {
   })
 
   follow(Settings { threads, allowance: 60, min_capacity: 2, visit_threshold: 4 }, steps)
+}
+
+test "it agrees with the model through a long day near its limit" (seed: u8) {
+  var rng = random.new(seed)
+  steps = List<Step>.filled_by(300, _ => {
+    thread = rng.below(threads)
+    match rng.below(40) {
+      0..=11 => :allocate(thread, 1 + rng.below(20))
+      12..=22 => :free(thread, 1 + rng.below(30))
+      23..=33 => :checkpoint(thread)
+      34..=36 => :set_limit(rng.below(80))
+      37 => :set_limit(none)
+      38 => :reopen(thread)
+      else => :trim(rng.below(9))
+    }
+  })
+
+  follow(Settings { threads, allowance: 40, min_capacity: 2, visit_threshold: seed % 5 }, steps)
 }
 
 // The magazines here grow large enough for blocks to be prefetched.

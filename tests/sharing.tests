@@ -1,6 +1,6 @@
 // How busy threads share an allowance that's too small for them all.
 import cores
-import magazines { Cache, Depot, Settings, with_cache }
+import magazines { Cache, Depot, Settings, set_limit, with_cache }
 import tasks
 
 locked port Buffers = Depot<8>
@@ -80,6 +80,27 @@ test "nobody gives way to a thread that has closed" with Buffers = Depot<8>.new(
     with_cache(Buffers, 1, (edit late) => allocate(edit late, 1))
     early.checkpoint(Buffers)
     expect early.capacity() == 8 and held(early) == 7
+  })
+}
+
+test "a dry visit doesn't start a wait" with Buffers = Depot<8>.new(tight) {
+  with_cache(Buffers, 0, (edit early) => with_cache(Buffers, 1, (edit late) => {
+    allocate(edit early, 7)
+    set_limit(Buffers, 0)
+    allocate(edit late, 9)
+    early.checkpoint(Buffers)
+    expect early.capacity() == 8
+  }))
+}
+
+test "a dry visit doesn't end a wait, even if there's room" with Buffers = Depot<8>.new(tight) {
+  with_latecomer((edit early, edit late) => {
+    early.checkpoint(Buffers)
+    set_limit(Buffers, 0)
+    allocate(edit late, 9)
+    set_limit(Buffers, none)
+    allocate(edit early, 5)
+    expect late.capacity() == 1 and early.capacity() == 4
   })
 }
 
