@@ -18,7 +18,8 @@ internal fn Cache.open_in<n>(depot: port Depot<n>, thread: Int, unit: tasks.Unit
   cache
 }
 
-// Returns a block. It visits the depot only if both magazines are empty.
+// Returns a block, even if that takes the depot over its limit. It visits the depot only if both
+// magazines are empty.
 pub inline fn Cache.allocate<n>(edit self, depot: port Depot<n>) -> Block<n> {
   claim Cache.refill.calls.size == Int(old @is_empty()) and Cache.make_room never called
   claim if not old @is_empty() { identical(old @blocks(), @blocks() + [result]) }
@@ -27,6 +28,19 @@ pub inline fn Cache.allocate<n>(edit self, depot: port Depot<n>) -> Block<n> {
   claim not @is_full()
 
   @pair.pop() else @refill_and_pop(depot)
+}
+
+// Like `allocate`, but returns none if the depot has no block, and its limit allows no new one.
+pub inline fn Cache.try_allocate<n>(edit self, depot: port Depot<n>) -> Block<n>? {
+  claim Cache.refill.calls.size == Int(old @is_empty()) and Cache.make_room never called
+  claim if not old @is_empty() {
+    result is some(block) and identical(old @blocks(), @blocks() + [block])
+  }
+
+  // It leaves room, so a free that follows needs no visit.
+  claim not @is_full()
+
+  @pair.pop() else @try_refill_and_pop(depot)
 }
 
 // Takes back a block, which any thread may have allocated. It visits the depot only if both
@@ -83,13 +97,16 @@ pub fn with_cache<n, R: Owned, E>(
   outcome
 }
 
-// These two are `simd` only because that keeps them from being inlined. In a caller's loop they'd
+// These three are `simd` only because that keeps them from being inlined. In a caller's loop they'd
 // take the registers that the usual calls need.
 simd fn Cache.refill_and_pop<n>(edit self, depot: port Depot<n>) -> Block<n> {
-  if @pair.is_empty() { @refill(depot) } else { @pair.swap() }
-
-  @pair.prefetch_next()
+  @load_magazine(depot, is_try: false)
   @pair.pop() else panic("the loaded magazine has a block")
+}
+
+simd fn Cache.try_refill_and_pop<n>(edit self, depot: port Depot<n>) -> Block<n>? {
+  @load_magazine(depot, is_try: true)
+  @pair.pop()
 }
 
 simd fn Cache.make_room_and_push<n>(edit self, depot: port Depot<n>, take block: Block<n>) {
@@ -100,10 +117,16 @@ simd fn Cache.make_room_and_push<n>(edit self, depot: port Depot<n>, take block:
   @pair.push(block)
 }
 
+inline fn Cache.load_magazine<n>(edit self, depot: port Depot<n>, is_try: Bool) {
+  if @pair.is_empty() { @refill(depot, is_try) } else { @pair.swap() }
+
+  @pair.prefetch_next()
+}
+
 // These two are the visits. A claim can't name the calls of a port that's a parameter, so those
 // that are for any block size name these. proved.stet shows that nothing else takes the lock.
-inline fn Cache.refill<n>(edit self, depot: port Depot<n>) {
-  new_blocks = depot.trade_empty(@ticket, edit @pair)
+inline fn Cache.refill<n>(edit self, depot: port Depot<n>, is_try: Bool) {
+  new_blocks = depot.trade_empty(@ticket, edit @pair, is_try)
   @pair.reserve()
   @pair.top_up(new_blocks)
 }

@@ -35,7 +35,7 @@ internal fn Ticket.is_abandoned(self) -> Bool {
 }
 
 // What's kept about a thread only for the statistics.
-internal data Usage { visits: Int = 0, idle_blocks: Int = 0 }
+internal data Usage { visits: Int = 0, refusals: Int = 0, idle_blocks: Int = 0 }
 
 // Returns a depot for blocks of n bytes. It starts with none, and they're made as they're needed.
 pub fn Depot.new<n>(settings: Settings) -> Depot<n> fails BadSettings {
@@ -61,6 +61,7 @@ pub fn Depot.stats<n>(self) -> Stats {
       is_open: @allowance.shares[thread].is_open,
       capacity: @allowance.shares[thread].capacity,
       depot_visits: @usage[thread].visits,
+      refusals: @usage[thread].refusals,
       idle_bytes: @usage[thread].idle_blocks * n,
     }),
     granted: @allowance.granted,
@@ -127,7 +128,12 @@ internal fn Depot.open<n>(edit self, thread: Int, unit: tasks.UnitId?) -> Cache<
 
 // A visit by a thread whose magazines are both empty. Returns how many new blocks it has booked.
 // The thread makes those itself, after it has let go of the lock.
-internal fn Depot.trade_empty<n>(edit self, ticket: Ticket, edit pair: Pair<n>) -> Int {
+internal fn Depot.trade_empty<n>(
+  edit self,
+  ticket: Ticket,
+  edit pair: Pair<n>,
+  is_try: Bool,
+) -> Int {
   claim @has_same_blocks(pair, old self, old pair, apart_from: [])
   claim @has_granted(ticket.thread, pair)
   claim if not old @is_dry() { @has_counted_visit(old self, ticket.thread) }
@@ -140,7 +146,8 @@ internal fn Depot.trade_empty<n>(edit self, ticket: Ticket, edit pair: Pair<n>) 
   thread = @holder_of(ticket, pair)
   new_blocks = if @is_dry() {
     // Larger magazines wouldn't have helped, so the allowance isn't told of this visit.
-    1
+    if is_try { @usage[thread].refusals += 1 }
+    if is_try { 0 } else { 1 }
   } else {
     pair.trade_empty(edit @stock, @allowance.visit(thread))
     @meter.allowed(pair.capacity - pair.size())
@@ -149,7 +156,9 @@ internal fn Depot.trade_empty<n>(edit self, ticket: Ticket, edit pair: Pair<n>) 
   @blocks_made += new_blocks
   @meter.add(new_blocks)
   @usage[thread].visits += 1
-  @usage[thread].idle_blocks = pair.size() + new_blocks - 1  // One is about to be allocated.
+
+  // One is about to be allocated, unless the try was refused.
+  @usage[thread].idle_blocks = max(pair.size() + new_blocks - 1, 0)
   new_blocks
 }
 

@@ -141,8 +141,14 @@ test "statistics show each thread's visits and idle bytes" with Buffers = new_de
     cache.checkpoint(Buffers)
     expect Buffers.stats() == Stats {
       threads: [
-        ThreadStats { is_open: false, capacity: 4, depot_visits: 0, idle_bytes: 0 },
-        ThreadStats { is_open: true, capacity: 4, depot_visits: 4, idle_bytes: 8 * 16 },
+        ThreadStats { is_open: false, capacity: 4, depot_visits: 0, refusals: 0, idle_bytes: 0 },
+        ThreadStats {
+          is_open: true,
+          capacity: 4,
+          depot_visits: 4,
+          refusals: 0,
+          idle_bytes: 8 * 16,
+        },
       ],
       granted: 16,
       depot_idle_bytes: 4 * 16,
@@ -155,7 +161,7 @@ test "statistics show each thread's visits and idle bytes" with Buffers = new_de
 
   stats = Buffers.stats()
   expect stats.threads[1]
-    == ThreadStats { is_open: false, capacity: 4, depot_visits: 4, idle_bytes: 0 }
+    == ThreadStats { is_open: false, capacity: 4, depot_visits: 4, refusals: 0, idle_bytes: 0 }
   expect stats.depot_idle_bytes == 12 * 16
 }
 

@@ -5,8 +5,10 @@ pub data ThreadStats {
   is_open: Bool,
   // How many blocks each of its two magazines can hold.
   capacity: Int,
-  // The allocations and frees that took the lock, in all the caches that this thread has opened.
+  // The allocations, tries and frees that took the lock, in all the caches that it has opened.
   depot_visits: Int,
+  // The tries that got no block, in all those caches too.
+  refusals: Int,
   // What its magazines held just after its latest visit or checkpoint. The depot can't see the
   // calls in between, since they take no lock, so use `Cache.idle_bytes` for the amount right now.
   idle_bytes: Int,

@@ -50,11 +50,11 @@ WatchedDepot is Buffers {
     cache
   }
 
-  fn trade_empty(edit self, ticket: Ticket, edit pair: Pair<block_size>) -> Int {
+  fn trade_empty(edit self, ticket: Ticket, edit pair: Pair<block_size>, is_try: Bool) -> Int {
     capacity = pair.capacity
     is_dry =
       @depot.meter.limit is some(limit) and @depot.meter.total >= limit and @depot.stock.size() == 0
-    new_blocks = @depot.trade_empty(ticket, edit pair)
+    new_blocks = @depot.trade_empty(ticket, edit pair, is_try)
     edit tally = @tallies[ticket.thread]
     if is_dry {
       tally.total += 1

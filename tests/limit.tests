@@ -10,6 +10,13 @@ fn allocate(edit cache: Cache<8>, count: Size) -> List<Block<8>> {
   List.filled_by(count, _ => cache.allocate(Buffers))
 }
 
+// Returns the blocks of the tries that weren't refused.
+fn try_times(edit cache: Cache<8>, count: Size) -> List<Block<8>> {
+  var blocks = List<Block<8>>()
+  for _ in 0..count { blocks.push(cache.try_allocate(Buffers) else continue) }
+  blocks
+}
+
 fn free(edit cache: Cache<8>, take blocks: List<Block<8>>) {
   for block in take blocks { cache.free(Buffers, block) }
 }
@@ -25,6 +32,8 @@ fn held(cache: Cache<8>) -> Int { cache.idle_bytes() / 8 }
 fn in_depot() -> Int { Buffers.stats().depot_idle_bytes / 8 }
 
 fn visits(thread: Int) -> Int { Buffers.stats().threads[thread].depot_visits }
+
+fn refusals(thread: Int) -> Int { Buffers.stats().threads[thread].refusals }
 
 fn total() -> Int { Buffers.stats().total }
 
@@ -106,5 +115,72 @@ test "a dry visit makes one block, and doesn't keep its thread from being quiet"
     expect total() == 28 and visits(0) == 21 and held(cache) == 0 and cache.capacity() == 8
     cache.checkpoint(Buffers)
     expect cache.capacity() == 4
+  })
+}
+
+test "tries are refused at the limit, and ordinary allocations go over it"
+    with Buffers = Depot<8>.new(usual) {
+  set_limit(Buffers, 6)
+  with_cache(Buffers, 0, (edit cache) => {
+    var live = try_times(edit cache, 6)
+    expect live.size == 6 and try_times(edit cache, 2).is_empty()
+    expect visits(0) == 4 and refusals(0) == 2 and total() == 6 and peak() == 6
+
+    for _ in 0..1000 {
+      cache.free(Buffers, live.remove(0))
+      live.append(try_times(edit cache, 1))
+    }
+
+    expect live.size == 6 and visits(0) == 4
+
+    live.append(allocate(edit cache, 7))
+    expect total() == 13 and visits(0) == 11 and refusals(0) == 2 and cache.capacity() == 4
+    free(edit cache, live)
+    expect visits(0) == 13 and held(cache) == 5 and in_depot() == 1
+    expect total() == 6 and peak() == 13
+  })
+}
+
+test "refusals earn no capacity, and end when the limit is lifted"
+    with Buffers = Depot<8>.new(Settings { ..usual, visit_threshold: 0 }) {
+  set_limit(Buffers, 0)
+  with_cache(Buffers, 0, (edit cache) => {
+    expect try_times(edit cache, 100).is_empty()
+    expect visits(0) == 100 and refusals(0) == 100 and cache.capacity() == 4
+    expect Buffers.stats().blocks_made == 0
+    set_limit(Buffers, none)
+    expect cache.try_allocate(Buffers) is not none
+    expect cache.capacity() == 8 and total() == 8
+  })
+}
+
+test "a thread's refusals carry on when it reopens" with Buffers = Depot<8>.new(usual) {
+  set_limit(Buffers, 0)
+  for _ in 0..2 {
+    _ = with_cache(Buffers, 1, (edit cache) => try_times(edit cache, 3))
+  }
+
+  expect refusals(0) == 0 and refusals(1) == 6
+}
+
+test "a block that's dropped, or freed to another depot, stays in its maker's total"
+    with Buffers = Depot<8>.new(usual), Others = Depot<8>.new(usual) {
+  set_limit(Buffers, 4)
+  with_cache(Buffers, 0, (edit cache) => {
+    var live = try_times(edit cache, 4)
+    _ = live.pop()
+    var other = Cache.open(Others, 0) catch _ { panic("thread 0 is free") }
+    for block in take live { other.free(Others, block) }
+    expect total() == 4 and Others.stats().total == 0
+    expect cache.try_allocate(Buffers) is none
+
+    other.close(Others)
+    expect Others.stats().total == 0
+    expect trim(Others, keep: 0) == 3
+    expect total() == 4 and Others.stats().total == 0
+
+    // Raising the limit makes up for them.
+    set_limit(Buffers, 8)
+    expect try_times(edit cache, 9).size == 4
   })
 }

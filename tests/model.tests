@@ -13,6 +13,7 @@ type LowLimit = Int where 0 <= it <= 200
 
 type Step =
   | allocate(Thread, Count)
+  | try_allocate(Thread, Count)
   | free(Thread, Count)
   | checkpoint(Thread)
   | reopen(Thread)
@@ -26,6 +27,7 @@ data ModelThread {
   // The dry visits aren't among these.
   visits: Int = 0,
   dry_visits: Int = 0,
+  refusals: Int = 0,
   visits_at_checkpoint: Int = 0,
   visits_at_growth: Int = 0,
   is_waiting: Bool = false,
@@ -89,8 +91,10 @@ fn Model.return_excess(edit self) {
   }
 }
 
+fn Model.is_dry(self) -> Bool { @in_depot == 0 and not @can_make() }
+
 fn Model.refill(edit self, number: Thread) {
-  if @in_depot == 0 and not @can_make() {
+  if @is_dry() {
     @threads[number].dry_visits += 1
     @make_block(number)
     return
@@ -113,6 +117,19 @@ fn Model.allocate(edit self, number: Thread) {
   edit thread = @threads[number]
   thread.idle -= 1
   if must_visit { thread.reported_idle = thread.idle }
+}
+
+// Returns false if it's refused.
+fn Model.try_allocate(edit self, number: Thread) -> Bool {
+  if @threads[number].idle > 0 or not @is_dry() {
+    @allocate(number)
+    return true
+  }
+
+  @threads[number].dry_visits += 1
+  @threads[number].refusals += 1
+  @threads[number].reported_idle = 0
+  false
 }
 
 fn Model.free(edit self, number: Thread) {
@@ -161,6 +178,7 @@ fn Model.stats(self) -> Stats {
       is_open: true,
       capacity: thread.capacity,
       depot_visits: thread.visits + thread.dry_visits,
+      refusals: thread.refusals,
       idle_bytes: 8 * thread.reported_idle,
     }),
     granted: @granted(),
@@ -213,6 +231,11 @@ fn follow(settings: Settings, steps: [Step]) {
         :allocate(thread, count) => for _ in 0..count {
           expect ledger.add(caches[thread].allocate(Buffers))
           model.allocate(thread)
+        }
+        :try_allocate(thread, count) => for _ in 0..count {
+          tried = caches[thread].try_allocate(Buffers)
+          expect (tried is not none) == model.try_allocate(thread)
+          if take tried is some(block) { expect ledger.add(block) }
         }
         :free(thread, count) => for _ in 0..count {
           caches[thread].free(Buffers, ledger.remove() else break)
@@ -304,7 +327,8 @@ test "it agrees with the model through a long day near its limit" (seed: u8) {
   steps = List<Step>.filled_by(300, _ => {
     thread = rng.below(threads)
     match rng.below(40) {
-      0..=11 => :allocate(thread, 1 + rng.below(20))
+      0..=3 => :allocate(thread, 1 + rng.below(20))
+      4..=11 => :try_allocate(thread, 1 + rng.below(40))
       12..=22 => :free(thread, 1 + rng.below(30))
       23..=33 => :checkpoint(thread)
       34..=36 => :set_limit(rng.below(80))

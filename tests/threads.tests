@@ -92,7 +92,7 @@ fn panic_message(work: concurrent fn() fails BadSettings | CannotOpen) -> Text {
   "no panic"
 }
 
-type Call = allocate | free | checkpoint | close
+type Call = allocate | try_allocate | free | checkpoint | close
 
 // The other depot has this thread open too, but with smaller magazines.
 test "each call that locks panics on a depot that granted another capacity" {
@@ -106,6 +106,7 @@ test "each call that locks panics on a depot that granted another capacity" {
         live = List.filled_by(6, _ => cache.allocate(Buffers))
         match call {
           :allocate => _ = cache.allocate(Others)
+          :try_allocate => _ = cache.try_allocate(Others)
           :free => for block in take live { cache.free(Others, block) }
           :checkpoint => cache.checkpoint(Others)
           :close => cache.close(Others)
@@ -173,6 +174,7 @@ test "no depot serves another's cache, however alike the two are" (ours: Past, o
       _rightful = theirs.cache(Others)
       match call {
         :allocate => for _ in 0..99 { _ = cache.allocate(Others) }
+        :try_allocate => for _ in 0..99 { _ = cache.try_allocate(Others) }
         :free => for block in take live { cache.free(Others, block) }
         :checkpoint => cache.checkpoint(Others)
         :close => cache.close(Others)
