@@ -10,6 +10,7 @@ pub port type Depot<n> {
   internal readonly usage: List<Usage>,
   internal readonly blocks_made: Int = 0,
   internal readonly meter: Meter,
+  internal readonly dry_visits: Int = 0,
 }
   claim @usage.size == @allowance.shares.size and @tickets.size == @usage.size
   claim every thread, ticket in @tickets {
@@ -34,8 +35,15 @@ internal fn Ticket.is_abandoned(self) -> Bool {
   @unit is some(unit) and unit.has_ended()
 }
 
-// What's kept about a thread only for the statistics.
-internal data Usage { visits: Int = 0, refusals: Int = 0, idle_blocks: Int = 0 }
+// What's kept about a thread, apart from its share of the allowance.
+internal data Usage {
+  visits: Int = 0,
+  refusals: Int = 0,
+  idle_blocks: Int = 0,
+  // All threads' dry visits, as of this one's last checkpoint or opening. Comparing counts saves a
+  // dry visit from having to mark every thread.
+  dry_visits_seen: Int = 0,
+}
 
 // Returns a depot for blocks of n bytes. It starts with none, and they're made as they're needed.
 pub fn Depot.new<n>(settings: Settings) -> Depot<n> fails BadSettings {
@@ -123,6 +131,7 @@ internal fn Depot.open<n>(edit self, thread: Int, unit: tasks.UnitId?) -> Cache<
   pair = Pair<n>.new(@allowance.open(thread))
   ticket = Ticket { thread, key: tasks.Notify.new(), unit }
   @tickets[thread] = ticket
+  @usage[thread].dry_visits_seen = @dry_visits
   Cache { ticket, pair }
 }
 
@@ -146,6 +155,7 @@ internal fn Depot.trade_empty<n>(
   thread = @holder_of(ticket, pair)
   new_blocks = if @is_dry() {
     // Larger magazines wouldn't have helped, so the allowance isn't told of this visit.
+    @dry_visits += 1
     if is_try { @usage[thread].refusals += 1 }
     if is_try { 0 } else { 1 }
   } else {
@@ -201,9 +211,20 @@ internal fn Depot.checkpoint<n>(
 
   thread = @holder_of(ticket, pair)
   capacity = @allowance.checkpoint(thread)
-  if capacity < pair.capacity { pair.shrink(edit @stock, capacity) }
+  if @must_hand_in(thread) {
+    pair.shrink(edit @stock, capacity, keep: @allowance.settings.min_capacity)
+  } else if capacity < pair.capacity {
+    pair.shrink(edit @stock, capacity, keep: capacity)
+  }
+
+  @usage[thread].dry_visits_seen = @dry_visits
   @usage[thread].idle_blocks = pair.size()
   remove_excess(edit @stock, edit @meter)
+}
+
+// Blocks are scarce, so the thread mustn't keep more than it needs in order to alternate.
+fn Depot.must_hand_in<n>(self, thread: Size) -> Bool {
+  @meter.excess() > 0 or @dry_visits > @usage[thread].dry_visits_seen
 }
 
 internal fn Depot.close<n>(edit self, ticket: Ticket, edit pair: Pair<n>) -> List<Magazine<n>> {

@@ -133,19 +133,20 @@ internal fn Pair.trade_full<n>(edit self, edit stock: Stock<n>, capacity: Capaci
   @previous = stock.trade_full(@previous.take())
 }
 
-// Keeps at most one smaller magazine's worth of the newest blocks, and gives the rest to the stock.
-// That leaves both a block and room for one, so a thread that's alternating needs no visit after
-// it.
-internal fn Pair.shrink<n>(edit self, edit stock: Stock<n>, capacity: Capacity) {
-  claim @size() == min(old @size(), capacity)
-  claim @capacity == capacity and identical(@blocks(), (old @blocks()).last_items(capacity))
+// Keeps the newest blocks, up to `keep` of them, and gives the rest to the stock. That leaves both
+// a block and room for one, so a thread that's alternating needs no visit after it.
+internal fn Pair.shrink<n>(edit self, edit stock: Stock<n>, capacity: Capacity, keep: Capacity) {
+  require keep <= capacity
+
+  claim @size() == min(old @size(), keep)
+  claim @capacity == capacity and identical(@blocks(), (old @blocks()).last_items(keep))
   claim every block: Block<n> {
     @copies(block) + stock.copies(block) == old @copies(block) + old stock.copies(block)
   }
 
   var blocks = @previous.take()
   blocks.append(@take_loaded())
-  @loaded = blocks.split_off(max(blocks.size - capacity, 0))
+  @loaded = blocks.split_off(max(blocks.size - keep, 0))
   @top = @loaded.pop()
   @capacity = capacity
   stock.add(blocks)

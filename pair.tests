@@ -51,13 +51,13 @@ test "shrinking keeps the newest blocks, and leaves room for more" {
     pair.put(block)
   }
 
-  pair.shrink(edit stock, 2)
+  pair.shrink(edit stock, 2, keep: 2)
   expect pair.size() == min(count, 2) and stock.size() == count - pair.size()
   expect not pair.is_full() and pair.get().bytes()[0] == count - 1
 }
 
 type Small = Int where 1 <= it <= 4
-type Step = put(Small) | get(Small) | shrink(Small)
+type Step = put(Small) | get(Small) | shrink(Small) | hand_in(Small)
 
 test "a pair acts as one plain stack" (capacity: Small, steps: List<Step>) {
   var stock = Stock<8>.new(), pair = Pair<8>.new(capacity), plain = List<u64>(), serial = u64(0)
@@ -74,8 +74,13 @@ test "a pair acts as one plain stack" (capacity: Small, steps: List<Step>) {
         expect pair.get().bytes().load_le64(0) == plain.pop()
       }
       :shrink(smaller) => {
-        pair.shrink(edit stock, smaller)
+        pair.shrink(edit stock, smaller, keep: smaller)
         plain = copy plain.last_items(smaller)
+      }
+      :hand_in(most) => {
+        keep = min(most, pair.capacity)
+        pair.shrink(edit stock, pair.capacity, keep)
+        plain = copy plain.last_items(keep)
       }
     }
 

@@ -79,6 +79,10 @@ test "lowering the limit gives idle blocks back to the heap" with Buffers = Depo
     expect in_depot() == 2 and total() == 10
     set_limit(Buffers, 5)
     expect in_depot() == 0 and total() == 8
+    cache.checkpoint(Buffers)
+    expect held(cache) == 4 and in_depot() == 1 and total() == 5
+    expect trim(Buffers, keep: 0) == 1
+    expect total() == 4 and peak() == 20
   })
 }
 
@@ -182,5 +186,72 @@ test "a block that's dropped, or freed to another depot, stays in its maker's to
     // Raising the limit makes up for them.
     set_limit(Buffers, 8)
     expect try_times(edit cache, 9).size == 4
+  })
+}
+
+test "a thread hands in once after another is refused, and keeps its newest blocks"
+    with Buffers = Depot<8>.new(usual) {
+  set_limit(Buffers, 8)
+  with_cache(Buffers, 0, (edit first) => with_cache(Buffers, 1, (edit second) => {
+    var live = allocate(edit first, 8)
+    for number, edit block in live { block.bytes()[0] = u8(number + 1) }
+    free(edit first, live)
+    first.checkpoint(Buffers)
+    expect held(first) == 8 and second.try_allocate(Buffers) is none
+
+    first.checkpoint(Buffers)
+    expect held(first) == 4 and in_depot() == 4
+    handed_in = try_times(edit second, 4)
+    expect handed_in.map(block => block.bytes()[0]).sorted() == [1, 2, 3, 4]
+    expect Buffers.stats().blocks_made == 8
+
+    free(edit first, handed_in)
+    first.checkpoint(Buffers)
+    expect held(first) == 8
+  }))
+}
+
+test "a quiet thread that's over the limit is halved, and hands in too"
+    with Buffers = Depot<8>.new(Settings { ..usual, visit_threshold: 0 }) {
+  with_cache(Buffers, 0, (edit cache) => {
+    surge(edit cache, 9)
+    cache.checkpoint(Buffers)
+    expect cache.capacity() == 16 and held(cache) == 24
+    set_limit(Buffers, 20)
+    cache.checkpoint(Buffers)
+    expect cache.capacity() == 8 and held(cache) == 4 and in_depot() == 16 and total() == 20
+  })
+}
+
+test "a thread hands in for its own dry visit, but not for one before it opened"
+    with Buffers = Depot<8>.new(usual) {
+  set_limit(Buffers, 0)
+  _ = with_cache(Buffers, 0, (edit cache) => try_times(edit cache, 1))
+  with_cache(Buffers, 0, (edit cache) => {
+    (dry_visits, kept) = each((0, 8), (1, 4))
+    _ = try_times(edit cache, dry_visits)
+    set_limit(Buffers, none)
+    surge(edit cache, 8)
+    cache.checkpoint(Buffers)
+    expect held(cache) == kept
+  })
+}
+
+test "alternating needs no visit at any limit, even after handing in"
+    with Buffers = Depot<8>.new(Settings { ..usual, min_capacity: 1, visit_threshold: 0 }) {
+  with_cache(Buffers, 0, (edit cache) => {
+    surge(edit cache, each(1..=16))
+    set_limit(Buffers, each(0, 1, total() - 1, total()))
+    is_midway = each(false, true)
+    warm = visits(0)
+    for is_try in [true, false, true, true, false, false] {
+      live = if is_try { try_times(edit cache, 1) } else { allocate(edit cache, 1) }
+      expect live.size == 1
+      if is_midway { cache.checkpoint(Buffers) }
+      free(edit cache, live)
+      if not is_midway { cache.checkpoint(Buffers) }
+    }
+
+    expect Buffers.trade_empty.calls.size + Buffers.trade_full.calls.size == warm
   })
 }

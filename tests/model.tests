@@ -31,6 +31,7 @@ data ModelThread {
   visits_at_checkpoint: Int = 0,
   visits_at_growth: Int = 0,
   is_waiting: Bool = false,
+  was_any_dry: Bool = false,
 }
 
 data Model {
@@ -93,9 +94,14 @@ fn Model.return_excess(edit self) {
 
 fn Model.is_dry(self) -> Bool { @in_depot == 0 and not @can_make() }
 
+fn Model.dry_visit(edit self, number: Thread) {
+  @threads[number].dry_visits += 1
+  for edit thread in @threads { thread.was_any_dry = true }
+}
+
 fn Model.refill(edit self, number: Thread) {
   if @is_dry() {
-    @threads[number].dry_visits += 1
+    @dry_visit(number)
     @make_block(number)
     return
   }
@@ -126,7 +132,7 @@ fn Model.try_allocate(edit self, number: Thread) -> Bool {
     return true
   }
 
-  @threads[number].dry_visits += 1
+  @dry_visit(number)
   @threads[number].refusals += 1
   @threads[number].reported_idle = 0
   false
@@ -143,6 +149,7 @@ fn Model.free(edit self, number: Thread) {
 }
 
 fn Model.checkpoint(edit self, number: Thread) {
+  hands_in = @is_over() or @threads[number].was_any_dry
   stuck = @threads.filter(other => other.is_waiting and not @has_room(other))
   edit thread = @threads[number]
   recent = thread.visits - thread.visits_at_checkpoint
@@ -153,7 +160,8 @@ fn Model.checkpoint(edit self, number: Thread) {
   shrinks = gives_way or (is_quiet and thread.capacity > @settings.min_capacity)
   if shrinks { thread.capacity /= 2 }
   keep = if shrinks { min(thread.idle, thread.capacity) } else { thread.idle }
-  @give_back(number, keep)
+  thread.was_any_dry = false
+  @give_back(number, if hands_in { min(keep, @settings.min_capacity) } else { keep })
 }
 
 fn Model.reopen(edit self, number: Thread) {
@@ -161,6 +169,7 @@ fn Model.reopen(edit self, number: Thread) {
   edit thread = @threads[number]
   thread.capacity = @settings.min_capacity
   thread.is_waiting = false
+  thread.was_any_dry = false
   thread.visits_at_checkpoint = thread.visits
 }
 
