@@ -1,4 +1,5 @@
 // How a depot keeps its total, and what happens at its limit.
+import cores
 import magazines { Block, Cache, Depot, Settings, set_limit, trim, with_cache }
 
 locked port Buffers = Depot<8>
@@ -254,4 +255,38 @@ test "alternating needs no visit at any limit, even after handing in"
 
     expect Buffers.trade_empty.calls.size + Buffers.trade_full.calls.size == warm
   })
+}
+
+test "threads that try at the same time get just the limit between them"
+    with Buffers = Depot<8>.new(Settings { ..usual, threads: 3, min_capacity: 2 }) {
+  set_limit(Buffers, 5)
+  counts = simulate(only: [], () => cores.map([0, 1, 2], thread => {
+    with_cache(Buffers, thread, (edit cache) => try_times(edit cache, 6).size)
+  }))
+
+  expect counts.sum() == 5 and peak() == 5
+  for thread, count in counts { expect refusals(thread) == 6 - count }
+}
+
+test "a limit that's lowered in the middle of other threads' calls leaves no block idle over it"
+    with Buffers = Depot<8>.new(Settings { ..usual, min_capacity: 1, visit_threshold: 1 }) {
+  _ = simulate(only: [], () => cores.map([0, 1, 2], thread => {
+    for limit in [6, 2] {
+      if thread == 2 {
+        set_limit(Buffers, limit)
+      } else {
+        with_cache(Buffers, thread, (edit cache) => {
+          tried = try_times(edit cache, 3)
+          surge(edit cache, 3)
+          cache.checkpoint(Buffers)
+          free(edit cache, tried)
+        })
+      }
+
+      stats = Buffers.stats()
+      if stats.limit is some(most) and stats.total > most { expect stats.depot_idle_bytes == 0 }
+    }
+  }))
+
+  expect total() == 2 and in_depot() == 2
 }

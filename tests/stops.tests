@@ -1,5 +1,5 @@
 // What becomes of a cache when a panic or a limit stops its work, and the program carries on.
-import magazines { Cache, CannotOpen, Depot, Settings, with_cache }
+import magazines { Cache, CannotOpen, Depot, Settings, set_limit, with_cache }
 import sim
 import tasks
 
@@ -120,5 +120,16 @@ test "a stopped thread waits until its cache is taken back" with Buffers = Depot
     }
 
     expect cache.capacity() == if reopens { 16 } else { 8 }
+  })
+}
+
+test "blocks that are lost with stopped work stay in the total" with Buffers = Depot<8>.new(tight) {
+  sim.allow_panics(1)
+  set_limit(Buffers, 2)
+  serve(Request { thread: 0, allocations: 1, ending: :panics })
+  with_cache(Buffers, 0, (edit cache) => {
+    expect Buffers.stats().total == 2 and cache.try_allocate(Buffers) is none
+    set_limit(Buffers, 4)
+    expect cache.try_allocate(Buffers) is not none
   })
 }
