@@ -19,6 +19,7 @@ pub port type Depot<n> {
 
   // While the total is over the limit, no block is idle here.
   claim if @meter.limit is some(limit) and @meter.total > limit { @stock.count() == 0 }
+  claim @meter.total <= @blocks_made
 
 // What a cache shows to its depot. No two caches get the same key, even from different depots.
 internal data Ticket {
@@ -113,9 +114,9 @@ internal fn Depot.change_limit<n>(edit self, limit: Limit?) -> List<Magazine<n>>
 // lowers the limit or adds to the stock returns these, so that they're dropped outside the lock.
 fn remove_excess<n>(edit stock: Stock<n>, edit meter: Meter) -> List<Magazine<n>> {
   if meter.excess() == 0 { return [] }
-  count = min(meter.excess(), stock.size())
-  meter.remove(count)
-  stock.remove_magazines(count)
+  removed = stock.remove_magazines(meter.excess())
+  meter.remove(removed.sum(magazine => magazine.size))
+  removed
 }
 
 internal fn Depot.open<n>(edit self, thread: Int, unit: tasks.UnitId?) -> Cache<n> fails CannotOpen
@@ -143,6 +144,8 @@ internal fn Depot.trade_empty<n>(
   edit pair: Pair<n>,
   is_try: Bool,
 ) -> Int {
+  require pair.is_empty()
+
   claim @has_same_blocks(pair, old self, old pair, apart_from: [])
   claim @has_granted(ticket.thread, pair)
   claim if not old @is_dry() { @has_counted_visit(old self, ticket.thread) }
@@ -151,6 +154,9 @@ internal fn Depot.trade_empty<n>(
   claim @blocks_made == old @blocks_made or @stock.count() == 0
   claim @blocks_made == old @blocks_made + result and pair.size() + result <= pair.capacity
   claim pair.size() + result == pair.capacity or @meter.has_reached_limit()
+
+  // The thread gets a block, unless it's trying at a dry visit.
+  claim result >= 0 and (pair.can_pop() or result > 0) == not (is_try and old @is_dry())
 
   thread = @holder_of(ticket, pair)
   new_blocks = if @is_dry() {
@@ -173,7 +179,7 @@ internal fn Depot.trade_empty<n>(
 }
 
 // It has no block to give, and the limit allows no new one.
-fn Depot.is_dry<n>(self) -> Bool { @meter.has_reached_limit() and @stock.size() == 0 }
+fn Depot.is_dry<n>(self) -> Bool { @meter.has_reached_limit() and @stock.is_empty() }
 
 // A visit by a thread whose magazines are both full.
 internal fn Depot.trade_full<n>(

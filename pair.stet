@@ -160,9 +160,11 @@ internal fn Pair.reserve<n>(edit self) {
   @previous.reserve_exact(@capacity - @previous.size)
 }
 
-// Adds new blocks to the loaded magazine, which has to have room for them.
+// Adds new blocks. Together with those that it has, they have to fit in one magazine.
 internal fn Pair.top_up<n>(edit self, count: Int) {
-  require count >= 0
+  require 0 <= count <= @capacity - @size()
+
+  claim never panics
 
   // It makes as many as `Depot.trade_empty` has booked, and keeps the blocks that it had.
   claim @size() == old @size() + count and identical(@previous, old @previous)

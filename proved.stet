@@ -7,7 +7,7 @@ import ./allowance { wanted_below }
 import ./block { Magazine }
 import ./magazines { BadSettings, Block, Cache, CannotOpen, Depot, Limit, Settings, Stats, Ticket }
 import ./pair { Pair }
-import ./stock { Stock }
+import ./stock { Stock, blocks_in }
 
 // A port is made for one size. test/sizes.sh proves these laws again at others.
 const block_size = 512

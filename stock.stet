@@ -23,6 +23,12 @@ internal fn Stock.size<n>(self) -> Int {
   @loose.size + @shelves.sum(shelf => shelf.full.size * shelf.capacity)
 }
 
+internal fn Stock.is_empty<n>(self) -> Bool {
+  claim result == (@count() == 0)
+
+  @loose.is_empty() and @shelves.all(shelf => shelf.full.is_empty() or shelf.capacity == 0)
+}
+
 // Takes a full magazine, and returns an empty one.
 internal fn Stock.trade_full<n>(edit self, take full: Magazine<n>) -> Magazine<n> {
   claim result.is_empty() and @count() == old @count() + old full.size

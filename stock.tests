@@ -84,7 +84,7 @@ test "each block that goes in comes out exactly once" (steps: List<Step>) {
       }
     }
 
-    expect stock.size() == made - out.size
+    expect stock.size() == made - out.size and stock.is_empty() == (made == out.size)
   }
 
   out.append(numbers(stock.remove(made)))

@@ -28,12 +28,14 @@ pub type Program {
       and if slot is some(cache) { cache.ticket.thread == thread }
   }
 
-  // Every block that was booked as made is live, in a magazine, in the depot, trimmed or lost.
+  // Every block that was booked as made is live, in a magazine, in the depot, trimmed, shed or
+  // lost.
   claim @watched.depot.blocks_made
     == @live
       + @slots.sum(slot => blocks_of(slot).size)
       + @watched.depot.stock.count()
       + @trimmed
+      + @watched.shed.blocks
       + @lost.sum(slot => blocks_of(slot).size)
 
   // Whatever is called, a thread receives more only at a visit that puts it above the threshold.
@@ -132,9 +134,10 @@ pub fn Program.free(edit self, thread: Size, take freed: Block<block_size>) {
 
   claim never panics
 
-  // The block is now in one free place.
+  // The block is now in one free place. Others leave only while the total is over the limit.
   claim every block: Block<block_size> {
-    @free_copies(block) == old @free_copies(block) + Int(identical(block, freed))
+    all = old @free_copies(block) + Int(identical(block, freed))
+    if old @is_over() { @free_copies(block) <= all } else { @free_copies(block) == all }
   }
 
   claim @has_grown_if_earned(old self, thread)
@@ -158,8 +161,15 @@ pub fn Program.checkpoint(edit self, thread: Size) {
     (old self).is_stuck(other) and 4 * (old self).capacity(other) <= capacity
   }
 
+  spec hands_in = old @is_over() or old @watched.tallies[thread].was_any_dry
+
   claim never panics
-  claim @has_same_free_blocks(old self)
+  claim if old @is_over() {
+    @has_no_new_free_block(old self)
+  } else {
+    @has_same_free_blocks(old self)
+  }
+
   claim @watched.tallies[thread] == (old @watched.tallies[thread]).after_checkpoint(@settings())
   claim @capacity(thread)
     == if gives_way or (is_quiet and capacity > @settings().min_capacity) {
@@ -168,13 +178,21 @@ pub fn Program.checkpoint(edit self, thread: Size) {
       capacity
     }
 
-  // A thread that isn't halved keeps every block, in order.
-  claim if @capacity(thread) == capacity {
+  // A thread that hands in keeps its newest blocks, up to `min_capacity` of them.
+  claim if hands_in {
+    identical(
+      blocks_of(@slots[thread]),
+      blocks_of(old @slots[thread]).last_items(@settings().min_capacity),
+    )
+  }
+
+  // Otherwise one that isn't halved keeps every block, in order.
+  claim if not hands_in and @capacity(thread) == capacity {
     identical(blocks_of(@slots[thread]), blocks_of(old @slots[thread]))
   }
 
   // One that's halved, for either reason, keeps a magazine of its newest.
-  claim if @capacity(thread) < capacity {
+  claim if not hands_in and @capacity(thread) < capacity {
     identical(
       blocks_of(@slots[thread]),
       blocks_of(old @slots[thread]).last_items(@capacity(thread)),
@@ -202,7 +220,12 @@ pub fn Program.close(edit self, thread: Size) {
   require @has_cache(thread)
 
   claim never panics
-  claim @has_same_free_blocks(old self)
+  claim if old @is_over() {
+    @has_no_new_free_block(old self)
+  } else {
+    @has_same_free_blocks(old self)
+  }
+
   claim not @has_cache(thread)
   claim @watched.tallies[thread] == Tally { total: old @watched.tallies[thread].total }
 
@@ -263,6 +286,12 @@ spec fn Program.settings(self) -> Settings { @watched.depot.allowance.settings }
 
 spec fn Program.made(self) -> Int { @watched.depot.blocks_made }
 
+spec fn Program.limit(self) -> Limit? { @watched.depot.meter.limit }
+
+spec fn Program.total(self) -> Int { @watched.depot.meter.total }
+
+spec fn Program.is_over(self) -> Bool { @limit() is some(limit) and @total() > limit }
+
 spec fn Program.capacity(self, thread: Int) -> Int {
   if @slots.get(thread) is some(slot) { capacity_of(slot, @settings()) } else { 0 }
 }
@@ -272,6 +301,7 @@ spec fn Program.counts_have_room(self, thread: Int) -> Bool {
   most = Int.max_value()
   @watched.tallies.get(thread) is some(tally)
     and max(tally.total, tally.since_checkpoint) < most
+    and @watched.depot.dry_visits < most
     and -most < @live < most
     and @made() + 2 * @capacity(thread) <= most
 }
@@ -283,11 +313,13 @@ spec fn Program.held(self, thread: Int) -> Int {
 // What the real magazines can hold together, with the share that's kept for each closed cache.
 spec fn Program.granted(self) -> Int { @slots.sum(slot => 2 * capacity_of(slot, @settings())) }
 
-// The thread has just made a visit, which took its count toward growth above the threshold.
+// The thread has just made a visit that wasn't dry, which took its count toward growth above the
+// threshold.
 spec fn Program.has_earned_more(self, earlier: Program, thread: Int) -> Bool {
   @watched.tallies.get(thread) is some(now)
     and earlier.watched.tallies.get(thread) is some(before)
     and now.total == before.total + 1
+    and now.since_checkpoint == before.since_checkpoint + 1
     and before.since_growth + 1 > @settings().visit_threshold
 }
 
@@ -327,6 +359,10 @@ spec fn Program.free_copies(self, block: Block<block_size>) -> Int {
 
 spec fn Program.has_same_free_blocks(self, earlier: Program) -> Bool {
   every block: Block<block_size> { @free_copies(block) == earlier.free_copies(block) }
+}
+
+spec fn Program.has_no_new_free_block(self, earlier: Program) -> Bool {
+  every block: Block<block_size> { @free_copies(block) <= earlier.free_copies(block) }
 }
 
 spec fn blocks_of(slot: Slot) -> [Block<block_size>] {

@@ -2,15 +2,24 @@
 // own books always agree with that count.
 part of proved
 
-// One thread's visits, and whether they've left it waiting.
+// One thread's visits, and whether they've left it waiting. A dry visit counts only in `total`.
 data Tally {
   total: Int = 0,
   since_checkpoint: Int = 0,
   since_growth: Int = 0,
   is_waiting: Bool = false,
+  // Some thread has made a dry visit since this one's last checkpoint or opening.
+  was_any_dry: Bool = false,
 }
 
-pub type WatchedDepot { depot: Depot<block_size>, tallies: List<Tally> }
+spec data Count { blocks: Int }
+
+pub type WatchedDepot {
+  depot: Depot<block_size>,
+  tallies: List<Tally>,
+  // What has left the depot for the heap, other than by a trim.
+  shed: ProofOnly<Count> = proof_only(Count { blocks: 0 }),
+}
   claim @tallies.size == @depot.usage.size
   claim every thread, tally in @tallies {
     @depot.usage[thread].visits == tally.total
@@ -19,6 +28,10 @@ pub type WatchedDepot { depot: Depot<block_size>, tallies: List<Tally> }
       and @depot.allowance.shares[thread].is_waiting == tally.is_waiting
       and (@depot.allowance.shares[thread].is_open
         or (tally.since_checkpoint == 0 and not tally.is_waiting))
+  }
+  claim every thread, tally in @tallies {
+    unseen = @depot.dry_visits - @depot.usage[thread].dry_visits_seen
+    unseen >= 0 and if @depot.allowance.shares[thread].is_open { tally.was_any_dry == (unseen > 0) }
   }
 
 pub fn WatchedDepot.new(settings: Settings) -> WatchedDepot fails BadSettings {
@@ -31,6 +44,7 @@ fn Tally.after_visit(self, settings: Settings, before: Int, after: Int) -> Tally
   has_earned_more =
     @since_growth + 1 > settings.visit_threshold and before <= settings.max_capacity / 2
   Tally {
+    ..self,
     total: @total + 1,
     since_checkpoint: @since_checkpoint + 1,
     since_growth: if has_grown { 0 } else { @since_growth + 1 },
@@ -40,6 +54,10 @@ fn Tally.after_visit(self, settings: Settings, before: Int, after: Int) -> Tally
 
 fn Tally.after_checkpoint(self, settings: Settings) -> Tally {
   Tally { total: @total, is_waiting: @is_waiting and @since_checkpoint > settings.visit_threshold }
+}
+
+fn count_shed(edit shed: ProofOnly<Count>, excess: [Magazine<block_size>]) {
+  shed = proof_only(Count { blocks: shed.blocks + blocks_in(excess) })
 }
 
 // Each operation is passed on unchanged.
@@ -53,13 +71,14 @@ WatchedDepot is Buffers {
   fn trade_empty(edit self, ticket: Ticket, edit pair: Pair<block_size>, is_try: Bool) -> Int {
     capacity = pair.capacity
     is_dry =
-      @depot.meter.limit is some(limit) and @depot.meter.total >= limit and @depot.stock.size() == 0
+      @depot.meter.limit is some(limit) and @depot.meter.total >= limit and @depot.stock.is_empty()
     new_blocks = @depot.trade_empty(ticket, edit pair, is_try)
-    edit tally = @tallies[ticket.thread]
     if is_dry {
-      tally.total += 1
+      @tallies = @tallies.map(tally => Tally { ..tally, was_any_dry: true })
+      @tallies[ticket.thread].total += 1
     } else {
-      tally = tally.after_visit(@depot.allowance.settings, capacity, pair.capacity)
+      @tallies[ticket.thread] =
+        @tallies[ticket.thread].after_visit(@depot.allowance.settings, capacity, pair.capacity)
     }
 
     new_blocks
@@ -74,6 +93,7 @@ WatchedDepot is Buffers {
     excess = @depot.trade_full(ticket, edit pair)
     @tallies[ticket.thread] =
       @tallies[ticket.thread].after_visit(@depot.allowance.settings, capacity, pair.capacity)
+    count_shed(edit @shed, excess)
     excess
   }
 
@@ -84,17 +104,21 @@ WatchedDepot is Buffers {
   ) -> List<Magazine<block_size>> {
     excess = @depot.checkpoint(ticket, edit pair)
     @tallies[ticket.thread] = @tallies[ticket.thread].after_checkpoint(@depot.allowance.settings)
+    count_shed(edit @shed, excess)
     excess
   }
 
   fn close(edit self, ticket: Ticket, edit pair: Pair<block_size>) -> List<Magazine<block_size>> {
     excess = @depot.close(ticket, edit pair)
     @tallies[ticket.thread] = Tally { total: @tallies[ticket.thread].total }
+    count_shed(edit @shed, excess)
     excess
   }
 
   fn change_limit(edit self, limit: Limit?) -> List<Magazine<block_size>> {
-    @depot.change_limit(limit)
+    excess = @depot.change_limit(limit)
+    count_shed(edit @shed, excess)
+    excess
   }
 
   fn remove_surplus(edit self, keep: Size) -> List<Magazine<block_size>> {
