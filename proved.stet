@@ -22,6 +22,15 @@ pub fn allocate(edit cache: Cache<block_size>) -> Block<block_size> {
   cache.allocate(Buffers)
 }
 
+// So does a try, and it isn't refused while the thread has a free block.
+pub fn try_allocate(edit cache: Cache<block_size>) -> Block<block_size>? {
+  claim never uses Buffers except [Buffers.trade_empty]
+  claim Buffers.trade_empty.calls.size == Int(old cache.is_empty())
+  claim result is not none or old cache.is_empty()
+
+  cache.try_allocate(Buffers)
+}
+
 // A free takes the lock once if the thread has no room, and otherwise not at all.
 pub fn free(edit cache: Cache<block_size>, take block: Block<block_size>) {
   claim never uses Buffers except [Buffers.trade_full]
@@ -62,5 +71,27 @@ pub fn alternate_freeing_first(
 
     cache.free(Buffers, block)
     block = cache.allocate(Buffers)
+  }
+}
+
+// Once a thread has a free block, as it does after any free, it can alternate either kind of
+// allocation with a free. It never needs the depot, and so is never refused.
+pub fn alternate_with_tries(edit cache: Cache<block_size>, are_tries: [Bool]) {
+  proved require not cache.is_empty()
+
+  claim never panics
+  claim never uses Buffers except [Buffers.trade_empty, Buffers.trade_full]
+  claim Buffers.trade_empty never called and Buffers.trade_full never called
+
+  for is_try in are_tries {
+    invariant not cache.is_empty()
+
+    block = if is_try {
+      cache.try_allocate(Buffers) else panic("it isn't refused")
+    } else {
+      cache.allocate(Buffers)
+    }
+
+    cache.free(Buffers, block)
   }
 }

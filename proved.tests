@@ -1,5 +1,5 @@
 // The laws would hold of a Program that could never be made or run, so this runs one.
-test "a program goes through a surge, a lull and a trim" {
+test "a program goes through a surge, a lull, a trim and a limit" {
   var program =
     Program.new(Settings { threads: 2, allowance: 16, min_capacity: 2, visit_threshold: 1 })
   for thread in 0..2 {
@@ -17,6 +17,12 @@ test "a program goes through a surge, a lull and a trim" {
   for thread in 0..2 { program.close(thread) }
   program.trim(keep: 1)
   expect program.trimmed == 21 and program.stats().blocks_made == 22
+
+  program.set_limit(1)
+  program.open(0) catch e { panic("couldn't open a cache: {e}") }
+  expect program.try_allocate(0) is not none
+  expect program.try_allocate(0) is none
+  program.close(0)
   Program { slots, lost, .. } = take program
   lost.drop_empty()
   for slot in take slots {

@@ -148,6 +148,8 @@ internal spec fn Stock.count<n>(self) -> Int { @loose.size + @shelves.sum(shelf 
 // any bytes, the number of blocks that hold them doesn't change. Unlike a plain count, that's
 // broken by swapping a block for a new one, or by writing to a free one.
 internal spec fn copies_in<n>(magazines: [Magazine<n>], block: Block<n>) -> Int {
+  claim result >= 0
+
   magazines.sum(magazine => magazine.count_of(block))
 }
 

@@ -15,6 +15,8 @@ pub type Program {
   trimmed: Int = 0,
   // The caches whose work was stopped, and whose threads have opened again.
   lost: List<Slot> = [],
+  // What the program last asked for.
+  limit: Limit? = none,
 }
   claim @slots.size == @watched.tallies.size and @held_when_seen.size == @slots.size
 
@@ -50,6 +52,19 @@ pub type Program {
       }
   }
 
+  // The total and the peak follow the blocks that are made and given back.
+  claim every method {
+    @total() == max(old @total() + (@made() - old @made()) - (@given_back() - old @given_back()), 0)
+      and @peak() == max(old @peak(), @total())
+  }
+
+  // Depot claims that it has no idle block while it's over the limit. But it sheds none needlessly.
+  claim @watched.depot.meter.limit == @limit
+  claim every method {
+    shed = @watched.shed.blocks - old @watched.shed.blocks
+    shed == 0 or (@limit is some(limit) and 0 < shed <= old @total() - limit)
+  }
+
 // The real magazines stay within the allowance, and hold no more than they were granted.
 pub proof fn stays_within_allowance(program: Program) {
   claim program.granted() == program.watched.depot.allowance.granted
@@ -62,6 +77,9 @@ pub proof fn stays_within_allowance(program: Program) {
 pub fn Program.new(settings: Settings) -> Program fails BadSettings {
   claim succeeds == (settings.problem() is none)
   claim if succeeds { result.settings() == settings and result.made() == 0 }
+  claim if succeeds {
+    result.limit is none and result.total() == 0 and result.peak() == 0
+  }
 
   watched = WatchedDepot.new(settings)
   var slots = List<Slot>()
@@ -116,6 +134,14 @@ pub fn Program.allocate(edit self, thread: Size) -> Block<block_size> {
       == old @free_copies(block) + if block.is_zeroed() { @made() - old @made() } else { 0 }
   }
 
+  claim @made() - old @made()
+    == if (old self).would_be_dry(thread) {
+      1
+    } else {
+      (old self).blocks_to_make(thread, @capacity(thread))
+    }
+
+  claim @watched.tallies[thread].refusals == old @watched.tallies[thread].refusals
   claim @has_grown_if_earned(old self, thread)
   claim @has_left_room(old self, thread)
 
@@ -124,6 +150,38 @@ pub fn Program.allocate(edit self, thread: Size) -> Block<block_size> {
   @live += 1
   visits = @watched.tallies[thread].total
   block = with Buffers = edit @watched { cache.allocate(Buffers) }
+  if @watched.tallies[thread].total > visits { see(edit @held_when_seen, cache) }
+  block
+}
+
+pub fn Program.try_allocate(edit self, thread: Size) -> Block<block_size>? {
+  require @has_cache(thread)
+  proved require @counts_have_room(thread)
+
+  claim never panics
+  claim (result is none) == (old self).would_be_dry(thread)
+  claim @watched.tallies[thread].refusals
+    == old @watched.tallies[thread].refusals + Int(result is none)
+
+  // It never raises the total above the limit.
+  claim if @limit is some(limit) { @total() <= max(old @total(), limit) }
+
+  // In all else, it's like an allocation.
+  claim every block: Block<block_size> {
+    @free_copies(block) + Int(result is some(given) and identical(block, given))
+      == old @free_copies(block) + if block.is_zeroed() { @made() - old @made() } else { 0 }
+  }
+
+  claim @made() - old @made()
+    == if result is none { 0 } else { (old self).blocks_to_make(thread, @capacity(thread)) }
+  claim @has_grown_if_earned(old self, thread)
+  claim @has_left_room(old self, thread)
+
+  proof stays_within_allowance(self)
+  edit cache = @slots[thread] else panic("the thread has a cache")
+  visits = @watched.tallies[thread].total
+  block = with Buffers = edit @watched { cache.try_allocate(Buffers) }
+  if block is not none { @live += 1 }
   if @watched.tallies[thread].total > visits { see(edit @held_when_seen, cache) }
   block
 }
@@ -227,7 +285,10 @@ pub fn Program.close(edit self, thread: Size) {
   }
 
   claim not @has_cache(thread)
-  claim @watched.tallies[thread] == Tally { total: old @watched.tallies[thread].total }
+  claim @watched.tallies[thread] == Tally {
+    total: old @watched.tallies[thread].total,
+    refusals: old @watched.tallies[thread].refusals,
+  }
 
   cache = @slots[thread].take() else panic("the thread has a cache")
   with Buffers = edit @watched { cache.close(Buffers) }
@@ -247,6 +308,17 @@ pub fn Program.trim(edit self, keep: Size) {
   @trimmed += count
 }
 
+pub fn Program.set_limit(edit self, limit: Limit?) {
+  claim never panics
+  claim @limit == limit and @made() == old @made() and @has_no_new_free_block(old self)
+
+  // It isn't a visit.
+  claim @watched.tallies == old @watched.tallies
+
+  with Buffers = edit @watched { magazines.set_limit(Buffers, limit) }
+  @limit = limit
+}
+
 // The statistics tell the truth.
 pub fn Program.stats(edit self) -> Stats {
   claim result.threads.size == @slots.size
@@ -254,12 +326,14 @@ pub fn Program.stats(edit self) -> Stats {
     stats.is_open == @has_cache(thread)
       and stats.capacity == @capacity(thread)
       and stats.depot_visits == @watched.tallies[thread].total
+      and stats.refusals == @watched.tallies[thread].refusals
       and stats.idle_bytes == block_size * @held_when_seen[thread]
   }
 
   claim result.granted == @granted()
   claim result.depot_idle_bytes == block_size * @watched.depot.stock.count()
   claim result.blocks_made == @made()
+  claim result.limit == @limit and result.total == @total() and result.peak == @peak()
 
   with Buffers = edit @watched { Buffers.stats() }
 }
@@ -286,11 +360,29 @@ spec fn Program.settings(self) -> Settings { @watched.depot.allowance.settings }
 
 spec fn Program.made(self) -> Int { @watched.depot.blocks_made }
 
-spec fn Program.limit(self) -> Limit? { @watched.depot.meter.limit }
-
 spec fn Program.total(self) -> Int { @watched.depot.meter.total }
 
-spec fn Program.is_over(self) -> Bool { @limit() is some(limit) and @total() > limit }
+spec fn Program.peak(self) -> Int { @watched.depot.meter.peak }
+
+spec fn Program.given_back(self) -> Int { @trimmed + @watched.shed.blocks }
+
+spec fn Program.is_over(self) -> Bool { @limit is some(limit) and @total() > limit }
+
+// The thread's next allocation would be a dry visit.
+spec fn Program.would_be_dry(self, thread: Int) -> Bool {
+  @held(thread) == 0
+    and @watched.depot.stock.count() == 0
+    and @limit is some(limit)
+    and @total() >= limit
+}
+
+// What the thread's next allocation makes if it isn't dry: enough to fill a magazine of this
+// capacity after the depot's blocks, as far as the limit allows.
+spec fn Program.blocks_to_make(self, thread: Int, capacity: Int) -> Int {
+  if @held(thread) > 0 { return 0 }
+  lacking = max(capacity - @watched.depot.stock.count(), 0)
+  if @limit is some(limit) { min(lacking, limit - @total()) } else { lacking }
+}
 
 spec fn Program.capacity(self, thread: Int) -> Int {
   if @slots.get(thread) is some(slot) { capacity_of(slot, @settings()) } else { 0 }

@@ -5,6 +5,7 @@ part of proved
 // One thread's visits, and whether they've left it waiting. A dry visit counts only in `total`.
 data Tally {
   total: Int = 0,
+  refusals: Int = 0,
   since_checkpoint: Int = 0,
   since_growth: Int = 0,
   is_waiting: Bool = false,
@@ -23,6 +24,8 @@ pub type WatchedDepot {
   claim @tallies.size == @depot.usage.size
   claim every thread, tally in @tallies {
     @depot.usage[thread].visits == tally.total
+      and @depot.usage[thread].refusals == tally.refusals
+      and tally.refusals <= tally.total
       and @depot.allowance.shares[thread].visits_since_checkpoint == tally.since_checkpoint
       and @depot.allowance.shares[thread].visits_toward_growth == tally.since_growth
       and @depot.allowance.shares[thread].is_waiting == tally.is_waiting
@@ -53,8 +56,14 @@ fn Tally.after_visit(self, settings: Settings, before: Int, after: Int) -> Tally
 }
 
 fn Tally.after_checkpoint(self, settings: Settings) -> Tally {
-  Tally { total: @total, is_waiting: @is_waiting and @since_checkpoint > settings.visit_threshold }
+  Tally {
+    ..@carried_on(),
+    is_waiting: @is_waiting and @since_checkpoint > settings.visit_threshold,
+  }
 }
+
+// What outlasts a checkpoint, and even the cache.
+fn Tally.carried_on(self) -> Tally { Tally { total: @total, refusals: @refusals } }
 
 fn count_shed(edit shed: ProofOnly<Count>, excess: [Magazine<block_size>]) {
   shed = proof_only(Count { blocks: shed.blocks + blocks_in(excess) })
@@ -64,7 +73,7 @@ fn count_shed(edit shed: ProofOnly<Count>, excess: [Magazine<block_size>]) {
 WatchedDepot is Buffers {
   fn open(edit self, thread: Int, unit: tasks.UnitId?) -> Cache<block_size> fails CannotOpen {
     cache = @depot.open(thread, unit)
-    @tallies[thread] = Tally { total: @tallies[thread].total }
+    @tallies[thread] = @tallies[thread].carried_on()
     cache
   }
 
@@ -76,6 +85,7 @@ WatchedDepot is Buffers {
     if is_dry {
       @tallies = @tallies.map(tally => Tally { ..tally, was_any_dry: true })
       @tallies[ticket.thread].total += 1
+      if is_try { @tallies[ticket.thread].refusals += 1 }
     } else {
       @tallies[ticket.thread] =
         @tallies[ticket.thread].after_visit(@depot.allowance.settings, capacity, pair.capacity)
@@ -110,7 +120,7 @@ WatchedDepot is Buffers {
 
   fn close(edit self, ticket: Ticket, edit pair: Pair<block_size>) -> List<Magazine<block_size>> {
     excess = @depot.close(ticket, edit pair)
-    @tallies[ticket.thread] = Tally { total: @tallies[ticket.thread].total }
+    @tallies[ticket.thread] = @tallies[ticket.thread].carried_on()
     count_shed(edit @shed, excess)
     excess
   }
