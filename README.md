@@ -101,7 +101,7 @@ These hold for any number of threads on one depot, whatever they call and in wha
 - Opening, allocating, freeing, a checkpoint and closing don't panic on the cache's own depot, and nor does a trim, unless a count overflows 64 bits or memory runs out.
 
 ### Where the proofs stop
-- **Block sizes.** Stet proves one size at a time. `stet prove` covers all of the above for 512 bytes, and test/size_zero.sh and test/sizes.sh prove it again for 0, 1 and 4,096. For yours, run `test/sizes.sh 1500`.
+- **Block sizes.** Stet proves one size at a time. `stet prove` covers all of the above for 512 bytes, and slow/sizes.sh proves it again for 0, 1 and 4,096. That takes over a minute for each, so it's run by hand. For yours, run `slow/sizes.sh 1500`.
 - **Overlapping calls.** The proofs take one whole call at a time, and rely on the runtime's lock. Real calls overlap in the work that each does on its own magazines, which is only tested. So `stats()` on another thread may count a visit, and its new blocks, just before that call finishes.
 - **Two owners.** The proofs tell blocks apart by their bytes. That a live block has one owner is up to the compiler, which refuses a double free, a use after a free, and a cache that isn't closed. test/misuse.sh checks that it still does.
 - **Dropped blocks.** One that's dropped instead of freed still counts as live.

@@ -9,7 +9,7 @@ import ./magazines { BadSettings, Block, Cache, CannotOpen, Depot, Limit, Settin
 import ./pair { Pair }
 import ./stock { Stock, blocks_in }
 
-// A port is made for one size. test/sizes.sh proves these laws again at others.
+// A port is made for one size. slow/sizes.sh proves these laws again at others.
 const block_size = 512
 
 pub locked port Buffers = Depot<block_size>

@@ -1,9 +1,9 @@
 #!/bin/sh
 # Proves proved.stet again with other block sizes, since a proof is only for the sizes that it sees.
-# To try your own: test/sizes.sh 1500
+# To try your own: slow/sizes.sh 1500
 set -eu
 
-[ $# -gt 0 ] || set -- 1 4096
+[ $# -gt 0 ] || set -- 0 1 4096
 work=$(mktemp -d)
 trap 'rm -rf "$work"' EXIT
 cp -R ./*.stet laws "$work"
