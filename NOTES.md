@@ -1,6 +1,7 @@
 # Notes
 
 ## Open questions
+- **Should a try get a block that was made over the limit?** Today it does once that block is freed, since a try takes any block that its thread holds. So replies can let in new payments, and memory can grow without bound. A switch that allocates and frees a buffer for each decline accepts every second payment, however far over the limit it is. README.md shows how to avoid that. Stopping it here would mean refusing a try that isn't at a dry visit.
 - **Should a thread with no work hand in its last blocks too?** Today it keeps up to `min_capacity`, so that it can alternate with no visit. So with a limit of 4 and a `min_capacity` of 4, one thread can hold all 4 idle while another is refused for good. A limit should be well above `min_capacity * threads`.
 - **Should giving back another depot's block lower this depot's total?** Today it does, since a block doesn't say who made it. So a depot that's given such blocks, and then trims them, can have more of its own live than its total or its limit.
 
