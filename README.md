@@ -1,5 +1,5 @@
 # magazines
-A block allocator for threads that have sharp surges, such as a payment switch's. Each thread allocates from two *magazines*, which are small stacks of free blocks, and takes no lock to do so. When both are empty or both are full, it swaps one with a locked *depot*. A thread that visits the depot often earns larger magazines from a fixed allowance, and a quiet one gives capacity back at its checkpoints. So does a busy one that's in a latecomer's way.
+A block allocator for threads that have sharp surges, such as a payment switch's. Each thread allocates from two *magazines*, which are small stacks of free blocks, and takes no lock to do so. When both are empty or both are full, it swaps one with a locked *depot*. A thread that visits the depot often earns larger magazines from a fixed allowance, and a quiet one gives capacity back at its checkpoints. So does a busy one that's in a latecomer's way. A limit on the blocks lets a switch shed load.
 
 ## Using it
 Add the package with `stet add PATH-TO-THIS-FOLDER local/magazines`, and put the line `may use tasks` under its entry in your package.stet. It needs that to tell caches apart, and starts no task.
@@ -32,13 +32,15 @@ fn main() {
 
 | Call | What it does | Takes the lock |
 |-|-|-|
-| `cache.allocate(depot)` | Returns a block. It's never refused, since blocks are made when the depot runs out. | If both magazines are empty |
+| `cache.allocate(depot)` | Returns a block. It's never refused, since blocks are made when the depot runs out, even over its limit. | If both magazines are empty |
+| `cache.try_allocate(depot)` | The same, but returns none if it would have to make a block over the limit. | If both are empty |
 | `cache.free(depot, block)` | Takes back a block, which any thread may have allocated. | If both are full |
 | `block.bytes()` | The block's memory. **A reused block isn't wiped,** so `fill(0)` one that held a secret. | No |
 | `cache.capacity()`, `cache.idle_bytes()` | The size of each magazine, and the memory that they hold now. | No |
-| `cache.checkpoint(depot)` | Ends the thread's period for counting visits, and halves its magazines if it was quiet, or has to give way. | Yes |
-| `depot.stats()` | Each thread's visits, capacity and idle bytes, and the depot's totals. Idle bytes are as of that thread's latest visit or checkpoint. | Yes |
+| `cache.checkpoint(depot)` | Ends the thread's period for counting visits, and halves its magazines if it was quiet, or has to give way. It also hands in blocks if they're scarce. | Yes |
+| `depot.stats()` | Each thread's visits, refusals, capacity and idle bytes, and the depot's own figures, including `limit`, `total` and `peak`. Idle bytes are as of that thread's latest visit or checkpoint. | Yes |
 | `trim(depot, keep)` | Gives the depot's idle blocks back to the heap, apart from `keep` of them. | Yes |
+| `set_limit(depot, limit)` | Sets the limit to a number of blocks, 0 or more, or lifts it if given `none`. It needs no cache. | Yes |
 | `with_cache(depot, thread, work)` | Opens a thread's cache for `work`, and closes it afterward. To keep one yourself, use `Cache.open` and `cache.close`. | Yes |
 
 | Setting | Default | Meaning |
@@ -48,9 +50,55 @@ fn main() {
 | `min_capacity`, `max_capacity` | 8, 1024 | The limits on one magazine, in blocks. |
 | `visit_threshold` | 8 | Magazines double when a thread makes more visits than this between two checkpoints, if it has room (see below). They halve at a checkpoint if it made at most a quarter as many. |
 
-Hold a cache for the life of its thread, outside any server request or `tasks.isolated` call. Inside one, the runtime copies the blocks at each visit, which can make a surge 15 times as slow. If you do open one there, use `with_cache`. When a panic or a limit stops its work, the blocks that it held go back to the heap, and the thread's next open takes back its capacity. A cache from `Cache.open` would stay open for good.
+Hold a cache for the life of its thread, outside any server request or `tasks.isolated` call. Inside one, the runtime copies the blocks at each visit, which can make a surge 15 times as slow. If you do open one there, use `with_cache`. When a panic or a request's limit stops its work, the blocks that it held go back to the heap, and the thread's next open takes back its capacity. A cache from `Cache.open` would stay open for good. Call `trim` and `set_limit` outside a request too, since the blocks that they give back count against its memory.
 
 demo/main.stet shows magazines growing and shrinking through a day: `stet build demo/main.stet -o tmp/demo && tmp/demo`.
+
+## Shedding load
+Use `try_allocate` for work that you can decline, and `allocate` for what you owe. Here an issuer has stalled:
+
+```stet
+import local/magazines { Block, Depot, Settings, set_limit, with_cache }
+
+locked port Buffers = Depot<512>
+
+fn main() {
+  with Buffers = Depot<512>.new(Settings { threads: 1, allowance: 4096 }) {
+    set_limit(Buffers, 1001)
+    with_cache(Buffers, 0, (edit cache) => {
+      // All declines share one buffer. If each freed its own, the next try would get that.
+      var decline = cache.allocate(Buffers), pending = List<Block<512>>()
+      for _ in 0..5000 {
+        match cache.try_allocate(Buffers) {
+          some(payment) => pending.push(payment)
+          none => decline.bytes()[..4].copy_from("0210")
+        }
+      }
+
+      Console.print("accepted {pending.size}, declined {Buffers.stats().threads[0].refusals}")
+
+      // The payments time out. Each is owed a reversal, so those go over the limit.
+      reversals = List.filled_by(pending.size, _ => cache.allocate(Buffers))
+      for buffer in take reversals { cache.free(Buffers, buffer) }
+      for buffer in take pending { cache.free(Buffers, buffer) }
+      cache.free(Buffers, decline)
+      cache.checkpoint(Buffers)
+      Console.print("total {Buffers.stats().total}, peak {Buffers.stats().peak}")
+    })
+  }
+}
+```
+It prints `accepted 1000, declined 4000`, and then `total 1001, peak 2001`.
+
+- A depot's *total* rises by one for each block that's made. It falls by one for each that the depot gives back to the heap, but never below 0. The *peak* is the highest total so far. A depot starts with no *limit*.
+- A visit for blocks takes the depot's first, and makes only as many as the limit allows. It's *dry* if the depot has no block, and the total is at or over the limit. A try is then refused, and an ordinary allocation makes just one block.
+- A dry visit counts in the statistics, but not toward the threshold or against being quiet. It never doubles a thread, or starts or ends its wait.
+- At its checkpoint a thread *hands in* if the total is over the limit, or if any thread has made a dry visit since this cache's last checkpoint or opening. It keeps its newest blocks, up to `min_capacity` of them, and the depot gets the rest. So set the limit well above `min_capacity * threads`.
+- While the total is over the limit, the depot keeps no idle block. The call that lowers the limit or brings blocks gives them back to the heap, after it has let go of the lock.
+
+**A try gets any block that its thread holds,** even one that was made over the limit and then freed. So if replies keep making blocks and new payments keep taking them, the total keeps rising. To prevent that, keep a buffer for declines, and write a reply in its payment's buffer, or free that first.
+
+**The depot can't see a block that's dropped, lost with stopped work, or freed to another depot.** Such a block stays in its maker's total, and adds to no other. Raising the limit makes up for it.
 
 ## Sharing the allowance
 - A thread is *waiting* from a visit at which it has earned a doubling that `max_capacity` allows, but has no room for it. It stops when it doubles, when its cache is closed or taken back, or at a checkpoint of its own that ends a period with no more visits than the threshold.
@@ -78,37 +126,44 @@ A block's first bytes are prefetched shortly before it's allocated. That pays in
 These hold for any number of threads on one depot, whatever they call and in whatever order. The laws are in proved.stet and laws/, and make the real calls.
 
 **Blocks**
-- Every block that was made is live, in one thread's magazines, in the depot, given back by a trim, or lost with work that was stopped. No call loses, repeats or writes to a free block.
+- Every block that was made is live, in one thread's magazines, in the depot, given back to the heap, or lost with work that was stopped. No call repeats or writes to a free block, and one is given back only by a trim or for being over the limit.
 - New blocks are zeroed, and are made only when the depot has run out. A thread makes exactly as many as the depot booked for it.
 - Between its visits and checkpoints, a thread's blocks come back newest first.
 - A trim leaves the depot with `keep` blocks, or all that it had if that's fewer, and returns how many went.
 
 **The lock**
-- An allocation takes the lock once if the thread holds no free block, and a free takes it once if the thread has no room. Otherwise they don't take it.
-- From any state, alternating one allocation and one free visits the depot only on the first call, if at all. A checkpoint takes away neither a thread's last block nor the last of its room.
+- An allocation or a try takes the lock once if the thread holds no free block, and a free takes it once if the thread has no room. Otherwise they don't take it.
+- From any state, alternating one allocation and one free visits the depot only on the first call, if at all. A thread that holds a block can alternate either kind of allocation with a free, with no visit and no refusal. A checkpoint takes away neither a thread's last block nor the last of its room, even if it hands in.
+
+**The limit**
+- A try never raises the total above the limit, and is refused exactly at a dry visit. An ordinary allocation makes exactly one block there. Any other visit for blocks fills a magazine as far as the limit allows.
+- The total and the peak follow the blocks that are made and given back, exactly as above.
+- Whenever the total is over the limit, the depot holds no idle block. Only a trim takes the total down past the limit.
+- A thread hands in exactly when it should, and then keeps its newest blocks, up to `min_capacity`.
 
 **Capacity**
 - `Depot.new` accepts exactly the settings that have a thread, a `min_capacity` from 1 to `max_capacity`, a threshold that isn't negative, and enough allowance.
 - The threads' magazines together never have more capacity than the allowance, and none holds more than its capacity.
-- Magazines grow only at a visit that puts their thread above the threshold, counting its real visits since its last checkpoint or doubling. They then do double, if `max_capacity` allows it and the thread has room.
+- Magazines grow only at a visit that puts their thread above the threshold, counting its real visits since its last checkpoint or doubling, apart from dry ones. They then do double, if `max_capacity` allows it and the thread has room.
 - A thread starts and stops waiting exactly as above. After a thread doubles, each waiting thread that was smaller than it has room.
-- A quiet thread is halved at its checkpoint, all the way down to `min_capacity`, and so is one that has to give way. Either keeps its newest blocks, up to one new magazine's worth. Any other keeps its capacity and all its blocks.
+- A quiet thread is halved at its checkpoint, all the way down to `min_capacity`, and so is one that has to give way. Any other keeps its capacity. Unless it hands in, a halved thread keeps its newest blocks, up to one new magazine's worth, and any other keeps them all.
 - A thread that isn't halved at its checkpoint has at most twice the capacity of any waiting thread that has no room.
 - Whatever the others do, a thread can open its cache with `min_capacity`.
 
 **Statistics and panics**
-- `stats()` gives each thread's real visits and capacity, and the bytes that it held just after its latest visit, checkpoint or close. Its totals are right too, and so is `cache.idle_bytes()`.
-- Opening, allocating, freeing, a checkpoint and closing don't panic on the cache's own depot, and nor does a trim, unless a count overflows 64 bits or memory runs out.
+- `stats()` gives each thread's real visits, refusals and capacity, and the bytes that it held just after its latest visit, checkpoint or close. Its figures for the depot, including the limit, the total and the peak, are right too, and so is `cache.idle_bytes()`.
+- Opening, allocating, trying, freeing, a checkpoint and closing don't panic on the cache's own depot, and nor does a trim or setting a limit of 0 or more, unless a count overflows 64 bits or memory runs out.
 
 ### Where the proofs stop
 - **Block sizes.** Stet proves one size at a time. `stet prove` covers all of the above for 512 bytes, and slow/sizes.sh proves it again for 0, 1 and 4,096. That takes over a minute for each, so it's run by hand. For yours, run `slow/sizes.sh 1500`.
-- **Overlapping calls.** The proofs take one whole call at a time, and rely on the runtime's lock. Real calls overlap in the work that each does on its own magazines, which is only tested. So `stats()` on another thread may count a visit, and its new blocks, just before that call finishes.
+- **Overlapping calls.** The proofs take one whole call at a time, and rely on the runtime's lock. Real calls overlap in the work that each does on its own magazines, which is only tested. So `stats()` on another thread may count a visit, and its new blocks, just before that call finishes. Likewise, the total falls just before the memory goes back.
 - **Two owners.** The proofs tell blocks apart by their bytes. That a live block has one owner is up to the compiler, which refuses a double free, a use after a free, and a cache that isn't closed. test/misuse.sh checks that it still does.
 - **Dropped blocks.** One that's dropped instead of freed still counts as live.
 
 ## What's only tested, or checked at run time
 - `with_cache` closes its cache even if the work fails, a thread can open again after that work was stopped, and a block can be freed to another depot. Those are tested. That `stats()` doesn't panic is only tested too.
 - That busy threads settle is only tested, with drawn settings and orders of calls, and with a latecomer's full load in test/latecomer.stet. The proofs cover each step on the way.
-- Threads that act at the same time are tested in simulated orders, and by eight real threads in test/stress.stet.
+- Threads that act at the same time are tested in simulated orders, and by eight real threads in test/stress.stet. In test/overload.stet, four real threads make 2 million tries at a limit of 100,000.
+- That other threads aren't held up while memory goes back was only measured by hand. Lowering the limit by 2 million blocks took 110 to 140 ms, and no other call waited more than 3 ms.
 - A test against a model, in tests/model.tests, checks the counts and the statistics a second way, and follows every block by a serial number.
 - Each visit, checkpoint and close checks that this depot opened the cache, and panics if not, which ends the program. A call that takes no lock doesn't touch the depot, and so doesn't check it.

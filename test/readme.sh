@@ -1,5 +1,5 @@
 #!/bin/sh
-# Runs README.md's example in a project of its own, with just the grant that README.md asks for.
+# Runs README.md's examples in a project of its own, with just the grant that README.md asks for.
 # Inside this folder nothing needs a grant, so no other test would notice that users need another.
 set -eu
 
@@ -11,9 +11,20 @@ cd "$work"
 stet new . tool empty
 stet add "$package" local/magazines
 echo '  may use tasks' >> package.stet
-awk '/^```/ { inside = /stet/; next } inside' "$package/README.md" > src/main.stet
 
-stet run > output
+run_example() {
+  awk -v wanted="$1" '/^```/ { inside = /stet/ && ++seen == wanted; next } inside' \
+    "$package/README.md" > src/main.stet
+  stet run > output
+}
+
+run_example 1
 for thread in 0 1 2 3; do
   grep -x "thread $thread: visits 1, idle bytes 4096" output
 done
+
+run_example 2
+diff - output <<END
+accepted 1000, declined 4000
+total 1001, peak 2001
+END
