@@ -59,7 +59,7 @@ pub inline fn Cache.free<n>(edit self, depot: port Depot<n>, take block: Block<n
 // to give way to a much smaller thread. If the depot is over its limit, or has had a dry visit in
 // this period, the thread hands in all but `min_capacity` of its blocks. Call it at a regular
 // interval, even when there's no work. It takes the lock, but doesn't count as a visit.
-pub fn Cache.checkpoint<n>(edit self, depot: port Depot<n>) {
+pub simd fn Cache.checkpoint<n>(edit self, depot: port Depot<n>) {
   _ = depot.checkpoint(@ticket, edit @pair)
   @pair.reserve()
 }
@@ -98,8 +98,8 @@ pub fn with_cache<n, R: Owned, E>(
   outcome
 }
 
-// These three are `simd` only because that keeps them from being inlined. In a caller's loop they'd
-// take the registers that the usual calls need.
+// These three and `checkpoint` are `simd` only because that keeps them from being inlined. In a
+// caller's loop they'd take the registers that the usual calls need.
 simd fn Cache.refill_and_pop<n>(edit self, depot: port Depot<n>) -> Block<n> {
   @load_magazine(depot, is_try: false)
   @pair.pop() else panic("the loaded magazine has a block")
