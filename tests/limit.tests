@@ -291,16 +291,15 @@ test "a limit that's lowered in the middle of other threads' calls leaves no blo
   expect total() == 2 and in_depot() == 2
 }
 
-// README.md warns of this, and NOTES.md puts it to the owner.
-test "a block that was made over the limit serves a try once it's freed"
+test "a block that was made over the limit serves no try once it's freed"
     with Buffers = Depot<8>.new(usual) {
   set_limit(Buffers, 0)
   with_cache(Buffers, 0, (edit cache) => {
-    for round in 1..=20 {
+    for _ in 0..20 {
       expect cache.try_allocate(Buffers) is none
       surge(edit cache, 1)
       cache.checkpoint(Buffers)
-      expect cache.try_allocate(Buffers) is not none and total() == round
+      expect cache.try_allocate(Buffers) is none and total() == 1
     }
   })
 }
