@@ -303,3 +303,42 @@ test "a block that was made over the limit serves no try once it's freed"
     }
   })
 }
+
+type Few = Int where 0 <= it <= 12
+type Call = try_allocate(Few) | allocate(Few) | free(Few) | checkpoint | reopen | trim(Few)
+
+fn open(thread: Int) -> Cache<8> {
+  Cache.open(Buffers, thread) catch e { panic("couldn't open a cache: {e}") }
+}
+
+test "one thread's try succeeds exactly when fewer blocks than the limit are live" (
+  limit: Few,
+  smallest: Few,
+  visit_threshold: Few,
+  calls: List<Call>,
+) {
+  settings = Settings { threads: 1, allowance: 64, min_capacity: 1 + smallest, visit_threshold }
+  with Buffers = Depot<8>.new(settings) {
+    set_limit(Buffers, limit)
+    var cache = open(0), live = List<Block<8>>()
+    for call in calls {
+      match call {
+        :try_allocate(count) => for _ in 0..count {
+          tried = try_times(edit cache, 1)
+          expect tried.size == Int(live.size < limit)
+          live.append(tried)
+        }
+        :allocate(count) => live.append(allocate(edit cache, count))
+        :free(count) => for _ in 0..count { cache.free(Buffers, live.pop() else break) }
+        :checkpoint => cache.checkpoint(Buffers)
+        :reopen => {
+          cache.close(Buffers)
+          cache = open(0)
+        }
+        :trim(keep) => trim(Buffers, keep)
+      }
+    }
+
+    cache.close(Buffers)
+  }
+}
