@@ -1,9 +1,7 @@
 # Notes
 
 ## Open questions
-- **Should a try get a block that was made over the limit?** Today it does once that block is freed, since a try takes any block that its thread holds. So replies can let in new payments, and memory can grow without bound. A switch that allocates and frees a buffer for each decline accepts every second payment, however far over the limit it is. README.md shows how to avoid that. Stopping it here would mean refusing a try that isn't at a dry visit.
-- **Should a thread with no work hand in its last blocks too?** Today it keeps up to `min_capacity`, so that it can alternate with no visit. So with a limit of 4 and a `min_capacity` of 4, one thread can hold all 4 idle while another is refused for good. A limit should be well above `min_capacity * threads`.
-- **Should giving back another depot's block lower this depot's total?** Today it does, since a block doesn't say who made it. So a depot that's given such blocks, and then trims them, can have more of its own live than its total or its limit.
+None.
 
 ## Rules that must always hold
 1. No buffer is handed to two owners, and none goes missing: every block is live or in exactly one free place, until a trim or the limit gives it back to the heap.
@@ -12,12 +10,14 @@
 4. Threads together are never granted more magazine capacity than the allowance, and none holds more than it was granted.
 5. Only a thread above the visit threshold gets larger magazines.
 6. A quiet thread gives capacity back at its checkpoint, and busy threads can never leave another with none.
-7. The statistics tell the truth about each thread's depot visits, refusals and idle bytes, and about the limit, the total and the peak.
+7. The statistics tell the truth about each thread's depot visits, refusals and idle bytes, and about the limit, the total and the peak. A refusal that takes no lock shows at its thread's next visit, checkpoint or close, and may be lost if its work is stopped first.
 8. No thread takes the room that a smaller waiting thread needs, so one that has given way can't snatch it back.
 9. Threads that all stay above the threshold and keep making checkpoints settle, with none holding more than twice another's capacity.
-10. A try never raises the total above the limit, however many threads try at once. It's refused only at a dry visit, and an ordinary allocation never is.
+10. A try never raises the total above the limit, however many threads try at once. It's refused only at a dry visit, or when its thread holds free blocks but no more than its noted excess. An ordinary allocation never is.
 11. Whenever the total is over the limit, the depot holds no idle block.
 12. After a dry visit, or while the total is over the limit, no open cache keeps more than `min_capacity` blocks past its next checkpoint.
+13. With one thread, one depot, no lost blocks and a limit that's set before any allocation and never changed, a try succeeds exactly when fewer blocks than the limit are live.
+14. With any number of threads, a try that gets a block leaves its thread at least its noted excess of free blocks.
 
 ## Other rules
 - A visit is an allocation, a try or a free that takes the lock. Opening, closing, checkpoints, statistics, trimming and setting the limit take it too, but aren't visits.
@@ -30,7 +30,9 @@
 - A thread that shrinks, for being quiet or to give way, keeps at most one of its new magazines' worth of blocks.
 - Each thread calls its own checkpoint. One that sleeps keeps its capacity and its blocks, and a stopped one keeps its capacity until it opens again.
 - The allowance limits magazine capacity, and not the number of blocks.
-- A try gets a block that its thread holds, even while the total is over the limit.
+- A refused try isn't an allocation, so it's no part of alternating. A thread that goes on freeing while its tries are refused runs out of room, and then visits.
+- A refusal that takes no lock isn't a dry visit, so by itself it makes no thread hand in.
+- A thread with no work keeps up to `min_capacity` blocks, so that it can alternate with no visit. So with a limit of 4 and a `min_capacity` of 4, one thread can hold all 4 idle while another is refused for good. If each holds 4, both are, until one closes or the limit is raised.
 - A checkpoint goes by the total as it finds it, before any of the thread's own blocks go back to the heap.
 - A dry visit still makes each open cache hand in once, even if the limit has been raised or lifted since.
 - Setting or lifting the limit doesn't reset the peak.
@@ -39,3 +41,4 @@
 - A new block is all zeros.
 - A trim keeps the room in the depot's lists, which was up to 16 MB after a surge of 2 million blocks. The heap decides when trimmed memory goes back to the system.
 - A block can be freed to another depot of the same block size, and then belongs to that one, though it stays in its maker's total.
+- Giving back another depot's block lowers this depot's total, since a block doesn't say who made it. So a depot that's given such blocks, and then trims them, can have more of its own live than its total or its limit.

@@ -3,7 +3,7 @@ part of magazines
 
 // One thread's magazines. It has to be closed, or its blocks and its capacity would never go back.
 // Each call has to be given the depot that opened it.
-pub unique type Cache<n> { internal readonly ticket: Ticket, pair: Pair<n> } must finish
+pub unique type Cache<n> { internal readonly ticket: Ticket, pair: Pair<n>, memo: Memo } must finish
 
 // Opens the cache of the thread that has this number. It starts empty. If a panic loses it, the
 // thread stays open for good, so inside a request use `with_cache`.
@@ -30,15 +30,27 @@ pub inline fn Cache.allocate<n>(edit self, depot: port Depot<n>) -> Block<n> {
   @pair.pop() else @refill_and_pop(depot)
 }
 
-// Like `allocate`, but returns none if the depot has no block, and its limit allows no new one.
+// Like `allocate`, but returns none if the depot has no block, and its limit allows no new one. It
+// also does, with no visit, if the thread holds blocks but no more than the total was over the
+// limit at its latest visit, checkpoint or opening.
 pub inline fn Cache.try_allocate<n>(edit self, depot: port Depot<n>) -> Block<n>? {
   claim Cache.refill.calls.size == Int(old @is_empty()) and Cache.make_room never called
   claim if not old @is_empty() {
-    result is some(block) and identical(old @blocks(), @blocks() + [block])
+    if (old @blocks()).size > old @noted_excess() {
+      result is some(block) and identical(old @blocks(), @blocks() + [block])
+    } else {
+      result is none and identical(old @blocks(), @blocks())
+    }
   }
 
-  // It leaves room, so a free that follows needs no visit.
-  claim not @is_full()
+  // If it gets a block it leaves room, so a free that follows needs no visit.
+  claim result is none or not @is_full()
+
+  // The first test saves the usual try from counting its blocks.
+  if @memo.excess > 0 and 0 < @pair.size() <= @memo.excess {
+    @memo.refusals += 1
+    return none
+  }
 
   @pair.pop() else @try_refill_and_pop(depot)
 }
@@ -60,7 +72,7 @@ pub inline fn Cache.free<n>(edit self, depot: port Depot<n>, take block: Block<n
 // this period, the thread hands in all but `min_capacity` of its blocks. Call it at a regular
 // interval, even when there's no work. It takes the lock, but doesn't count as a visit.
 pub simd fn Cache.checkpoint<n>(edit self, depot: port Depot<n>) {
-  _ = depot.checkpoint(@ticket, edit @pair)
+  _ = depot.checkpoint(@ticket, edit @pair, edit @memo)
   @pair.reserve()
 }
 
@@ -76,9 +88,9 @@ pub fn Cache.idle_bytes<n>(self) -> Int {
 
 // Gives the cache's blocks and capacity back. Blocks that are still live can be freed to any cache.
 pub fn Cache.close<n>(take self, depot: port Depot<n>) {
-  Cache { ticket, pair } = take self
+  Cache { ticket, pair, memo } = take self
   var magazines = pair
-  _ = depot.close(ticket, edit magazines)
+  _ = depot.close(ticket, edit magazines, memo)
 }
 
 // Opens a thread's cache for the length of `work`, and closes it even if `work` fails. If a
@@ -127,18 +139,22 @@ inline fn Cache.load_magazine<n>(edit self, depot: port Depot<n>, is_try: Bool) 
 // These two are the visits. A claim can't name the calls of a port that's a parameter, so those
 // that are for any block size name these. proved.stet shows that nothing else takes the lock.
 inline fn Cache.refill<n>(edit self, depot: port Depot<n>, is_try: Bool) {
-  new_blocks = depot.trade_empty(@ticket, edit @pair, is_try)
+  new_blocks = depot.trade_empty(@ticket, edit @pair, edit @memo, is_try)
   @pair.reserve()
   @pair.top_up(new_blocks)
 }
 
 inline fn Cache.make_room<n>(edit self, depot: port Depot<n>) {
-  _ = depot.trade_full(@ticket, edit @pair)
+  _ = depot.trade_full(@ticket, edit @pair, edit @memo)
   @pair.reserve()
 }
 
 // The free blocks that this thread holds, with the newest last.
 internal spec fn Cache.blocks<n>(self) -> [Block<n>] { @pair.blocks() }
+
+internal spec fn Cache.noted_excess<n>(self) -> Int { @memo.excess }
+
+internal spec fn Cache.refusals<n>(self) -> Int { @memo.refusals }
 
 internal spec fn Cache.is_empty<n>(self) -> Bool { @blocks().is_empty() }
 

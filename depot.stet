@@ -133,7 +133,7 @@ internal fn Depot.open<n>(edit self, thread: Int, unit: tasks.UnitId?) -> Cache<
   ticket = Ticket { thread, key: tasks.Notify.new(), unit }
   @tickets[thread] = ticket
   @usage[thread].dry_visits_seen = @dry_visits
-  Cache { ticket, pair }
+  Cache { ticket, pair, memo: Memo { excess: @meter.excess(), refusals: @usage[thread].refusals } }
 }
 
 // A visit by a thread whose magazines are both empty. Returns how many new blocks it has booked.
@@ -142,6 +142,7 @@ internal fn Depot.trade_empty<n>(
   edit self,
   ticket: Ticket,
   edit pair: Pair<n>,
+  edit memo: Memo,
   is_try: Bool,
 ) -> Int {
   require pair.is_empty()
@@ -162,7 +163,7 @@ internal fn Depot.trade_empty<n>(
   new_blocks = if @is_dry() {
     // Larger magazines wouldn't have helped, so the allowance isn't told of this visit.
     @dry_visits += 1
-    if is_try { @usage[thread].refusals += 1 }
+    if is_try { memo.refusals += 1 }
     if is_try { 0 } else { 1 }
   } else {
     pair.trade_empty(edit @stock, @allowance.visit(thread))
@@ -175,6 +176,7 @@ internal fn Depot.trade_empty<n>(
 
   // One is about to be allocated, unless the try was refused.
   @usage[thread].idle_blocks = max(pair.size() + new_blocks - 1, 0)
+  @catch_up(thread, edit memo)
   new_blocks
 }
 
@@ -186,6 +188,7 @@ internal fn Depot.trade_full<n>(
   edit self,
   ticket: Ticket,
   edit pair: Pair<n>,
+  edit memo: Memo,
 ) -> List<Magazine<n>> {
   claim @has_same_blocks(pair, old self, old pair, apart_from: result)
   claim @has_granted(ticket.thread, pair) and @has_counted_visit(old self, ticket.thread)
@@ -195,7 +198,9 @@ internal fn Depot.trade_full<n>(
   pair.trade_full(edit @stock, @allowance.visit(thread))
   @usage[thread].visits += 1
   @usage[thread].idle_blocks = pair.size() + 1  // One is about to be freed.
-  remove_excess(edit @stock, edit @meter)
+  removed = remove_excess(edit @stock, edit @meter)
+  @catch_up(thread, edit memo)
+  removed
 }
 
 // A halved thread's capacity and the blocks that filled it come back in one step, so another thread
@@ -204,6 +209,7 @@ internal fn Depot.checkpoint<n>(
   edit self,
   ticket: Ticket,
   edit pair: Pair<n>,
+  edit memo: Memo,
 ) -> List<Magazine<n>> {
   claim @has_same_blocks(pair, old self, old pair, apart_from: result)
   claim @has_granted(ticket.thread, pair)
@@ -225,7 +231,15 @@ internal fn Depot.checkpoint<n>(
 
   @usage[thread].dry_visits_seen = @dry_visits
   @usage[thread].idle_blocks = pair.size()
-  remove_excess(edit @stock, edit @meter)
+  removed = remove_excess(edit @stock, edit @meter)
+  @catch_up(thread, edit memo)
+  removed
+}
+
+// This comes last in a visit or a checkpoint, once the total has stopped moving.
+fn Depot.catch_up<n>(edit self, thread: Size, edit memo: Memo) {
+  @usage[thread].refusals = memo.refusals
+  memo.excess = @meter.excess()
 }
 
 // Blocks are scarce, so the thread mustn't keep more than it needs in order to alternate.
@@ -233,11 +247,17 @@ fn Depot.must_hand_in<n>(self, thread: Size) -> Bool {
   @meter.excess() > 0 or @dry_visits > @usage[thread].dry_visits_seen
 }
 
-internal fn Depot.close<n>(edit self, ticket: Ticket, edit pair: Pair<n>) -> List<Magazine<n>> {
+internal fn Depot.close<n>(
+  edit self,
+  ticket: Ticket,
+  edit pair: Pair<n>,
+  memo: Memo,
+) -> List<Magazine<n>> {
   claim @has_same_blocks(pair, old self, old pair, apart_from: result) and pair.is_empty()
 
   thread = @holder_of(ticket, pair)
   @release(thread)
+  @usage[thread].refusals = memo.refusals
   pair.unload(edit @stock)
   remove_excess(edit @stock, edit @meter)
 }

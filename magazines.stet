@@ -8,6 +8,7 @@ part depot, cache
 import tasks
 import ./allowance { Allowance }
 import ./block { Magazine }
+import ./memo { Memo }
 import ./meter { Meter }
 import ./pair { Pair }
 import ./settings

@@ -6,6 +6,8 @@ import tasks
 import ./allowance { wanted_below }
 import ./block { Magazine }
 import ./magazines { BadSettings, Block, Cache, CannotOpen, Depot, Limit, Settings, Stats, Ticket }
+import ./memo { Memo }
+import ./meter { Meter }
 import ./pair { Pair }
 import ./stock { Stock, blocks_in }
 
@@ -22,11 +24,13 @@ pub fn allocate(edit cache: Cache<block_size>) -> Block<block_size> {
   cache.allocate(Buffers)
 }
 
-// So does a try, and it isn't refused while the thread has a free block.
+// So does a try. A thread that has free blocks is refused just if they're all within its excess.
 pub fn try_allocate(edit cache: Cache<block_size>) -> Block<block_size>? {
   claim never uses Buffers except [Buffers.trade_empty]
   claim Buffers.trade_empty.calls.size == Int(old cache.is_empty())
-  claim result is not none or old cache.is_empty()
+  claim if not old cache.is_empty() {
+    (result is not none) == ((old cache.blocks()).size > old cache.noted_excess())
+  }
 
   cache.try_allocate(Buffers)
 }
@@ -75,23 +79,26 @@ pub fn alternate_freeing_first(
 }
 
 // Once a thread has a free block, as it does after any free, it can alternate either kind of
-// allocation with a free. It never needs the depot, and so is never refused.
-pub fn alternate_with_tries(edit cache: Cache<block_size>, are_tries: [Bool]) {
-  proved require not cache.is_empty()
+// allocation with a free. It never needs the depot, and is never refused if it holds more than its
+// noted excess. Returns how many tries were refused.
+pub fn alternate_with_tries(edit cache: Cache<block_size>, are_tries: [Bool]) -> Int {
+  proved require not cache.is_empty(), cache.refusals() + are_tries.size <= Int.max_value()
 
   claim never panics
   claim never uses Buffers except [Buffers.trade_empty, Buffers.trade_full]
   claim Buffers.trade_empty never called and Buffers.trade_full never called
+  claim if (old cache.blocks()).size > old cache.noted_excess() { result == 0 }
 
-  for is_try in are_tries {
-    invariant not cache.is_empty()
+  var refused = 0
+  for round, is_try in are_tries {
+    invariant cache.blocks().size == (old cache.blocks()).size
+    invariant cache.noted_excess() == old cache.noted_excess()
+    invariant 0 <= refused <= round and cache.refusals() == old cache.refusals() + refused
+    invariant if cache.blocks().size > cache.noted_excess() { refused == 0 }
 
-    block = if is_try {
-      cache.try_allocate(Buffers) else panic("it isn't refused")
-    } else {
-      cache.allocate(Buffers)
-    }
-
-    cache.free(Buffers, block)
+    got = if is_try { cache.try_allocate(Buffers) } else { some(cache.allocate(Buffers)) }
+    if take got is some(block) { cache.free(Buffers, block) } else { refused += 1 }
   }
+
+  refused
 }

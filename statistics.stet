@@ -7,7 +7,8 @@ pub data ThreadStats {
   capacity: Int,
   // The allocations, tries and frees that took the lock, in all the caches that it has opened.
   depot_visits: Int,
-  // The tries that got no block, in all those caches too.
+  // The tries that got no block, in all those caches too. One that took no lock shows after the
+  // thread's next visit, checkpoint or close, and may never show if its work is stopped first.
   refusals: Int,
   // What its magazines held just after its latest visit or checkpoint. The depot can't see the
   // calls in between, since they take no lock, so use `Cache.idle_bytes` for the amount right now.

@@ -5,11 +5,15 @@ part of proved
 // A thread's cache, if it has one open.
 type Slot = Cache<block_size>?
 
+// How things stood with a thread just after its latest opening, visit, checkpoint or close.
+spec data Seen { held: Int, excess: Int, refusals: Int }
+
 pub type Program {
   watched: WatchedDepot,
   slots: List<Slot>,
-  // How many blocks each thread held just after its latest visit, checkpoint or close.
-  held_when_seen: ProofOnly<List<Int>>,
+  seen: ProofOnly<List<Seen>>,
+  // How many of each thread's tries got no block, less those that were lost with stopped work.
+  refusals: List<Int>,
   // Allocations less frees.
   live: Int = 0,
   trimmed: Int = 0,
@@ -18,16 +22,27 @@ pub type Program {
   // What the program last asked for.
   limit: Limit? = none,
 }
-  claim @slots.size == @watched.tallies.size and @held_when_seen.size == @slots.size
+  claim @slots.size == @watched.tallies.size
+  claim @seen.size == @slots.size and @refusals.size == @slots.size
 
   // The depot's books describe the real caches.
   claim every thread, slot in @slots {
     share = @watched.depot.allowance.shares[thread]
     share.is_open == (slot is not none)
       and share.capacity == capacity_of(slot, @watched.depot.allowance.settings)
-      and @watched.depot.usage[thread].idle_blocks == @held_when_seen[thread]
+      and @watched.depot.usage[thread].idle_blocks == @seen[thread].held
       and @watched.depot.tickets[thread] == slot?.ticket
-      and if slot is some(cache) { cache.ticket.thread == thread }
+      and if slot is some(cache) { cache.ticket.thread == thread } else { @seen[thread].held == 0 }
+  }
+
+  // A thread goes by the excess that it last saw, and the depot by the refusals that it last saw.
+  claim every thread, slot in @slots {
+    @watched.depot.usage[thread].refusals == @seen[thread].refusals
+      and if slot is some(cache) {
+        cache.noted_excess() == @seen[thread].excess and cache.refusals() == @refusals[thread]
+      } else {
+        @refusals[thread] == @seen[thread].refusals
+      }
   }
 
   // Every block that was booked as made is live, in a magazine, in the depot, trimmed, shed or
@@ -84,7 +99,12 @@ pub fn Program.new(settings: Settings) -> Program fails BadSettings {
   watched = WatchedDepot.new(settings)
   var slots = List<Slot>()
   for _ in 0..settings.threads { slots.push(none) }
-  Program { watched, slots, held_when_seen: proof_only(slots.map(_ => 0)) }
+  Program {
+    watched,
+    slots,
+    seen: proof_only(slots.map(_ => Seen { held: 0, excess: 0, refusals: 0 })),
+    refusals: List.filled(settings.threads, 0),
+  }
 }
 
 // `with_cache` gives its unit of work, and `Cache.open` gives none.
@@ -118,8 +138,10 @@ pub fn Program.open(edit self, thread: Int, unit: tasks.UnitId? = none) fails Ca
 
   if replace(edit @slots[thread], cache) is some(earlier) {
     @lost.push(earlier)
-    @held_when_seen = proof_only(@held_when_seen.with_item_at(thread, 0))
+    @refusals[thread] = @watched.depot.usage[thread].refusals
   }
+
+  see(edit @seen, thread, @slots[thread], @watched.depot.meter, @refusals[thread])
 }
 
 pub fn Program.allocate(edit self, thread: Size) -> Block<block_size> {
@@ -141,7 +163,13 @@ pub fn Program.allocate(edit self, thread: Size) -> Block<block_size> {
       (old self).blocks_to_make(thread, @capacity(thread))
     }
 
-  claim @watched.tallies[thread].refusals == old @watched.tallies[thread].refusals
+  claim @seen[thread].excess
+    == if (old self).held(thread) == 0 {
+      excess_of(@watched.depot.meter)
+    } else {
+      old @seen[thread].excess
+    }
+
   claim @has_grown_if_earned(old self, thread)
   claim @has_left_room(old self, thread)
 
@@ -150,7 +178,10 @@ pub fn Program.allocate(edit self, thread: Size) -> Block<block_size> {
   @live += 1
   visits = @watched.tallies[thread].total
   block = with Buffers = edit @watched { cache.allocate(Buffers) }
-  if @watched.tallies[thread].total > visits { see(edit @held_when_seen, cache) }
+  if @watched.tallies[thread].total > visits {
+    see(edit @seen, thread, @slots[thread], @watched.depot.meter, @refusals[thread])
+  }
+
   block
 }
 
@@ -159,9 +190,11 @@ pub fn Program.try_allocate(edit self, thread: Size) -> Block<block_size>? {
   proved require @counts_have_room(thread)
 
   claim never panics
-  claim (result is none) == (old self).would_be_dry(thread)
-  claim @watched.tallies[thread].refusals
-    == old @watched.tallies[thread].refusals + Int(result is none)
+  claim (result is none)
+    == ((old self).would_be_dry(thread) or 0 < (old self).held(thread) <= old @seen[thread].excess)
+
+  // If it gets a block, it leaves the thread at least its noted excess.
+  claim if result is not none { @held(thread) >= @seen[thread].excess }
 
   // It never raises the total above the limit.
   claim if @limit is some(limit) { @total() <= max(old @total(), limit) }
@@ -181,8 +214,11 @@ pub fn Program.try_allocate(edit self, thread: Size) -> Block<block_size>? {
   edit cache = @slots[thread] else panic("the thread has a cache")
   visits = @watched.tallies[thread].total
   block = with Buffers = edit @watched { cache.try_allocate(Buffers) }
-  if block is not none { @live += 1 }
-  if @watched.tallies[thread].total > visits { see(edit @held_when_seen, cache) }
+  if block is not none { @live += 1 } else { @refusals[thread] += 1 }
+  if @watched.tallies[thread].total > visits {
+    see(edit @seen, thread, @slots[thread], @watched.depot.meter, @refusals[thread])
+  }
+
   block
 }
 
@@ -206,7 +242,9 @@ pub fn Program.free(edit self, thread: Size, take freed: Block<block_size>) {
   @live -= 1
   visits = @watched.tallies[thread].total
   with Buffers = edit @watched { cache.free(Buffers, freed) }
-  if @watched.tallies[thread].total > visits { see(edit @held_when_seen, cache) }
+  if @watched.tallies[thread].total > visits {
+    see(edit @seen, thread, @slots[thread], @watched.depot.meter, @refusals[thread])
+  }
 }
 
 pub fn Program.checkpoint(edit self, thread: Size) {
@@ -271,7 +309,7 @@ pub fn Program.checkpoint(edit self, thread: Size) {
   proof stays_within_allowance(self)
   edit cache = @slots[thread] else panic("the thread has a cache")
   with Buffers = edit @watched { cache.checkpoint(Buffers) }
-  see(edit @held_when_seen, cache)
+  see(edit @seen, thread, @slots[thread], @watched.depot.meter, @refusals[thread])
 }
 
 pub fn Program.close(edit self, thread: Size) {
@@ -285,14 +323,11 @@ pub fn Program.close(edit self, thread: Size) {
   }
 
   claim not @has_cache(thread)
-  claim @watched.tallies[thread] == Tally {
-    total: old @watched.tallies[thread].total,
-    refusals: old @watched.tallies[thread].refusals,
-  }
+  claim @watched.tallies[thread] == Tally { total: old @watched.tallies[thread].total }
 
   cache = @slots[thread].take() else panic("the thread has a cache")
   with Buffers = edit @watched { cache.close(Buffers) }
-  @held_when_seen = proof_only(@held_when_seen.with_item_at(thread, 0))
+  see(edit @seen, thread, @slots[thread], @watched.depot.meter, @refusals[thread])
 }
 
 pub fn Program.trim(edit self, keep: Size) {
@@ -326,8 +361,8 @@ pub fn Program.stats(edit self) -> Stats {
     stats.is_open == @has_cache(thread)
       and stats.capacity == @capacity(thread)
       and stats.depot_visits == @watched.tallies[thread].total
-      and stats.refusals == @watched.tallies[thread].refusals
-      and stats.idle_bytes == block_size * @held_when_seen[thread]
+      and stats.refusals == @seen[thread].refusals
+      and stats.idle_bytes == block_size * @seen[thread].held
   }
 
   claim result.granted == @granted()
@@ -346,10 +381,12 @@ pub fn Program.idle_bytes(self, thread: Size) -> Int {
   @slots[thread]?.idle_bytes() else panic("the thread has a cache")
 }
 
-fn see(edit held: ProofOnly<List<Int>>, cache: Cache<block_size>) {
-  proved require cache.ticket.thread < held.size
+// Records how things now stand with a thread that has just been to the depot.
+fn see(edit seen: ProofOnly<List<Seen>>, thread: Size, slot: Slot, meter: Meter, refusals: Int) {
+  proved require thread < seen.size
 
-  held = proof_only(held.with_item_at(cache.ticket.thread, cache.blocks().size))
+  spec now = Seen { held: blocks_of(slot).size, excess: excess_of(meter), refusals }
+  seen = proof_only(seen.with_item_at(thread, now))
 }
 
 fn Program.has_cache(self, thread: Int) -> Bool {
@@ -394,6 +431,7 @@ spec fn Program.counts_have_room(self, thread: Int) -> Bool {
   @watched.tallies.get(thread) is some(tally)
     and max(tally.total, tally.since_checkpoint) < most
     and @watched.depot.dry_visits < most
+    and @refusals[thread] < most
     and -most < @live < most
     and @made() + 2 * @capacity(thread) <= most
 }
@@ -455,6 +493,10 @@ spec fn Program.has_same_free_blocks(self, earlier: Program) -> Bool {
 
 spec fn Program.has_no_new_free_block(self, earlier: Program) -> Bool {
   every block: Block<block_size> { @free_copies(block) <= earlier.free_copies(block) }
+}
+
+spec fn excess_of(meter: Meter) -> Int {
+  if meter.limit is some(limit) { max(meter.total - limit, 0) } else { 0 }
 }
 
 spec fn blocks_of(slot: Slot) -> [Block<block_size>] {

@@ -7,6 +7,9 @@ pub type Solo { program: Program, limit: Limit }
   claim @program.live >= 0
   claim @program.total() == @program.live + @program.held(0) + @program.watched.depot.stock.count()
 
+  // No other thread moves the total, so what this one noted is never old news.
+  claim if @program.has_cache(0) { @program.seen[0].excess == max(@program.total() - @limit, 0) }
+
 pub fn Solo.new(settings: Settings, limit: Limit) -> Solo fails BadSettings {
   require settings.threads == 1
 

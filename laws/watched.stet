@@ -5,7 +5,6 @@ part of proved
 // One thread's visits, and whether they've left it waiting. A dry visit counts only in `total`.
 data Tally {
   total: Int = 0,
-  refusals: Int = 0,
   since_checkpoint: Int = 0,
   since_growth: Int = 0,
   is_waiting: Bool = false,
@@ -24,8 +23,6 @@ pub type WatchedDepot {
   claim @tallies.size == @depot.usage.size
   claim every thread, tally in @tallies {
     @depot.usage[thread].visits == tally.total
-      and @depot.usage[thread].refusals == tally.refusals
-      and tally.refusals <= tally.total
       and @depot.allowance.shares[thread].visits_since_checkpoint == tally.since_checkpoint
       and @depot.allowance.shares[thread].visits_toward_growth == tally.since_growth
       and @depot.allowance.shares[thread].is_waiting == tally.is_waiting
@@ -63,7 +60,7 @@ fn Tally.after_checkpoint(self, settings: Settings) -> Tally {
 }
 
 // What outlasts a checkpoint, and even the cache.
-fn Tally.carried_on(self) -> Tally { Tally { total: @total, refusals: @refusals } }
+fn Tally.carried_on(self) -> Tally { Tally { total: @total } }
 
 fn count_shed(edit shed: ProofOnly<Count>, excess: [Magazine<block_size>]) {
   shed = proof_only(Count { blocks: shed.blocks + blocks_in(excess) })
@@ -77,15 +74,20 @@ WatchedDepot is Buffers {
     cache
   }
 
-  fn trade_empty(edit self, ticket: Ticket, edit pair: Pair<block_size>, is_try: Bool) -> Int {
+  fn trade_empty(
+    edit self,
+    ticket: Ticket,
+    edit pair: Pair<block_size>,
+    edit memo: Memo,
+    is_try: Bool,
+  ) -> Int {
     capacity = pair.capacity
     is_dry =
       @depot.meter.limit is some(limit) and @depot.meter.total >= limit and @depot.stock.is_empty()
-    new_blocks = @depot.trade_empty(ticket, edit pair, is_try)
+    new_blocks = @depot.trade_empty(ticket, edit pair, edit memo, is_try)
     if is_dry {
       @tallies = @tallies.map(tally => Tally { ..tally, was_any_dry: true })
       @tallies[ticket.thread].total += 1
-      if is_try { @tallies[ticket.thread].refusals += 1 }
     } else {
       @tallies[ticket.thread] =
         @tallies[ticket.thread].after_visit(@depot.allowance.settings, capacity, pair.capacity)
@@ -98,9 +100,10 @@ WatchedDepot is Buffers {
     edit self,
     ticket: Ticket,
     edit pair: Pair<block_size>,
+    edit memo: Memo,
   ) -> List<Magazine<block_size>> {
     capacity = pair.capacity
-    excess = @depot.trade_full(ticket, edit pair)
+    excess = @depot.trade_full(ticket, edit pair, edit memo)
     @tallies[ticket.thread] =
       @tallies[ticket.thread].after_visit(@depot.allowance.settings, capacity, pair.capacity)
     count_shed(edit @shed, excess)
@@ -111,15 +114,21 @@ WatchedDepot is Buffers {
     edit self,
     ticket: Ticket,
     edit pair: Pair<block_size>,
+    edit memo: Memo,
   ) -> List<Magazine<block_size>> {
-    excess = @depot.checkpoint(ticket, edit pair)
+    excess = @depot.checkpoint(ticket, edit pair, edit memo)
     @tallies[ticket.thread] = @tallies[ticket.thread].after_checkpoint(@depot.allowance.settings)
     count_shed(edit @shed, excess)
     excess
   }
 
-  fn close(edit self, ticket: Ticket, edit pair: Pair<block_size>) -> List<Magazine<block_size>> {
-    excess = @depot.close(ticket, edit pair)
+  fn close(
+    edit self,
+    ticket: Ticket,
+    edit pair: Pair<block_size>,
+    memo: Memo,
+  ) -> List<Magazine<block_size>> {
+    excess = @depot.close(ticket, edit pair, memo)
     @tallies[ticket.thread] = @tallies[ticket.thread].carried_on()
     count_shed(edit @shed, excess)
     excess

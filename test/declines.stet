@@ -28,9 +28,9 @@ fn serve(edit cache: Cache<block_size>) -> Int {
 fn main() {
   with Buffers = Depot<block_size>.new(Settings { threads: 1, allowance: 4096 }) {
     set_limit(Buffers, limit)
-    accepted = with_cache(Buffers, 0, serve)
 
-    stats = Buffers.stats()
+    // The figures are read before the close, which gives the declines' buffer back to the heap.
+    (accepted, stats) = with_cache(Buffers, 0, (edit cache) => (serve(edit cache), Buffers.stats()))
     refused = stats.threads[0].refusals
     if (accepted, refused, stats.total, stats.peak) != (100_000, 900_000, 100_001, 100_001) {
       panic("accepted {accepted}, refused {refused}, total {stats.total}, peak {stats.peak}")

@@ -242,12 +242,15 @@ test "alternating needs no visit at any limit, even after handing in"
     with Buffers = Depot<8>.new(Settings { ..usual, min_capacity: 1, visit_threshold: 0 }) {
   with_cache(Buffers, 0, (edit cache) => {
     surge(edit cache, each(1..=16))
-    set_limit(Buffers, each(0, 1, total() - 1, total()))
+    limit = each(0, 1, total() - 1, total())
+    set_limit(Buffers, limit)
     is_midway = each(false, true)
     warm = visits(0)
-    for is_try in [true, false, true, true, false, false] {
+    for round, is_try in [true, false, true, true, false, false] {
       live = if is_try { try_times(edit cache, 1) } else { allocate(edit cache, 1) }
-      expect live.size == 1
+
+      // The thread learns of the limit at its first checkpoint.
+      expect live.size == Int(not is_try or round == 0 or limit > 0)
       if is_midway { cache.checkpoint(Buffers) }
       free(edit cache, live)
       if not is_midway { cache.checkpoint(Buffers) }

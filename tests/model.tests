@@ -28,6 +28,8 @@ data ModelThread {
   visits: Int = 0,
   dry_visits: Int = 0,
   refusals: Int = 0,
+  reported_refusals: Int = 0,
+  noted_excess: Int = 0,
   visits_at_checkpoint: Int = 0,
   visits_at_growth: Int = 0,
   is_waiting: Bool = false,
@@ -120,21 +122,24 @@ fn Model.refill(edit self, number: Thread) {
 fn Model.allocate(edit self, number: Thread) {
   must_visit = @threads[number].idle == 0
   if must_visit { @refill(number) }
-  edit thread = @threads[number]
-  thread.idle -= 1
-  if must_visit { thread.reported_idle = thread.idle }
+  @threads[number].idle -= 1
+  if must_visit { @leave_depot(number) }
 }
 
 // Returns false if it's refused.
 fn Model.try_allocate(edit self, number: Thread) -> Bool {
-  if @threads[number].idle > 0 or not @is_dry() {
+  idle = @threads[number].idle
+  if idle > @threads[number].noted_excess or (idle == 0 and not @is_dry()) {
     @allocate(number)
     return true
   }
 
-  @dry_visit(number)
   @threads[number].refusals += 1
-  @threads[number].reported_idle = 0
+  if idle == 0 {
+    @dry_visit(number)
+    @leave_depot(number)
+  }
+
   false
 }
 
@@ -177,8 +182,17 @@ fn Model.give_back(edit self, number: Thread, keep: Int) {
   edit thread = @threads[number]
   @in_depot += thread.idle - keep
   thread.idle = keep
-  thread.reported_idle = keep
   @return_excess()
+  @leave_depot(number)
+}
+
+// The end of a visit, a checkpoint or a reopening.
+fn Model.leave_depot(edit self, number: Thread) {
+  excess = if @limit is some(limit) { max(@total - limit, 0) } else { 0 }
+  edit thread = @threads[number]
+  thread.reported_idle = thread.idle
+  thread.reported_refusals = thread.refusals
+  thread.noted_excess = excess
 }
 
 fn Model.stats(self) -> Stats {
@@ -187,7 +201,7 @@ fn Model.stats(self) -> Stats {
       is_open: true,
       capacity: thread.capacity,
       depot_visits: thread.visits + thread.dry_visits,
-      refusals: thread.refusals,
+      refusals: thread.reported_refusals,
       idle_bytes: 8 * thread.reported_idle,
     }),
     granted: @granted(),
