@@ -7,6 +7,10 @@ locked port Others = Depot<8>
 
 const usual = Settings { threads: 2, allowance: 64, min_capacity: 4, visit_threshold: 8 }
 
+fn open(thread: Int) -> Cache<8> {
+  Cache.open(Buffers, thread) catch e { panic("couldn't open a cache: {e}") }
+}
+
 fn allocate(edit cache: Cache<8>, count: Size) -> List<Block<8>> {
   List.filled_by(count, _ => cache.allocate(Buffers))
 }
@@ -307,12 +311,113 @@ test "a block that was made over the limit serves no try once it's freed"
   })
 }
 
+test "a thread refuses tries by itself, until it holds more than the excess or notes a new one"
+    with Buffers = Depot<8>.new(usual) {
+  set_limit(Buffers, 6)
+  with_cache(Buffers, 0, (edit cache) => {
+    var live = try_times(edit cache, 6)
+    expect live.size == 6 and cache.try_allocate(Buffers) is none
+    surge(edit cache, 1)
+    expect try_times(edit cache, 10).is_empty() and held(cache) == 1
+    expect total() == 7 and visits(0) == 4 and refusals(0) == 1
+    cache.checkpoint(Buffers)
+    expect visits(0) == 4 and refusals(0) == 11
+
+    free(edit cache, live.split_off(4))
+    expect try_times(edit cache, 2).size == 2 and cache.try_allocate(Buffers) is none
+    expect held(cache) == 1 and visits(0) == 4
+
+    set_limit(Buffers, none)
+    expect cache.try_allocate(Buffers) is none
+    cache.checkpoint(Buffers)
+    expect refusals(0) == 13 and cache.try_allocate(Buffers) is not none
+    expect held(cache) == 0 and visits(0) == 4
+  })
+}
+
+test "a thread goes by old news until its checkpoint" with Buffers = Depot<8>.new(usual) {
+  set_limit(Buffers, 4)
+  with_cache(Buffers, 0, (edit first) => with_cache(Buffers, 1, (edit second) => {
+    expect try_times(edit first, 4).size == 4
+    over = allocate(edit first, 3)
+    expect total() == 7
+    free(edit second, over)
+    expect second.try_allocate(Buffers) is not none
+    second.checkpoint(Buffers)
+    expect held(second) == 2 and second.try_allocate(Buffers) is none and visits(1) == 0
+  }))
+}
+
+test "a thread notes the excess when it opens, and reports its refusals when it closes"
+    with Buffers = Depot<8>.new(usual) {
+  set_limit(Buffers, 4)
+  with_cache(Buffers, 0, (edit first) => {
+    expect try_times(edit first, 4).size == 4
+    over = allocate(edit first, 3)
+    expect total() == 7
+    var second = open(1)
+    free(edit second, over)
+    expect second.try_allocate(Buffers) is none
+    second.close(Buffers)
+    expect refusals(1) == 1 and visits(1) == 0 and total() == 4
+  })
+}
+
+test "a free's visit notes the excess that's left, and reports refusals"
+    with Buffers = Depot<8>.new(usual) {
+  with_cache(Buffers, 0, (edit cache) => {
+    var live = allocate(edit cache, 20)
+    set_limit(Buffers, 10)
+    free(edit cache, live.split_off(11))
+    expect held(cache) == 5 and total() == 16 and cache.try_allocate(Buffers) is none
+    free(edit cache, live.split_off(7))
+    expect held(cache) == 5 and total() == 12 and refusals(0) == 1
+    expect try_times(edit cache, 3).size == 3 and cache.try_allocate(Buffers) is none
+    expect visits(0) == 7
+  })
+}
+
+test "threads that decline at the same time accept just the limit between them"
+    with Buffers = Depot<8>.new(Settings { ..usual, threads: 3, min_capacity: 1 }) {
+  set_limit(Buffers, 5)
+  counts = simulate(only: [], () => cores.map([0, 1, 2], thread => {
+    with_cache(Buffers, thread, (edit cache) => {
+      var accepted = 0
+      for round in 0..8 {
+        if cache.try_allocate(Buffers) is none { surge(edit cache, 1) } else { accepted += 1 }
+        if round % 3 == 0 { cache.checkpoint(Buffers) }
+      }
+
+      accepted
+    })
+  }))
+
+  expect counts.sum() == 5 and total() == 5 and peak() <= 5 + 3
+  for thread, count in counts { expect refusals(thread) == 8 - count }
+}
+
+// NOTES.md warns of this.
+test "threads whose last idle blocks are over a very low limit are all refused"
+    with Buffers = Depot<8>.new(usual) {
+  with_cache(Buffers, 0, (edit first) => {
+    with_cache(Buffers, 1, (edit second) => {
+      surge(edit first, 4)
+      surge(edit second, 4)
+      set_limit(Buffers, 4)
+      for _ in 0..3 {
+        first.checkpoint(Buffers)
+        second.checkpoint(Buffers)
+        expect first.try_allocate(Buffers) is none and second.try_allocate(Buffers) is none
+      }
+    })
+
+    first.checkpoint(Buffers)
+    expect try_times(edit first, 5).size == 4
+  })
+}
+
 type Few = Int where 0 <= it <= 12
 type Call = try_allocate(Few) | allocate(Few) | free(Few) | checkpoint | reopen | trim(Few)
-
-fn open(thread: Int) -> Cache<8> {
-  Cache.open(Buffers, thread) catch e { panic("couldn't open a cache: {e}") }
-}
 
 test "one thread's try succeeds exactly when fewer blocks than the limit are live" (
   limit: Few,

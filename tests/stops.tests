@@ -133,3 +133,20 @@ test "blocks that are lost with stopped work stay in the total" with Buffers = D
     expect cache.try_allocate(Buffers) is not none
   })
 }
+
+test "stopped work loses only the refusals that the depot hadn't heard of"
+    with Buffers = Depot<8>.new(tight) {
+  sim.allow_panics(1)
+  set_limit(Buffers, 0)
+  expect tasks.isolated(() => with_cache(Buffers, 0, (edit cache) => {
+    decline = cache.allocate(Buffers)
+    cache.free(Buffers, decline)
+    for _ in 0..3 { _ = cache.try_allocate(Buffers) }
+    cache.checkpoint(Buffers)
+    if cache.try_allocate(Buffers) is none { panic("a bad message") }
+  })) fails tasks.StopReport(_)
+
+  expect Buffers.stats().threads[0].refusals == 3
+  expect with_cache(Buffers, 0, (edit cache) => cache.try_allocate(Buffers)) is none
+  expect Buffers.stats().threads[0].refusals == 4
+}
