@@ -33,12 +33,12 @@ fn main() {
 | Call | What it does | Takes the lock |
 |-|-|-|
 | `cache.allocate(depot)` | Returns a block. It's never refused, since blocks are made when the depot runs out, even over its limit. | If both magazines are empty |
-| `cache.try_allocate(depot)` | The same, but returns none if it would have to make a block over the limit. | If both are empty |
+| `cache.try_allocate(depot)` | The same, but returns none if it would have to make a block over the limit, or use one that's over it (see below). | If both are empty |
 | `cache.free(depot, block)` | Takes back a block, which any thread may have allocated. | If both are full |
 | `block.bytes()` | The block's memory. **A reused block isn't wiped,** so `fill(0)` one that held a secret. | No |
 | `cache.capacity()`, `cache.idle_bytes()` | The size of each magazine, and the memory that they hold now. | No |
-| `cache.checkpoint(depot)` | Ends the thread's period for counting visits, and halves its magazines if it was quiet, or has to give way. It also hands in blocks if they're scarce. | Yes |
-| `depot.stats()` | Each thread's visits, refusals, capacity and idle bytes, and the depot's own figures, including `limit`, `total` and `peak`. Idle bytes are as of that thread's latest visit or checkpoint. | Yes |
+| `cache.checkpoint(depot)` | Ends the thread's period for counting visits, and halves its magazines if it was quiet, or has to give way. It also hands in blocks if they're scarce, and notes the excess. | Yes |
+| `depot.stats()` | Each thread's visits, refusals, capacity and idle bytes, and the depot's own figures, including `limit`, `total` and `peak`. Idle bytes and refusals are as of that thread's latest visit, checkpoint or close. | Yes |
 | `trim(depot, keep)` | Gives the depot's idle blocks back to the heap, apart from `keep` of them. | Yes |
 | `set_limit(depot, limit)` | Sets the limit to a number of blocks, 0 or more, or lifts it if given `none`. It needs no cache. | Yes |
 | `with_cache(depot, thread, work)` | Opens a thread's cache for `work`, and closes it afterward. To keep one yourself, use `Cache.open` and `cache.close`. | Yes |
@@ -64,39 +64,45 @@ locked port Buffers = Depot<512>
 
 fn main() {
   with Buffers = Depot<512>.new(Settings { threads: 1, allowance: 4096 }) {
-    set_limit(Buffers, 1001)
+    set_limit(Buffers, 1000)
     with_cache(Buffers, 0, (edit cache) => {
-      // All declines share one buffer. If each freed its own, the next try would get that.
-      var decline = cache.allocate(Buffers), pending = List<Block<512>>()
+      var pending = List<Block<512>>()
       for _ in 0..5000 {
         match cache.try_allocate(Buffers) {
           some(payment) => pending.push(payment)
-          none => decline.bytes()[..4].copy_from("0210")
+          none => {
+            var decline = cache.allocate(Buffers)
+            decline.bytes()[..4].copy_from("0210")
+            cache.free(Buffers, decline)
+          }
         }
       }
 
+      // This brings the thread's refusals in the statistics up to date.
+      cache.checkpoint(Buffers)
       Console.print("accepted {pending.size}, declined {Buffers.stats().threads[0].refusals}")
 
       // The payments time out. Each is owed a reversal, so those go over the limit.
       reversals = List.filled_by(pending.size, _ => cache.allocate(Buffers))
       for buffer in take reversals { cache.free(Buffers, buffer) }
       for buffer in take pending { cache.free(Buffers, buffer) }
-      cache.free(Buffers, decline)
       cache.checkpoint(Buffers)
       Console.print("total {Buffers.stats().total}, peak {Buffers.stats().peak}")
     })
   }
 }
 ```
-It prints `accepted 1000, declined 4000`, and then `total 1001, peak 2001`.
+It prints `accepted 1000, declined 4000`, and then `total 1000, peak 2000`.
 
 - A depot's *total* rises by one for each block that's made. It falls by one for each that the depot gives back to the heap, but never below 0. The *peak* is the highest total so far. A depot starts with no *limit*.
 - A visit for blocks takes the depot's first, and makes only as many as the limit allows. It's *dry* if the depot has no block, and the total is at or over the limit. A try is then refused, and an ordinary allocation makes just one block.
 - A dry visit counts in the statistics, but not toward the threshold or against being quiet. It never doubles a thread, or starts or ends its wait.
-- At its checkpoint a thread *hands in* if the total is over the limit, or if any thread has made a dry visit since this cache's last checkpoint or opening. It keeps its newest blocks, up to `min_capacity` of them, and the depot gets the rest. So set the limit well above `min_capacity * threads`.
+- At the end of each visit, checkpoint or opening, a thread notes the *excess*: how far the total is then over the limit, or 0. A try by a thread that holds free blocks gets one only if it holds more than that. Otherwise it's refused, with no lock and no visit. So a decline's buffer lets no new payment in.
+- Such a refusal reaches the statistics at the thread's next visit, checkpoint or close, and may be lost if its work is stopped first.
+- At its checkpoint a thread *hands in* if the total is over the limit, or if any thread has made a dry visit since this cache's last checkpoint or opening. It keeps its newest blocks, up to `min_capacity` of them, and the depot gets the rest. So set the limit well above `min_capacity * threads`, or idle blocks can keep every try refused.
 - While the total is over the limit, the depot keeps no idle block. The call that lowers the limit or brings blocks gives them back to the heap, after it has let go of the lock.
 
-**A try gets any block that its thread holds,** even one that was made over the limit and then freed. So if replies keep making blocks and new payments keep taking them, the total keeps rising. To prevent that, keep a buffer for declines, and write a reply in its payment's buffer, or free that first.
+**A thread can act on old news until its next visit or checkpoint,** since nothing else changes what it noted, not even a new limit. So its tries can still be refused after the limit is raised or lifted. They can also still get blocks after it's lowered, or after other threads have gone over it, including blocks that those made and this one freed. Make checkpoints regularly on every thread.
 
 **The depot can't see a block that's dropped, lost with stopped work, or freed to another depot.** Such a block stays in its maker's total, and adds to no other. Raising the limit makes up for it.
 
@@ -133,10 +139,13 @@ These hold for any number of threads on one depot, whatever they call and in wha
 
 **The lock**
 - An allocation or a try takes the lock once if the thread holds no free block, and a free takes it once if the thread has no room. Otherwise they don't take it.
-- From any state, alternating one allocation and one free visits the depot only on the first call, if at all. A thread that holds a block can alternate either kind of allocation with a free, with no visit and no refusal. A checkpoint takes away neither a thread's last block nor the last of its room, even if it hands in.
+- From any state, alternating one allocation and one free visits the depot only on the first call, if at all. A thread that holds a block can alternate either kind of allocation with a free, with no visit, and with no refusal if it holds more than its noted excess. A checkpoint takes away neither a thread's last block nor the last of its room, even if it hands in.
 
 **The limit**
-- A try never raises the total above the limit, and is refused exactly at a dry visit. An ordinary allocation makes exactly one block there. Any other visit for blocks fills a magazine as far as the limit allows.
+- With one thread, no lost blocks and a limit that's set before any allocation and never changed, a try succeeds exactly when fewer blocks than the limit are live.
+- A try never raises the total above the limit. It's refused exactly at a dry visit, or when its thread holds free blocks but no more than its noted excess. One that gets a block leaves its thread at least that many.
+- A thread's noted excess is how far the total was over the limit at the end of its latest visit, checkpoint or opening.
+- An ordinary allocation makes exactly one block at a dry visit. Any other visit for blocks fills a magazine as far as the limit allows.
 - The total and the peak follow the blocks that are made and given back, exactly as above.
 - Whenever the total is over the limit, the depot holds no idle block. Only a trim takes the total down past the limit.
 - A thread hands in exactly when it should, and then keeps its newest blocks, up to `min_capacity`.
@@ -151,7 +160,7 @@ These hold for any number of threads on one depot, whatever they call and in wha
 - Whatever the others do, a thread can open its cache with `min_capacity`.
 
 **Statistics and panics**
-- `stats()` gives each thread's real visits, refusals and capacity, and the bytes that it held just after its latest visit, checkpoint or close. Its figures for the depot, including the limit, the total and the peak, are right too, and so is `cache.idle_bytes()`.
+- `stats()` gives each thread's real visits and capacity, and its refusals and the bytes that it held just after its latest visit, checkpoint or close. Refusals that were lost with stopped work are left out. Its figures for the depot, including the limit, the total and the peak, are right too, and so is `cache.idle_bytes()`.
 - Opening, allocating, trying, freeing, a checkpoint and closing don't panic on the cache's own depot, and nor does a trim or setting a limit of 0 or more, unless a count overflows 64 bits or memory runs out.
 
 ### Where the proofs stop
@@ -163,7 +172,7 @@ These hold for any number of threads on one depot, whatever they call and in wha
 ## What's only tested, or checked at run time
 - `with_cache` closes its cache even if the work fails, a thread can open again after that work was stopped, and a block can be freed to another depot. Those are tested. That `stats()` doesn't panic is only tested too.
 - That busy threads settle is only tested, with drawn settings and orders of calls, and with a latecomer's full load in test/latecomer.stet. The proofs cover each step on the way.
-- Threads that act at the same time are tested in simulated orders, and by eight real threads in test/stress.stet. In test/overload.stet, four real threads make 2 million tries at a limit of 100,000.
+- Threads that act at the same time are tested in simulated orders, and by eight real threads in test/stress.stet. In test/overload.stet, four real threads make 2 million tries at a limit of 100,000. In test/declines.stet, one makes a million, and gives each decline its own buffer.
 - That other threads aren't held up while memory goes back was only measured by hand. Lowering the limit by 2 million blocks took 110 to 140 ms, and no other call waited more than 3 ms.
 - A test against a model, in tests/model.tests, checks the counts and the statistics a second way, and follows every block by a serial number.
 - Each visit, checkpoint and close checks that this depot opened the cache, and panics if not, which ends the program. A call that takes no lock doesn't touch the depot, and so doesn't check it.

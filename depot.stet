@@ -102,7 +102,8 @@ internal fn Depot.remove_surplus<n>(edit self, keep: Size) -> List<Magazine<n>> 
 }
 
 // Limits the depot's total to a number of blocks, or lifts the limit if it's given none. Any thread
-// may call it, whether or not it has a cache. It takes the lock, but doesn't count as a visit.
+// may call it, whether or not it has a cache. It takes the lock, but doesn't count as a visit. Each
+// thread learns of it at its next visit or checkpoint.
 pub fn set_limit<n>(depot: port Depot<n>, limit: Limit?) { _ = depot.change_limit(limit) }
 
 internal fn Depot.change_limit<n>(edit self, limit: Limit?) -> List<Magazine<n>> {

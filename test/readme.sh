@@ -26,5 +26,5 @@ done
 run_example 2
 diff - output <<END
 accepted 1000, declined 4000
-total 1001, peak 2001
+total 1000, peak 2000
 END
