@@ -1,8 +1,13 @@
 // Compares the package with a model that only counts, and follows every block by a number in it.
+// It does that at the block sizes whose laws only slow/sizes.sh proves, as well as at 8 bytes.
 import magazines { Block, Cache, Depot, Limit, Settings, Stats, ThreadStats }
 import random
 
+// A port is made for one size.
 locked port Buffers = Depot<8>
+locked port Tokens = Depot<0>
+locked port Flags = Depot<1>
+locked port Pages = Depot<4096>
 
 const threads = 3
 
@@ -195,17 +200,17 @@ fn Model.leave_depot(edit self, number: Thread) {
   thread.noted_excess = excess
 }
 
-fn Model.stats(self) -> Stats {
+fn Model.stats(self, block_size: Int) -> Stats {
   Stats {
     threads: @threads.map(thread => ThreadStats {
       is_open: true,
       capacity: thread.capacity,
       depot_visits: thread.visits + thread.dry_visits,
       refusals: thread.reported_refusals,
-      idle_bytes: 8 * thread.reported_idle,
+      idle_bytes: block_size * thread.reported_idle,
     }),
     granted: @granted(),
-    depot_idle_bytes: 8 * @in_depot,
+    depot_idle_bytes: block_size * @in_depot,
     blocks_made: @made,
     limit: @limit,
     total: @total,
@@ -213,108 +218,129 @@ fn Model.stats(self) -> Stats {
   }
 }
 
-// The live blocks. Each gets a serial number when it's first seen, which it keeps while it's free.
-type Ledger { live: List<Block<8>> = [], is_live: Set<u64> = Set(), serials: u64 = 0 }
-
-// Returns false if the block was live already.
-fn Ledger.add(edit self, take block: Block<8>) -> Bool {
-  if block.bytes().load_le64(0) == 0 {
-    @serials += 1
-    block.bytes().store_le64(0, @serials)
-  }
-
-  was_free = @is_live.add(block.bytes().load_le64(0))
-  @live.push(block)
-  was_free
+// The live blocks. Each gets a serial number at both ends when it's first seen, which it keeps
+// while it's free. A block of one byte has to share its number with others, and one of none has no
+// number.
+type Ledger<n> {
+  live: List<Block<n>> = [],
+  // How many freed blocks have each content, including those that went back to the heap.
+  freed: Map<List<u8>, Int> = Map(),
+  serials: Int = 0,
 }
 
-fn Ledger.remove(edit self) -> Block<8>? {
+// Returns false unless the block is all zeros, or just as it was when it was last freed.
+fn Ledger.add<n>(edit self, take block: Block<n>) -> Bool {
+  if block.bytes() == [u8(0); n] {
+    @serials += 1
+    var rest = @serials
+    for at in 0..min(n, 8) {
+      digit = u8(1 + rest % 255)
+      block.bytes()[at] = digit
+      if n >= 16 { block.bytes()[n - 1 - at] = digit }
+      rest /= 255
+    }
+  } else {
+    edit count = @freed.get(block.bytes()) else return false
+    if count == 0 { return false }
+    count -= 1
+  }
+
+  @live.push(block)
+  true
+}
+
+fn Ledger.remove<n>(edit self) -> Block<n>? {
   block = try @live.pop()
-  _ = @is_live.swap_remove(block.bytes().load_le64(0))
+  @freed.increment(block.bytes())
   block
 }
 
-fn open(thread: Int) -> Cache<8> {
-  Cache.open(Buffers, thread) catch e { panic("couldn't open a cache: {e}") }
+fn open<n>(depot: port Depot<n>, thread: Int) -> Cache<n> {
+  Cache.open(depot, thread) catch e { panic("couldn't open a cache: {e}") }
 }
 
+// Takes the steps with blocks of each size.
 fn follow(settings: Settings, steps: [Step]) {
-  depot = Depot<8>.new(settings)
+  with Buffers = Depot<8>.new(settings) { follow_on(Buffers, settings, steps) }
+  with Tokens = Depot<0>.new(settings) { follow_on(Tokens, settings, steps) }
+  with Flags = Depot<1>.new(settings) { follow_on(Flags, settings, steps) }
+  with Pages = Depot<4096>.new(settings) { follow_on(Pages, settings, steps) }
+}
+
+fn follow_on<n>(depot: port Depot<n>, settings: Settings, steps: [Step]) {
   var model = Model {
     settings,
     threads: List.filled(threads, ModelThread { capacity: settings.min_capacity }),
   }
 
-  var ledger = Ledger {}, trimmed = 0
-  with Buffers = depot {
-    var caches = List<Cache<8>>()
-    for thread in 0..threads { caches.push(open(thread)) }
-    for step in steps {
-      match step {
-        :allocate(thread, count) => for _ in 0..count {
-          expect ledger.add(caches[thread].allocate(Buffers))
-          model.allocate(thread)
-        }
-        :try_allocate(thread, count) => for _ in 0..count {
-          tried = caches[thread].try_allocate(Buffers)
-          expect (tried is not none) == model.try_allocate(thread)
-          if take tried is some(block) { expect ledger.add(block) }
-        }
-        :free(thread, count) => for _ in 0..count {
-          caches[thread].free(Buffers, ledger.remove() else break)
-          model.free(thread)
-        }
-        :checkpoint(thread) => {
-          caches[thread].checkpoint(Buffers)
-          model.checkpoint(thread)
-        }
-        :reopen(thread) => {
-          caches.remove(thread).close(Buffers)
-          caches.insert(thread, open(thread))
-          model.reopen(thread)
-        }
-        :trim(keep) => {
-          trimmed += magazines.trim(Buffers, keep)
-          while model.in_depot > keep { model.return_to_heap() }
-        }
-        :set_limit(limit) => {
-          magazines.set_limit(Buffers, limit)
-          model.limit = limit
-          model.return_excess()
-        }
+  var ledger = Ledger<n> {}, trimmed = 0
+  var caches = List<Cache<n>>()
+  for thread in 0..threads { caches.push(open(depot, thread)) }
+  for step in steps {
+    match step {
+      :allocate(thread, count) => for _ in 0..count {
+        expect ledger.add(caches[thread].allocate(depot))
+        model.allocate(thread)
       }
-
-      stats = Buffers.stats()
-      expect stats == model.stats()
-
-      // These are the rules themselves, in case the model shares a mistake with the code.
-      var idle_bytes = stats.depot_idle_bytes, capacity = 0
-      for thread, cache in caches {
-        expect cache.idle_bytes() == 8 * model.threads[thread].idle
-        expect cache.idle_bytes() <= 8 * 2 * cache.capacity()
-        idle_bytes += cache.idle_bytes()
-        capacity += 2 * cache.capacity()
+      :try_allocate(thread, count) => for _ in 0..count {
+        tried = caches[thread].try_allocate(depot)
+        expect (tried is not none) == model.try_allocate(thread)
+        if take tried is some(block) { expect ledger.add(block) }
       }
-
-      expect capacity <= settings.allowance
-      expect ledger.live.size + idle_bytes / 8 + trimmed + model.shed == stats.blocks_made
-      expect ledger.live.size + idle_bytes / 8 == stats.total
-      if stats.limit is some(limit) and stats.total > limit { expect stats.depot_idle_bytes == 0 }
+      :free(thread, count) => for _ in 0..count {
+        caches[thread].free(depot, ledger.remove() else break)
+        model.free(thread)
+      }
+      :checkpoint(thread) => {
+        caches[thread].checkpoint(depot)
+        model.checkpoint(thread)
+      }
+      :reopen(thread) => {
+        caches.remove(thread).close(depot)
+        caches.insert(thread, open(depot, thread))
+        model.reopen(thread)
+      }
+      :trim(keep) => {
+        trimmed += magazines.trim(depot, keep)
+        while model.in_depot > keep { model.return_to_heap() }
+      }
+      :set_limit(limit) => {
+        magazines.set_limit(depot, limit)
+        model.limit = limit
+        model.return_excess()
+      }
     }
 
-    magazines.set_limit(Buffers, none)
-    for cache in take caches { cache.close(Buffers) }
+    stats = depot.stats()
+    expect stats == model.stats(n)
 
-    // Every block that isn't live can be had again, once, without making another.
-    made = Buffers.stats().blocks_made
-    var last = open(0)
-    for _ in 0..made - trimmed - model.shed - ledger.live.size {
-      expect ledger.add(last.allocate(Buffers))
+    // These are the rules themselves, in case the model shares a mistake with the code.
+    var idle_bytes = stats.depot_idle_bytes, capacity = 0
+    for thread, cache in caches {
+      expect cache.idle_bytes() == n * model.threads[thread].idle
+      expect cache.idle_bytes() <= n * 2 * cache.capacity()
+      idle_bytes += cache.idle_bytes()
+      capacity += 2 * cache.capacity()
     }
 
-    expect Buffers.stats().blocks_made - made == last.idle_bytes() / 8
-    last.close(Buffers)
+    expect capacity <= settings.allowance
+    expect n * (ledger.live.size + trimmed + model.shed) + idle_bytes == n * stats.blocks_made
+    expect n * ledger.live.size + idle_bytes == n * stats.total
+    if stats.limit is some(limit) and stats.total > limit { expect stats.depot_idle_bytes == 0 }
   }
+
+  magazines.set_limit(depot, none)
+  for cache in take caches { cache.close(depot) }
+
+  // Every block that isn't live can be had again, once, without making another.
+  made = depot.stats().blocks_made
+  var last = open(depot, 0)
+  for _ in 0..made - trimmed - model.shed - ledger.live.size {
+    expect ledger.add(last.allocate(depot))
+  }
+
+  expect n * (depot.stats().blocks_made - made) == last.idle_bytes()
+  last.close(depot)
 }
 
 test "it agrees with the model" (
