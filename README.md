@@ -164,7 +164,7 @@ These hold for any number of threads on one depot, whatever they call and in wha
 - Opening, allocating, trying, freeing, a checkpoint and closing don't panic on the cache's own depot, and nor does a trim or setting a limit of 0 or more, unless a count overflows 64 bits or memory runs out.
 
 ### Where the proofs stop
-- **Block sizes.** Stet proves one size at a time. `stet prove` covers all of the above for 512 bytes, and slow/sizes.sh proves it again for 0, 1 and 4,096. That takes over a minute for each, so it's run by hand. For yours, run `slow/sizes.sh 1500`.
+- **Block sizes.** Stet proves one size at a time. `stet prove` covers all of the above for 512 bytes. For 0, 1 and 4,096 it proves only each function's own claims, and the drawn tests in tests/model.tests check whole programs. slow/sizes.sh proves all of the laws at those sizes, but takes over a minute for each, so it's run by hand. For yours, run `slow/sizes.sh 1500`.
 - **Overlapping calls.** The proofs take one whole call at a time, and rely on the runtime's lock. Real calls overlap in the work that each does on its own magazines, which is only tested. So `stats()` on another thread may count a visit, and its new blocks, just before that call finishes. Likewise, the total falls just before the memory goes back.
 - **Two owners.** The proofs tell blocks apart by their bytes. That a live block has one owner is up to the compiler, which refuses a double free, a use after a free, and a cache that isn't closed. test/misuse.sh checks that it still does.
 - **Dropped blocks.** One that's dropped instead of freed still counts as live.
@@ -174,5 +174,5 @@ These hold for any number of threads on one depot, whatever they call and in wha
 - That busy threads settle is only tested, with drawn settings and orders of calls, and with a latecomer's full load in test/latecomer.stet. The proofs cover each step on the way.
 - Threads that act at the same time are tested in simulated orders, and by eight real threads in test/stress.stet. In test/overload.stet, four real threads make 2 million tries at a limit of 100,000. In test/declines.stet, one makes a million, and gives each decline its own buffer.
 - That other threads aren't held up while memory goes back was only measured by hand. Lowering the limit by 2 million blocks took 110 to 140 ms, and no other call waited more than 3 ms.
-- A test against a model, in tests/model.tests, checks the counts and the statistics a second way, and follows every block by a serial number.
+- A test against a model, in tests/model.tests, checks the counts and the statistics a second way, and follows every block by a serial number, as far as its size allows. It draws steps for blocks of 0, 1, 8 and 4,096 bytes.
 - Each visit, checkpoint and close checks that this depot opened the cache, and panics if not, which ends the program. A call that takes no lock doesn't touch the depot, and so doesn't check it.
