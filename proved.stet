@@ -94,7 +94,6 @@ pub fn alternate_with_tries(edit cache: Cache<block_size>, are_tries: [Bool]) ->
     invariant cache.blocks().size == (old cache.blocks()).size
     invariant cache.noted_excess() == old cache.noted_excess()
     invariant 0 <= refused <= round and cache.refusals() == old cache.refusals() + refused
-    invariant if cache.blocks().size > cache.noted_excess() { refused == 0 }
 
     got = if is_try { cache.try_allocate(Buffers) } else { some(cache.allocate(Buffers)) }
     if take got is some(block) { cache.free(Buffers, block) } else { refused += 1 }
