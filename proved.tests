@@ -23,7 +23,27 @@ test "a program goes through a surge, a lull, a trim and a limit" {
   expect program.try_allocate(0) is not none
   expect program.try_allocate(0) is none
   program.close(0)
-  Program { slots, lost, .. } = take program
+  program.finish()
+}
+
+test "a program with one thread declines a payment, and then accepts one" {
+  var solo = Solo.new(Settings { threads: 1, allowance: 16 }, limit: 1)
+  solo.open() catch e { panic("couldn't open a cache: {e}") }
+  payment = solo.allocate()
+  decline = solo.allocate()
+  solo.free(decline)
+  solo.checkpoint()
+  expect solo.try_allocate() is none
+  solo.free(payment)
+  expect solo.try_allocate() is not none
+  solo.close()
+  solo.trim(keep: 0)
+  Solo { program, .. } = take solo
+  program.finish()
+}
+
+fn Program.finish(take self) {
+  Program { slots, lost, .. } = take self
   lost.drop_empty()
   for slot in take slots {
     if slot is some(_cache) { panic("every cache was closed") }
