@@ -1,16 +1,16 @@
 # Notes
 
 ## Open questions
-None.
+1. **What should lowering the allowance below what's already granted do?** The ticket refuses only an allowance that's too small for a new depot, but SPEC.md says that granted capacity never exceeds the allowance (rule 4), and only a thread's own calls can shrink its magazines. So today that change is refused too, with its own reason and the amount that's granted. It works once quiet threads have given enough back at their checkpoints, so threads that stay busy, sleep or were stopped can hold it off for good. If settlement has to get the memory even then, it needs a new rule, such as a target that threads shrink toward at their checkpoints, with the allowance following them down.
 
 ## Rules that must always hold
 1. No buffer is handed to two owners, and none goes missing: every block is live or in exactly one free place, until a trim or the limit gives it back to the heap.
-2. My thread takes no lock to allocate or to try while it holds a free block, or to free while it has room.
-3. Once warmed up, alternating either kind of allocation with a free never visits the depot, whatever the limit is, and even if the thread gives way or hands in.
-4. Threads together are never granted more magazine capacity than the allowance, and none holds more than it was granted.
+2. My thread takes no lock to allocate or to try while it holds a free block, or to free while it has room, however often the allowance changes.
+3. Once warmed up, alternating either kind of allocation with a free never visits the depot, whatever the limit is, however often the allowance changes, and even if the thread gives way or hands in.
+4. Threads together are never granted more magazine capacity than the allowance, even just after it's changed, and none holds more than it was granted.
 5. Only a thread above the visit threshold gets larger magazines.
 6. A quiet thread gives capacity back at its checkpoint, and busy threads can never leave another with none.
-7. The statistics tell the truth about each thread's depot visits, refusals and idle bytes, and about the limit, the total and the peak. A refusal that takes no lock shows at its thread's next visit, checkpoint or close, and may be lost if its work is stopped first.
+7. The statistics tell the truth about each thread's depot visits, refusals and idle bytes, and about the allowance, the limit, the total and the peak. A refusal that takes no lock shows at its thread's next visit, checkpoint or close, and may be lost if its work is stopped first.
 8. No thread takes the room that a smaller waiting thread needs, so one that has given way can't snatch it back.
 9. Threads that all stay above the threshold and keep making checkpoints settle, with none holding more than twice another's capacity.
 10. A try never raises the total above the limit, however many threads try at once. It's refused only at a dry visit, or when its thread holds free blocks but no more than its noted excess. An ordinary allocation never is.
@@ -18,9 +18,11 @@ None.
 12. After a dry visit, or while the total is over the limit, no open cache keeps more than `min_capacity` blocks past its next checkpoint.
 13. With one thread, one depot, no lost blocks and a limit that's set before any allocation and never changed, a try succeeds exactly when fewer blocks than the limit are live.
 14. With any number of threads, a try that gets a block leaves its thread at least its noted excess of free blocks.
+15. A depot whose allowance is changed before any cache is opened behaves just like one that was made with that allowance.
+16. Setting the allowance to what it already is changes nothing, and nor does a change that's refused. Any other changes only the allowance, by which room is judged from then on, and earns no thread anything by itself.
 
 ## Other rules
-- A visit is an allocation, a try or a free that takes the lock. Opening, closing, checkpoints, statistics, trimming and setting the limit take it too, but aren't visits.
+- A visit is an allocation, a try or a free that takes the lock. Opening, closing, checkpoints, statistics, trimming and setting the limit or the allowance take it too, but aren't visits.
 - Magazines double during the visit that passes the threshold, and don't wait for a checkpoint. The count toward the next doubling then starts again.
 - A waiting thread keeps its count until its checkpoint, so it grows at its next visit if it has room by then. After its checkpoint it has to pass the threshold again.
 - A thread that gives way while it's waiting goes on waiting, at its new capacity.
@@ -30,6 +32,9 @@ None.
 - A thread that shrinks, for being quiet or to give way, keeps at most one of its new magazines' worth of blocks.
 - Each thread calls its own checkpoint. One that sleeps keeps its capacity and its blocks, and a stopped one keeps its capacity until it opens again.
 - The allowance limits magazine capacity, and not the number of blocks.
+- An allowance that's too small for a new depot is refused as too small, though it's below what's granted as well.
+- The allowance can be lowered to exactly what's granted, even if that takes the room that was left for a waiting thread. Larger threads then give way to it again.
+- Setting the allowance doesn't take back a stopped thread's capacity, which counts as granted until that thread opens again.
 - A refused try isn't an allocation, so it's no part of alternating. A thread that goes on freeing while its tries are refused runs out of room, and then visits.
 - A refusal that takes no lock isn't a dry visit, so by itself it makes no thread hand in.
 - A thread with no work keeps up to `min_capacity` blocks, so that it can alternate with no visit. So with a limit of 4 and a `min_capacity` of 4, one thread can hold all 4 idle while another is refused for good. If each holds 4, both are, until one closes or the limit is raised.
