@@ -73,6 +73,7 @@ pub fn Depot.stats<n>(self) -> Stats {
       refusals: @usage[thread].refusals,
       idle_bytes: @usage[thread].idle_blocks * n,
     }),
+    allowance: @allowance.settings.allowance,
     granted: @allowance.granted,
     depot_idle_bytes: @stock.size() * n,
     blocks_made: @blocks_made,

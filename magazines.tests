@@ -150,6 +150,7 @@ test "statistics show each thread's visits and idle bytes" with Buffers = new_de
           idle_bytes: 8 * 16,
         },
       ],
+      allowance: 16,
       granted: 16,
       depot_idle_bytes: 4 * 16,
       blocks_made: 12,

@@ -18,6 +18,8 @@ pub data ThreadStats {
 pub data Stats {
   // There's one for each thread, in the order of their numbers.
   threads: List<ThreadStats>,
+  // The most that can be granted, in blocks.
+  allowance: Int,
   // How many blocks all threads' magazines can hold together.
   granted: Int,
   depot_idle_bytes: Int,

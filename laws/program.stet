@@ -365,7 +365,7 @@ pub fn Program.stats(edit self) -> Stats {
       and stats.idle_bytes == block_size * @seen[thread].held
   }
 
-  claim result.granted == @granted()
+  claim result.allowance == @settings().allowance and result.granted == @granted()
   claim result.depot_idle_bytes == block_size * @watched.depot.stock.count()
   claim result.blocks_made == @made()
   claim result.limit == @limit and result.total == @total() and result.peak == @peak()

@@ -209,6 +209,7 @@ fn Model.stats(self, block_size: Int) -> Stats {
       refusals: thread.reported_refusals,
       idle_bytes: block_size * thread.reported_idle,
     }),
+    allowance: @settings.allowance,
     granted: @granted(),
     depot_idle_bytes: block_size * @in_depot,
     blocks_made: @made,
