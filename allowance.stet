@@ -42,15 +42,15 @@ internal type Allowance {
     room_below(@waiting.needs, capacity) == wanted_below(@shares, capacity)
   }
 
+  claim every method except [set] { @settings == old @settings }
+
   // Whatever is called, only a thread above the visit threshold receives more.
   claim every method {
-    @settings == old @settings
-      and @shares.size == old @shares.size
-      and every thread, share in @shares {
-        if share.capacity > old @shares[thread].capacity {
-          share.visits_since_checkpoint > @settings.visit_threshold
-        }
+    @shares.size == old @shares.size and every thread, share in @shares {
+      if share.capacity > old @shares[thread].capacity {
+        share.visits_since_checkpoint > @settings.visit_threshold
       }
+    }
   }
 
 pub type CannotOpen = no_such_thread | already_open
@@ -60,6 +60,18 @@ pub CannotOpen is Shown {
     match self {
       :no_such_thread => "a thread's number must be from 0 to one less than the depot's threads"
       :already_open => "that thread already has a cache open"
+    }
+  }
+}
+
+// `below_granted` has how many blocks were granted, which is the lowest that would have worked.
+pub type CannotSetAllowance = too_small | below_granted(Int)
+
+pub CannotSetAllowance is Shown {
+  fn text(self) -> Text {
+    match self {
+      :too_small => "{BadSettings.allowance_too_small}"
+      :below_granted(granted) => "allowance must be at least the {granted} blocks that are granted"
     }
   }
 }
@@ -83,6 +95,26 @@ internal fn Allowance.new(settings: Settings) -> Allowance fails BadSettings {
     granted: 2 * settings.min_capacity * settings.threads,
     waiting: Waiting.new(),
   }
+}
+
+// It can't go below what's granted, since only a thread's own calls can shrink its magazines.
+internal fn Allowance.set(edit self, blocks: Int) fails CannotSetAllowance {
+  claim if blocks < 2 * @settings.min_capacity * @settings.threads {
+    fails :too_small
+  } else if blocks < @granted {
+    fails :below_granted(granted) and granted == @granted
+  } else {
+    succeeds
+  }
+
+  claim @settings
+    == if succeeds { Settings { ..old @settings, allowance: blocks } } else { old @settings }
+  claim @shares == old @shares and @granted == old @granted and identical(@waiting, old @waiting)
+
+  settings = Settings { ..@settings, allowance: blocks }
+  if settings.problem() is some(:allowance_too_small) { fail :too_small }
+  if blocks < @granted { fail :below_granted(@granted) }
+  @settings = settings
 }
 
 // Returns the capacity that the thread starts with.

@@ -112,6 +112,17 @@ internal fn Depot.change_limit<n>(edit self, limit: Limit?) -> List<Magazine<n>>
   remove_excess(edit @stock, edit @meter)
 }
 
+// Sets how many blocks all threads' magazines can hold together. It fails, and changes nothing, if
+// that's too small for a new depot, or less than is granted now. Any thread may call it, whether or
+// not it has a cache. It takes the lock, but doesn't count as a visit, and resizes no magazine.
+pub fn set_allowance<n>(depot: port Depot<n>, blocks: Int) fails CannotSetAllowance {
+  depot.change_allowance(blocks)
+}
+
+internal fn Depot.change_allowance<n>(edit self, blocks: Int) fails CannotSetAllowance {
+  @allowance.set(blocks)
+}
+
 // Takes out idle blocks until the total is at the limit, or there are none left. Each call that
 // lowers the limit or adds to the stock returns these, so that they're dropped outside the lock.
 fn remove_excess<n>(edit stock: Stock<n>, edit meter: Meter) -> List<Magazine<n>> {

@@ -19,6 +19,7 @@ pub type Block<n> = block.Block<n>
 pub type Settings = settings.Settings
 pub type BadSettings = settings.BadSettings
 pub type CannotOpen = allowance.CannotOpen
+pub type CannotSetAllowance = allowance.CannotSetAllowance
 pub type Limit = meter.Limit
 pub type Stats = statistics.Stats
 pub type ThreadStats = statistics.ThreadStats

@@ -5,7 +5,9 @@ part laws/watched, laws/program, laws/solo, laws/sizes
 import tasks
 import ./allowance { wanted_below }
 import ./block { Magazine }
-import ./magazines { BadSettings, Block, Cache, CannotOpen, Depot, Limit, Settings, Stats, Ticket }
+import ./magazines {
+  BadSettings, Block, Cache, CannotOpen, CannotSetAllowance, Depot, Limit, Settings, Stats, Ticket,
+}
 import ./memo { Memo }
 import ./meter { Meter }
 import ./pair { Pair }

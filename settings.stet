@@ -3,7 +3,8 @@
 pub data Settings {
   // How many threads use the depot. They're numbered from 0.
   threads: Int,
-  // The most that all threads' magazines can hold together. Each thread has two.
+  // The most that all threads' magazines can hold together. Each thread has two. It's the only
+  // setting that can change later, by `set_allowance`.
   allowance: Int,
   // The capacity that a thread's magazines start with.
   min_capacity: Int = 8,

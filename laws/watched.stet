@@ -140,6 +140,10 @@ WatchedDepot is Buffers {
     excess
   }
 
+  fn change_allowance(edit self, blocks: Int) fails CannotSetAllowance {
+    @depot.change_allowance(blocks)
+  }
+
   fn remove_surplus(edit self, keep: Size) -> List<Magazine<block_size>> {
     @depot.remove_surplus(keep)
   }
