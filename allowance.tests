@@ -186,6 +186,7 @@ fn Allowance.busy_round(edit self, threads: Int, edit rng: random.Rng) {
 }
 
 test "busy threads settle, with none holding more than twice another's capacity" (seed: u64) {
+  is_changed = each(false, true)
   var rng = random.new(seed)
   threads = 2 + rng.below(6)
   min_capacity = 1 + rng.below(5)
@@ -200,6 +201,11 @@ test "busy threads settle, with none holding more than twice another's capacity"
   // They join one at a time, so the first have taken all that they can.
   for busy in 1..=threads {
     for _ in 0..rng.below(10) { allowance.busy_round(busy, edit rng) }
+  }
+
+  // They settle under a new allowance too, whether it's higher or lower.
+  if is_changed {
+    allowance.set(allowance.granted + rng.below(1 << rng.below(13)))
   }
 
   for _ in 0..100 { allowance.busy_round(threads, edit rng) }

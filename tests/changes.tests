@@ -1,7 +1,8 @@
 // Raising and lowering the allowance while a depot is in use.
 import magazines {
-  Cache, CannotSetAllowance, Depot, Settings, set_allowance, set_limit, with_cache,
+  Cache, CannotSetAllowance, Depot, Settings, Stats, set_allowance, set_limit, with_cache,
 }
+import tasks
 
 locked port Buffers = Depot<8>
 
@@ -147,4 +148,81 @@ test "the largest allowance still stops at the largest capacity"
     allocate(edit cache, 1000)
     expect cache.capacity() == 16 and visits(0) == 73 and granted() == 40
   })
+}
+
+test "a depot that's changed before any cache opens is like one that was made that way" {
+  (first, blocks) = (each(16, 40, 1000), each(16, 39, 40, 1000))
+  changed = with Buffers = new_depot(first) {
+    set_allowance(Buffers, blocks)
+    crowded_day(between_calls: () => {})
+  }
+
+  expect changed == with Buffers = new_depot(blocks) {
+    crowded_day(between_calls: () => {})
+  }
+}
+
+test "setting the allowance to what it is changes nothing" {
+  blocks = each(16, 39, 40, 1000)
+  repeated = with Buffers = new_depot(blocks) {
+    crowded_day(between_calls: () => set_allowance(Buffers, blocks))
+  }
+
+  expect repeated == with Buffers = new_depot(blocks) {
+    crowded_day(between_calls: () => {})
+  }
+}
+
+// One thread grows, and the other comes late. Returns the statistics after each call.
+fn crowded_day<E>(between_calls: fn() fails E) -> List<Stats> {
+  var history: List<Stats> = [Buffers.stats()]
+  with_both((edit early, edit late) => {
+    for call in 1..=400 {
+      between_calls()
+      if call <= 120 { allocate(edit early, 1) } else { allocate(edit late, 1) }
+      if call % 60 == 0 { early.checkpoint(Buffers) }
+      history.push(Buffers.stats())
+    }
+  })
+
+  history
+}
+
+test "alternating makes no visit, however often the allowance changes"
+    with Buffers = new_depot(1000) {
+  with_both((edit cache, edit _) => {
+    live = List.filled_by(120, _ => cache.allocate(Buffers))
+    for block in take live { cache.free(Buffers, block) }
+    warm = Buffers.trade_empty.calls.size + Buffers.trade_full.calls.size
+    for round in 0..50 {
+      block = cache.allocate(Buffers)
+      set_allowance(Buffers, granted())
+      cache.free(Buffers, block)
+      set_allowance(Buffers, 1000 + round)
+      if round % 10 == 0 { cache.checkpoint(Buffers) }
+    }
+
+    expect Buffers.trade_empty.calls.size + Buffers.trade_full.calls.size == warm
+  })
+}
+
+test "a lowering that races with a doubling either stops it or is refused" {
+  with Buffers = new_depot(24) {
+    with_both((edit cache, edit _) => {
+      allocate(edit cache, 32)
+      (_, is_lowered) = simulate(
+        only: [],
+        () => tasks.all(
+          () => allocate(edit cache, 1),
+          () => {
+            set_allowance(Buffers, 16) catch :below_granted(24) { return false }
+            true
+          },
+        ),
+      )
+
+      expect (allowance(), granted(), cache.capacity())
+        == if is_lowered { (16, 16, 4) } else { (24, 24, 8) }
+    })
+  }
 }

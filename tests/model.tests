@@ -1,6 +1,6 @@
 // Compares the package with a model that only counts, and follows every block by a number in it.
 // It does that at the block sizes whose laws only slow/sizes.sh proves, as well as at 8 bytes.
-import magazines { Block, Cache, Depot, Limit, Settings, Stats, ThreadStats }
+import magazines { Block, Cache, CannotSetAllowance, Depot, Limit, Settings, Stats, ThreadStats }
 import random
 
 // A port is made for one size.
@@ -15,6 +15,7 @@ type Thread = Int where 0 <= it < threads
 type Count = Int where 1 <= it <= 40
 type Small = Int where 0 <= it <= 8
 type LowLimit = Int where 0 <= it <= 200
+type LowAllowance = Int where -1 <= it <= 130
 
 type Step =
   | allocate(Thread, Count)
@@ -24,6 +25,7 @@ type Step =
   | reopen(Thread)
   | trim(Small)
   | set_limit(LowLimit?)
+  | set_allowance(LowAllowance)
 
 data ModelThread {
   capacity: Int,
@@ -183,6 +185,14 @@ fn Model.reopen(edit self, number: Thread) {
   thread.visits_at_checkpoint = thread.visits
 }
 
+// Returns the reason if it's refused.
+fn Model.set_allowance(edit self, blocks: Int) -> CannotSetAllowance? {
+  if blocks < 2 * @settings.min_capacity * threads { return :too_small }
+  if blocks < @granted() { return :below_granted(@granted()) }
+  @settings.allowance = blocks
+  none
+}
+
 fn Model.give_back(edit self, number: Thread, keep: Int) {
   edit thread = @threads[number]
   @in_depot += thread.idle - keep
@@ -260,6 +270,11 @@ fn open<n>(depot: port Depot<n>, thread: Int) -> Cache<n> {
   Cache.open(depot, thread) catch e { panic("couldn't open a cache: {e}") }
 }
 
+fn refusal_of<n>(depot: port Depot<n>, blocks: Int) -> CannotSetAllowance? {
+  magazines.set_allowance(depot, blocks) catch reason { return reason }
+  none
+}
+
 // Takes the steps with blocks of each size.
 fn follow(settings: Settings, steps: [Step]) {
   with Buffers = Depot<8>.new(settings) { follow_on(Buffers, settings, steps) }
@@ -310,6 +325,7 @@ fn follow_on<n>(depot: port Depot<n>, settings: Settings, steps: [Step]) {
         model.limit = limit
         model.return_excess()
       }
+      :set_allowance(blocks) => expect refusal_of(depot, blocks) == model.set_allowance(blocks)
     }
 
     stats = depot.stats()
@@ -324,7 +340,7 @@ fn follow_on<n>(depot: port Depot<n>, settings: Settings, steps: [Step]) {
       capacity += 2 * cache.capacity()
     }
 
-    expect capacity <= settings.allowance
+    expect capacity <= stats.allowance
     expect n * (ledger.live.size + trimmed + model.shed) + idle_bytes == n * stats.blocks_made
     expect n * ledger.live.size + idle_bytes == n * stats.total
     if stats.limit is some(limit) and stats.total > limit { expect stats.depot_idle_bytes == 0 }
@@ -389,6 +405,24 @@ test "it agrees with the model through a long day near its limit" (seed: u8) {
   })
 
   follow(Settings { threads, allowance: 40, min_capacity: 2, visit_threshold: seed % 5 }, steps)
+}
+
+test "it agrees with the model through a long day of changes to the allowance" (seed: u8) {
+  var rng = random.new(seed)
+  steps = List<Step>.filled_by(300, _ => {
+    thread = rng.below(threads)
+    match rng.below(40) {
+      0..=7 => :allocate(thread, 1 + rng.below(40))
+      8..=10 => :try_allocate(thread, 1 + rng.below(40))
+      11..=20 => :free(thread, 1 + rng.below(40))
+      21..=30 => :checkpoint(thread)
+      31..=37 => :set_allowance(rng.below(100))
+      38 => :set_limit(if rng.below(2) == 0 { none } else { rng.below(200) })
+      else => :reopen(thread)
+    }
+  })
+
+  follow(Settings { threads, allowance: 12, min_capacity: 2, visit_threshold: seed % 5 }, steps)
 }
 
 // The magazines here grow large enough for blocks to be prefetched.

@@ -1,5 +1,5 @@
 // What becomes of a cache when a panic or a limit stops its work, and the program carries on.
-import magazines { Cache, CannotOpen, Depot, Settings, set_limit, with_cache }
+import magazines { Cache, CannotOpen, Depot, Settings, set_allowance, set_limit, with_cache }
 import sim
 import tasks
 
@@ -149,4 +149,25 @@ test "stopped work loses only the refusals that the depot hadn't heard of"
   expect Buffers.stats().threads[0].refusals == 3
   expect with_cache(Buffers, 0, (edit cache) => cache.try_allocate(Buffers)) is none
   expect Buffers.stats().threads[0].refusals == 4
+}
+
+test "a stopped thread's capacity holds up a lowering until it opens again"
+    with Buffers = Depot<8>.new(tight) {
+  sim.allow_panics(1)
+  serve(Request { thread: 0, allocations: 99, ending: :panics })
+  expect set_allowance(Buffers, 4) fails :below_granted(34)
+  with_cache(Buffers, 0, (edit _) => {})
+  set_allowance(Buffers, 4)
+  expect Buffers.stats().allowance == 4
+}
+
+test "a change outlasts the request that made it" with Buffers = Depot<8>.new(tight) {
+  sim.allow_panics(1)
+  expect tasks.isolated(() => {
+    set_allowance(Buffers, 99)
+    expect set_allowance(Buffers, 3) fails :too_small
+    panic("a bad message")
+  }) fails tasks.StopReport(_)
+
+  expect Buffers.stats().allowance == 99
 }
