@@ -25,7 +25,7 @@ internal type Allowance {
 }
   claim @granted == @shares.sum(share => 2 * share.capacity)
   claim @granted <= @settings.allowance
-  claim @settings.min_capacity >= 1 and @settings.visit_threshold >= 0
+  claim @settings.problem() is none
   claim every share in @shares {
     @settings.min_capacity <= share.capacity <= @settings.max_capacity
       and 0 <= share.visits_toward_growth <= share.visits_since_checkpoint
@@ -176,6 +176,8 @@ internal fn Allowance.visit(edit self, thread: Size) -> Capacity {
         is_waiting: false,
       }
     } else if not share.is_waiting {
+      // The total can't overflow, since it's no more than those threads have been granted.
+      prove wanted_at(@shares, share.capacity) + 2 * share.capacity <= @granted
       @waiting.add(share.capacity)
       @shares[thread].is_waiting = true
     }

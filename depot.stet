@@ -120,6 +120,8 @@ pub fn set_allowance<n>(depot: port Depot<n>, blocks: Int) fails CannotSetAllowa
 }
 
 internal fn Depot.change_allowance<n>(edit self, blocks: Int) fails CannotSetAllowance {
+  claim identical(self, Depot { ..old self, allowance: @allowance })
+
   @allowance.set(blocks)
 }
 

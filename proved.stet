@@ -103,3 +103,46 @@ pub fn alternate_with_tries(edit cache: Cache<block_size>, are_tries: [Bool]) ->
 
   refused
 }
+
+// However often the allowance changes, a thread that has a free block alternates with no visit.
+// Each change takes the lock once.
+pub fn alternate_through_changes(edit cache: Cache<block_size>, allowances: [Int]) {
+  proved require not cache.is_empty()
+
+  claim never uses Buffers except [
+    Buffers.trade_empty,
+    Buffers.trade_full,
+    Buffers.change_allowance,
+  ]
+  claim Buffers.trade_empty never called and Buffers.trade_full never called
+  claim Buffers.change_allowance.calls.size == 2 * allowances.size
+
+  for round, blocks in allowances {
+    invariant not cache.is_empty() and Buffers.change_allowance.calls.size == 2 * round
+
+    magazines.set_allowance(Buffers, blocks) catch _ {}
+    block = cache.allocate(Buffers)
+    magazines.set_allowance(Buffers, blocks) catch _ {}
+    cache.free(Buffers, block)
+  }
+}
+
+// Changing a new depot's allowance gives the very depot that would have been made with it, and is
+// refused just if that couldn't have been made. So this covers any number of changes.
+pub fn change_before_opening(settings: Settings, blocks: Int) -> ProofOnly<Bool> fails BadSettings {
+  claim succeeds == (settings.problem() is none)
+  claim if succeeds { result }
+
+  var changed = WatchedDepot.new(settings)
+  has_worked = with Buffers = edit changed { is_allowance_set(blocks) }
+  made = Depot<block_size>.new(Settings { ..settings, allowance: blocks }) catch _ {
+    return proof_only(not has_worked)
+  }
+
+  proof_only(has_worked and identical(changed.depot, made))
+}
+
+fn is_allowance_set(blocks: Int) -> Bool {
+  magazines.set_allowance(Buffers, blocks) catch _ { return false }
+  true
+}

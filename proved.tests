@@ -1,5 +1,5 @@
 // The laws would hold of a Program that could never be made or run, so this runs one.
-test "a program goes through a surge, a lull, a trim and a limit" {
+test "a program goes through a surge, a lull, a lower allowance, a trim and a limit" {
   var program =
     Program.new(Settings { threads: 2, allowance: 16, min_capacity: 2, visit_threshold: 1 })
   for thread in 0..2 {
@@ -13,6 +13,8 @@ test "a program goes through a surge, a lull, a trim and a limit" {
 
   for _ in 0..2 { program.checkpoint(0) }
   expect program.stats().granted == 12
+  expect program.set_allowance(11) fails :below_granted(12)
+  program.set_allowance(12) catch e { panic("couldn't set the allowance: {e}") }
 
   for thread in 0..2 { program.close(thread) }
   program.trim(keep: 1)
@@ -34,6 +36,7 @@ test "a program with one thread declines a payment, and then accepts one" {
   solo.free(decline)
   solo.checkpoint()
   expect solo.try_allocate() is none
+  solo.set_allowance(32) catch e { panic("couldn't set the allowance: {e}") }
   solo.free(payment)
   expect solo.try_allocate() is not none
   solo.close()

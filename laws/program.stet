@@ -55,16 +55,16 @@ pub type Program {
       + @watched.shed.blocks
       + @lost.sum(slot => blocks_of(slot).size)
 
+  claim every method except [set_allowance] { @settings() == old @settings() }
+
   // Whatever is called, a thread receives more only at a visit that puts it above the threshold.
   claim every method {
-    @settings() == old @settings()
-      and @slots.size == old @slots.size
-      and every thread in 0..@slots.size {
-        if @capacity(thread) > (old self).capacity(thread) {
-          @watched.tallies[thread].since_checkpoint > @settings().visit_threshold
-            and @has_earned_more(old self, thread)
-        }
+    @slots.size == old @slots.size and every thread in 0..@slots.size {
+      if @capacity(thread) > (old self).capacity(thread) {
+        @watched.tallies[thread].since_checkpoint > @settings().visit_threshold
+          and @has_earned_more(old self, thread)
       }
+    }
   }
 
   // The total and the peak follow the blocks that are made and given back.
@@ -352,6 +352,31 @@ pub fn Program.set_limit(edit self, limit: Limit?) {
 
   with Buffers = edit @watched { magazines.set_limit(Buffers, limit) }
   @limit = limit
+}
+
+pub fn Program.set_allowance(edit self, blocks: Int) fails CannotSetAllowance {
+  spec wanted = Settings { ..old @settings(), allowance: blocks }
+
+  claim never panics
+  claim if wanted.problem() is not none {
+    fails :too_small
+  } else if blocks < old @granted() {
+    fails :below_granted(granted) and granted == old @granted()
+  } else {
+    succeeds
+  }
+
+  claim if succeeds { @settings() == wanted }
+  claim if blocks == old @settings().allowance { succeeds }
+  claim if fails or blocks == old @settings().allowance { identical(self, old self) }
+
+  // It touches no cache, share, wait or count. `Depot.change_allowance` claims the rest.
+  claim identical(self, Program { ..old self, watched: @watched })
+  claim @watched.tallies == old @watched.tallies
+  claim @watched.depot.allowance.shares == old @watched.depot.allowance.shares
+
+  proof stays_within_allowance(self)
+  with Buffers = edit @watched { magazines.set_allowance(Buffers, blocks) }
 }
 
 // The statistics tell the truth.

@@ -7,13 +7,14 @@ locked port Flags = Depot<1>
 locked port Pages = Depot<4096>
 
 pub fn call_at_other_sizes(settings: Settings, limit: Limit?, keep: Size)
-    fails BadSettings | CannotOpen {
+    fails BadSettings | CannotOpen | CannotSetAllowance {
   with Tokens = Depot<0>.new(settings) { make_every_call(Tokens, limit, keep) }
   with Flags = Depot<1>.new(settings) { make_every_call(Flags, limit, keep) }
   with Pages = Depot<4096>.new(settings) { make_every_call(Pages, limit, keep) }
 }
 
-fn make_every_call<n>(depot: port Depot<n>, limit: Limit?, keep: Size) fails CannotOpen {
+fn make_every_call<n>(depot: port Depot<n>, limit: Limit?, keep: Size)
+    fails CannotOpen | CannotSetAllowance {
   magazines.set_limit(depot, limit)
   var cache = Cache.open(depot, 0)
   block = cache.allocate(depot)
@@ -23,5 +24,5 @@ fn make_every_call<n>(depot: port Depot<n>, limit: Limit?, keep: Size) fails Can
   _ = cache.idle_bytes()
   cache.close(depot)
   magazines.trim(depot, keep)
-  _ = depot.stats()
+  magazines.set_allowance(depot, depot.stats().granted)
 }

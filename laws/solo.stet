@@ -63,6 +63,10 @@ pub fn Solo.close(edit self) {
   @program.close(0)
 }
 
+pub fn Solo.set_allowance(edit self, blocks: Int) fails CannotSetAllowance {
+  @program.set_allowance(blocks)
+}
+
 pub fn Solo.trim(edit self, keep: Size) {
   proved require @program.watched.depot.stock.count() + max(@program.trimmed, 0) <= Int.max_value()
 
