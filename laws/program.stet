@@ -234,6 +234,13 @@ pub fn Program.free(edit self, thread: Size, take freed: Block<block_size>) {
     if old @is_over() { @free_copies(block) <= all } else { @free_copies(block) == all }
   }
 
+  // Only a visit moves the total, or what the thread has noted of it.
+  claim if (old self).held(thread) == 2 * (old self).capacity(thread) {
+    @seen[thread].excess == excess_of(@watched.depot.meter)
+  } else {
+    @seen[thread].excess == old @seen[thread].excess and @total() == old @total()
+  }
+
   claim @has_grown_if_earned(old self, thread)
   claim @has_left_room(old self, thread)
 
