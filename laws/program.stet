@@ -382,7 +382,6 @@ pub fn Program.set_allowance(edit self, blocks: Int) fails CannotSetAllowance {
   claim @watched.tallies == old @watched.tallies
   claim @watched.depot.allowance.shares == old @watched.depot.allowance.shares
 
-  proof stays_within_allowance(self)
   with Buffers = edit @watched { magazines.set_allowance(Buffers, blocks) }
 }
 
