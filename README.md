@@ -1,5 +1,5 @@
 # magazines
-A block allocator for threads that have sharp surges, such as a payment switch's. Each thread allocates from two *magazines*, which are small stacks of free blocks, and takes no lock to do so. When both are empty or both are full, it swaps one with a locked *depot*. A thread that visits the depot often earns larger magazines from a fixed allowance, and a quiet one gives capacity back at its checkpoints. So does a busy one that's in a latecomer's way. A limit on the blocks lets a switch shed load.
+A block allocator for threads that have sharp surges, such as a payment switch's. Each thread allocates from two *magazines*, which are small stacks of free blocks, and takes no lock to do so. When both are empty or both are full, it swaps one with a locked *depot*. A thread that visits the depot often earns larger magazines from an overall allowance, and a quiet one gives capacity back at its checkpoints. So does a busy one that's in a latecomer's way. A limit on the blocks lets a switch shed load.
 
 ## Using it
 Add the package with `stet add PATH-TO-THIS-FOLDER local/magazines`, and put the line `may use tasks` under its entry in your package.stet. It needs that to tell caches apart, and starts no task.
@@ -38,15 +38,16 @@ fn main() {
 | `block.bytes()` | The block's memory. **A reused block isn't wiped,** so `fill(0)` one that held a secret. | No |
 | `cache.capacity()`, `cache.idle_bytes()` | The size of each magazine, and the memory that they hold now. | No |
 | `cache.checkpoint(depot)` | Ends the thread's period for counting visits, and halves its magazines if it was quiet, or has to give way. It also hands in blocks if they're scarce, and notes the excess. | Yes |
-| `depot.stats()` | Each thread's visits, refusals, capacity and idle bytes, and the depot's own figures, including `limit`, `total` and `peak`. Idle bytes and refusals are as of that thread's latest visit, checkpoint or close. | Yes |
+| `depot.stats()` | Each thread's visits, refusals, capacity and idle bytes, and the depot's own figures, including `allowance`, `granted`, `limit`, `total` and `peak`. Idle bytes and refusals are as of that thread's latest visit, checkpoint or close. | Yes |
 | `trim(depot, keep)` | Gives the depot's idle blocks back to the heap, apart from `keep` of them. | Yes |
 | `set_limit(depot, limit)` | Sets the limit to a number of blocks, 0 or more, or lifts it if given `none`. It needs no cache. | Yes |
+| `set_allowance(depot, blocks)` | Raises or lowers the allowance, or fails and changes nothing (see below). It needs no cache. | Yes |
 | `with_cache(depot, thread, work)` | Opens a thread's cache for `work`, and closes it afterward. To keep one yourself, use `Cache.open` and `cache.close`. | Yes |
 
 | Setting | Default | Meaning |
 |-|-|-|
 | `threads` | | How many threads there are. They're numbered from 0. |
-| `allowance` | | How many blocks all magazines can hold together. It has to cover `2 * min_capacity * threads`. |
+| `allowance` | | How many blocks all magazines can hold together. It has to cover `2 * min_capacity * threads`. It's the only setting that can be changed later. |
 | `min_capacity`, `max_capacity` | 8, 1024 | The limits on one magazine, in blocks. |
 | `visit_threshold` | 8 | Magazines double when a thread makes more visits than this between two checkpoints, if it has room (see below). They halve at a checkpoint if it made at most a quarter as many. |
 
@@ -114,6 +115,48 @@ It prints `accepted 1000, declined 4000`, and then `total 1000, peak 2000`.
 
 So threads that all stay above the threshold and keep making checkpoints settle, with none holding more than twice another's capacity.
 
+## Changing the allowance
+Any thread can call `set_allowance` while the switch runs. Here it's raised for the busy hours, and lowered for the night:
+
+```stet
+import local/magazines { Depot, Settings, set_allowance, trim, with_cache }
+
+locked port Buffers = Depot<512>
+
+// Returns false if the threads haven't given enough back yet.
+fn lower_allowance(blocks: Int) -> Bool {
+  set_allowance(Buffers, blocks) catch :below_granted(granted) {
+    // Go as low as it can for now, so that what has come back isn't granted again.
+    set_allowance(Buffers, granted) catch :below_granted(_) {}
+    return false
+  }
+
+  true
+}
+
+fn main() {
+  with Buffers = Depot<512>.new(Settings { threads: 1, allowance: 64 }) {
+    with_cache(Buffers, 0, (edit cache) => {
+      set_allowance(Buffers, 4096)
+      surge = List.filled_by(10_000, _ => cache.allocate(Buffers))
+      for buffer in take surge { cache.free(Buffers, buffer) }
+      Console.print("allowance {Buffers.stats().allowance}, granted {Buffers.stats().granted}")
+
+      // A real program tries again from a timer, while each thread makes its own checkpoints.
+      while not lower_allowance(64) { cache.checkpoint(Buffers) }
+      trim(Buffers, keep: 0)
+      Console.print("allowance {Buffers.stats().allowance}, granted {Buffers.stats().granted}")
+    })
+  }
+}
+```
+It prints `allowance 4096, granted 2048`, and then `allowance 64, granted 64`.
+
+- A change fails with `:too_small` if a new depot would refuse that allowance. Otherwise it fails with `:below_granted(granted)` if more than that is granted now, since the allowance always has to cover what's granted.
+- **So a lowering may have to wait.** Quiet threads give capacity back at their checkpoints. One that stays busy, sleeps or was stopped can keep it out of reach for as long as that lasts.
+- A change resizes no magazine, ends no wait and isn't a visit. From then on, whether a thread has room is judged by the new allowance.
+- A lowering frees no memory by itself. The blocks that shrinking threads give up go to the depot, and `trim` gives those back to the heap.
+
 ## Speed
 bench/day.stet is a payment switch's day: four threads handle 10 million messages each, with 1 to 100,000 in flight, and free some of each other's buffers. On four cores a day takes about 0.27 s and 160 MB. Most of the time goes to the caller's own loop and its cache misses, and most of the memory to the blocks that a surge has in flight. To run it: `stet build bench/day.stet -o tmp/day && tmp/day`.
 
@@ -138,7 +181,7 @@ These hold for any number of threads on one depot, whatever they call and in wha
 - A trim leaves the depot with `keep` blocks, or all that it had if that's fewer, and returns how many went.
 
 **The lock**
-- An allocation or a try takes the lock once if the thread holds no free block, and a free takes it once if the thread has no room. Otherwise they don't take it.
+- An allocation or a try takes the lock once if the thread holds no free block, and a free takes it once if the thread has no room. Otherwise they don't take it. That holds however often the allowance changes, and so does the next rule.
 - From any state, alternating one allocation and one free visits the depot only on the first call, if at all. A thread that holds a block can alternate either kind of allocation with a free, with no visit, and with no refusal if it holds more than its noted excess. A checkpoint takes away neither a thread's last block nor the last of its room, even if it hands in.
 
 **The limit**
@@ -152,16 +195,21 @@ These hold for any number of threads on one depot, whatever they call and in wha
 
 **Capacity**
 - `Depot.new` accepts exactly the settings that have a thread, a `min_capacity` from 1 to `max_capacity`, a threshold that isn't negative, and enough allowance.
-- The threads' magazines together never have more capacity than the allowance, and none holds more than its capacity.
+- The threads' magazines together never have more capacity than the current allowance, and none holds more than its capacity.
 - Magazines grow only at a visit that puts their thread above the threshold, counting its real visits since its last checkpoint or doubling, apart from dry ones. They then do double, if `max_capacity` allows it and the thread has room.
 - A thread starts and stops waiting exactly as above. After a thread doubles, each waiting thread that was smaller than it has room.
 - A quiet thread is halved at its checkpoint, all the way down to `min_capacity`, and so is one that has to give way. Any other keeps its capacity. Unless it hands in, a halved thread keeps its newest blocks, up to one new magazine's worth, and any other keeps them all.
 - A thread that isn't halved at its checkpoint has at most twice the capacity of any waiting thread that has no room.
 - Whatever the others do, a thread can open its cache with `min_capacity`.
 
+**Changing the allowance**
+- A change is refused exactly as above, with the right reason. One that works changes that setting and nothing else.
+- One that's refused changes nothing. Setting the allowance to what it already is always works, and changes nothing either.
+- Changing a new depot's allowance gives the very depot that would have been made with it.
+
 **Statistics and panics**
-- `stats()` gives each thread's real visits and capacity, and its refusals and the bytes that it held just after its latest visit, checkpoint or close. Refusals that were lost with stopped work are left out. Its figures for the depot, including the limit, the total and the peak, are right too, and so is `cache.idle_bytes()`.
-- Opening, allocating, trying, freeing, a checkpoint and closing don't panic on the cache's own depot, and nor does a trim or setting a limit of 0 or more, unless a count overflows 64 bits or memory runs out.
+- `stats()` gives each thread's real visits and capacity, and its refusals and the bytes that it held just after its latest visit, checkpoint or close. Refusals that were lost with stopped work are left out. Its figures for the depot, including the allowance, the limit, the total and the peak, are right too, and so is `cache.idle_bytes()`.
+- Opening, allocating, trying, freeing, a checkpoint and closing don't panic on the cache's own depot, and nor does a trim, setting the allowance or setting a limit of 0 or more, unless a count overflows 64 bits or memory runs out.
 
 ### Where the proofs stop
 - **Block sizes.** Stet proves one size at a time. `stet prove` covers all of the above for 512 bytes. For 0, 1 and 4,096 it proves only each function's own claims, and the drawn tests in tests/model.tests check whole programs. slow/sizes.sh proves all of the laws at those sizes, but takes over a minute for each, so it's run by hand. For yours, run `slow/sizes.sh 1500`.
@@ -171,8 +219,8 @@ These hold for any number of threads on one depot, whatever they call and in wha
 
 ## What's only tested, or checked at run time
 - `with_cache` closes its cache even if the work fails, a thread can open again after that work was stopped, and a block can be freed to another depot. Those are tested. That `stats()` doesn't panic is only tested too.
-- That busy threads settle is only tested, with drawn settings and orders of calls, and with a latecomer's full load in test/latecomer.stet. The proofs cover each step on the way.
-- Threads that act at the same time are tested in simulated orders, and by eight real threads in test/stress.stet. In test/overload.stet, four real threads make 2 million tries at a limit of 100,000. In test/declines.stet, one makes a million, and gives each decline its own buffer.
+- That busy threads settle is only tested, with drawn settings, changes to the allowance and orders of calls, and with a latecomer's full load in test/latecomer.stet. The proofs cover each step on the way.
+- Threads that act at the same time are tested in simulated orders, and by eight real threads in test/stress.stet. In test/overload.stet, four real threads make 2 million tries at a limit of 100,000. In test/declines.stet, one makes a million, and gives each decline its own buffer. In test/changes.stet, eight keep changing the allowance while they surge.
 - That other threads aren't held up while memory goes back was only measured by hand. Lowering the limit by 2 million blocks took 110 to 140 ms, and no other call waited more than 3 ms.
 - A test against a model, in tests/model.tests, checks the counts and the statistics a second way, and follows every block by a serial number, as far as its size allows. It draws steps for blocks of 0, 1, 8 and 4,096 bytes.
 - Each visit, checkpoint and close checks that this depot opened the cache, and panics if not, which ends the program. A call that takes no lock doesn't touch the depot, and so doesn't check it.

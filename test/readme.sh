@@ -28,3 +28,9 @@ diff - output <<END
 accepted 1000, declined 4000
 total 1000, peak 2000
 END
+
+run_example 3
+diff - output <<END
+allowance 4096, granted 2048
+allowance 64, granted 64
+END
