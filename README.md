@@ -172,48 +172,53 @@ These are nanoseconds for an allocation and its free on each thread, from bench/
 A block's first bytes are prefetched shortly before it's allocated. That pays in the switch's day, but not in these bare bursts, where it costs adaptive magazines about 1 ns at 1,000 blocks, and 5 ns or more at 100,000.
 
 ## What's proved
-These hold for any number of threads on one depot, whatever they call and in whatever order. The laws are in proved.stet and laws/, and make the real calls.
+These are proved for any number of threads on one depot of 512-byte blocks, making any calls in any order, one whole call at a time. The claims are in proved.stet and laws/, and their gaps are under "Where the proofs stop".
 
 **Blocks**
-- Every block that was made is live, in one thread's magazines, in the depot, given back to the heap, or lost with work that was stopped. No call repeats or writes to a free block, and one is given back only by a trim or for being over the limit.
-- New blocks are zeroed, and are made only when the depot has run out. A thread makes exactly as many as the depot booked for it.
+- Every block that was made is live, in one thread's magazines, in the depot, given back to the heap, or lost with work that was stopped. No call duplicates a free block or writes to it. One goes back to the heap only by a trim, or because the total is over the limit.
+- New blocks are zeroed, and are made only when the depot has run out. The depot's count of them is exact.
 - Between its visits and checkpoints, a thread's blocks come back newest first.
 - A trim leaves the depot with `keep` blocks, or all that it had if that's fewer, and returns how many went.
 
 **The lock**
-- An allocation or a try takes the lock once if the thread holds no free block, and a free takes it once if the thread has no room. Otherwise they don't take it. That holds however often the allowance changes, and so does the next rule.
-- From any state, alternating one allocation and one free visits the depot only on the first call, if at all. A thread that holds a block can alternate either kind of allocation with a free, with no visit, and with no refusal if it holds more than its noted excess. A checkpoint takes away neither a thread's last block nor the last of its room, even if it hands in.
+- An allocation or a try takes the lock once if the thread holds no free block, and a free takes it once if the thread has no room. Otherwise they don't take it.
+- From any state, alternating one allocation and one free visits the depot only on the first call, if at all.
+- A thread that holds a free block can alternate either kind of allocation with a free, and makes no visit. Its tries aren't refused if it holds more than its noted excess.
+- A checkpoint never takes a thread's last free block or the last of its room, even if it hands in.
+- All of that holds however often the allowance changes.
 
 **The limit**
-- With one thread, no lost blocks and a limit that's set before any allocation and never changed, a try succeeds exactly when fewer blocks than the limit are live.
-- A try never raises the total above the limit. It's refused exactly at a dry visit, or when its thread holds free blocks but no more than its noted excess. One that gets a block leaves its thread at least that many.
+- With one thread, no lost blocks and a limit that's set before any allocation and never changed, a try succeeds exactly when fewer blocks than the limit are live. With more threads that isn't so, since each keeps free blocks of its own, and can act on old news.
+- A try never raises the total above the limit. It's refused exactly at a dry visit, or when its thread holds free blocks but no more than its noted excess. One that gets a block leaves its thread at least its noted excess of free blocks.
 - A thread's noted excess is how far the total was over the limit at the end of its latest visit, checkpoint or opening.
 - An ordinary allocation makes exactly one block at a dry visit. Any other visit for blocks fills a magazine as far as the limit allows.
-- The total and the peak follow the blocks that are made and given back, exactly as above.
-- Whenever the total is over the limit, the depot holds no idle block. Only a trim takes the total down past the limit.
-- A thread hands in exactly when it should, and then keeps its newest blocks, up to `min_capacity`.
+- The total and the peak follow the blocks that are made and given back, as "Shedding load" says.
+- Whenever the total is over the limit, the depot holds no idle block. It gives back no more than it takes to reach the limit, unless you trim it.
+- A thread hands in at just the checkpoints that "Shedding load" names, and then keeps its newest blocks, up to `min_capacity`.
 
 **Capacity**
 - `Depot.new` accepts exactly the settings that have a thread, a `min_capacity` from 1 to `max_capacity`, a threshold that isn't negative, and enough allowance.
 - The threads' magazines together never have more capacity than the current allowance, and none holds more than its capacity.
 - Magazines grow only at a visit that puts their thread above the threshold, counting its real visits since its last checkpoint or doubling, apart from dry ones. They then do double, if `max_capacity` allows it and the thread has room.
-- A thread starts and stops waiting exactly as above. After a thread doubles, each waiting thread that was smaller than it has room.
+- A thread starts and stops waiting just as "Sharing the allowance" says. After a thread doubles, each waiting thread that was smaller than it has room.
 - A quiet thread is halved at its checkpoint, all the way down to `min_capacity`, and so is one that has to give way. Any other keeps its capacity. Unless it hands in, a halved thread keeps its newest blocks, up to one new magazine's worth, and any other keeps them all.
 - A thread that isn't halved at its checkpoint has at most twice the capacity of any waiting thread that has no room.
-- Whatever the others do, a thread can open its cache with `min_capacity`.
+- Whatever the others do, a thread that has no cache open can open one, with `min_capacity`.
 
 **Changing the allowance**
-- A change is refused exactly as above, with the right reason. One that works changes that setting and nothing else.
+- A change is refused exactly when it's too small for a new depot or less than is granted, and gives the right reason. One that works changes that setting and nothing else.
 - One that's refused changes nothing. Setting the allowance to what it already is always works, and changes nothing either.
 - Changing a new depot's allowance gives the very depot that would have been made with it.
 
 **Statistics and panics**
 - `stats()` gives each thread's real visits and capacity, and its refusals and the bytes that it held just after its latest visit, checkpoint or close. Refusals that were lost with stopped work are left out. Its figures for the depot, including the allowance, the limit, the total and the peak, are right too, and so is `cache.idle_bytes()`.
-- Opening, allocating, trying, freeing, a checkpoint and closing don't panic on the cache's own depot, and nor does a trim, setting the allowance or setting a limit of 0 or more, unless a count overflows 64 bits or memory runs out.
+- Opening, allocating, trying, freeing, a checkpoint and closing don't panic on the cache's own depot, unless a count overflows 64 bits or memory runs out. The same goes for `set_allowance`, `set_limit` and `trim`, except that a negative limit panics, and so does a `keep` that's negative or over 2^56.
 
 ### Where the proofs stop
 - **Block sizes.** Stet proves one size at a time. `stet prove` covers all of the above for 512 bytes. For 0, 1 and 4,096 it proves only each function's own claims, and the drawn tests in tests/model.tests check whole programs. slow/sizes.sh proves all of the laws at those sizes, but takes over a minute for each, so it's run by hand. For yours, run `slow/sizes.sh 1500`.
-- **Overlapping calls.** The proofs take one whole call at a time, and rely on the runtime's lock. Real calls overlap in the work that each does on its own magazines, which is only tested. So `stats()` on another thread may count a visit, and its new blocks, just before that call finishes. Likewise, the total falls just before the memory goes back.
+- **Overlapping calls.** The proofs rely on the runtime's lock. Real calls overlap in the work that each does on its own magazines, which is only tested. So `stats()` on another thread may count a visit, and its new blocks, just before that call finishes. Likewise, the total falls just before the memory goes back.
+- **Stopped work.** The proofs assume that a cache is taken back only once its work has really ended, which is only tested. They don't cover a stop in the middle of a call, which can leave blocks in the total that were never made.
+- **Memory.** The proofs count blocks, and say nothing of the memory that the magazines themselves take. That grows with their capacity, whatever the limit is, so a huge `allowance` with a huge `max_capacity` can run out of memory (see REVIEWS.md).
 - **Two owners.** The proofs tell blocks apart by their bytes. That a live block has one owner is up to the compiler, which refuses a double free, a use after a free, and a cache that isn't closed. test/misuse.sh checks that it still does.
 - **Dropped blocks.** One that's dropped instead of freed still counts as live.
 
