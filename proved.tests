@@ -29,19 +29,19 @@ test "a program goes through a surge, a lull, a lower allowance, a trim and a li
 }
 
 test "a program with one thread declines a payment, and then accepts one" {
-  var solo = Solo.new(Settings { threads: 1, allowance: 16 }, limit: 1)
-  solo.open() catch e { panic("couldn't open a cache: {e}") }
-  payment = solo.allocate()
-  decline = solo.allocate()
-  solo.free(decline)
-  solo.checkpoint()
-  expect solo.try_allocate() is none
-  solo.set_allowance(32) catch e { panic("couldn't set the allowance: {e}") }
-  solo.free(payment)
-  expect solo.try_allocate() is not none
-  solo.close()
-  solo.trim(keep: 0)
-  Solo { program, .. } = take solo
+  var limited = Limited.new(Settings { threads: 1, allowance: 16 }, limit: 1)
+  limited.open(0) catch e { panic("couldn't open a cache: {e}") }
+  payment = limited.allocate(0)
+  decline = limited.allocate(0)
+  limited.free(0, decline)
+  limited.checkpoint(0)
+  expect limited.try_allocate(0) is none
+  limited.set_allowance(32) catch e { panic("couldn't set the allowance: {e}") }
+  limited.free(0, payment)
+  expect limited.try_allocate(0) is not none
+  limited.close(0)
+  limited.trim(keep: 0)
+  Limited { program, .. } = take limited
   program.finish()
 }
 

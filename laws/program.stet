@@ -132,6 +132,8 @@ pub fn Program.open(edit self, thread: Int, unit: tasks.UnitId? = none) fails Ca
       and opened.ticket.unit == unit
   }
 
+  claim if succeeds { @seen[thread].excess == excess_of(@watched.depot.meter) }
+
   cache = with Buffers = edit @watched {
     if unit is none { Cache.open(Buffers, thread) } else { Cache.open_in(Buffers, thread, unit) }
   }

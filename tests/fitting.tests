@@ -1,5 +1,6 @@
 // How a limit keeps magazines small enough that they can't hoard the blocks that it allows.
-import magazines { Depot, Settings, set_limit, with_cache }
+import magazines { Block, Cache, Depot, Settings, set_limit, with_cache }
+import random
 
 locked port Buffers = Depot<512>
 
@@ -20,4 +21,45 @@ test "with one payment in flight between two threads, none is declined"
     expect Buffers.stats().threads[0].refusals == 0
     expect reader.capacity() == 64 and writer.capacity() == 64 and Buffers.stats().peak == 184
   }))
+}
+
+fn open_all(threads: Int) -> List<Cache<512>> {
+  var caches = List<Cache<512>>()
+  for thread in 0..threads {
+    caches.push(Cache.open(Buffers, thread) catch e { panic("couldn't open a cache: {e}") })
+  }
+
+  caches
+}
+
+test "under a limit that README.md advises, a visit is dry only when half of it is live" (
+  seed: u64,
+) {
+  var rng = random.new(seed)
+  threads = 1 + rng.below(4)
+  min_capacity = 1 + rng.below(4)
+  limit = 4 * min_capacity * threads + rng.below(1 << rng.below(8))
+  settings = Settings { threads, allowance: 4096, min_capacity, visit_threshold: rng.below(3) }
+  with Buffers = Depot<512>.new(settings) {
+    set_limit(Buffers, limit)
+    var caches = open_all(threads), live = List<Block<512>>()
+    for _ in 0..100 {
+      edit cache = caches[rng.below(threads)]
+      count = rng.below(limit)
+      match rng.below(10) {
+        0..=3 => for _ in 0..count {
+          is_visit = cache.idle_bytes() == 0
+          match cache.try_allocate(Buffers) {
+            some(block) => live.push(block)
+            none => expect not is_visit or 2 * live.size >= limit
+          }
+        }
+        4..=7 => for _ in 0..count { cache.free(Buffers, live.pop() else break) }
+        8 => for _ in 0..count { live.push(cache.allocate(Buffers)) }
+        else => cache.checkpoint(Buffers)
+      }
+    }
+
+    for cache in take caches { cache.close(Buffers) }
+  }
 }
