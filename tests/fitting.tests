@@ -1,6 +1,7 @@
 // How a limit keeps magazines small enough that they can't hoard the blocks that it allows.
 import magazines { Block, Cache, Depot, Settings, set_limit, with_cache }
 import random
+import tasks
 
 locked port Buffers = Depot<512>
 
@@ -62,4 +63,31 @@ test "under a limit that README.md advises, a visit is dry only when half of it 
 
     for cache in take caches { cache.close(Buffers) }
   }
+}
+
+test "a limited switch stays small, however large its allowance and `max_capacity` are" {
+  most = Int.max_value()
+  stats = tasks.isolated(limits: tasks.Limits { memory: 2 << 20 }, () => {
+    with Buffers = Depot<512>.new(Settings { threads: 2, allowance: most, max_capacity: most }) {
+      set_limit(Buffers, 1000)
+      with_cache(Buffers, 0, (edit cache) => {
+        var pending = List<Block<512>>(), largest = 0
+        for message in 0..2000 {
+          if take cache.try_allocate(Buffers) is some(payment) { pending.push(payment) }
+          if pending.size == 1000 {
+            with_cache(Buffers, 1, (edit other) => other.free(Buffers, pending.remove(0)))
+          }
+
+          if message % 100 == 0 { cache.checkpoint(Buffers) }
+          largest = max(largest, cache.capacity())
+        }
+
+        expect largest == 64
+      })
+
+      Buffers.stats()
+    }
+  })
+
+  expect stats.threads[0].refusals == 0 and stats.peak == 1000
 }
