@@ -15,6 +15,15 @@ pub type Limited { program: Program, limit: Limit }
     @program.seen[0].excess == max(@program.total() - @limit, 0)
   }
 
+// The limit bounds the magazines' own memory too, however large the allowance and `max_capacity`
+// are. They have places for at most half of it, unless the smallest shares come to more.
+pub proof fn magazines_stay_small(limited: Limited) {
+  spec program = limited.program
+  spec smallest_shares = 2 * program.settings().min_capacity * program.slots.size
+
+  claim program.granted() <= max(limited.limit / 2, smallest_shares)
+}
+
 // Idle blocks can't starve the threads. Under a limit that README.md advises, a visit is dry only
 // when at least half of it is in use.
 pub proof fn is_dry_only_when_half_is_live(limited: Limited, thread: Int) {
