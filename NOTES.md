@@ -8,7 +8,7 @@
 2. My thread takes no lock to allocate or to try while it holds a free block, or to free while it has room, however often the allowance changes.
 3. Once warmed up, alternating either kind of allocation with a free never visits the depot, whatever the limit is, however often the allowance changes, and even if the thread gives way or hands in.
 4. Threads together are never granted more magazine capacity than the allowance, even just after it's changed, and none holds more than it was granted.
-5. Only a thread above the visit threshold gets larger magazines.
+5. Only a thread above the visit threshold gets larger magazines, and only if their capacity fits the limit.
 6. A quiet thread gives capacity back at its checkpoint, and busy threads can never leave another with none.
 7. The statistics tell the truth about each thread's depot visits, refusals and idle bytes, and about the allowance, the limit, the total and the peak. A refusal that takes no lock shows at its thread's next visit, checkpoint or close, and may be lost if its work is stopped first.
 8. No thread takes the room that a smaller waiting thread needs, so one that has given way can't snatch it back.
@@ -20,11 +20,14 @@
 14. With any number of threads, a try that gets a block leaves its thread at least its noted excess of free blocks.
 15. A depot whose allowance is changed before any cache is opened behaves just like one that was made with that allowance.
 16. Setting the allowance to what it already is changes nothing, and nor does a change that's refused. Any other changes only the allowance, by which room is judged from then on, and earns no thread anything by itself.
+17. With one depot, no lost blocks, and a limit of at least 4 × `min_capacity` × threads that's set before any allocation and never changed, a visit is dry only when at least half as many blocks as the limit are live.
 
 ## Other rules
 - A visit is an allocation, a try or a free that takes the lock. Opening, closing, checkpoints, statistics, trimming and setting the limit or the allowance take it too, but aren't visits.
 - Magazines double during the visit that passes the threshold, and don't wait for a checkpoint. The count toward the next doubling then starts again.
 - A waiting thread keeps its count until its checkpoint, so it grows at its next visit if it has room by then. After its checkpoint it has to pass the threshold again.
+- A doubling that doesn't fit neither starts a wait nor ends one. The thread keeps its count until its checkpoint, so it doubles at its next visit if the limit has been raised by then.
+- Fitting counts all of the depot's threads, whether or not they have a cache open.
 - A thread that gives way while it's waiting goes on waiting, at its new capacity.
 - A waiting thread that sleeps or is stopped goes on waiting. Larger threads give way until there's room for its one doubling, and leave that room free.
 - A period with only dry visits is a quiet one, so its checkpoint halves the thread and ends its wait.

@@ -49,7 +49,7 @@ fn main() {
 | `threads` | | How many threads there are. They're numbered from 0. |
 | `allowance` | | How many blocks all magazines can hold together. It has to cover `2 * min_capacity * threads`. It's the only setting that can be changed later. |
 | `min_capacity`, `max_capacity` | 8, 1024 | The limits on one magazine, in blocks. |
-| `visit_threshold` | 8 | Magazines double when a thread makes more visits than this between two checkpoints, if it has room (see below). They halve at a checkpoint if it made at most a quarter as many. |
+| `visit_threshold` | 8 | Magazines double when a thread makes more visits than this between two checkpoints, if they'd still fit the limit and it has room (see below). They halve at a checkpoint if it made at most a quarter as many. |
 
 Hold a cache for the life of its thread, outside any server request or `tasks.isolated` call. Inside one, the runtime copies the blocks at each visit, which can make a surge 15 times as slow. If you do open one there, use `with_cache`. When a panic or a request's limit stops its work, the blocks that it held go back to the heap, and the thread's next open takes back its capacity. A cache from `Cache.open` would stay open for good. Call `trim` and `set_limit` outside a request too, since the blocks that they give back count against its memory.
 
@@ -96,19 +96,22 @@ fn main() {
 It prints `accepted 1000, declined 4000`, and then `total 1000, peak 2000`.
 
 - A depot's *total* rises by one for each block that's made. It falls by one for each that the depot gives back to the heap, but never below 0. The *peak* is the highest total so far. A depot starts with no *limit*.
+- A capacity *fits* if there's no limit, or if `4 * capacity * threads` is no more than the limit. A thread earns a doubling only if the doubled capacity fits, so that magazines can't keep most of the blocks idle.
 - A visit for blocks takes the depot's first, and makes only as many as the limit allows. It's *dry* if the depot has no block, and the total is at or over the limit. A try is then refused, and an ordinary allocation makes just one block.
 - A dry visit counts in the statistics, but not toward the threshold or against being quiet. It never doubles a thread, or starts or ends its wait.
 - At the end of each visit, checkpoint or opening, a thread notes the *excess*: how far the total is then over the limit, or 0. A try by a thread that holds free blocks gets one only if it holds more than that. Otherwise it's refused, with no lock and no visit. So a decline's buffer lets no new payment in.
 - Such a refusal reaches the statistics at the thread's next visit, checkpoint or close, and may be lost if its work is stopped first.
-- At its checkpoint a thread *hands in* if the total is over the limit, or if any thread has made a dry visit since this cache's last checkpoint or opening. It keeps its newest blocks, up to `min_capacity` of them, and the depot gets the rest. So set the limit well above `min_capacity * threads`, or idle blocks can keep every try refused.
+- At its checkpoint a thread *hands in* if the total is over the limit, or if any thread has made a dry visit since this cache's last checkpoint or opening. It keeps its newest blocks, up to `min_capacity` of them, and the depot gets the rest.
 - While the total is over the limit, the depot keeps no idle block. The call that lowers the limit or brings blocks gives them back to the heap, after it has let go of the lock.
+
+**Set the limit to at least `4 * min_capacity * threads`.** The magazines then hold at most half of it, so a visit is dry only when at least half is live. A lower one is allowed, but idle blocks can then keep every try refused.
 
 **A thread can act on old news until its next visit or checkpoint,** since nothing else changes what it noted, not even a new limit. So its tries can still be refused after the limit is raised or lifted. They can also still get blocks after it's lowered, or after other threads have gone over it, including blocks that those made and this one freed. Make checkpoints regularly on every thread.
 
 **The depot can't see a block that's dropped, lost with stopped work, or freed to another depot.** Such a block stays in its maker's total, and adds to no other. Raising the limit makes up for it.
 
 ## Sharing the allowance
-- A thread is *waiting* from a visit at which it has earned a doubling that `max_capacity` allows, but has no room for it. It stops when it doubles, when its cache is closed or taken back, or at a checkpoint of its own that ends a period with no more visits than the threshold.
+- A thread is *waiting* from a visit at which it has earned a doubling that `max_capacity` allows and that fits, but has no room for it. It stops when it doubles, when its cache is closed or taken back, or at a checkpoint of its own that ends a period with no more visits than the threshold.
 - A thread *has room* if the allowance covers what's granted, its own doubling, and one doubling for each smaller waiting thread. It doubles only if it has room.
 - At its own checkpoint, a thread *gives way* if a waiting thread has at most a quarter of its capacity, and has no room. It's halved just as a quiet one is, and only once if it's both.
 - Waiting earns nothing by itself. The thread still doubles only at a visit that puts it above the threshold.
@@ -188,7 +191,10 @@ These are proved for any number of threads on one depot of 512-byte blocks, maki
 - All of that holds however often the allowance changes.
 
 **The limit**
-- With one thread, no lost blocks and a limit that's set before any allocation and never changed, a try succeeds exactly when fewer blocks than the limit are live. With more threads that isn't so, since each keeps free blocks of its own, and can act on old news.
+- With no lost blocks, and a limit that's set before any allocation and never changed:
+  - If the limit is at least `4 * min_capacity * threads`, a visit is dry only when at least half as many blocks as the limit are live.
+  - The magazines together have capacity for at most half the limit, or `2 * min_capacity * threads` if that's more, however large `allowance` and `max_capacity` are.
+  - With one thread, a try succeeds exactly when fewer blocks than the limit are live. With more threads that isn't so, since each keeps free blocks of its own, and can act on old news.
 - A try never raises the total above the limit. It's refused exactly at a dry visit, or when its thread holds free blocks but no more than its noted excess. One that gets a block leaves its thread at least its noted excess of free blocks.
 - A thread's noted excess is how far the total was over the limit at the end of its latest visit, checkpoint or opening.
 - An ordinary allocation makes exactly one block at a dry visit. Any other visit for blocks fills a magazine as far as the limit allows.
@@ -199,7 +205,7 @@ These are proved for any number of threads on one depot of 512-byte blocks, maki
 **Capacity**
 - `Depot.new` accepts exactly the settings that have a thread, a `min_capacity` from 1 to `max_capacity`, a threshold that isn't negative, and enough allowance.
 - The threads' magazines together never have more capacity than the current allowance, and none holds more than its capacity.
-- Magazines grow only at a visit that puts their thread above the threshold, counting its real visits since its last checkpoint or doubling, apart from dry ones. They then do double, if `max_capacity` allows it and the thread has room.
+- Magazines grow only at a visit that puts their thread above the threshold, counting its real visits since its last checkpoint or doubling, apart from dry ones. They then do double, if `max_capacity` allows it, the doubled capacity fits and the thread has room.
 - A thread starts and stops waiting just as "Sharing the allowance" says. After a thread doubles, each waiting thread that was smaller than it has room.
 - A quiet thread is halved at its checkpoint, all the way down to `min_capacity`, and so is one that has to give way. Any other keeps its capacity. Unless it hands in, a halved thread keeps its newest blocks, up to one new magazine's worth, and any other keeps them all.
 - A thread that isn't halved at its checkpoint has at most twice the capacity of any waiting thread that has no room.
@@ -218,7 +224,7 @@ These are proved for any number of threads on one depot of 512-byte blocks, maki
 - **Block sizes.** Stet proves one size at a time. `stet prove` covers all of the above for 512 bytes. For 0, 1 and 4,096 it proves only each function's own claims, and the drawn tests in tests/model.tests check whole programs. slow/sizes.sh proves all of the laws at those sizes, but takes over a minute for each, so it's run by hand. For yours, run `slow/sizes.sh 1500`.
 - **Overlapping calls.** The proofs rely on the runtime's lock. Real calls overlap in the work that each does on its own magazines, which is only tested. So `stats()` on another thread may count a visit, and its new blocks, just before that call finishes. Likewise, the total falls just before the memory goes back.
 - **Stopped work.** The proofs assume that a cache is taken back only once its work has really ended, which is only tested. They don't cover a stop in the middle of a call, which can leave blocks in the total that were never made.
-- **Memory.** The proofs count blocks, and say nothing of the memory that the magazines themselves take. That grows with their capacity, whatever the limit is, so a huge `allowance` with a huge `max_capacity` can run out of memory (see REVIEWS.md).
+- **Memory.** The proofs count blocks and capacity, and not bytes. A magazine reserves a pointer for each block that it could hold, so a huge `min_capacity` can run out of memory whatever the limit is. That a limited switch with a huge `allowance` and `max_capacity` stays within a few megabytes is only tested.
 - **Two owners.** The proofs tell blocks apart by their bytes. That a live block has one owner is up to the compiler, which refuses a double free, a use after a free, and a cache that isn't closed. test/misuse.sh checks that it still does.
 - **Dropped blocks.** One that's dropped instead of freed still counts as live.
 

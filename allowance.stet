@@ -1,4 +1,5 @@
 // Decides how large each thread's magazines may be. It only counts, and never touches a block.
+import ./meter { Limit }
 import ./pair { Capacity }
 import ./settings { BadSettings, Settings }
 import ./waiting { Waiting, room_at, room_below }
@@ -25,7 +26,7 @@ internal type Allowance {
 }
   claim @granted == @shares.sum(share => 2 * share.capacity)
   claim @granted <= @settings.allowance
-  claim @settings.problem() is none
+  claim @settings.problem() is none and @shares.size == @settings.threads
   claim every share in @shares {
     @settings.min_capacity <= share.capacity <= @settings.max_capacity
       and 0 <= share.visits_toward_growth <= share.visits_since_checkpoint
@@ -135,12 +136,13 @@ internal fn Allowance.open(edit self, thread: Int) -> Capacity fails CannotOpen 
 }
 
 // Counts a visit to the depot, and returns the thread's capacity from now on.
-internal fn Allowance.visit(edit self, thread: Size) -> Capacity {
+internal fn Allowance.visit(edit self, thread: Size, limit: Limit? = none) -> Capacity {
   require thread < @shares.size
 
   spec earlier = old @shares[thread]
   spec has_earned_more = earlier.visits_toward_growth + 1 > old @settings.visit_threshold
     and 2 * earlier.capacity <= old @settings.max_capacity
+    and fits_under(limit, 2 * earlier.capacity, old @settings.threads)
   spec had_room = (old self).can_double(earlier.capacity)
 
   claim result == if has_earned_more and had_room { 2 * earlier.capacity } else { earlier.capacity }
@@ -165,7 +167,8 @@ internal fn Allowance.visit(edit self, thread: Size) -> Capacity {
   @shares[thread].visits_toward_growth += 1
   share = @shares[thread]
   if share.visits_toward_growth > @settings.visit_threshold
-      and share.capacity <= @settings.max_capacity / 2 {
+      and share.capacity <= @settings.max_capacity / 2
+      and @fits(2 * share.capacity, limit) {
     if @has_room(share.capacity) {
       if share.is_waiting { @waiting.remove(share.capacity) }
       @granted += 2 * share.capacity
@@ -256,6 +259,15 @@ internal fn Allowance.close(edit self, thread: Size) {
   @shares[thread] = Share { capacity: @settings.min_capacity }
 }
 
+// Whether every thread could have this capacity, and their magazines still hold at most half of the
+// limit. Larger ones could keep so many blocks idle that tries are refused for want of them.
+fn Allowance.fits(self, capacity: Capacity, limit: Limit?) -> Bool {
+  claim result == fits_under(limit, capacity, @settings.threads)
+
+  // This divides, since the product could overflow.
+  if limit is some(blocks) { capacity <= blocks / 4 / @settings.threads } else { true }
+}
+
 // Whether a thread of this capacity can double, and leave enough for each smaller waiting thread.
 fn Allowance.has_room(self, capacity: Capacity) -> Bool {
   claim result == @can_double(capacity)
@@ -281,6 +293,10 @@ fn Allowance.is_in_the_way(self, capacity: Capacity) -> Bool {
   @waiting.needs.any(
     need => need.room > 0 and need.capacity <= capacity / 4 and not @has_room(need.capacity)
   )
+}
+
+internal spec fn fits_under(limit: Limit?, capacity: Int, threads: Int) -> Bool {
+  if limit is some(blocks) { 4 * capacity * threads <= blocks } else { true }
 }
 
 spec fn Allowance.can_double(self, capacity: Int) -> Bool {

@@ -123,6 +123,15 @@ test "a thread waits from the visit that earns a doubling, unless it's at the la
   }
 }
 
+test "a doubling that doesn't fit neither starts a wait nor ends one" {
+  var allowance = crowded()
+  was_waiting = each(false, true)
+  _ = allowance.visit_times(1, if was_waiting { 5 } else { 4 })
+  has_room = each(false, true)
+  if has_room { allowance.close(0) }
+  expect allowance.visit(1, limit: 127) == 8 and allowance.shares[1].is_waiting == was_waiting
+}
+
 test "a wait ends with a period that has no more visits than the threshold" {
   var allowance = crowded()
   visits = each(0..=6)

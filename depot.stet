@@ -181,7 +181,7 @@ internal fn Depot.trade_empty<n>(
     if is_try { memo.refusals += 1 }
     if is_try { 0 } else { 1 }
   } else {
-    pair.trade_empty(edit @stock, @allowance.visit(thread))
+    pair.trade_empty(edit @stock, @allowance.visit(thread, @meter.limit))
     @meter.allowed(pair.capacity - pair.size())
   }
 
@@ -210,7 +210,7 @@ internal fn Depot.trade_full<n>(
   claim not pair.is_full()
 
   thread = @holder_of(ticket, pair)
-  pair.trade_full(edit @stock, @allowance.visit(thread))
+  pair.trade_full(edit @stock, @allowance.visit(thread, @meter.limit))
   @usage[thread].visits += 1
   @usage[thread].idle_blocks = pair.size() + 1  // One is about to be freed.
   removed = remove_excess(edit @stock, edit @meter)

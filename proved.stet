@@ -3,7 +3,7 @@
 part laws/watched, laws/program, laws/limited, laws/sizes
 
 import tasks
-import ./allowance { wanted_below }
+import ./allowance { fits_under, wanted_below }
 import ./block { Magazine }
 import ./magazines {
   BadSettings, Block, Cache, CannotOpen, CannotSetAllowance, Depot, Limit, Settings, Stats, Ticket,

@@ -10,8 +10,9 @@ pub data Settings {
   min_capacity: Int = 8,
   // Magazines grow by doubling, but never past this, so that one thread can't take everything.
   max_capacity: Int = 1024,
-  // A thread's magazines double once it has made more visits than this between two checkpoints.
-  // They halve at a checkpoint if it has made at most a quarter as many, or to give way to another.
+  // A thread's magazines double once it has made more visits than this between two checkpoints, if
+  // they'd still fit the limit. They halve at a checkpoint if it has made at most a quarter as
+  // many, or to give way to another.
   visit_threshold: Int = 8,
 }
 

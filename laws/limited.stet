@@ -10,6 +10,11 @@ pub type Limited { program: Program, limit: Limit }
       + @program.slots.sum(slot => blocks_of(slot).size)
       + @program.watched.depot.stock.count()
 
+  claim every slot in @program.slots {
+    capacity = capacity_of(slot, @program.settings())
+    capacity == @program.settings().min_capacity or @program.fits(capacity)
+  }
+
   // If no other thread moves the total, what this one noted is never old news.
   claim if @program.slots.size == 1 and @program.has_cache(0) {
     @program.seen[0].excess == max(@program.total() - @limit, 0)
@@ -22,6 +27,11 @@ pub proof fn magazines_stay_small(limited: Limited) {
   spec smallest_shares = 2 * program.settings().min_capacity * program.slots.size
 
   claim program.granted() <= max(limited.limit / 2, smallest_shares)
+
+  spec settings = program.settings()
+  spec largest = max(settings.min_capacity, limited.limit / (4 * program.slots.size))
+  prove every slot in program.slots { capacity_of(slot, settings) <= largest }
+  sum_bounds(program.slots, slot => 2 * capacity_of(slot, settings), 0, 2 * largest)
 }
 
 // Idle blocks can't starve the threads. Under a limit that README.md advises, a visit is dry only
@@ -32,6 +42,13 @@ pub proof fn is_dry_only_when_half_is_live(limited: Limited, thread: Int) {
   require limited.limit >= 4 * program.settings().min_capacity * program.slots.size
 
   claim if program.would_be_dry(thread) { 2 * program.live >= limited.limit }
+
+  magazines_stay_small(limited)
+  sum_le(
+    program.slots,
+    slot => blocks_of(slot).size,
+    slot => 2 * capacity_of(slot, program.settings()),
+  )
 }
 
 pub fn Limited.new(settings: Settings, limit: Limit) -> Limited fails BadSettings {

@@ -121,7 +121,7 @@ pub fn Program.open(edit self, thread: Int, unit: tasks.UnitId? = none) fails Ca
   }
 
   claim if fails or not was_open {
-    @has_same_free_blocks(old self) and identical(@lost, old @lost)
+    @has_same_free_blocks(old self) and identical(@lost, old @lost) and @total() == old @total()
   }
 
   claim identical(@watched.depot.stock, old @watched.depot.stock)
@@ -497,15 +497,21 @@ spec fn Program.has_room(self, thread: Int) -> Bool {
   @granted() + 2 * @capacity(thread) + wanted <= @settings().allowance
 }
 
+spec fn Program.fits(self, capacity: Int) -> Bool { fits_under(@limit, capacity, @slots.size) }
+
 spec fn Program.is_stuck(self, thread: Int) -> Bool {
   @is_waiting(thread) and not @has_room(thread)
 }
 
 spec fn Program.has_grown_if_earned(self, earlier: Program, thread: Int) -> Bool {
   doubled = 2 * earlier.capacity(thread)
-  fits = doubled <= @settings().max_capacity and earlier.has_room(thread)
+  may_double = doubled <= @settings().max_capacity and @fits(doubled) and earlier.has_room(thread)
   @capacity(thread)
-    == if @has_earned_more(earlier, thread) and fits { doubled } else { earlier.capacity(thread) }
+    == if @has_earned_more(earlier, thread) and may_double {
+      doubled
+    } else {
+      earlier.capacity(thread)
+    }
 }
 
 // If the thread has grown, each waiting thread that was smaller than it still has room.

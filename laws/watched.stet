@@ -39,10 +39,17 @@ pub fn WatchedDepot.new(settings: Settings) -> WatchedDepot fails BadSettings {
 }
 
 // The visit took the thread's capacity from `before` to `after`.
-fn Tally.after_visit(self, settings: Settings, before: Int, after: Int) -> Tally {
+fn Tally.after_visit(self, depot: Depot<block_size>, before: Int, after: Int) -> Tally {
+  settings = depot.allowance.settings
   has_grown = after > before
-  has_earned_more =
-    @since_growth + 1 > settings.visit_threshold and before <= settings.max_capacity / 2
+  has_earned_more = @since_growth + 1 > settings.visit_threshold
+    and before <= settings.max_capacity / 2
+    and (if depot.meter.limit is some(limit) {
+      before <= limit / 8 / settings.threads
+    } else {
+      true
+    })
+
   Tally {
     ..self,
     total: @total + 1,
@@ -89,8 +96,7 @@ WatchedDepot is Buffers {
       @tallies = @tallies.map(tally => Tally { ..tally, was_any_dry: true })
       @tallies[ticket.thread].total += 1
     } else {
-      @tallies[ticket.thread] =
-        @tallies[ticket.thread].after_visit(@depot.allowance.settings, capacity, pair.capacity)
+      @tallies[ticket.thread] = @tallies[ticket.thread].after_visit(@depot, capacity, pair.capacity)
     }
 
     new_blocks
@@ -104,8 +110,7 @@ WatchedDepot is Buffers {
   ) -> List<Magazine<block_size>> {
     capacity = pair.capacity
     excess = @depot.trade_full(ticket, edit pair, edit memo)
-    @tallies[ticket.thread] =
-      @tallies[ticket.thread].after_visit(@depot.allowance.settings, capacity, pair.capacity)
+    @tallies[ticket.thread] = @tallies[ticket.thread].after_visit(@depot, capacity, pair.capacity)
     count_shed(edit @shed, excess)
     excess
   }

@@ -91,3 +91,29 @@ test "a limited switch stays small, however large its allowance and `max_capacit
 
   expect stats.threads[0].refusals == 0 and stats.peak == 1000
 }
+
+fn allocate(edit cache: Cache<512>, count: Size) -> List<Block<512>> {
+  List.filled_by(count, _ => cache.allocate(Buffers))
+}
+
+fn visits(thread: Int) -> Int { Buffers.stats().threads[thread].depot_visits }
+
+test "a thread doubles if the doubled capacity fits" with Buffers = Depot<512>.new(usual) {
+  set_limit(Buffers, each(128, Int.max_value()))
+  with_cache(Buffers, 0, (edit cache) => {
+    _ = allocate(edit cache, 80)
+    expect cache.capacity() == 16 and visits(0) == 9
+  })
+}
+
+test "a doubling that doesn't fit comes once the limit is lifted"
+    with Buffers = Depot<512>.new(usual) {
+  set_limit(Buffers, 127)
+  with_cache(Buffers, 0, (edit cache) => {
+    _ = allocate(edit cache, 80)
+    expect cache.capacity() == 8 and visits(0) == 10
+    set_limit(Buffers, none)
+    _ = cache.allocate(Buffers)
+    expect cache.capacity() == 16
+  })
+}

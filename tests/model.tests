@@ -62,13 +62,18 @@ fn Model.has_room(self, thread: ModelThread) -> Bool {
   @granted() + (ahead + [thread]).sum(other => 2 * other.capacity) <= @settings.allowance
 }
 
+fn Model.fits(self, capacity: Int) -> Bool {
+  if @limit is some(limit) { 4 * capacity * threads <= limit } else { true }
+}
+
 fn Model.visit(edit self, number: Thread) {
   has_room = @has_room(@threads[number])
+  larger = 2 * @threads[number].capacity
+  is_allowed = larger <= @settings.max_capacity and @fits(larger)
   edit thread = @threads[number]
   thread.visits += 1
   recent = thread.visits - max(thread.visits_at_checkpoint, thread.visits_at_growth)
-  larger = 2 * thread.capacity
-  if recent <= @settings.visit_threshold or larger > @settings.max_capacity { return }
+  if recent <= @settings.visit_threshold or not is_allowed { return }
   thread.is_waiting = not has_room
   if has_room {
     thread.capacity = larger

@@ -126,7 +126,7 @@ test "a stopped thread waits until its cache is taken back" with Buffers = Depot
 test "blocks that are lost with stopped work stay in the total" with Buffers = Depot<8>.new(tight) {
   sim.allow_panics(1)
   set_limit(Buffers, 2)
-  serve(Request { thread: 0, allocations: 1, ending: :panics })
+  serve(Request { thread: 0, allocations: 2, ending: :panics })
   with_cache(Buffers, 0, (edit cache) => {
     expect Buffers.stats().total == 2 and cache.try_allocate(Buffers) is none
     set_limit(Buffers, 4)
