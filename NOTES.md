@@ -9,7 +9,7 @@
 3. Once warmed up, alternating either kind of allocation with a free never visits the depot, whatever the limit is, however often the allowance changes, and even if the thread gives way or hands in.
 4. Threads together are never granted more magazine capacity than the allowance, even just after it's changed, and none holds more than it was granted.
 5. Only a thread above the visit threshold gets larger magazines, and only if their capacity fits the limit.
-6. A quiet thread gives capacity back at its checkpoint, and busy threads can never leave another with none.
+6. A thread that's quiet, or doesn't fit the limit, gives capacity back at its checkpoint, and busy threads can never leave another with none.
 7. The statistics tell the truth about each thread's depot visits, refusals and idle bytes, and about the allowance, the limit, the total and the peak. A refusal that takes no lock shows at its thread's next visit, checkpoint or close, and may be lost if its work is stopped first.
 8. No thread takes the room that a smaller waiting thread needs, so one that has given way can't snatch it back.
 9. Threads that all stay above the threshold and keep making checkpoints settle, with none holding more than twice another's capacity.
@@ -32,7 +32,7 @@
 - A waiting thread that sleeps or is stopped goes on waiting. Larger threads give way until there's room for its one doubling, and leave that room free.
 - A period with only dry visits is a quiet one, so its checkpoint halves the thread and ends its wait.
 - Quiet means few visits, even if a thread's magazines absorb steady work. So a thread with steady bursts can shrink and grow by turns.
-- A thread that shrinks, for being quiet or to give way, keeps at most one of its new magazines' worth of blocks.
+- A thread that shrinks, for any reason, keeps at most one of its new magazines' worth of blocks.
 - Each thread calls its own checkpoint. One that sleeps keeps its capacity and its blocks, and a stopped one keeps its capacity until it opens again.
 - The allowance limits magazine capacity, and not the number of blocks.
 - An allowance that's too small for a new depot is refused as too small, though it's below what's granted as well.

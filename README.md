@@ -37,7 +37,7 @@ fn main() {
 | `cache.free(depot, block)` | Takes back a block, which any thread may have allocated. | If both are full |
 | `block.bytes()` | The block's memory. **A reused block isn't wiped,** so `fill(0)` one that held a secret. | No |
 | `cache.capacity()`, `cache.idle_bytes()` | The size of each magazine, and the memory that they hold now. | No |
-| `cache.checkpoint(depot)` | Ends the thread's period for counting visits, and halves its magazines if it was quiet, or has to give way. It also hands in blocks if they're scarce, and notes the excess. | Yes |
+| `cache.checkpoint(depot)` | Ends the thread's period for counting visits, and halves its magazines if it was quiet, has to give way, or doesn't fit the limit. It also hands in blocks if they're scarce, and notes the excess. | Yes |
 | `depot.stats()` | Each thread's visits, refusals, capacity and idle bytes, and the depot's own figures, including `allowance`, `granted`, `limit`, `total` and `peak`. Idle bytes and refusals are as of that thread's latest visit, checkpoint or close. | Yes |
 | `trim(depot, keep)` | Gives the depot's idle blocks back to the heap, apart from `keep` of them. | Yes |
 | `set_limit(depot, limit)` | Sets the limit to a number of blocks, 0 or more, or lifts it if given `none`. It needs no cache. | Yes |
@@ -96,7 +96,7 @@ fn main() {
 It prints `accepted 1000, declined 4000`, and then `total 1000, peak 2000`.
 
 - A depot's *total* rises by one for each block that's made. It falls by one for each that the depot gives back to the heap, but never below 0. The *peak* is the highest total so far. A depot starts with no *limit*.
-- A capacity *fits* if there's no limit, or if `4 * capacity * threads` is no more than the limit. A thread earns a doubling only if the doubled capacity fits, so that magazines can't keep most of the blocks idle.
+- A capacity *fits* if there's no limit, or if `4 * capacity * threads` is no more than the limit. A thread earns a doubling only if the doubled capacity fits, so that magazines can't keep most of the blocks idle. At its checkpoint, a thread above `min_capacity` whose capacity doesn't fit is halved as a quiet one is, and only once whatever its reasons. Setting the limit resizes nothing.
 - A visit for blocks takes the depot's first, and makes only as many as the limit allows. It's *dry* if the depot has no block, and the total is at or over the limit. A try is then refused, and an ordinary allocation makes just one block.
 - A dry visit counts in the statistics, but not toward the threshold or against being quiet. It never doubles a thread, or starts or ends its wait.
 - At the end of each visit, checkpoint or opening, a thread notes the *excess*: how far the total is then over the limit, or 0. A try by a thread that holds free blocks gets one only if it holds more than that. Otherwise it's refused, with no lock and no visit. So a decline's buffer lets no new payment in.
@@ -104,7 +104,7 @@ It prints `accepted 1000, declined 4000`, and then `total 1000, peak 2000`.
 - At its checkpoint a thread *hands in* if the total is over the limit, or if any thread has made a dry visit since this cache's last checkpoint or opening. It keeps its newest blocks, up to `min_capacity` of them, and the depot gets the rest.
 - While the total is over the limit, the depot keeps no idle block. The call that lowers the limit or brings blocks gives them back to the heap, after it has let go of the lock.
 
-**Set the limit to at least `4 * min_capacity * threads`.** The magazines then hold at most half of it, so a visit is dry only when at least half is live. A lower one is allowed, but idle blocks can then keep every try refused.
+**Set the limit to at least `4 * min_capacity * threads`.** The magazines then hold at most half of it, so a visit is dry only when at least half is live. Magazines that grew before it was set take a few checkpoints to fit. A lower one is allowed, but idle blocks can then keep every try refused.
 
 **A thread can act on old news until its next visit or checkpoint,** since nothing else changes what it noted, not even a new limit. So its tries can still be refused after the limit is raised or lifted. They can also still get blocks after it's lowered, or after other threads have gone over it, including blocks that those made and this one freed. Make checkpoints regularly on every thread.
 
@@ -207,7 +207,7 @@ These are proved for any number of threads on one depot of 512-byte blocks, maki
 - The threads' magazines together never have more capacity than the current allowance, and none holds more than its capacity.
 - Magazines grow only at a visit that puts their thread above the threshold, counting its real visits since its last checkpoint or doubling, apart from dry ones. They then do double, if `max_capacity` allows it, the doubled capacity fits and the thread has room.
 - A thread starts and stops waiting just as "Sharing the allowance" says. After a thread doubles, each waiting thread that was smaller than it has room.
-- A quiet thread is halved at its checkpoint, all the way down to `min_capacity`, and so is one that has to give way. Any other keeps its capacity. Unless it hands in, a halved thread keeps its newest blocks, up to one new magazine's worth, and any other keeps them all.
+- A quiet thread is halved at its checkpoint, all the way down to `min_capacity`, and so is one that has to give way or whose capacity doesn't fit. Any other keeps its capacity. Unless it hands in, a halved thread keeps its newest blocks, up to one new magazine's worth, and any other keeps them all.
 - A thread that isn't halved at its checkpoint has at most twice the capacity of any waiting thread that has no room.
 - Whatever the others do, a thread that has no cache open can open one, with `min_capacity`.
 
@@ -230,7 +230,7 @@ These are proved for any number of threads on one depot of 512-byte blocks, maki
 
 ## What's only tested, or checked at run time
 - `with_cache` closes its cache even if the work fails, a thread can open again after that work was stopped, and a block can be freed to another depot. Those are tested. That `stats()` doesn't panic is only tested too.
-- That busy threads settle is only tested, with drawn settings, changes to the allowance and orders of calls, and with a latecomer's full load in test/latecomer.stet. The proofs cover each step on the way.
+- That busy threads settle is only tested, with drawn settings, changes to the allowance, limits and orders of calls, and with a latecomer's full load in test/latecomer.stet. The proofs cover each step on the way.
 - Threads that act at the same time are tested in simulated orders, and by eight real threads in test/stress.stet. In test/overload.stet, four real threads make 2 million tries at a limit of 100,000. In test/declines.stet, one makes a million, and gives each decline its own buffer. In test/changes.stet, eight keep changing the allowance while they surge.
 - That other threads aren't held up while memory goes back was only measured by hand. Lowering the limit by 2 million blocks took 110 to 140 ms, and no other call waited more than 3 ms.
 - A test against a model, in tests/model.tests, checks the counts and the statistics a second way, and follows every block by a serial number, as far as its size allows. It draws steps for blocks of 0, 1, 8 and 4,096 bytes.

@@ -190,12 +190,13 @@ internal fn Allowance.visit(edit self, thread: Size, limit: Limit? = none) -> Ca
 }
 
 // Starts a new period for the thread, and returns its capacity from now on.
-internal fn Allowance.checkpoint(edit self, thread: Size) -> Capacity {
+internal fn Allowance.checkpoint(edit self, thread: Size, limit: Limit? = none) -> Capacity {
   require thread < @shares.size
 
   spec earlier = old @shares[thread]
-  spec gives_back = 4 * earlier.visits_since_checkpoint <= old @settings.visit_threshold
-    and earlier.capacity > old @settings.min_capacity
+  spec gives_back = earlier.capacity > old @settings.min_capacity
+    and (4 * earlier.visits_since_checkpoint <= old @settings.visit_threshold
+      or not fits_under(limit, earlier.capacity, old @settings.threads))
   spec gives_way = any other in old @shares {
     other.is_waiting
       and 4 * other.capacity <= earlier.capacity
@@ -227,6 +228,7 @@ internal fn Allowance.checkpoint(edit self, thread: Size) -> Capacity {
   prove wanted_at(@shares, earlier.capacity / 2) + wanted_at(@shares, earlier.capacity) <= @granted
 
   is_in_the_way = @is_in_the_way(@shares[thread].capacity)
+  is_too_large = not @fits(@shares[thread].capacity, limit)
   edit share = @shares[thread]
   if share.is_waiting { @waiting.remove(share.capacity) }
 
@@ -234,7 +236,8 @@ internal fn Allowance.checkpoint(edit self, thread: Size) -> Capacity {
   // threshold, that still leaves it well below. But one whose bursts only just fit its magazines
   // goes from no visits to many, and so shrinks and grows by turns.
   is_quiet = share.visits_since_checkpoint <= @settings.visit_threshold / 4
-  if is_in_the_way or (is_quiet and share.capacity / 2 >= @settings.min_capacity) {
+  if is_in_the_way
+      or ((is_quiet or is_too_large) and share.capacity / 2 >= @settings.min_capacity) {
     smaller = share.capacity / 2
     @granted -= 2 * (share.capacity - smaller)
     share.capacity = smaller

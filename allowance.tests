@@ -173,6 +173,14 @@ test "a checkpoint halves once, even if the thread is both quiet and in the way"
   expect allowance.checkpoint(0) == 16
 }
 
+test "a checkpoint halves once, even if the thread doesn't fit either" {
+  var allowance = crowded()
+  if each(false, true) { expect allowance.checkpoint(0) == 32 }
+  _ = allowance.visit_times(1, each(0, 5))
+  expect allowance.checkpoint(0, limit: each(0, 255)) == 16
+  expect allowance.checkpoint(1, limit: 0) == 8
+}
+
 test "after its checkpoint, a waiting thread has to pass the threshold again" {
   var allowance = crowded()
   _ = allowance.visit_times(1, 5)
@@ -181,15 +189,15 @@ test "after its checkpoint, a waiting thread has to pass the threshold again" {
 }
 
 // Each thread ends at least one period above the threshold. Their calls come in any order.
-fn Allowance.busy_round(edit self, threads: Int, edit rng: random.Rng) {
+fn Allowance.busy_round(edit self, threads: Int, edit rng: random.Rng, limit: Limit? = none) {
   var has_ended = List.filled(threads, false)
   while has_ended.has(false) {
     thread = rng.below(threads)
     if @shares[thread].visits_since_checkpoint > @settings.visit_threshold and rng.below(3) == 0 {
-      _ = @checkpoint(thread)
+      _ = @checkpoint(thread, limit)
       has_ended[thread] = true
     } else {
-      _ = @visit(thread)
+      _ = @visit(thread, limit)
     }
   }
 }
@@ -217,11 +225,13 @@ test "busy threads settle, with none holding more than twice another's capacity"
     allowance.set(allowance.granted + rng.below(1 << rng.below(13)))
   }
 
-  for _ in 0..100 { allowance.busy_round(threads, edit rng) }
+  // They also do under a limit, even one that leaves some waiting for a doubling that doesn't fit.
+  limit: Limit? = if each(false, true) { rng.below(1 << rng.below(15)) } else { none }
+  for _ in 0..100 { allowance.busy_round(threads, edit rng, limit) }
   settled = allowance.shares.map(share => share.capacity)
   expect settled.all(one => settled.all(other => one <= 2 * other))
   for _ in 0..20 {
-    allowance.busy_round(threads, edit rng)
+    allowance.busy_round(threads, edit rng, limit)
     expect allowance.shares.map(share => share.capacity) == settled
   }
 }

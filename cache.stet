@@ -67,11 +67,11 @@ pub inline fn Cache.free<n>(edit self, depot: port Depot<n>, take block: Block<n
   if @pair.can_push() { @pair.push(block) } else { @make_room_and_push(depot, block) }
 }
 
-// Ends this thread's period for counting visits, and halves its magazines if it was quiet, or has
-// to give way to a much smaller thread. If the depot is over its limit, or has had a dry visit in
-// this period, the thread hands in all but `min_capacity` of its blocks. It then notes how far the
-// total is over the limit, for its tries. Call it at a regular interval, even when there's no work.
-// It takes the lock, but doesn't count as a visit.
+// Ends this thread's period for counting visits, and halves its magazines if it was quiet, has to
+// give way to a much smaller thread, or doesn't fit the limit. If the depot is over its limit, or
+// has had a dry visit in this period, the thread hands in all but `min_capacity` of its blocks. It
+// then notes how far the total is over the limit, for its tries. Call it at a regular interval,
+// even when there's no work. It takes the lock, but doesn't count as a visit.
 pub simd fn Cache.checkpoint<n>(edit self, depot: port Depot<n>) {
   _ = depot.checkpoint(@ticket, edit @pair, edit @memo)
   @pair.reserve()

@@ -103,8 +103,9 @@ internal fn Depot.remove_surplus<n>(edit self, keep: Size) -> List<Magazine<n>> 
 }
 
 // Limits the depot's total to a number of blocks, or lifts the limit if it's given none. Any thread
-// may call it, whether or not it has a cache. It takes the lock, but doesn't count as a visit. Each
-// thread learns of it at its next visit or checkpoint.
+// may call it, whether or not it has a cache. It takes the lock, but doesn't count as a visit, and
+// resizes no magazine. Each thread learns of it at its next visit or checkpoint. A limit below
+// `4 * min_capacity * threads` is allowed, but idle blocks can then keep every try refused.
 pub fn set_limit<n>(depot: port Depot<n>, limit: Limit?) { _ = depot.change_limit(limit) }
 
 internal fn Depot.change_limit<n>(edit self, limit: Limit?) -> List<Magazine<n>> {
@@ -237,7 +238,7 @@ internal fn Depot.checkpoint<n>(
   claim if not (old pair).is_full() { not pair.is_full() }
 
   thread = @holder_of(ticket, pair)
-  capacity = @allowance.checkpoint(thread)
+  capacity = @allowance.checkpoint(thread, @meter.limit)
   if @must_hand_in(thread) {
     pair.shrink(edit @stock, capacity, keep: @allowance.settings.min_capacity)
   } else if capacity < pair.capacity {

@@ -277,7 +277,7 @@ pub fn Program.checkpoint(edit self, thread: Size) {
 
   claim @watched.tallies[thread] == (old @watched.tallies[thread]).after_checkpoint(@settings())
   claim @capacity(thread)
-    == if gives_way or (is_quiet and capacity > @settings().min_capacity) {
+    == if gives_way or ((is_quiet or not @fits(capacity)) and capacity > @settings().min_capacity) {
       capacity / 2
     } else {
       capacity
@@ -296,7 +296,7 @@ pub fn Program.checkpoint(edit self, thread: Size) {
     identical(blocks_of(@slots[thread]), blocks_of(old @slots[thread]))
   }
 
-  // One that's halved, for either reason, keeps a magazine of its newest.
+  // One that's halved, for any reason, keeps a magazine of its newest.
   claim if not hands_in and @capacity(thread) < capacity {
     identical(
       blocks_of(@slots[thread]),

@@ -117,3 +117,37 @@ test "a doubling that doesn't fit comes once the limit is lifted"
     expect cache.capacity() == 16
   })
 }
+
+fn surge(edit cache: Cache<512>, count: Size) {
+  live = allocate(edit cache, count)
+  for block in take live { cache.free(Buffers, block) }
+}
+
+test "a busy thread is halved at each checkpoint until it fits a new limit"
+    with Buffers = Depot<512>.new(usual) {
+  with_cache(Buffers, 0, (edit cache) => {
+    surge(edit cache, 20_000)
+    set_limit(Buffers, 1000)
+    expect cache.capacity() == 1024 and Buffers.stats().threads[0].capacity == 1024
+    for capacity in [512, 256, 128, 64, 64, 64] {
+      cache.checkpoint(Buffers)
+      expect cache.capacity() == capacity
+      surge(edit cache, 20_000)
+      expect cache.capacity() == capacity
+    }
+  })
+}
+
+test "dry visits earn nothing and leave a thread quiet, even where its doubling would fit"
+    with Buffers = Depot<512>.new(usual) {
+  set_limit(Buffers, 1000)
+  with_cache(Buffers, 0, (edit first) => with_cache(Buffers, 1, (edit second) => {
+    _ = allocate(edit first, 1000)
+    first.checkpoint(Buffers)
+    _ = allocate(edit first, 20)
+    _ = allocate(edit second, 20)
+    expect first.capacity() == 64 and second.capacity() == 8 and visits(1) == 20
+    first.checkpoint(Buffers)
+    expect first.capacity() == 32
+  }))
+}

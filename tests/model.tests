@@ -168,13 +168,14 @@ fn Model.free(edit self, number: Thread) {
 fn Model.checkpoint(edit self, number: Thread) {
   hands_in = @is_over() or @threads[number].was_any_dry
   stuck = @threads.filter(other => other.is_waiting and not @has_room(other))
+  fits = @fits(@threads[number].capacity)
   edit thread = @threads[number]
   recent = thread.visits - thread.visits_at_checkpoint
   is_quiet = 4 * recent <= @settings.visit_threshold
   if recent <= @settings.visit_threshold { thread.is_waiting = false }
   thread.visits_at_checkpoint = thread.visits
   gives_way = stuck.any(other => 4 * other.capacity <= thread.capacity)
-  shrinks = gives_way or (is_quiet and thread.capacity > @settings.min_capacity)
+  shrinks = gives_way or ((is_quiet or not fits) and thread.capacity > @settings.min_capacity)
   if shrinks { thread.capacity /= 2 }
   keep = if shrinks { min(thread.idle, thread.capacity) } else { thread.idle }
   thread.was_any_dry = false

@@ -85,9 +85,10 @@ test "nobody gives way to a thread that has closed" with Buffers = Depot<8>.new(
 
 test "a dry visit doesn't start a wait" with Buffers = Depot<8>.new(tight) {
   with_cache(Buffers, 0, (edit early) => with_cache(Buffers, 1, (edit late) => {
-    allocate(edit early, 7)
-    set_limit(Buffers, 0)
+    allocate(edit early, 16)
+    set_limit(Buffers, 16)
     allocate(edit late, 9)
+    set_limit(Buffers, none)
     early.checkpoint(Buffers)
     expect early.capacity() == 8
   }))
@@ -95,8 +96,9 @@ test "a dry visit doesn't start a wait" with Buffers = Depot<8>.new(tight) {
 
 test "a dry visit doesn't end a wait, even if there's room" with Buffers = Depot<8>.new(tight) {
   with_latecomer((edit early, edit late) => {
+    allocate(edit early, 9)
     early.checkpoint(Buffers)
-    set_limit(Buffers, 0)
+    set_limit(Buffers, 16)
     allocate(edit late, 9)
     set_limit(Buffers, none)
     allocate(edit early, 5)
