@@ -171,3 +171,32 @@ test "a change outlasts the request that made it" with Buffers = Depot<8>.new(ti
 
   expect Buffers.stats().allowance == 99
 }
+
+const usual = Settings { threads: 2, allowance: 4096 }
+
+fn total() -> Int { Buffers.stats().total }
+
+fn reopen(thread: Int) {
+  with_cache(Buffers, thread, (edit _) => {})
+}
+
+// Runs a request that does its work, and then panics.
+fn panic_after(thread: Int, work: concurrent fn(edit Cache<8>)) {
+  expect tasks.isolated(() => with_cache(Buffers, thread, (edit cache) => {
+    work(edit cache)
+    panic("a bad message")
+  })) fails tasks.StopReport(_)
+}
+
+test "requests that panic with a block don't use up the limit" with Buffers = Depot<8>.new(usual) {
+  sim.allow_panics(200)
+  set_limit(Buffers, 1000)
+  for _ in 0..200 {
+    panic_after(0, (edit cache) => { _ = cache.try_allocate(Buffers) })
+  }
+
+  reopen(0)
+  stats = Buffers.stats()
+  expect stats.threads[0].refusals == 0
+  expect stats.total == 0 and stats.peak == 8
+}
