@@ -16,6 +16,9 @@ pub type Program {
   refusals: List<Int>,
   // Allocations less frees.
   live: Int = 0,
+  // The same for each thread, since it last opened. If its work has neither passed on a block nor
+  // been handed one, that's how many it has.
+  in_hand: List<Int>,
   trimmed: Int = 0,
   // The caches whose work was stopped, and whose threads have opened again.
   lost: List<Slot> = [],
@@ -24,6 +27,7 @@ pub type Program {
 }
   claim @slots.size == @watched.tallies.size
   claim @seen.size == @slots.size and @refusals.size == @slots.size
+  claim @in_hand.size == @slots.size
 
   // The depot's books describe the real caches.
   claim every thread, slot in @slots {
@@ -104,6 +108,7 @@ pub fn Program.new(settings: Settings) -> Program fails BadSettings {
     slots,
     seen: proof_only(slots.map(_ => Seen { held: 0, excess: 0, refusals: 0 })),
     refusals: List.filled(settings.threads, 0),
+    in_hand: List.filled(settings.threads, 0),
   }
 }
 
@@ -122,6 +127,12 @@ pub fn Program.open(edit self, thread: Int, unit: tasks.UnitId? = none) fails Ca
 
   claim if fails or not was_open {
     @has_same_free_blocks(old self) and identical(@lost, old @lost) and @total() == old @total()
+  }
+
+  // What the stopped work had, live or free, leaves the total, and nothing else does.
+  claim if succeeds and was_open {
+    gone = old @in_hand[thread] + (old self).held(thread)
+    @total() == max(old @total() - max(gone, 0), 0)
   }
 
   claim identical(@watched.depot.stock, old @watched.depot.stock)
@@ -143,6 +154,7 @@ pub fn Program.open(edit self, thread: Int, unit: tasks.UnitId? = none) fails Ca
     @refusals[thread] = @watched.depot.usage[thread].refusals
   }
 
+  @in_hand[thread] = 0
   see(edit @seen, thread, @slots[thread], @watched.depot.meter, @refusals[thread])
 }
 
@@ -178,6 +190,7 @@ pub fn Program.allocate(edit self, thread: Size) -> Block<block_size> {
   proof stays_within_allowance(self)
   edit cache = @slots[thread] else panic("the thread has a cache")
   @live += 1
+  @in_hand[thread] += 1
   visits = @watched.tallies[thread].total
   block = with Buffers = edit @watched { cache.allocate(Buffers) }
   if @watched.tallies[thread].total > visits {
@@ -216,7 +229,13 @@ pub fn Program.try_allocate(edit self, thread: Size) -> Block<block_size>? {
   edit cache = @slots[thread] else panic("the thread has a cache")
   visits = @watched.tallies[thread].total
   block = with Buffers = edit @watched { cache.try_allocate(Buffers) }
-  if block is not none { @live += 1 } else { @refusals[thread] += 1 }
+  if block is not none {
+    @live += 1
+    @in_hand[thread] += 1
+  } else {
+    @refusals[thread] += 1
+  }
+
   if @watched.tallies[thread].total > visits {
     see(edit @seen, thread, @slots[thread], @watched.depot.meter, @refusals[thread])
   }
@@ -249,6 +268,7 @@ pub fn Program.free(edit self, thread: Size, take freed: Block<block_size>) {
   proof stays_within_allowance(self)
   edit cache = @slots[thread] else panic("the thread has a cache")
   @live -= 1
+  @in_hand[thread] -= 1
   visits = @watched.tallies[thread].total
   with Buffers = edit @watched { cache.free(Buffers, freed) }
   if @watched.tallies[thread].total > visits {
@@ -466,6 +486,7 @@ spec fn Program.counts_have_room(self, thread: Int) -> Bool {
     and @watched.depot.dry_visits < most
     and @refusals[thread] < most
     and -most < @live < most
+    and -most < @in_hand[thread] <= most - 2 * @capacity(thread)
     and @made() + 2 * @capacity(thread) <= most
 }
 

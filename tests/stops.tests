@@ -1,5 +1,5 @@
 // What becomes of a cache when a panic or a limit stops its work, and the program carries on.
-import magazines { Cache, CannotOpen, Depot, Settings, set_allowance, set_limit, with_cache }
+import magazines { Block, Cache, CannotOpen, Depot, Settings, set_allowance, set_limit, with_cache }
 import sim
 import tasks
 
@@ -199,4 +199,50 @@ test "requests that panic with a block don't use up the limit" with Buffers = De
   stats = Buffers.stats()
   expect stats.threads[0].refusals == 0
   expect stats.total == 0 and stats.peak == 8
+}
+
+type Act = allocate(u8) | try_allocate(u8) | free(u8) | checkpoint
+
+// Work that keeps its blocks to itself. Running out of memory can stop it in the middle of a call.
+data Doomed { acts: List<Act>, runs_out_of_memory: Bool }
+
+fn Doomed.run(self, edit cache: Cache<8>) {
+  var live = List<Block<8>>()
+  for act in @acts {
+    match act {
+      :allocate(count) => for _ in 0..count { live.push(cache.allocate(Buffers)) }
+      :try_allocate(count) => for _ in 0..count {
+        live.push(cache.try_allocate(Buffers) else break)
+      }
+      :free(count) => for _ in 0..count { cache.free(Buffers, live.pop() else break) }
+      :checkpoint => cache.checkpoint(Buffers)
+    }
+
+    _ = tasks.yield_now()
+  }
+
+  while @runs_out_of_memory { live.push(cache.allocate(Buffers)) }
+  panic("a bad message")
+}
+
+test "once stopped caches are taken back, the total is just the blocks that still exist" (
+  limit: u8?,
+  kept: u8,
+  requests: [[Doomed; 2]; 2],
+) with Buffers = Depot<8>.new(Settings { ..usual, threads: 3, visit_threshold: 1 }) {
+  sim.allow_panics(4)
+  set_limit(Buffers, limit.map(blocks => Int(blocks)))
+  live = with_cache(Buffers, 2, (edit cache) => List.filled_by(kept, _ => cache.allocate(Buffers)))
+
+  // Two threads take turns between their acts, and each serves two requests.
+  tasks.each_index(2, thread => {
+    for request in requests[thread] {
+      expect tasks.isolated(limits: tasks.Limits { memory: 64 << 10 }, () => {
+        with_cache(Buffers, thread, (edit cache) => request.run(edit cache))
+      }) fails tasks.StopReport(_)
+    }
+  })
+
+  for thread in 0..2 { reopen(thread) }
+  expect total() == live.size + Buffers.stats().depot_idle_bytes / 8
 }
