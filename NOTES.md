@@ -4,13 +4,13 @@
 1. **What should lowering the allowance below what's already granted do?** The ticket refuses only an allowance that's too small for a new depot, but SPEC.md says that granted capacity never exceeds the allowance (rule 4), and only a thread's own calls can shrink its magazines. So today that change is refused too, with its own reason and the amount that's granted. It works once quiet threads have given enough back at their checkpoints, so threads that stay busy, sleep or were stopped can hold it off for good. If settlement has to get the memory even then, it needs a new rule, such as a target that threads shrink toward at their checkpoints, with the allowance following them down.
 
 ## Rules that must always hold
-1. No buffer is handed to two owners, and none goes missing: every block is live or in exactly one free place, until a trim or the limit gives it back to the heap.
+1. No buffer is handed to two owners, and none goes missing: every block is live or in exactly one free place, until a trim or the limit gives it back to the heap, or it's lost with stopped work.
 2. My thread takes no lock to allocate or to try while it holds a free block, or to free while it has room, however often the allowance changes.
 3. Once warmed up, alternating either kind of allocation with a free never visits the depot, whatever the limit is, however often the allowance changes, and even if the thread gives way or hands in.
 4. Threads together are never granted more magazine capacity than the allowance, even just after it's changed, and none holds more than it was granted.
 5. Only a thread above the visit threshold gets larger magazines, and only if their capacity fits the limit.
 6. A thread that's quiet, or doesn't fit the limit, gives capacity back at its checkpoint, and busy threads can never leave another with none.
-7. The statistics tell the truth about each thread's depot visits, refusals and idle bytes, and about the allowance, the limit, the total and the peak. A refusal that takes no lock shows at its thread's next visit, checkpoint or close, and may be lost if its work is stopped first.
+7. The statistics tell the truth about each thread's depot visits, refusals and idle bytes, and about the allowance, the limit, the total, the peak and what's been written off. A refusal that takes no lock shows at its thread's next visit, checkpoint or close, and may be lost if its work is stopped first.
 8. No thread takes the room that a smaller waiting thread needs, so one that has given way can't snatch it back.
 9. Threads that all stay above the threshold and keep making checkpoints settle, with none holding more than twice another's capacity.
 10. A try never raises the total above the limit, however many threads try at once. It's refused only at a dry visit, or when its thread holds free blocks but no more than its noted excess. An ordinary allocation never is.
@@ -21,6 +21,7 @@
 15. A depot whose allowance is changed before any cache is opened behaves just like one that was made with that allowance.
 16. Setting the allowance to what it already is changes nothing, and nor does a change that's refused. Any other changes only the allowance, by which room is judged from then on, and earns no thread anything by itself.
 17. With one depot, no lost blocks, and a limit of at least 4 × `min_capacity` × threads that's set before any allocation and never changed, a visit is dry only when at least half as many blocks as the limit are live.
+18. If stopped work neither passed on a block nor was handed one, none that it lost stays in the total once its cache is taken back.
 
 ## Other rules
 - A visit is an allocation, a try or a free that takes the lock. Opening, closing, checkpoints, statistics, trimming and setting the limit or the allowance take it too, but aren't visits.
@@ -46,6 +47,9 @@
 - Setting or lifting the limit doesn't reset the peak.
 - Each thread's smallest share counts as granted even while its cache is closed. A reopened cache starts at that size, and its total of visits carries on.
 - A `with_cache` that a panic or a request's limit stopped counts as open until its thread next opens. Its cache mustn't be swapped out to be used after its request has ended.
+- A stopped cache's blocks stay in the total until its own thread opens again. Blocks that its work had dropped are written off with the rest.
+- Only an open cache is written off. A block that's lost after its `with_cache` has ended stays in the total, as a dropped one does.
+- `written_off` counts what the total really fell by, so it leaves out whatever would have taken the total below 0.
 - A new block is all zeros.
 - A trim keeps the room in the depot's lists, which was up to 16 MB after a surge of 2 million blocks. The heap decides when trimmed memory goes back to the system.
 - A block can be freed to another depot of the same block size, and then belongs to that one, though it stays in its maker's total.

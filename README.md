@@ -38,7 +38,7 @@ fn main() {
 | `block.bytes()` | The block's memory. **A reused block isn't wiped,** so `fill(0)` one that held a secret. | No |
 | `cache.capacity()`, `cache.idle_bytes()` | The size of each magazine, and the memory that they hold now. | No |
 | `cache.checkpoint(depot)` | Ends the thread's period for counting visits, and halves its magazines if it was quiet, has to give way, or doesn't fit the limit. It also hands in blocks if they're scarce, and notes the excess. | Yes |
-| `depot.stats()` | Each thread's visits, refusals, capacity and idle bytes, and the depot's own figures, including `allowance`, `granted`, `limit`, `total` and `peak`. Idle bytes and refusals are as of that thread's latest visit, checkpoint or close. | Yes |
+| `depot.stats()` | Each thread's visits, refusals, capacity and idle bytes, and the depot's own figures, including `allowance`, `granted`, `limit`, `total`, `peak` and `written_off`. Idle bytes and refusals are as of that thread's latest visit, checkpoint or close. | Yes |
 | `trim(depot, keep)` | Gives the depot's idle blocks back to the heap, apart from `keep` of them. | Yes |
 | `set_limit(depot, limit)` | Sets the limit to a number of blocks, 0 or more, or lifts it if given `none`. It needs no cache. | Yes |
 | `set_allowance(depot, blocks)` | Raises or lowers the allowance, or fails and changes nothing (see below). It needs no cache. | Yes |
@@ -51,7 +51,7 @@ fn main() {
 | `min_capacity`, `max_capacity` | 8, 1024 | The limits on one magazine, in blocks. |
 | `visit_threshold` | 8 | Magazines double when a thread makes more visits than this between two checkpoints, if they'd still fit the limit and it has room (see below). They halve at a checkpoint if it made at most a quarter as many. |
 
-Hold a cache for the life of its thread, outside any server request or `tasks.isolated` call. Inside one, the runtime copies the blocks at each visit, which can make a surge 15 times as slow. If you do open one there, use `with_cache`. When a panic or a request's limit stops its work, the blocks that it held go back to the heap, and the thread's next open takes back its capacity. A cache from `Cache.open` would stay open for good. Call `trim` and `set_limit` outside a request too, since the blocks that they give back count against its memory.
+Hold a cache for the life of its thread, outside any server request or `tasks.isolated` call. Inside one, the runtime copies the blocks at each visit, which can make a surge 15 times as slow. If you do open one there, use `with_cache`. When a panic or a request's limit stops its work, the blocks that it held go back to the heap, and the thread's next open takes back its capacity and writes those blocks off (see below). A cache from `Cache.open` would stay open for good. Call `trim` and `set_limit` outside a request too, since the blocks that they give back count against its memory.
 
 demo/main.stet shows magazines growing and shrinking through a day: `stet build demo/main.stet -o tmp/demo && tmp/demo`.
 
@@ -95,7 +95,7 @@ fn main() {
 ```
 It prints `accepted 1000, declined 4000`, and then `total 1000, peak 2000`.
 
-- A depot's *total* rises by one for each block that's made. It falls by one for each that the depot gives back to the heap, but never below 0. The *peak* is the highest total so far. A depot starts with no *limit*.
+- A depot's *total* rises by one for each block that's made. It falls by one for each that the depot gives back to the heap or writes off, but never below 0. The *peak* is the highest total so far. A depot starts with no *limit*.
 - A capacity *fits* if there's no limit, or if `4 * capacity * threads` is no more than the limit. A thread earns a doubling only if the doubled capacity fits, so that magazines can't keep most of the blocks idle. At its checkpoint, a thread above `min_capacity` whose capacity doesn't fit is halved as a quiet one is, and only once whatever its reasons. Setting the limit resizes nothing.
 - A visit for blocks takes the depot's first, and makes only as many as the limit allows. It's *dry* if the depot has no block, and the total is at or over the limit. A try is then refused, and an ordinary allocation makes just one block.
 - A dry visit counts in the statistics, but not toward the threshold or against being quiet. It never doubles a thread, or starts or ends its wait.
@@ -108,7 +108,14 @@ It prints `accepted 1000, declined 4000`, and then `total 1000, peak 2000`.
 
 **A thread can act on old news until its next visit or checkpoint,** since nothing else changes what it noted, not even a new limit. So its tries can still be refused after the limit is raised or lifted. They can also still get blocks after it's lowered, or after other threads have gone over it, including blocks that those made and this one freed. Make checkpoints regularly on every thread.
 
-**The depot can't see a block that's dropped, lost with stopped work, or freed to another depot.** Such a block stays in its maker's total, and adds to no other. Raising the limit makes up for it.
+**The depot can't see a block that's dropped, or freed to another depot.** Such a block stays in its maker's total, and adds to no other. Raising the limit makes up for it.
+
+### Stopped work
+When a panic or a request's limit stops a `with_cache`, that thread's next open takes the cache back, and *writes off* its blocks. The total falls by those that the cache got at its visits, less those that it gave up at visits and checkpoints. That never raises the total, or takes it below 0, and the opening then notes the excess. `stats().written_off` is how far the total has ever fallen this way.
+
+That's exact for work that kept its blocks to itself. The depot can't know which blocks went, so it miscounts in two cases, and the error lasts:
+- **The work passed blocks on.** They're written off though they still exist, so the total is too low, and tries can get that many more than the limit. A cache that has long accepted payments for another thread to free takes the total all the way to 0.
+- **The work was handed some,** by another thread or an earlier cache. The total stays too high by up to that many, as it does for dropped blocks.
 
 ## Sharing the allowance
 - A thread is *waiting* from a visit at which it has earned a doubling that `max_capacity` allows and that fits, but has no room for it. It stops when it doubles, when its cache is closed or taken back, or at a checkpoint of its own that ends a period with no more visits than the threshold.
@@ -198,7 +205,8 @@ These are proved for any number of threads on one depot of 512-byte blocks, maki
 - A try never raises the total above the limit. It's refused exactly at a dry visit, or when its thread holds free blocks but no more than its noted excess. One that gets a block leaves its thread at least its noted excess of free blocks.
 - A thread's noted excess is how far the total was over the limit at the end of its latest visit, checkpoint or opening.
 - An ordinary allocation makes exactly one block at a dry visit. Any other visit for blocks fills a magazine as far as the limit allows.
-- The total and the peak follow the blocks that are made and given back, as "Shedding load" says.
+- The total and the peak follow the blocks that are made, given back and written off, as "Shedding load" says.
+- Taking back a stopped cache lowers the total by the blocks that it held, plus its allocations less its frees, but never raises it or takes it below 0. So if the work neither passed on a block nor was handed one, none that it lost stays in the total. Nothing else is written off.
 - Whenever the total is over the limit, the depot holds no idle block. It gives back no more than it takes to reach the limit, unless you trim it.
 - A thread hands in at just the checkpoints that "Shedding load" names, and then keeps its newest blocks, up to `min_capacity`.
 
@@ -217,13 +225,13 @@ These are proved for any number of threads on one depot of 512-byte blocks, maki
 - Changing a new depot's allowance gives the very depot that would have been made with it.
 
 **Statistics and panics**
-- `stats()` gives each thread's real visits and capacity, and its refusals and the bytes that it held just after its latest visit, checkpoint or close. Refusals that were lost with stopped work are left out. Its figures for the depot, including the allowance, the limit, the total and the peak, are right too, and so is `cache.idle_bytes()`.
+- `stats()` gives each thread's real visits and capacity, and its refusals and the bytes that it held just after its latest visit, checkpoint or close. Refusals that were lost with stopped work are left out. Its figures for the depot, including the allowance, the limit, the total, the peak and what's written off, are right too, and so is `cache.idle_bytes()`.
 - Opening, allocating, trying, freeing, a checkpoint and closing don't panic on the cache's own depot, unless a count overflows 64 bits or memory runs out. The same goes for `set_allowance`, `set_limit` and `trim`, except that a negative limit panics, and so does a `keep` that's negative or over 2^56.
 
 ### Where the proofs stop
 - **Block sizes.** Stet proves one size at a time. `stet prove` covers all of the above for 512 bytes. For 0, 1 and 4,096 it proves only each function's own claims, and the drawn tests in tests/model.tests check whole programs. slow/sizes.sh proves all of the laws at those sizes, but takes over a minute for each, so it's run by hand. For yours, run `slow/sizes.sh 1500`.
 - **Overlapping calls.** The proofs rely on the runtime's lock. Real calls overlap in the work that each does on its own magazines, which is only tested. So `stats()` on another thread may count a visit, and its new blocks, just before that call finishes. Likewise, the total falls just before the memory goes back.
-- **Stopped work.** The proofs assume that a cache is taken back only once its work has really ended, which is only tested. They don't cover a stop in the middle of a call, which can leave blocks in the total that were never made.
+- **Stopped work.** The proofs assume that a cache is taken back only once its work has really ended, which is only tested. They don't cover a stop in the middle of a call, which can leave blocks in the total that were never made. That those are written off too is only tested.
 - **Memory.** The proofs count blocks and capacity, and not bytes. A magazine reserves a pointer for each block that it could hold, so a huge `min_capacity` can run out of memory whatever the limit is. That a limited switch with a huge `allowance` and `max_capacity` stays within a few megabytes is only tested.
 - **Two owners.** The proofs tell blocks apart by their bytes. That a live block has one owner is up to the compiler, which refuses a double free, a use after a free, and a cache that isn't closed. test/misuse.sh checks that it still does.
 - **Dropped blocks.** One that's dropped instead of freed still counts as live.

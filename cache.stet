@@ -95,7 +95,8 @@ pub fn Cache.close<n>(take self, depot: port Depot<n>) {
 }
 
 // Opens a thread's cache for the length of `work`, and closes it even if `work` fails. If a
-// panic or a limit stops `work`, the thread's next open takes back its number and its capacity.
+// panic or a limit stops `work`, the thread's next open takes back its number and its capacity, and
+// writes off the blocks that it had got from the depot and not given back.
 pub fn with_cache<n, R: Owned, E>(
   depot: port Depot<n>,
   thread: Int,

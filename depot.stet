@@ -19,7 +19,7 @@ pub port type Depot<n> {
 
   // While the total is over the limit, no block is idle here.
   claim if @meter.limit is some(limit) and @meter.total > limit { @stock.count() == 0 }
-  claim @meter.total <= @blocks_made
+  claim @meter.total + @meter.written_off <= @blocks_made
 
 // What a cache shows to its depot. No two caches get the same key, even from different depots.
 internal data Ticket {
@@ -41,6 +41,8 @@ internal data Usage {
   visits: Int = 0,
   refusals: Int = 0,
   idle_blocks: Int = 0,
+  // What its open cache has got at visits, less what it has given up at visits and checkpoints.
+  blocks_out: Int = 0,
   // All threads' dry visits, as of this one's last checkpoint or opening. Comparing counts saves a
   // dry visit from having to mark every thread.
   dry_visits_seen: Int = 0,
@@ -80,6 +82,7 @@ pub fn Depot.stats<n>(self) -> Stats {
     limit: @meter.limit,
     total: @meter.total,
     peak: @meter.peak,
+    written_off: @meter.written_off,
   }
 }
 
@@ -143,7 +146,10 @@ internal fn Depot.open<n>(edit self, thread: Int, unit: tasks.UnitId?) -> Cache<
   claim if succeeds { result.is_empty() and @has_granted(thread, result.pair) }
 
   // The stopped work's blocks have already gone back to the heap.
-  if @tickets.get(thread) is some(some(earlier)) and earlier.is_abandoned() { @release(thread) }
+  if @tickets.get(thread) is some(some(earlier)) and earlier.is_abandoned() {
+    @meter.write_off(@usage[thread].blocks_out)
+    @release(thread)
+  }
 
   pair = Pair<n>.new(@allowance.open(thread))
   ticket = Ticket { thread, key: tasks.Notify.new(), unit }
@@ -189,6 +195,7 @@ internal fn Depot.trade_empty<n>(
   @blocks_made += new_blocks
   @meter.add(new_blocks)
   @usage[thread].visits += 1
+  @usage[thread].blocks_out += pair.size() + new_blocks
 
   // One is about to be allocated, unless the try was refused.
   @usage[thread].idle_blocks = max(pair.size() + new_blocks - 1, 0)
@@ -211,8 +218,10 @@ internal fn Depot.trade_full<n>(
   claim not pair.is_full()
 
   thread = @holder_of(ticket, pair)
+  held = pair.size()
   pair.trade_full(edit @stock, @allowance.visit(thread, @meter.limit))
   @usage[thread].visits += 1
+  @usage[thread].blocks_out -= held - pair.size()
   @usage[thread].idle_blocks = pair.size() + 1  // One is about to be freed.
   removed = remove_excess(edit @stock, edit @meter)
   @catch_up(thread, edit memo)
@@ -238,6 +247,7 @@ internal fn Depot.checkpoint<n>(
   claim if not (old pair).is_full() { not pair.is_full() }
 
   thread = @holder_of(ticket, pair)
+  held = pair.size()
   capacity = @allowance.checkpoint(thread, @meter.limit)
   if @must_hand_in(thread) {
     pair.shrink(edit @stock, capacity, keep: @allowance.settings.min_capacity)
@@ -246,6 +256,7 @@ internal fn Depot.checkpoint<n>(
   }
 
   @usage[thread].dry_visits_seen = @dry_visits
+  @usage[thread].blocks_out -= held - pair.size()
   @usage[thread].idle_blocks = pair.size()
   removed = remove_excess(edit @stock, edit @meter)
   @catch_up(thread, edit memo)
@@ -283,6 +294,7 @@ fn Depot.release<n>(edit self, thread: Size) {
   @allowance.close(thread)
   @tickets[thread] = none
   @usage[thread].idle_blocks = 0
+  @usage[thread].blocks_out = 0
 }
 
 // Returns the thread that this depot gave the ticket to. Two depots of one block size have the same

@@ -7,8 +7,10 @@ internal type Meter {
   internal limit: Limit? = none,
   internal readonly total: Int = 0,
   internal readonly peak: Int = 0,
+  // How far `write_off` has lowered the total, in all.
+  internal readonly written_off: Int = 0,
 }
-  claim 0 <= @total <= @peak
+  claim 0 <= @total <= @peak and @written_off >= 0
 
 internal fn Meter.new() -> Meter { Meter {} }
 
@@ -39,4 +41,12 @@ internal fn Meter.remove(edit self, count: Int) {
   require count >= 0
 
   @total = max(@total - count, 0)
+}
+
+// Counts the blocks that stopped work is taken to have lost. That's too many if it passed some on,
+// and can be negative if it was handed some, so this never raises the total or takes it below 0.
+internal fn Meter.write_off(edit self, count: Int) {
+  fall = count.clamp(0, @total)
+  @total -= fall
+  @written_off += fall
 }

@@ -27,9 +27,11 @@ pub data Stats {
   blocks_made: Int,
   // In blocks, as `set_limit` last set it.
   limit: Limit?,
-  // It rises for each block that's made, and falls for each that the depot gives back to the heap,
-  // but never below 0.
+  // It rises for each block that's made, and falls for each that the depot gives back to the heap
+  // or writes off, but never below 0.
   total: Int,
   // The highest total so far.
   peak: Int,
+  // How far the total has ever fallen because stopped caches were taken back.
+  written_off: Int = 0,
 }

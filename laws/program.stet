@@ -49,6 +49,12 @@ pub type Program {
       }
   }
 
+  // The depot's count of what a cache has out agrees with its thread's allocations and frees.
+  claim every thread, slot in @slots {
+    @watched.depot.usage[thread].blocks_out
+      == if slot is some(cache) { @in_hand[thread] + cache.blocks().size } else { 0 }
+  }
+
   // Every block that was booked as made is live, in a magazine, in the depot, trimmed, shed or
   // lost.
   claim @watched.depot.blocks_made
@@ -71,11 +77,13 @@ pub type Program {
     }
   }
 
-  // The total and the peak follow the blocks that are made and given back.
+  // The total and the peak follow the blocks that are made, given back and written off.
   claim every method {
-    @total() == max(old @total() + (@made() - old @made()) - (@given_back() - old @given_back()), 0)
+    fall = @given_back() - old @given_back() + @written_off() - old @written_off()
+    @total() == max(old @total() + (@made() - old @made()) - fall, 0)
       and @peak() == max(old @peak(), @total())
   }
+  claim every method except [open] { @written_off() == old @written_off() }
 
   // Depot claims that it has no idle block while it's over the limit. But it sheds none needlessly.
   claim @watched.depot.meter.limit == @limit
@@ -97,7 +105,10 @@ pub fn Program.new(settings: Settings) -> Program fails BadSettings {
   claim succeeds == (settings.problem() is none)
   claim if succeeds { result.settings() == settings and result.made() == 0 }
   claim if succeeds {
-    result.limit is none and result.total() == 0 and result.peak() == 0
+    result.limit is none
+      and result.total() == 0
+      and result.peak() == 0
+      and result.written_off() == 0
   }
 
   watched = WatchedDepot.new(settings)
@@ -135,6 +146,7 @@ pub fn Program.open(edit self, thread: Int, unit: tasks.UnitId? = none) fails Ca
     @total() == max(old @total() - max(gone, 0), 0)
   }
 
+  claim @written_off() == old @written_off() + old @total() - @total()
   claim identical(@watched.depot.stock, old @watched.depot.stock)
   claim if succeeds {
     @has_cache(thread)
@@ -143,7 +155,13 @@ pub fn Program.open(edit self, thread: Int, unit: tasks.UnitId? = none) fails Ca
       and opened.ticket.unit == unit
   }
 
-  claim if succeeds { @seen[thread].excess == excess_of(@watched.depot.meter) }
+  claim if succeeds {
+    @held(thread) == 0 and @seen[thread].excess == excess_of(@watched.depot.meter)
+  }
+
+  claim every other, slot in @slots {
+    (succeeds and other == thread) or identical(slot, old @slots[other])
+  }
 
   cache = with Buffers = edit @watched {
     if unit is none { Cache.open(Buffers, thread) } else { Cache.open_in(Buffers, thread, unit) }
@@ -422,6 +440,7 @@ pub fn Program.stats(edit self) -> Stats {
   claim result.depot_idle_bytes == block_size * @watched.depot.stock.count()
   claim result.blocks_made == @made()
   claim result.limit == @limit and result.total == @total() and result.peak == @peak()
+  claim result.written_off == @written_off()
 
   with Buffers = edit @watched { Buffers.stats() }
 }
@@ -453,6 +472,8 @@ spec fn Program.made(self) -> Int { @watched.depot.blocks_made }
 spec fn Program.total(self) -> Int { @watched.depot.meter.total }
 
 spec fn Program.peak(self) -> Int { @watched.depot.meter.peak }
+
+spec fn Program.written_off(self) -> Int { @watched.depot.meter.written_off }
 
 spec fn Program.given_back(self) -> Int { @trimmed + @watched.shed.blocks }
 

@@ -1,5 +1,7 @@
 // What becomes of a cache when a panic or a limit stops its work, and the program carries on.
-import magazines { Block, Cache, CannotOpen, Depot, Settings, set_allowance, set_limit, with_cache }
+import magazines {
+  Block, Cache, CannotOpen, Depot, Settings, set_allowance, set_limit, trim, with_cache,
+}
 import sim
 import tasks
 
@@ -123,13 +125,14 @@ test "a stopped thread waits until its cache is taken back" with Buffers = Depot
   })
 }
 
-test "blocks that are lost with stopped work stay in the total" with Buffers = Depot<8>.new(tight) {
+test "blocks that are lost with stopped work stay in the total until its own thread opens"
+    with Buffers = Depot<8>.new(tight) {
   sim.allow_panics(1)
   set_limit(Buffers, 2)
   serve(Request { thread: 0, allocations: 2, ending: :panics })
-  with_cache(Buffers, 0, (edit cache) => {
+  with_cache(Buffers, 1, (edit cache) => {
     expect Buffers.stats().total == 2 and cache.try_allocate(Buffers) is none
-    set_limit(Buffers, 4)
+    if each(false, true) { reopen(0) } else { set_limit(Buffers, 4) }
     expect cache.try_allocate(Buffers) is not none
   })
 }
@@ -198,7 +201,80 @@ test "requests that panic with a block don't use up the limit" with Buffers = De
   reopen(0)
   stats = Buffers.stats()
   expect stats.threads[0].refusals == 0
-  expect stats.total == 0 and stats.peak == 8
+  expect stats.total == 0 and stats.peak == 8 and stats.written_off == 1600
+}
+
+fn allocate(edit cache: Cache<8>, count: Size) -> List<Block<8>> {
+  List.filled_by(count, _ => cache.allocate(Buffers))
+}
+
+fn free(edit cache: Cache<8>, take blocks: List<Block<8>>) {
+  for block in take blocks { cache.free(Buffers, block) }
+}
+
+test "what stopped work gave back to the depot stays in the total"
+    with Buffers = Depot<8>.new(usual) {
+  sim.allow_panics(1)
+  panic_after(0, (edit cache) => {
+    live = allocate(edit cache, 20)
+    free(edit cache, live)
+  })
+
+  expect total() == 24 and Buffers.stats().written_off == 0
+  for _ in 0..2 { reopen(0) }
+  stats = Buffers.stats()
+  expect stats.total == 8 and stats.depot_idle_bytes == 8 * 8 and stats.written_off == 16
+}
+
+locked port Wire = Handoff { put, drain }
+
+// Carries live blocks into or out of a request.
+type Handoff { blocks: List<Block<8>> = [] }
+
+fn Handoff.put(edit self, take blocks: List<Block<8>>) { @blocks.append(blocks) }
+
+fn Handoff.drain(edit self) -> List<Block<8>> { @blocks.take() }
+
+test "blocks that stopped work passed on are written off too, but the total stops at 0"
+    with Buffers = Depot<8>.new(usual), Wire = Handoff {} {
+  sim.allow_panics(1)
+  panic_after(0, (edit cache) => Wire.put(allocate(edit cache, 20)))
+  is_trimmed = each(false, true)
+  with_cache(Buffers, 1, (edit cache) => free(edit cache, Wire.drain()))
+  if is_trimmed { trim(Buffers, keep: 0) }
+  reopen(0)
+  expect total() == 0 and Buffers.stats().written_off == if is_trimmed { 4 } else { 24 }
+}
+
+test "stopped work that gave up more than it got doesn't raise the total"
+    with Buffers = Depot<8>.new(usual), Wire = Handoff {} {
+  sim.allow_panics(1)
+  with_cache(Buffers, 0, (edit cache) => Wire.put(allocate(edit cache, 20)))
+  panic_after(1, (edit cache) => free(edit cache, Wire.drain()))
+  reopen(1)
+  expect total() == 24 and Buffers.stats().written_off == 0
+}
+
+test "a thread's earlier caches have no part in what's written off"
+    with Buffers = Depot<8>.new(usual) {
+  sim.allow_panics(1)
+  _live = with_cache(Buffers, 0, (edit cache) => allocate(edit cache, 20))
+  panic_after(0, (edit _) => {})
+  reopen(0)
+  expect total() == 24 and Buffers.stats().written_off == 0
+}
+
+test "an opening notes the excess that's left after the write-off"
+    with Buffers = Depot<8>.new(usual) {
+  sim.allow_panics(1)
+  set_limit(Buffers, 1)
+  var live = with_cache(Buffers, 1, (edit cache) => allocate(edit cache, 2))
+  panic_after(0, (edit cache) => { _ = allocate(edit cache, 5) })
+  with_cache(Buffers, 0, (edit cache) => {
+    free(edit cache, live.take())
+    expect total() == 2 and cache.try_allocate(Buffers) is not none
+    expect cache.try_allocate(Buffers) is none
+  })
 }
 
 type Act = allocate(u8) | try_allocate(u8) | free(u8) | checkpoint
