@@ -22,6 +22,7 @@
 16. Setting the allowance to what it already is changes nothing, and nor does a change that's refused. Any other changes only the allowance, by which room is judged from then on, and earns no thread anything by itself.
 17. With one depot, no lost blocks, and a limit of at least 4 × `min_capacity` × threads that's set before any allocation and never changed, a visit is dry only when at least half as many blocks as the limit are live.
 18. If stopped work neither passed on a block nor was handed one, none that it lost stays in the total once its cache is taken back.
+19. A lent block is freed exactly once, whether its work returns or fails.
 
 ## Other rules
 - A visit is an allocation, a try or a free that takes the lock. Opening, closing, checkpoints, statistics, trimming and setting the limit or the allowance take it too, but aren't visits.
@@ -50,6 +51,7 @@
 - A stopped cache's blocks stay in the total until its own thread opens again. Blocks that its work had dropped are written off with the rest.
 - Only an open cache is written off. A block that's lost after its `with_cache` has ended stays in the total, as a dropped one does.
 - `written_off` counts what the total really fell by, so it leaves out whatever would have taken the total below 0.
+- Work is lent a block's bytes, and not the block, so it can't free it, keep it or pass it on. If it panics, the block is lost with its cache.
 - A new block is all zeros.
 - A trim keeps the room in the depot's lists, which was up to 16 MB after a surge of 2 million blocks. The heap decides when trimmed memory goes back to the system.
 - A block can be freed to another depot of the same block size, and then belongs to that one, though it stays in its maker's total.

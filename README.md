@@ -35,6 +35,7 @@ fn main() {
 | `cache.allocate(depot)` | Returns a block. It's never refused, since blocks are made when the depot runs out, even over its limit. | If both magazines are empty |
 | `cache.try_allocate(depot)` | The same, but returns none if it would have to make a block over the limit, or use one that's over it (see below). | If both are empty |
 | `cache.free(depot, block)` | Takes back a block, which any thread may have allocated. | If both are full |
+| `cache.try_with_block(depot, work)` | Tries for a block, lends it to `work`, and frees it whether that returns or fails. Returns `work`'s result, or none if the try is refused (see below). | As the try and the free do |
 | `block.bytes()` | The block's memory. **A reused block isn't wiped,** so `fill(0)` one that held a secret. | No |
 | `cache.capacity()`, `cache.idle_bytes()` | The size of each magazine, and the memory that they hold now. | No |
 | `cache.checkpoint(depot)` | Ends the thread's period for counting visits, and halves its magazines if it was quiet, has to give way, or doesn't fit the limit. It also hands in blocks if they're scarce, and notes the excess. | Yes |
@@ -117,6 +118,47 @@ That's exact for work that kept its blocks to itself. The depot can't know which
 - **The work passed blocks on.** They're written off though they still exist, so the total is too low, and tries can get that many more than the limit. A cache that has long accepted payments for another thread to free takes the total all the way to 0.
 - **The work was handed some,** by another thread or an earlier cache. The total stays too high by up to that many, as it does for dropped blocks.
 
+## Work that can fail
+A function that fails drops the blocks that it holds, and those stay in the total until they use up the limit. So give work that can fail a lent block:
+
+```stet
+import local/magazines { Depot, Settings, set_limit, with_cache }
+
+locked port Buffers = Depot<512>
+
+data BadMessage {}
+
+fn handle(message: Int, edit buffer: [u8]) {
+  buffer[..4].copy_from("0200")
+  if message % 100 == 0 { fail BadMessage {} }
+}
+
+fn main() {
+  with Buffers = Depot<512>.new(Settings { threads: 1, allowance: 4096 }) {
+    set_limit(Buffers, 1000)
+    with_cache(Buffers, 0, (edit cache) => {
+      var failed = 0, declined = 0
+      for message in 0..200_000 {
+        handled = cache.try_with_block(
+          Buffers,
+          (edit _, edit buffer) => handle(message, edit buffer),
+        ) catch BadMessage(_) {
+          failed += 1
+          continue
+        }
+
+        if handled is none { declined += 1 }
+      }
+
+      Console.print("failed {failed}, declined {declined}, total {Buffers.stats().total}")
+    })
+  }
+}
+```
+It prints `failed 2000, declined 0, total 8`.
+
+The work's first argument is the cache, which it can use meanwhile, and its second is the block's bytes. Its failure reaches the caller once the block has been freed. If the try is refused, the work isn't run, and the call returns none. A block that the work allocates for itself is still its own to free.
+
 ## Sharing the allowance
 - A thread is *waiting* from a visit at which it has earned a doubling that `max_capacity` allows and that fits, but has no room for it. It stops when it doubles, when its cache is closed or taken back, or at a checkpoint of its own that ends a period with no more visits than the threshold.
 - A thread *has room* if the allowance covers what's granted, its own doubling, and one doubling for each smaller waiting thread. It doubles only if it has room.
@@ -187,6 +229,7 @@ These are proved for any number of threads on one depot of 512-byte blocks, maki
 **Blocks**
 - Every block that was made is live, in one thread's magazines, in the depot, given back to the heap, or lost with work that was stopped. No call duplicates a free block or writes to it. One goes back to the heap only by a trim, or because the total is over the limit.
 - New blocks are zeroed, and are made only when the depot has run out. The depot's count of them is exact.
+- `try_with_block` makes one try, and returns none exactly when that's refused. Otherwise it makes one free, whether the work returns or fails. That the work runs only with a block, and that its result or failure reaches the caller, is only tested.
 - Between its visits and checkpoints, a thread's blocks come back newest first.
 - A trim leaves the depot with `keep` blocks, or all that it had if that's fewer, and returns how many went.
 

@@ -67,6 +67,30 @@ pub inline fn Cache.free<n>(edit self, depot: port Depot<n>, take block: Block<n
   if @pair.can_push() { @pair.push(block) } else { @make_room_and_push(depot, block) }
 }
 
+// Tries for a block, lends its bytes to `work`, and frees it whether `work` returns or fails.
+// `work` can use the cache meanwhile. If the try is refused, `work` isn't run, and this returns
+// none.
+pub inline fn Cache.try_with_block<n, R: Owned, E>(
+  edit self,
+  depot: port Depot<n>,
+  work: fn(edit Cache<n>, edit [u8; n]) -> R fails E,
+) -> R? fails E {
+  claim Cache.try_allocate.calls.size == 1 except [work]
+  claim Cache.free.calls.size == Int(fails or result is not none) except [work]
+  claim (succeeds and result is none) == (Cache<n>.try_allocate returned none) except [work]
+
+  var block = try @try_allocate(depot)
+
+  // Given the Block itself, `work` could replace it with another, and so drop it.
+  outcome = work(edit self, edit block.bytes()) catch e {
+    @free(depot, block)
+    fail e
+  }
+
+  @free(depot, block)
+  some(outcome)
+}
+
 // Ends this thread's period for counting visits, and halves its magazines if it was quiet, has to
 // give way to a much smaller thread, or doesn't fit the limit. If the depot is over its limit, or
 // has had a dry visit in this period, the thread hands in all but `min_capacity` of its blocks. It

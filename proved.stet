@@ -45,6 +45,16 @@ pub fn free(edit cache: Cache<block_size>, take block: Block<block_size>) {
   cache.free(Buffers, block)
 }
 
+pub data Problem { code: Int }
+
+// A generic function's claims are proved for the work that it's given, so this gives any.
+pub fn lend(
+  edit cache: Cache<block_size>,
+  work: fn(edit Cache<block_size>, edit [u8; block_size]) -> Int fails Problem,
+) -> Int? fails Problem {
+  cache.try_with_block(Buffers, work)
+}
+
 // From any state, only the first allocation can need the depot.
 pub fn alternate(edit cache: Cache<block_size>, rounds: Size) {
   claim never uses Buffers except [Buffers.trade_empty, Buffers.trade_full]

@@ -20,6 +20,7 @@ fn make_every_call<n>(depot: port Depot<n>, limit: Limit?, keep: Size)
   block = cache.allocate(depot)
   _ = cache.try_allocate(depot)
   cache.free(depot, block)
+  _ = cache.try_with_block(depot, (edit _, edit _) => {})
   cache.checkpoint(depot)
   _ = cache.idle_bytes()
   cache.close(depot)

@@ -30,6 +30,9 @@ total 1000, peak 2000
 END
 
 run_example 3
+echo 'failed 2000, declined 0, total 8' | diff - output
+
+run_example 4
 diff - output <<END
 allowance 4096, granted 2048
 allowance 64, granted 64
