@@ -52,7 +52,7 @@ fn main() {
 | `min_capacity`, `max_capacity` | 8, 1024 | The limits on one magazine, in blocks. |
 | `visit_threshold` | 8 | Magazines double when a thread makes more visits than this between two checkpoints, if they'd still fit the limit and it has room (see below). They halve at a checkpoint if it made at most a quarter as many. |
 
-Hold a cache for the life of its thread, outside any server request or `tasks.isolated` call. Inside one, the runtime copies the blocks at each visit, which can make a surge 15 times as slow. If you do open one there, use `with_cache`. When a panic or a request's limit stops its work, the blocks that it held go back to the heap, and the thread's next open takes back its capacity and writes those blocks off (see below). A cache from `Cache.open` would stay open for good. Call `trim` and `set_limit` outside a request too, since the blocks that they give back count against its memory.
+Hold a cache for the life of its thread, and **not in a pool's worker, a server's request or background job, or a `tasks.isolated` call.** There the runtime copies the blocks, which makes a surge from 10 to 6,000 times as slow (see "Where a cache is slow"). If you do open one there, use `with_cache`. When a panic or a request's limit stops its work, the blocks that it held go back to the heap, and the thread's next open takes back its capacity and writes those blocks off (see below). A cache from `Cache.open` would stay open for good. Call `trim` and `set_limit` outside those places too, since the blocks that they give back are first copied into the work's own memory.
 
 demo/main.stet shows magazines growing and shrinking through a day: `stet build demo/main.stet -o tmp/demo && tmp/demo`.
 
@@ -223,6 +223,79 @@ These are nanoseconds for an allocation and its free on each thread, from bench/
 
 A block's first bytes are prefetched shortly before it's allocated. That pays in the switch's day, but not in these bare bursts, where it costs adaptive magazines about 1 ns at 1,000 blocks, and 5 ns or more at 100,000.
 
+### Where a cache is slow
+Work that a panic can stop by itself has a heap of its own. Stet copies whatever passes between that heap and a locked value, so each visit, checkpoint and close there copies every block that the cache holds or gets, and holds up other threads while it does. Calls that take no lock copy nothing. These are the slow places, along with any task that they start, and whatever a library runs in one:
+- A pool's worker, from `tasks.workers` or `feed_workers`, even one that keeps its cache for life.
+- A server's request, connection or background job, since a server runs those in pools.
+- A call of `tasks.isolated` or `tasks.isolated_yielding`.
+
+These are nanoseconds for an allocation and its free, in surges of 5,000 with a checkpoint after each, from bench/places.stet:
+
+| Where the cache is | 64 bytes | 512 | 4,096 | 65,536 |
+|-|-:|-:|-:|-:|
+| `main` | 5 | 6 | 6 | 8 |
+| A thread of `cores.each` | 5 | 6 | 8 | 10 |
+| A thread of `cores.with_threads` | 7 | 7 | 8 | 10 |
+| A pool's worker | 65 | 220 | 1,900 | 48,000 |
+| `tasks.isolated` | 65 | 210 | 1,900 | 45,000 |
+
+So 50 such surges of 64 KB blocks take about 0.2 s in `main`, nearly all of it to make the blocks, and 12 s in a pool's worker. A depot that the worker provides for itself is fast there, but no other thread can share it.
+
+**To keep a daemon's workers fast, make them threads,** and isolate only what may panic:
+
+```stet
+import cores
+import queue
+import tasks
+import local/magazines { Depot, Settings, with_cache }
+
+const workers = 4
+
+locked port Buffers = Depot<4096>
+locked port Jobs = queue.Queue<Int> { handle }
+
+fn jobs(take request: queue.Request<Int>) -> queue.Response<Int> { Jobs.handle(request) }
+
+fn amount_in(message: [u8]) -> Int { message.be32(0) else panic("a short message") }
+
+// Each worker is a thread, and keeps its cache for life.
+fn work(thread: Int) {
+  with_cache(Buffers, thread, (edit cache) => {
+    while queue.pop(jobs) is :ok(count) {
+      batch = List.filled_by(count, _ => cache.allocate(Buffers))
+
+      // What may panic can still be isolated. It reads the blocks where they are, with no copy.
+      _ = tasks.isolated(() => batch.sum(buffer => amount_in(buffer.bytes()))) catch stop {
+        Log.line("a batch was stopped: {stop}")
+        0
+      }
+
+      for buffer in take batch { cache.free(Buffers, buffer) }
+
+      // A real program calls this from a timer, so that it runs when there's no work too.
+      cache.checkpoint(Buffers)
+    }
+  })
+}
+
+fn main() {
+  with Buffers = Depot<4096>.new(Settings { threads: workers, allowance: 8192 }),
+      Jobs = queue.Queue<Int>.new(64) {
+    cores.each(workers + 1, thread => if thread < workers {
+      work(thread)
+    } else {
+      // A real daemon gets its jobs from a socket.
+      for _ in 0..100 { _ = queue.put(jobs, 1000) }
+      queue.close(jobs)
+    })
+
+    stats = Buffers.stats()
+    Console.print("{stats.total - stats.depot_idle_bytes / 4096} blocks are still out")
+  }
+}
+```
+It prints `0 blocks are still out`. The isolated call can read blocks but not change them, so have it return what to write. A panic anywhere else in such a worker ends the program.
+
 ## What's proved
 These are proved for any number of threads on one depot of 512-byte blocks, making any calls in any order, one whole call at a time. The claims are in proved.stet and laws/, and their gaps are under "Where the proofs stop".
 
@@ -283,6 +356,7 @@ These are proved for any number of threads on one depot of 512-byte blocks, maki
 - `with_cache` closes its cache even if the work fails, a thread can open again after that work was stopped, and a block can be freed to another depot. Those are tested. That `stats()` doesn't panic is only tested too.
 - That busy threads settle is only tested, with drawn settings, changes to the allowance, limits and orders of calls, and with a latecomer's full load in test/latecomer.stet. The proofs cover each step on the way.
 - Threads that act at the same time are tested in simulated orders, and by eight real threads in test/stress.stet. In test/overload.stet, four real threads make 2 million tries at a limit of 100,000. In test/declines.stet, one makes a million, and gives each decline its own buffer. In test/changes.stet, eight keep changing the allowance while they surge.
+- That a worker which is a thread is about as fast as `main` is tested in test/workers.stet. The costs in the slow places were only measured by hand.
 - That other threads aren't held up while memory goes back was only measured by hand. Lowering the limit by 2 million blocks took 110 to 140 ms, and no other call waited more than 3 ms.
 - A test against a model, in tests/model.tests, checks the counts and the statistics a second way, and follows every block by a serial number, as far as its size allows. It draws steps for blocks of 0, 1, 8 and 4,096 bytes.
 - Each visit, checkpoint and close checks that this depot opened the cache, and panics if not, which ends the program. A call that takes no lock doesn't touch the depot, and so doesn't check it.

@@ -37,3 +37,6 @@ diff - output <<END
 allowance 4096, granted 2048
 allowance 64, granted 64
 END
+
+run_example 5
+echo '0 blocks are still out' | diff - output
