@@ -1,13 +1,13 @@
 # Notes
 
 ## Open questions
-1. **What should lowering the allowance below what's already granted do?** The ticket refuses only an allowance that's too small for a new depot, but SPEC.md says that granted capacity never exceeds the allowance (rule 4), and only a thread's own calls can shrink its magazines. So today that change is refused too, with its own reason and the amount that's granted. It works once quiet threads have given enough back at their checkpoints, so threads that stay busy, sleep or were stopped can hold it off for good. If settlement has to get the memory even then, it needs a new rule, such as a target that threads shrink toward at their checkpoints, with the allowance following them down.
+1. **May a program take `Stats` apart by naming every field?** The ticket asks for a new statistic, and also that programs which build today still build. `written_off` has a default, so code that reads, compares or builds a `Stats` does. But Stet refuses a pattern that lists the old fields with no `..`, as it would for any new field. If such programs matter, the figure has to move out of `stats()` to a call of its own.
 
 ## Rules that must always hold
 1. No buffer is handed to two owners, and none goes missing: every block is live or in exactly one free place, until a trim or the limit gives it back to the heap, or it's lost with stopped work.
 2. My thread takes no lock to allocate or to try while it holds a free block, or to free while it has room, however often the allowance changes.
 3. Once warmed up, alternating either kind of allocation with a free never visits the depot, whatever the limit is, however often the allowance changes, and even if the thread gives way or hands in.
-4. Threads together are never granted more magazine capacity than the allowance, even just after it's changed, and none holds more than it was granted.
+4. Threads together are never granted more magazine capacity than the allowance, even just after it's changed, and none holds more than it was granted. So lowering the allowance below what's granted is refused.
 5. Only a thread above the visit threshold gets larger magazines, and only if their capacity fits the limit.
 6. A thread that's quiet, or doesn't fit the limit, gives capacity back at its checkpoint, and busy threads can never leave another with none.
 7. The statistics tell the truth about each thread's depot visits, refusals and idle bytes, and about the allowance, the limit, the total, the peak and what's been written off. A refusal that takes no lock shows at its thread's next visit, checkpoint or close, and may be lost if its work is stopped first.
