@@ -30,7 +30,6 @@ pub proof fn magazines_stay_small(limited: Limited) {
 
   spec settings = program.settings()
   spec largest = max(settings.min_capacity, limited.limit / (4 * program.slots.size))
-  prove every slot in program.slots { capacity_of(slot, settings) <= largest }
   sum_bounds(program.slots, slot => 2 * capacity_of(slot, settings), 0, 2 * largest)
 }
 
