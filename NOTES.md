@@ -1,28 +1,20 @@
 # Notes
 
-## Open questions
-1. **May a program take `Stats` apart by naming every field?** The ticket asks for a new statistic, and also that programs which build today still build. `written_off` has a default, so code that reads, compares or builds a `Stats` does. But Stet refuses a pattern that lists the old fields with no `..`, as it would for any new field. If such programs matter, the figure has to move out of `stats()` to a call of its own.
-
 ## Rules that must always hold
-1. No buffer is handed to two owners, and none goes missing: every block is live or in exactly one free place, until a trim or the limit gives it back to the heap, or it's lost with stopped work.
-2. My thread takes no lock to allocate or to try while it holds a free block, or to free while it has room, however often the allowance changes.
-3. Once warmed up, alternating either kind of allocation with a free never visits the depot, whatever the limit is, however often the allowance changes, and even if the thread gives way or hands in.
-4. Threads together are never granted more magazine capacity than the allowance, even just after it's changed, and none holds more than it was granted. So lowering the allowance below what's granted is refused.
-5. Only a thread above the visit threshold gets larger magazines, and only if their capacity fits the limit.
-6. A thread that's quiet, or doesn't fit the limit, gives capacity back at its checkpoint, and busy threads can never leave another with none.
-7. The statistics tell the truth about each thread's depot visits, refusals and idle bytes, and about the allowance, the limit, the total, the peak and what's been written off. A refusal that takes no lock shows at its thread's next visit, checkpoint or close, and may be lost if its work is stopped first.
-8. No thread takes the room that a smaller waiting thread needs, so one that has given way can't snatch it back.
-9. Threads that all stay above the threshold and keep making checkpoints settle, with none holding more than twice another's capacity.
-10. A try never raises the total above the limit, however many threads try at once. It's refused only at a dry visit, or when its thread holds free blocks but no more than its noted excess. An ordinary allocation never is.
-11. Whenever the total is over the limit, the depot holds no idle block.
-12. After a dry visit, or while the total is over the limit, no open cache keeps more than `min_capacity` blocks past its next checkpoint.
-13. With one thread, one depot, no lost blocks and a limit that's set before any allocation and never changed, a try succeeds exactly when fewer blocks than the limit are live.
-14. With any number of threads, a try that gets a block leaves its thread at least its noted excess of free blocks.
-15. A depot whose allowance is changed before any cache is opened behaves just like one that was made with that allowance.
-16. Setting the allowance to what it already is changes nothing, and nor does a change that's refused. Any other changes only the allowance, by which room is judged from then on, and earns no thread anything by itself.
-17. With one depot, no lost blocks, and a limit of at least 4 × `min_capacity` × threads that's set before any allocation and never changed, a visit is dry only when at least half as many blocks as the limit are live.
-18. If stopped work neither passed on a block nor was handed one, none that it lost stays in the total once its cache is taken back.
-19. A lent block is freed exactly once, whether its work returns or fails.
+1. No block is handed to two owners, and none goes missing. Every block is live or in exactly one free place, until a trim or the limit gives it back to the heap, or it's lost with stopped work.
+2. A thread takes no lock to allocate or to try while it holds a free block, or to free while it has space for one. So once it's warmed up, alternating either kind of allocation with a free never visits the depot. That holds whatever the limit and the allowance do, and even if the thread gives way or hands in.
+3. Threads together are never granted more magazine capacity than the allowance, even just after it's changed, and none holds more than it was granted. So lowering the allowance below what's granted fails.
+4. Only a thread above the visit threshold gets larger magazines, and only if their capacity fits the limit. One that's quiet, or doesn't fit, gives capacity back at its checkpoint.
+5. Busy threads can never leave another with no capacity, or take the room that a smaller waiting thread needs, so one that has given way can't snatch it back. Threads that all stay above the threshold and keep making checkpoints settle, with none holding more than twice another's capacity.
+6. Setting the allowance changes only that setting, by which room is judged from then on, and earns no thread anything by itself. So a depot that's changed before any cache is opened behaves just like one that was made that way. A change that fails, or is to the same allowance, changes nothing.
+7. An ordinary allocation is never refused. A try is refused only at a dry visit, or when its thread holds free blocks but no more than its noted excess. However many threads try at once, a try never raises the total above the limit, and one that gets a block leaves its thread at least its noted excess of free blocks. So with one thread and a steady limit, a try succeeds exactly when fewer blocks than the limit are live.
+8. While the total is over the limit, the depot holds no idle block. Then, or after a dry visit, no open cache keeps more than `min_capacity` blocks past its next checkpoint.
+9. Under a steady limit of at least 4 × `min_capacity` × threads, a visit is dry only when at least half as many blocks as the limit are live.
+10. If stopped work neither passed on a block nor was handed one, none that it lost stays in the total once its cache is taken back.
+11. A lent block is freed exactly once, whether its work returns or fails.
+12. The statistics tell the truth about each thread's depot visits, refusals and idle bytes, and about the allowance, the limit, the total, the peak and what's been written off. A refusal that takes no lock shows at its thread's next visit, checkpoint or close, and may be lost if its work is stopped first.
+
+A *steady* limit is one that's set before any allocation and never changed, in a program that has one depot and loses no blocks.
 
 ## Other rules
 - A visit is an allocation, a try or a free that takes the lock. Opening, closing, checkpoints, statistics, trimming and setting the limit or the allowance take it too, but aren't visits.

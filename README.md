@@ -52,6 +52,8 @@ fn main() {
 | `min_capacity`, `max_capacity` | 8, 1024 | The limits on one magazine, in blocks. |
 | `visit_threshold` | 8 | Magazines double when a thread makes more visits than this between two checkpoints, if they'd still fit the limit and it has room (see below). They halve at a checkpoint if it made at most a quarter as many. |
 
+A pattern that takes `Stats` apart needs `..`, as in `Stats { total, peak, .. } = Buffers.stats()`. One that names every field stops building whenever a statistic is added, as `written_off` was.
+
 Hold a cache for the life of its thread, and **not in a pool's worker, a server's request or background job, or a `tasks.isolated` call.** There the runtime copies the blocks, which makes a surge from 10 to 6,000 times as slow (see "Where a cache is slow"). If you do open one there, use `with_cache`. When a panic or a request's limit stops its work, the blocks that it held go back to the heap, and the thread's next open takes back its capacity and writes those blocks off (see below). A cache from `Cache.open` would stay open for good. Call `trim` and `set_limit` outside those places too, since the blocks that they give back are first copied into the work's own memory.
 
 demo/main.stet shows magazines growing and shrinking through a day: `stet build demo/main.stet -o tmp/demo && tmp/demo`.

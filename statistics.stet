@@ -32,6 +32,8 @@ pub data Stats {
   total: Int,
   // The highest total so far.
   peak: Int,
-  // How far the total has ever fallen because stopped caches were taken back.
+  // How far the total has ever fallen because stopped caches were taken back. It alone has a
+  // default because it was added later, and programs that build a Stats without it still have to
+  // compile.
   written_off: Int = 0,
 }
