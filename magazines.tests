@@ -1,3 +1,5 @@
+import ./tests/helpers { allocate, free, open, surge }
+
 locked port Buffers = Depot<16>
 
 fn new_depot(threads: Int = 2) -> Depot<16> {
@@ -31,7 +33,7 @@ test "one visit serves a whole magazine of allocations" with Buffers = new_depot
 test "alternating never visits the depot, however full the magazines are"
     with Buffers = new_depot() {
   with_cache(Buffers, 0, (edit cache) => {
-    var live = List.filled_by(20, _ => cache.allocate(Buffers))
+    var live = allocate(Buffers, edit cache, 20)
     for _ in 0..each(0..20) { cache.free(Buffers, live.remove(0)) }
     frees_first = each(false, true)
     var warm = 0
@@ -49,7 +51,7 @@ test "alternating never visits the depot, however full the magazines are"
 test "a closed cache's blocks go to the next thread" with Buffers = new_depot() {
   var buffer = with_cache(Buffers, 0, (edit cache) => cache.allocate(Buffers))
   buffer.bytes()[0] = 9
-  var other = Cache.open(Buffers, 1) catch _ { panic("thread 1 is free") }
+  var other = open(Buffers, 1)
   other.free(Buffers, buffer)
   other.close(Buffers)
   expect with_cache(Buffers, 0, (edit cache) => cache.allocate(Buffers)).bytes()[0] == 9
@@ -72,26 +74,20 @@ fn roomy_depot() -> Depot<16> {
   Depot<16>.new(Settings { threads: 2, allowance: 1000, min_capacity: 4, visit_threshold: 2 })
 }
 
-// Allocates `count` blocks, and then frees them all.
-fn surge(edit cache: Cache<16>, count: Size) {
-  live = List.filled_by(count, _ => cache.allocate(Buffers))
-  for buffer in take live { cache.free(Buffers, buffer) }
-}
-
 test "surges earn magazines that are large enough to absorb them" with Buffers = roomy_depot() {
   with_cache(Buffers, 0, (edit cache) => {
-    for _ in 0..10 { surge(edit cache, 100) }
+    for _ in 0..10 { surge(Buffers, edit cache, 100) }
     expect cache.capacity() == 64
     warm = trades()
-    surge(edit cache, 100)
+    surge(Buffers, edit cache, 100)
     expect trades() == warm
   })
 }
 
 test "a thread that only frees earns larger magazines too" with Buffers = roomy_depot() {
-  live = with_cache(Buffers, 0, (edit cache) => List.filled_by(17, _ => cache.allocate(Buffers)))
-  var cache = Cache.open(Buffers, 1) catch _ { panic("thread 1 is free") }
-  for buffer in take live { cache.free(Buffers, buffer) }
+  live = with_cache(Buffers, 0, (edit cache) => allocate(Buffers, edit cache, 17))
+  var cache = open(Buffers, 1)
+  free(Buffers, edit cache, live)
   expect cache.capacity() == 8
   cache.close(Buffers)
 }
@@ -100,9 +96,9 @@ test "capacity moves from a thread that has gone quiet to a busy one" {
   settings = Settings { threads: 2, allowance: 72, min_capacity: 4, visit_threshold: 2 }
   with Buffers = Depot<16>.new(settings) {
     with_cache(Buffers, 0, (edit morning) => with_cache(Buffers, 1, (edit evening) => {
-      surge(edit morning, 500)
+      surge(Buffers, edit morning, 500)
       morning.checkpoint(Buffers)
-      surge(edit evening, 500)
+      surge(Buffers, edit evening, 500)
       expect morning.capacity() == 32 and evening.capacity() == 4
 
       for capacity in [16, 8, 4, 4] {
@@ -110,7 +106,7 @@ test "capacity moves from a thread that has gone quiet to a busy one" {
         expect morning.capacity() == capacity
       }
 
-      surge(edit evening, 500)
+      surge(Buffers, edit evening, 500)
       expect evening.capacity() == 32
     }))
   }
@@ -119,7 +115,7 @@ test "capacity moves from a thread that has gone quiet to a busy one" {
 test "alternating needs no visit even as checkpoints shrink the magazines"
     with Buffers = roomy_depot() {
   with_cache(Buffers, 0, (edit cache) => {
-    surge(edit cache, each(100..130))
+    surge(Buffers, edit cache, each(100..130))
     is_midway = each(false, true)
     warm = trades()
     for _ in 0..8 {
@@ -135,7 +131,7 @@ test "alternating needs no visit even as checkpoints shrink the magazines"
 
 test "statistics show each thread's visits and idle bytes" with Buffers = new_depot() {
   with_cache(Buffers, 1, (edit cache) => {
-    surge(edit cache, 10)
+    surge(Buffers, edit cache, 10)
     expect trades() == 4 and cache.idle_bytes() == 8 * 16
     expect Buffers.stats().threads[1].idle_bytes == 5 * 16  // That was at the fourth visit.
     cache.checkpoint(Buffers)
@@ -168,11 +164,11 @@ test "statistics show each thread's visits and idle bytes" with Buffers = new_de
 
 test "trimming releases only the depot's surplus" with Buffers = new_depot() {
   with_cache(Buffers, 0, (edit cache) => {
-    surge(edit cache, 40)
+    surge(Buffers, edit cache, 40)
     expect trim(Buffers, keep: 32) == 0
     expect trim(Buffers, keep: 5) == 27
     expect Buffers.stats().depot_idle_bytes == 5 * 16 and cache.idle_bytes() == 8 * 16
-    surge(edit cache, 12)
+    surge(Buffers, edit cache, 12)
     expect Buffers.stats().blocks_made == 40
   })
 }
@@ -181,10 +177,7 @@ locked port Tokens = Depot<0>
 
 test "blocks with no bytes to prefetch are allocated like any others" {
   with Tokens = Depot<0>.new(Settings { threads: 1, allowance: 200, min_capacity: 100 }) {
-    with_cache(Tokens, 0, (edit cache) => {
-      live = List.filled_by(250, _ => cache.allocate(Tokens))
-      for token in take live { cache.free(Tokens, token) }
-    })
+    with_cache(Tokens, 0, (edit cache) => { surge(Tokens, edit cache, 250) })
 
     expect Tokens.stats().blocks_made == 300 and trim(Tokens, keep: 0) == 300
   }

@@ -3,6 +3,7 @@ import magazines {
   Cache, CannotSetAllowance, Depot, Settings, Stats, set_allowance, set_limit, with_cache,
 }
 import tasks
+import ./helpers { allocate, surge, visits }
 
 locked port Buffers = Depot<8>
 
@@ -22,37 +23,33 @@ fn with_both<E>(work: fn(edit Cache<8>, edit Cache<8>) fails E) {
   })
 }
 
-// The blocks are never freed.
-fn allocate(edit cache: Cache<8>, count: Int) {
-  for _ in 0..count { _ = cache.allocate(Buffers) }
-}
-
-fn visits(thread: Int) -> Int { Buffers.stats().threads[thread].depot_visits }
-
 fn allowance() -> Int { Buffers.stats().allowance }
 
 fn granted() -> Int { Buffers.stats().granted }
 
 test "after a raise, a waiting thread doubles at its next visit" with Buffers = new_depot(16) {
   with_both((edit cache, edit _) => {
-    allocate(edit cache, 40)
-    expect cache.capacity() == 4 and visits(0) == 10
+    _ = allocate(Buffers, edit cache, 40)
+    expect cache.capacity() == 4 and visits(Buffers, 0) == 10
     set_allowance(Buffers, 24)
-    expect allowance() == 24 and granted() == 16 and cache.capacity() == 4 and visits(0) == 10
-    allocate(edit cache, 1)
-    expect cache.capacity() == 8 and visits(0) == 11 and granted() == 24
+    expect allowance() == 24
+      and granted() == 16
+      and cache.capacity() == 4
+      and visits(Buffers, 0) == 10
+    _ = allocate(Buffers, edit cache, 1)
+    expect cache.capacity() == 8 and visits(Buffers, 0) == 11 and granted() == 24
   })
 }
 
 test "after a raise and a checkpoint, a waiting thread has to pass the threshold again"
     with Buffers = new_depot(16) {
   with_both((edit cache, edit _) => {
-    allocate(edit cache, 40)
+    _ = allocate(Buffers, edit cache, 40)
     set_allowance(Buffers, 24)
     cache.checkpoint(Buffers)
-    allocate(edit cache, 32)
-    expect cache.capacity() == 4 and visits(0) == 18
-    allocate(edit cache, 1)
+    _ = allocate(Buffers, edit cache, 32)
+    expect cache.capacity() == 4 and visits(Buffers, 0) == 18
+    _ = allocate(Buffers, edit cache, 1)
     expect cache.capacity() == 8
   })
 }
@@ -60,32 +57,32 @@ test "after a raise and a checkpoint, a waiting thread has to pass the threshold
 test "a lower allowance stops growth sooner" with Buffers = new_depot(1000) {
   (blocks, capacity, visit_count) = each((39, 8, 59), (40, 16, 38), (1000, 32, 32))
   with_both((edit cache, edit _) => {
-    allocate(edit cache, 40)
+    _ = allocate(Buffers, edit cache, 40)
     expect cache.capacity() == 8 and granted() == 24
     if blocks != 1000 { set_allowance(Buffers, blocks) }
-    allocate(edit cache, 400)
-    expect cache.capacity() == capacity and visits(0) == visit_count
+    _ = allocate(Buffers, edit cache, 400)
+    expect cache.capacity() == capacity and visits(Buffers, 0) == visit_count
   })
 }
 
 test "nobody gives way to a thread that a raise has made room for" with Buffers = new_depot(40) {
   is_raised = each(true, false)
   with_both((edit early, edit late) => {
-    allocate(edit early, 120)
-    allocate(edit late, 40)
+    _ = allocate(Buffers, edit early, 120)
+    _ = allocate(Buffers, edit late, 40)
     expect early.capacity() == 16 and late.capacity() == 4
     if is_raised { set_allowance(Buffers, 48) }
     early.checkpoint(Buffers)
     expect early.capacity() == if is_raised { 16 } else { 8 }
-    allocate(edit late, 1)
+    _ = allocate(Buffers, edit late, 1)
     expect late.capacity() == 8 and granted() == if is_raised { 48 } else { 32 }
   })
 }
 
 test "a thread gives way if a lowering takes a waiting thread's room" with Buffers = new_depot(40) {
   with_both((edit early, edit late) => {
-    allocate(edit early, 120)
-    allocate(edit late, 40)
+    _ = allocate(Buffers, edit early, 120)
+    _ = allocate(Buffers, edit late, 40)
     set_allowance(Buffers, 48)
     set_allowance(Buffers, each(40, 47))
     early.checkpoint(Buffers)
@@ -108,7 +105,7 @@ test "an allowance that's too small for a new depot is refused" with Buffers = n
 test "an allowance below what's granted is refused until enough has come back"
     with Buffers = new_depot(1000) {
   with_both((edit cache, edit _) => {
-    allocate(edit cache, 120)
+    _ = allocate(Buffers, edit cache, 120)
     before = Buffers.stats()
     expect set_allowance(Buffers, each(16, 39)) fails :below_granted(40)
     expect set_allowance(Buffers, 15) fails :too_small
@@ -118,7 +115,7 @@ test "an allowance below what's granted is refused until enough has come back"
     for _ in 0..2 { cache.checkpoint(Buffers) }
     expect set_allowance(Buffers, 23) fails :below_granted(24)
     set_allowance(Buffers, 24)
-    allocate(edit cache, 400)
+    _ = allocate(Buffers, edit cache, 400)
     expect cache.capacity() == 8 and granted() == 24
   })
 }
@@ -137,7 +134,7 @@ test "a raise leaves the limit as it was" with Buffers = new_depot(16) {
     expect cache.try_allocate(Buffers) is none
     stats = Buffers.stats()
     expect stats.limit == 6 and stats.total == 6
-    expect visits(0) == 4 and stats.threads[0].refusals == 2 and cache.capacity() == 4
+    expect visits(Buffers, 0) == 4 and stats.threads[0].refusals == 2 and cache.capacity() == 4
   })
 }
 
@@ -145,8 +142,8 @@ test "the largest allowance still stops at the largest capacity"
     with Buffers = new_depot(16, max_capacity: 16) {
   with_both((edit cache, edit _) => {
     set_allowance(Buffers, 9_223_372_036_854_775_807)
-    allocate(edit cache, 1000)
-    expect cache.capacity() == 16 and visits(0) == 73 and granted() == 40
+    _ = allocate(Buffers, edit cache, 1000)
+    expect cache.capacity() == 16 and visits(Buffers, 0) == 73 and granted() == 40
   })
 }
 
@@ -179,7 +176,12 @@ fn crowded_day<E>(between_calls: fn() fails E) -> List<Stats> {
   with_both((edit early, edit late) => {
     for call in 1..=400 {
       between_calls()
-      if call <= 120 { allocate(edit early, 1) } else { allocate(edit late, 1) }
+      if call <= 120 {
+        _ = allocate(Buffers, edit early, 1)
+      } else {
+        _ = allocate(Buffers, edit late, 1)
+      }
+
       if call % 60 == 0 { early.checkpoint(Buffers) }
       history.push(Buffers.stats())
     }
@@ -191,8 +193,7 @@ fn crowded_day<E>(between_calls: fn() fails E) -> List<Stats> {
 test "alternating makes no visit, however often the allowance changes"
     with Buffers = new_depot(1000) {
   with_both((edit cache, edit _) => {
-    live = List.filled_by(120, _ => cache.allocate(Buffers))
-    for block in take live { cache.free(Buffers, block) }
+    surge(Buffers, edit cache, 120)
     warm = Buffers.trade_empty.calls.size + Buffers.trade_full.calls.size
     for round in 0..50 {
       block = cache.allocate(Buffers)
@@ -209,11 +210,11 @@ test "alternating makes no visit, however often the allowance changes"
 test "a lowering that races with a doubling either stops it or is refused" {
   with Buffers = new_depot(24) {
     with_both((edit cache, edit _) => {
-      allocate(edit cache, 32)
+      _ = allocate(Buffers, edit cache, 32)
       (_, is_lowered) = simulate(
         only: [],
         () => tasks.all(
-          () => allocate(edit cache, 1),
+          () => { _ = allocate(Buffers, edit cache, 1) },
           () => {
             set_allowance(Buffers, 16) catch :below_granted(24) { return false }
             true

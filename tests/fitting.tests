@@ -2,10 +2,9 @@
 import magazines { Block, Cache, Depot, Settings, set_limit, with_cache }
 import random
 import tasks
+import ./helpers { allocate, open_all, surge, usual, visits }
 
 locked port Buffers = Depot<512>
-
-const usual = Settings { threads: 2, allowance: 4096 }
 
 test "with one payment in flight between two threads, none is declined"
     with Buffers = Depot<512>.new(usual) {
@@ -24,15 +23,6 @@ test "with one payment in flight between two threads, none is declined"
   }))
 }
 
-fn open_all(threads: Int) -> List<Cache<512>> {
-  var caches = List<Cache<512>>()
-  for thread in 0..threads {
-    caches.push(Cache.open(Buffers, thread) catch e { panic("couldn't open a cache: {e}") })
-  }
-
-  caches
-}
-
 test "under a limit that README.md advises, a visit is dry only when half of it is live" (
   seed: u64,
 ) {
@@ -43,7 +33,7 @@ test "under a limit that README.md advises, a visit is dry only when half of it 
   settings = Settings { threads, allowance: 4096, min_capacity, visit_threshold: rng.below(3) }
   with Buffers = Depot<512>.new(settings) {
     set_limit(Buffers, limit)
-    var caches = open_all(threads), live = List<Block<512>>()
+    var caches = open_all(Buffers, threads), live = List<Block<512>>()
     for _ in 0..100 {
       edit cache = caches[rng.below(threads)]
       count = rng.below(limit)
@@ -92,17 +82,11 @@ test "a limited switch stays small, however large its allowance and `max_capacit
   expect stats.threads[0].refusals == 0 and stats.peak == 1000
 }
 
-fn allocate(edit cache: Cache<512>, count: Size) -> List<Block<512>> {
-  List.filled_by(count, _ => cache.allocate(Buffers))
-}
-
-fn visits(thread: Int) -> Int { Buffers.stats().threads[thread].depot_visits }
-
 test "a thread doubles if the doubled capacity fits" with Buffers = Depot<512>.new(usual) {
   set_limit(Buffers, each(128, Int.max_value()))
   with_cache(Buffers, 0, (edit cache) => {
-    _ = allocate(edit cache, 80)
-    expect cache.capacity() == 16 and visits(0) == 9
+    _ = allocate(Buffers, edit cache, 80)
+    expect cache.capacity() == 16 and visits(Buffers, 0) == 9
   })
 }
 
@@ -110,29 +94,24 @@ test "a doubling that doesn't fit comes once the limit is lifted"
     with Buffers = Depot<512>.new(usual) {
   set_limit(Buffers, 127)
   with_cache(Buffers, 0, (edit cache) => {
-    _ = allocate(edit cache, 80)
-    expect cache.capacity() == 8 and visits(0) == 10
+    _ = allocate(Buffers, edit cache, 80)
+    expect cache.capacity() == 8 and visits(Buffers, 0) == 10
     set_limit(Buffers, none)
     _ = cache.allocate(Buffers)
     expect cache.capacity() == 16
   })
 }
 
-fn surge(edit cache: Cache<512>, count: Size) {
-  live = allocate(edit cache, count)
-  for block in take live { cache.free(Buffers, block) }
-}
-
 test "a busy thread is halved at each checkpoint until it fits a new limit"
     with Buffers = Depot<512>.new(usual) {
   with_cache(Buffers, 0, (edit cache) => {
-    surge(edit cache, 20_000)
+    surge(Buffers, edit cache, 20_000)
     set_limit(Buffers, 1000)
     expect cache.capacity() == 1024 and Buffers.stats().threads[0].capacity == 1024
     for capacity in [512, 256, 128, 64, 64, 64] {
       cache.checkpoint(Buffers)
       expect cache.capacity() == capacity
-      surge(edit cache, 20_000)
+      surge(Buffers, edit cache, 20_000)
       expect cache.capacity() == capacity
     }
   })
@@ -142,11 +121,11 @@ test "dry visits earn nothing and leave a thread quiet, even where its doubling 
     with Buffers = Depot<512>.new(usual) {
   set_limit(Buffers, 1000)
   with_cache(Buffers, 0, (edit first) => with_cache(Buffers, 1, (edit second) => {
-    _ = allocate(edit first, 1000)
+    _ = allocate(Buffers, edit first, 1000)
     first.checkpoint(Buffers)
-    _ = allocate(edit first, 20)
-    _ = allocate(edit second, 20)
-    expect first.capacity() == 64 and second.capacity() == 8 and visits(1) == 20
+    _ = allocate(Buffers, edit first, 20)
+    _ = allocate(Buffers, edit second, 20)
+    expect first.capacity() == 64 and second.capacity() == 8 and visits(Buffers, 1) == 20
     first.checkpoint(Buffers)
     expect first.capacity() == 32
   }))

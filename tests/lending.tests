@@ -2,10 +2,9 @@
 import magazines { Block, Cache, Depot, Settings, set_limit, with_cache }
 import sim
 import tasks
+import ./helpers { usual }
 
 locked port Buffers = Depot<512>
-
-const usual = Settings { threads: 2, allowance: 4096 }
 
 data BadMessage { number: Int }
 

@@ -2,6 +2,7 @@
 // It does that at the block sizes whose laws only slow/sizes.sh proves, as well as at 8 bytes.
 import magazines { Block, Cache, CannotSetAllowance, Depot, Limit, Settings, Stats, ThreadStats }
 import random
+import ./helpers { allocate, open, open_all }
 
 // A port is made for one size.
 locked port Buffers = Depot<8>
@@ -272,10 +273,6 @@ fn Ledger.remove<n>(edit self) -> Block<n>? {
   block
 }
 
-fn open<n>(depot: port Depot<n>, thread: Int) -> Cache<n> {
-  Cache.open(depot, thread) catch e { panic("couldn't open a cache: {e}") }
-}
-
 fn refusal_of<n>(depot: port Depot<n>, blocks: Int) -> CannotSetAllowance? {
   magazines.set_allowance(depot, blocks) catch reason { return reason }
   none
@@ -296,8 +293,7 @@ fn follow_on<n>(depot: port Depot<n>, settings: Settings, steps: [Step]) {
   }
 
   var ledger = Ledger<n> {}, trimmed = 0
-  var caches = List<Cache<n>>()
-  for thread in 0..threads { caches.push(open(depot, thread)) }
+  var caches = open_all(depot, threads)
   for step in steps {
     match step {
       :allocate(thread, count) => for _ in 0..count {

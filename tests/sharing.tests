@@ -2,30 +2,24 @@
 import cores
 import magazines { Cache, Depot, Settings, set_limit, with_cache }
 import tasks
+import ./helpers { allocate, held, visits }
 
 locked port Buffers = Depot<8>
 
-const tight = Settings { threads: 2, allowance: 18, min_capacity: 1, visit_threshold: 0 }
-
-fn allocate(edit cache: Cache<8>, count: Int) {
-  for _ in 0..count { _ = cache.allocate(Buffers) }
-}
-
-fn held(cache: Cache<8>) -> Int { cache.idle_bytes() / 8 }
-
-fn visits(thread: Int) -> Int { Buffers.stats().threads[thread].depot_visits }
+// There's enough for just one of the two threads to grow, to 8.
+const one_grows_to_8 = Settings { threads: 2, allowance: 18, min_capacity: 1, visit_threshold: 0 }
 
 // Thread 0 takes all that it can, and then thread 1 is refused, and is waiting.
 fn with_latecomer(work: fn(edit Cache<8>, edit Cache<8>)) {
   with_cache(Buffers, 0, (edit early) => with_cache(Buffers, 1, (edit late) => {
-    allocate(edit early, 7)
-    allocate(edit late, 1)
+    _ = allocate(Buffers, edit early, 7)
+    _ = allocate(Buffers, edit late, 1)
     expect early.capacity() == 8 and held(early) == 7 and late.capacity() == 1
     work(edit early, edit late)
   }))
 }
 
-test "a busy thread gives way to a latecomer" with Buffers = Depot<8>.new(tight) {
+test "a busy thread gives way to a latecomer" with Buffers = Depot<8>.new(one_grows_to_8) {
   with_latecomer((edit early, edit _) => {
     early.checkpoint(Buffers)
     expect early.capacity() == 4 and held(early) == 4
@@ -34,31 +28,33 @@ test "a busy thread gives way to a latecomer" with Buffers = Depot<8>.new(tight)
 }
 
 test "a thread that has given way can't snatch the room back, and needn't give more"
-    with Buffers = Depot<8>.new(tight) {
+    with Buffers = Depot<8>.new(one_grows_to_8) {
   with_latecomer((edit early, edit _) => {
     early.checkpoint(Buffers)
-    before = visits(0)
-    allocate(edit early, 5)
-    expect visits(0) == before + 1 and early.capacity() == 4
+    before = visits(Buffers, 0)
+    _ = allocate(Buffers, edit early, 5)
+    expect visits(Buffers, 0) == before + 1 and early.capacity() == 4
     early.checkpoint(Buffers)
     expect early.capacity() == 4
   })
 }
 
-test "a latecomer catches up, and equals don't give way" with Buffers = Depot<8>.new(tight) {
+test "a latecomer catches up, and equals don't give way"
+    with Buffers = Depot<8>.new(one_grows_to_8) {
   with_latecomer((edit early, edit late) => {
     early.checkpoint(Buffers)
-    allocate(edit late, 3)
+    _ = allocate(Buffers, edit late, 3)
     expect late.capacity() == 4
-    allocate(edit early, 5)
+    _ = allocate(Buffers, edit early, 5)
     early.checkpoint(Buffers)
-    allocate(edit late, 5)
+    _ = allocate(Buffers, edit late, 5)
     late.checkpoint(Buffers)
     expect early.capacity() == 4 and late.capacity() == 4 and Buffers.stats().granted == 16
   })
 }
 
-test "a wait outlasts a checkpoint that ends a busy period" with Buffers = Depot<8>.new(tight) {
+test "a wait outlasts a checkpoint that ends a busy period"
+    with Buffers = Depot<8>.new(one_grows_to_8) {
   with_latecomer((edit early, edit late) => {
     late.checkpoint(Buffers)
     early.checkpoint(Buffers)
@@ -66,7 +62,8 @@ test "a wait outlasts a checkpoint that ends a busy period" with Buffers = Depot
   })
 }
 
-test "nobody gives way to a thread that has gone quiet" with Buffers = Depot<8>.new(tight) {
+test "nobody gives way to a thread that has gone quiet"
+    with Buffers = Depot<8>.new(one_grows_to_8) {
   with_latecomer((edit early, edit late) => {
     for _ in 0..2 { late.checkpoint(Buffers) }
     early.checkpoint(Buffers)
@@ -74,40 +71,41 @@ test "nobody gives way to a thread that has gone quiet" with Buffers = Depot<8>.
   })
 }
 
-test "nobody gives way to a thread that has closed" with Buffers = Depot<8>.new(tight) {
+test "nobody gives way to a thread that has closed" with Buffers = Depot<8>.new(one_grows_to_8) {
   with_cache(Buffers, 0, (edit early) => {
-    allocate(edit early, 7)
-    with_cache(Buffers, 1, (edit late) => allocate(edit late, 1))
+    _ = allocate(Buffers, edit early, 7)
+    with_cache(Buffers, 1, (edit late) => { _ = allocate(Buffers, edit late, 1) })
     early.checkpoint(Buffers)
     expect early.capacity() == 8 and held(early) == 7
   })
 }
 
-test "a dry visit doesn't start a wait" with Buffers = Depot<8>.new(tight) {
+test "a dry visit doesn't start a wait" with Buffers = Depot<8>.new(one_grows_to_8) {
   with_cache(Buffers, 0, (edit early) => with_cache(Buffers, 1, (edit late) => {
-    allocate(edit early, 16)
+    _ = allocate(Buffers, edit early, 16)
     set_limit(Buffers, 16)
-    allocate(edit late, 9)
+    _ = allocate(Buffers, edit late, 9)
     set_limit(Buffers, none)
     early.checkpoint(Buffers)
     expect early.capacity() == 8
   }))
 }
 
-test "a dry visit doesn't end a wait, even if there's room" with Buffers = Depot<8>.new(tight) {
+test "a dry visit doesn't end a wait, even if there's room"
+    with Buffers = Depot<8>.new(one_grows_to_8) {
   with_latecomer((edit early, edit late) => {
-    allocate(edit early, 9)
+    _ = allocate(Buffers, edit early, 9)
     early.checkpoint(Buffers)
     set_limit(Buffers, 16)
-    allocate(edit late, 9)
+    _ = allocate(Buffers, edit late, 9)
     set_limit(Buffers, none)
-    allocate(edit early, 5)
+    _ = allocate(Buffers, edit early, 5)
     expect late.capacity() == 1 and early.capacity() == 4
   })
 }
 
 test "a thread that has given way is halved again if it's quiet"
-    with Buffers = Depot<8>.new(tight) {
+    with Buffers = Depot<8>.new(one_grows_to_8) {
   with_latecomer((edit early, edit late) => {
     late.checkpoint(Buffers)
     for capacity in [4, 2] {
@@ -120,16 +118,16 @@ test "a thread that has given way is halved again if it's quiet"
 }
 
 test "giving way keeps the newest blocks, and costs an alternating thread no visit"
-    with Buffers = Depot<8>.new(tight) {
+    with Buffers = Depot<8>.new(one_grows_to_8) {
   with_latecomer((edit early, edit _) => {
-    var live = List.filled_by(23, _ => early.allocate(Buffers))
+    var live = allocate(Buffers, edit early, 23)
     for number, edit block in live { block.bytes()[0] = u8(number + 1) }
     freed = each(1..=16)
     for _ in 0..freed { early.free(Buffers, live.remove(0)) }
     expect held(early) == freed
 
     is_midway = each(false, true)
-    before = visits(0)
+    before = visits(Buffers, 0)
     for round in 0..3 {
       block = early.allocate(Buffers)
       expect block.bytes()[0] == freed
@@ -138,27 +136,27 @@ test "giving way keeps the newest blocks, and costs an alternating thread no vis
       if round == 0 and not is_midway { early.checkpoint(Buffers) }
     }
 
-    expect early.capacity() == 4 and visits(0) == before
+    expect early.capacity() == 4 and visits(Buffers, 0) == before
   })
 }
 
 test "threads that act at the same time give way only once, and leave the latecomer its room" {
-  with Buffers = Depot<8>.new(Settings { ..tight, threads: 3, max_capacity: 4 }) {
+  with Buffers = Depot<8>.new(Settings { ..one_grows_to_8, threads: 3, max_capacity: 4 }) {
     // The sleeps only separate the stages. Within each, the threads' calls come in any order.
     capacities = simulate(only: [], () => cores.map([0, 1, 2], thread => {
       with_cache(Buffers, thread, (edit cache) => {
         is_late = thread == 2
-        if not is_late { allocate(edit cache, 3) }
+        if not is_late { _ = allocate(Buffers, edit cache, 3) }
         _ = tasks.sleep(1h)
-        if is_late { allocate(edit cache, 1) }
+        if is_late { _ = allocate(Buffers, edit cache, 1) }
         _ = tasks.sleep(1h)
         if not is_late {
           cache.checkpoint(Buffers)
-          allocate(edit cache, 9)
+          _ = allocate(Buffers, edit cache, 9)
         }
 
         _ = tasks.sleep(1h)
-        allocate(edit cache, 9)
+        _ = allocate(Buffers, edit cache, 9)
         _ = tasks.sleep(1h)
         cache.capacity()
       })

@@ -4,13 +4,15 @@ import magazines {
 }
 import sim
 import tasks
+import ./helpers { Handoff, Wire, allocate, free, in_depot, surge, total, usual }
 
 locked port Buffers = Depot<8>
 
 // There's enough for just one of the two threads to grow, to 16.
-const tight = Settings { threads: 2, allowance: 34, min_capacity: 1, visit_threshold: 0 }
+const one_grows_to_16 = Settings { threads: 2, allowance: 34, min_capacity: 1, visit_threshold: 0 }
 
-test "a thread serves its next request after one has panicked" with Buffers = Depot<8>.new(tight) {
+test "a thread serves its next request after one has panicked"
+    with Buffers = Depot<8>.new(one_grows_to_16) {
   sim.allow_panics(1)
   expect tasks.isolated(() => with_cache(Buffers, 0, (edit cache) => {
     if cache.allocate(Buffers).bytes()[0] == 0 { panic("a bad message") }
@@ -49,7 +51,7 @@ fn serve(request: Request) fails CannotOpen {
 
 test "however a thread's requests end, it can open again, and the allowance comes back" (
   requests: [Request; 4],
-) with Buffers = Depot<8>.new(tight) {
+) with Buffers = Depot<8>.new(one_grows_to_16) {
   sim.allow_panics(requests.count(request => request.ending is :panics | :runs_out_of_memory))
   for request in requests { serve(request) }
 
@@ -57,12 +59,12 @@ test "however a thread's requests end, it can open again, and the allowance come
   with_cache(Buffers, 1, (edit cache) => {
     stats = Buffers.stats()
     expect stats.granted == 4 and stats.threads.all(thread => thread.idle_bytes == 0)
-    for _ in 0..100 { _ = cache.allocate(Buffers) }
+    _ = allocate(Buffers, edit cache, 100)
     expect cache.capacity() == 16
   })
 }
 
-test "a request that's still running keeps its cache" with Buffers = Depot<8>.new(tight) {
+test "a request that's still running keeps its cache" with Buffers = Depot<8>.new(one_grows_to_16) {
   _ = tasks.all(
     () => serve(Request { thread: 0, allocations: 9, ending: :is_canceled }),
     () => {
@@ -83,7 +85,7 @@ Parking is Parked {
 }
 
 test "a cache that a program keeps outlives the request that opened it"
-    with Buffers = Depot<8>.new(tight) {
+    with Buffers = Depot<8>.new(one_grows_to_16) {
   var parking = Parking {}
   with Parked = edit parking {
     tasks.isolated(() => Parked.put(Cache.open(Buffers, 0))) catch _ { panic("thread 0 is free") }
@@ -95,7 +97,7 @@ test "a cache that a program keeps outlives the request that opened it"
 }
 
 test "just one of the requests that race for a stopped one's thread gets it"
-    with Buffers = Depot<8>.new(tight) {
+    with Buffers = Depot<8>.new(one_grows_to_16) {
   sim.allow_panics(1)
   serve(Request { thread: 0, allocations: 99, ending: :panics })
   opened = simulate(only: [], () => tasks.map_index(3, _ => {
@@ -109,11 +111,12 @@ test "just one of the requests that race for a stopped one's thread gets it"
   expect opened.count(has_opened => has_opened) == 1 and Buffers.stats().granted == 4
 }
 
-test "a stopped thread waits until its cache is taken back" with Buffers = Depot<8>.new(tight) {
+test "a stopped thread waits until its cache is taken back"
+    with Buffers = Depot<8>.new(one_grows_to_16) {
   sim.allow_panics(1)
   reopens = each(false, true)
   with_cache(Buffers, 0, (edit cache) => {
-    for _ in 0..100 { _ = cache.allocate(Buffers) }
+    _ = allocate(Buffers, edit cache, 100)
     serve(Request { thread: 1, allocations: 1, ending: :panics })
     if reopens {
       with_cache(Buffers, 1, (edit _) => cache.checkpoint(Buffers))
@@ -126,7 +129,7 @@ test "a stopped thread waits until its cache is taken back" with Buffers = Depot
 }
 
 test "blocks that are lost with stopped work stay in the total until its own thread opens"
-    with Buffers = Depot<8>.new(tight) {
+    with Buffers = Depot<8>.new(one_grows_to_16) {
   sim.allow_panics(1)
   set_limit(Buffers, 2)
   serve(Request { thread: 0, allocations: 2, ending: :panics })
@@ -138,7 +141,7 @@ test "blocks that are lost with stopped work stay in the total until its own thr
 }
 
 test "stopped work loses only the refusals that the depot hadn't heard of"
-    with Buffers = Depot<8>.new(tight) {
+    with Buffers = Depot<8>.new(one_grows_to_16) {
   sim.allow_panics(1)
   set_limit(Buffers, 0)
   expect tasks.isolated(() => with_cache(Buffers, 0, (edit cache) => {
@@ -155,7 +158,7 @@ test "stopped work loses only the refusals that the depot hadn't heard of"
 }
 
 test "a stopped thread's capacity holds up a lowering until it opens again"
-    with Buffers = Depot<8>.new(tight) {
+    with Buffers = Depot<8>.new(one_grows_to_16) {
   sim.allow_panics(1)
   serve(Request { thread: 0, allocations: 99, ending: :panics })
   expect set_allowance(Buffers, 4) fails :below_granted(34)
@@ -164,7 +167,7 @@ test "a stopped thread's capacity holds up a lowering until it opens again"
   expect Buffers.stats().allowance == 4
 }
 
-test "a change outlasts the request that made it" with Buffers = Depot<8>.new(tight) {
+test "a change outlasts the request that made it" with Buffers = Depot<8>.new(one_grows_to_16) {
   sim.allow_panics(1)
   expect tasks.isolated(() => {
     set_allowance(Buffers, 99)
@@ -174,10 +177,6 @@ test "a change outlasts the request that made it" with Buffers = Depot<8>.new(ti
 
   expect Buffers.stats().allowance == 99
 }
-
-const usual = Settings { threads: 2, allowance: 4096 }
-
-fn total() -> Int { Buffers.stats().total }
 
 fn reopen(thread: Int) {
   with_cache(Buffers, thread, (edit _) => {})
@@ -204,75 +203,55 @@ test "requests that panic with a block don't use up the limit" with Buffers = De
   expect stats.total == 0 and stats.peak == 8 and stats.written_off == 1600
 }
 
-fn allocate(edit cache: Cache<8>, count: Size) -> List<Block<8>> {
-  List.filled_by(count, _ => cache.allocate(Buffers))
-}
-
-fn free(edit cache: Cache<8>, take blocks: List<Block<8>>) {
-  for block in take blocks { cache.free(Buffers, block) }
-}
-
 test "what stopped work gave back to the depot stays in the total"
     with Buffers = Depot<8>.new(usual) {
   sim.allow_panics(1)
-  panic_after(0, (edit cache) => {
-    live = allocate(edit cache, 20)
-    free(edit cache, live)
-  })
+  panic_after(0, (edit cache) => { surge(Buffers, edit cache, 20) })
 
-  expect total() == 24 and Buffers.stats().written_off == 0
+  expect total(Buffers) == 24 and Buffers.stats().written_off == 0
   for _ in 0..2 { reopen(0) }
   stats = Buffers.stats()
   expect stats.total == 8 and stats.depot_idle_bytes == 8 * 8 and stats.written_off == 16
 }
 
-locked port Wire = Handoff { put, drain }
-
-// Carries live blocks into or out of a request.
-type Handoff { blocks: List<Block<8>> = [] }
-
-fn Handoff.put(edit self, take blocks: List<Block<8>>) { @blocks.append(blocks) }
-
-fn Handoff.drain(edit self) -> List<Block<8>> { @blocks.take() }
-
 test "blocks that stopped work passed on are written off too, but the total stops at 0"
-    with Buffers = Depot<8>.new(usual), Wire = Handoff {} {
+    with Buffers = Depot<8>.new(usual), Wire = Handoff.new() {
   sim.allow_panics(1)
-  panic_after(0, (edit cache) => Wire.put(allocate(edit cache, 20)))
+  panic_after(0, (edit cache) => Wire.put(allocate(Buffers, edit cache, 20)))
   is_trimmed = each(false, true)
-  with_cache(Buffers, 1, (edit cache) => free(edit cache, Wire.drain()))
+  with_cache(Buffers, 1, (edit cache) => free(Buffers, edit cache, Wire.drain()))
   if is_trimmed { trim(Buffers, keep: 0) }
   reopen(0)
-  expect total() == 0 and Buffers.stats().written_off == if is_trimmed { 4 } else { 24 }
+  expect total(Buffers) == 0 and Buffers.stats().written_off == if is_trimmed { 4 } else { 24 }
 }
 
 test "stopped work that gave up more than it got doesn't raise the total"
-    with Buffers = Depot<8>.new(usual), Wire = Handoff {} {
+    with Buffers = Depot<8>.new(usual), Wire = Handoff.new() {
   sim.allow_panics(1)
-  with_cache(Buffers, 0, (edit cache) => Wire.put(allocate(edit cache, 20)))
-  panic_after(1, (edit cache) => free(edit cache, Wire.drain()))
+  with_cache(Buffers, 0, (edit cache) => Wire.put(allocate(Buffers, edit cache, 20)))
+  panic_after(1, (edit cache) => free(Buffers, edit cache, Wire.drain()))
   reopen(1)
-  expect total() == 24 and Buffers.stats().written_off == 0
+  expect total(Buffers) == 24 and Buffers.stats().written_off == 0
 }
 
 test "a thread's earlier caches have no part in what's written off"
     with Buffers = Depot<8>.new(usual) {
   sim.allow_panics(1)
-  _live = with_cache(Buffers, 0, (edit cache) => allocate(edit cache, 20))
+  _live = with_cache(Buffers, 0, (edit cache) => allocate(Buffers, edit cache, 20))
   panic_after(0, (edit _) => {})
   reopen(0)
-  expect total() == 24 and Buffers.stats().written_off == 0
+  expect total(Buffers) == 24 and Buffers.stats().written_off == 0
 }
 
 test "an opening notes the excess that's left after the write-off"
     with Buffers = Depot<8>.new(usual) {
   sim.allow_panics(1)
   set_limit(Buffers, 1)
-  var live = with_cache(Buffers, 1, (edit cache) => allocate(edit cache, 2))
-  panic_after(0, (edit cache) => { _ = allocate(edit cache, 5) })
+  var live = with_cache(Buffers, 1, (edit cache) => allocate(Buffers, edit cache, 2))
+  panic_after(0, (edit cache) => { _ = allocate(Buffers, edit cache, 5) })
   with_cache(Buffers, 0, (edit cache) => {
-    free(edit cache, live.take())
-    expect total() == 2 and cache.try_allocate(Buffers) is not none
+    free(Buffers, edit cache, live.take())
+    expect total(Buffers) == 2 and cache.try_allocate(Buffers) is not none
     expect cache.try_allocate(Buffers) is none
   })
 }
@@ -308,7 +287,7 @@ test "once stopped caches are taken back, the total is just the blocks that stil
 ) with Buffers = Depot<8>.new(Settings { ..usual, threads: 3, visit_threshold: 1 }) {
   sim.allow_panics(4)
   set_limit(Buffers, limit.map(blocks => Int(blocks)))
-  live = with_cache(Buffers, 2, (edit cache) => List.filled_by(kept, _ => cache.allocate(Buffers)))
+  live = with_cache(Buffers, 2, (edit cache) => allocate(Buffers, edit cache, kept))
 
   // Two threads take turns between their acts, and each serves two requests.
   tasks.each_index(2, thread => {
@@ -320,5 +299,5 @@ test "once stopped caches are taken back, the total is just the blocks that stil
   })
 
   for thread in 0..2 { reopen(thread) }
-  expect total() == live.size + Buffers.stats().depot_idle_bytes / 8
+  expect total(Buffers) == live.size + in_depot(Buffers)
 }

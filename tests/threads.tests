@@ -4,24 +4,17 @@ import magazines { BadSettings, Block, Cache, CannotOpen, Depot, Settings, trim,
 import runtime
 import sim
 import tasks
+import ./helpers { Handoff, Wire, allocate, free, open }
 
 locked port Buffers = Depot<8>
 locked port Others = Depot<8>
-locked port Wire = Handoff { put, drain }
 
-// Carries live blocks from one thread to another.
-type Handoff { blocks: List<Block<8>> = [] }
-
-fn Handoff.put(edit self, take blocks: List<Block<8>>) { @blocks.append(blocks) }
-
-fn Handoff.drain(edit self) -> List<Block<8>> { @blocks.take() }
-
-// There's enough for just one of the three threads to grow at a time.
-const tight = Settings { threads: 3, allowance: 8, min_capacity: 1, visit_threshold: 1 }
+// There's enough for just one of the three threads to grow at a time, to 2.
+const one_grows_to_2 = Settings { threads: 3, allowance: 8, min_capacity: 1, visit_threshold: 1 }
 
 // The first byte of a block says whether it's live.
 fn trade_with_others(edit cache: Cache<8>) {
-  var sent = List.filled_by(5, _ => cache.allocate(Buffers))
+  var sent = allocate(Buffers, edit cache, 5)
   for edit block in sent {
     expect block.bytes()[0] == 0
     block.bytes()[0] = 1
@@ -36,13 +29,13 @@ fn trade_with_others(edit cache: Cache<8>) {
     block.bytes()[0] = 0
   }
 
-  for block in take received { cache.free(Buffers, block) }
+  free(Buffers, edit cache, received)
   for _ in 0..2 { cache.checkpoint(Buffers) }
   expect cache.idle_bytes() <= 8 * 2 * cache.capacity()
 }
 
 test "threads that free each other's blocks lose none, and stay within the allowance" {
-  with Buffers = Depot<8>.new(tight), Wire = Handoff {} {
+  with Buffers = Depot<8>.new(one_grows_to_2), Wire = Handoff.new() {
     _ = simulate(only: [], () => cores.map([0, 1, 2], thread => {
       with_cache(Buffers, thread, trade_with_others)
     }))
@@ -57,7 +50,7 @@ test "threads that free each other's blocks lose none, and stay within the allow
 
 // A trim, a close or a report can land between a visit and the making of the blocks that it booked.
 test "threads that trim and reopen in the middle of each other's visits lose no block" {
-  with Buffers = Depot<8>.new(tight), Wire = Handoff {} {
+  with Buffers = Depot<8>.new(one_grows_to_2), Wire = Handoff.new() {
     trimmed = simulate(only: [], () => cores.map([0, 1, 2], thread => {
       with_cache(Buffers, thread, trade_with_others)
       count = trim(Buffers, keep: 1)
@@ -72,10 +65,10 @@ test "threads that trim and reopen in the middle of each other's visits lose no 
 }
 
 test "a block that's freed to another depot belongs to that one" {
-  with Buffers = Depot<8>.new(tight), Others = Depot<8>.new(tight) {
+  with Buffers = Depot<8>.new(one_grows_to_2), Others = Depot<8>.new(one_grows_to_2) {
     var block = with_cache(Buffers, 0, (edit cache) => cache.allocate(Buffers))
     block.bytes()[0] = 7
-    var cache = Cache.open(Others, 0) catch _ { panic("thread 0 is free") }
+    var cache = open(Others, 0)
     cache.free(Others, block)
     cache.close(Others)
 
@@ -102,12 +95,12 @@ test "each call that locks panics on a depot that granted another capacity" {
   report = panic_message(() => {
     with Buffers = Depot<8>.new(settings), Others = Depot<8>.new(settings) {
       with_cache(Others, 0, (edit _) => {
-        var cache = Cache.open(Buffers, 0) catch _ { panic("thread 0 is free") }
-        live = List.filled_by(6, _ => cache.allocate(Buffers))
+        var cache = open(Buffers, 0)
+        live = allocate(Buffers, edit cache, 6)
         match call {
           :allocate => _ = cache.allocate(Others)
           :try_allocate => _ = cache.try_allocate(Others)
-          :free => for block in take live { cache.free(Others, block) }
+          :free => free(Others, edit cache, live)
           :checkpoint => cache.checkpoint(Others)
           :close => cache.close(Others)
         }
@@ -124,7 +117,7 @@ test "each call that locks panics on a depot that granted another capacity" {
 test "a cache that's given the wrong depot panics" {
   sim.allow_panics(1)
   expect tasks.isolated(() => {
-    with Buffers = Depot<8>.new(tight), Others = Depot<8>.new(tight) {
+    with Buffers = Depot<8>.new(one_grows_to_2), Others = Depot<8>.new(one_grows_to_2) {
       with_cache(Buffers, 0, (edit cache) => { _ = cache.allocate(Others) })
     }
   }) fails tasks.StopReport(_)
@@ -153,11 +146,13 @@ type Blocks = Int where 0 <= it <= 12
 data Past { is_roomy: Bool, thread: Thread, allocations: Blocks }
 
 fn Past.depot(self) -> Depot<8> {
-  Depot<8>.new(if @is_roomy { Settings { ..tight, allowance: 64 } } else { tight })
+  Depot<8>.new(
+    if @is_roomy { Settings { ..one_grows_to_2, allowance: 64 } } else { one_grows_to_2 }
+  )
 }
 
 fn Past.cache(self, depot: port Depot<8>) -> Cache<8> {
-  var cache = Cache.open(depot, @thread) catch _ { panic("the thread is free") }
+  var cache = open(depot, @thread)
   for _ in 0..@allocations { _ = cache.allocate(depot) }
   cache
 }
@@ -168,14 +163,13 @@ test "no depot serves another's cache, however alike the two are" (ours: Past, o
   theirs = each(ours, other)
   report = panic_message(() => {
     with Buffers = ours.depot(), Others = theirs.depot() {
-      live =
-        with_cache(Buffers, 2, (edit cache) => List.filled_by(99, _ => cache.allocate(Buffers)))
+      live = with_cache(Buffers, 2, (edit cache) => allocate(Buffers, edit cache, 99))
       var cache = ours.cache(Buffers)
       _rightful = theirs.cache(Others)
       match call {
         :allocate => for _ in 0..99 { _ = cache.allocate(Others) }
         :try_allocate => for _ in 0..99 { _ = cache.try_allocate(Others) }
-        :free => for block in take live { cache.free(Others, block) }
+        :free => free(Others, edit cache, live)
         :checkpoint => cache.checkpoint(Others)
         :close => cache.close(Others)
       }
