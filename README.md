@@ -357,7 +357,7 @@ These are proved for any number of threads on one depot of 512-byte blocks, maki
 ## What's only tested, or checked at run time
 - `with_cache` closes its cache even if the work fails, a thread can open again after that work was stopped, and a block can be freed to another depot. Those are tested. That `stats()` doesn't panic is only tested too.
 - That busy threads settle is only tested, with drawn settings, changes to the allowance, limits and orders of calls, and with a latecomer's full load in test/latecomer.stet. The proofs cover each step on the way.
-- Threads that act at the same time are tested in simulated orders, and by eight real threads in test/stress.stet. In test/overload.stet, four real threads make 2 million tries at a limit of 100,000. In test/declines.stet, one makes a million, and gives each decline its own buffer. In test/changes.stet, eight keep changing the allowance while they surge.
+- Threads that act at the same time are tested in simulated orders, and by eight real threads in test/stress.stet. In test/overload.stet, four real threads make 2 million tries at a limit of 100,000. In test/declines.stet, one makes a million, and gives each decline its own buffer. In test/allowance_changes.stet, eight keep changing the allowance while they surge.
 - That a worker which is a thread is about as fast as `main` is tested in test/workers.stet. The costs in the slow places were only measured by hand.
 - That other threads aren't held up while memory goes back was only measured by hand. Lowering the limit by 2 million blocks took 110 to 140 ms, and no other call waited more than 3 ms.
 - A test against a model, in tests/model.tests, checks the counts and the statistics a second way, and follows every block by a serial number, as far as its size allows. It draws steps for blocks of 0, 1, 8 and 4,096 bytes.
