@@ -3,6 +3,7 @@
 import cores
 import magazines { Cache, Depot, Settings, set_allowance, with_cache }
 import random
+import ./helpers { ensure }
 
 const block_size = 64
 const threads = 8
@@ -10,10 +11,6 @@ const rounds = 20_000
 const smallest_allowance = 2 * 8 * threads
 
 locked port Buffers = Depot<block_size>
-
-fn ensure(holds: Bool, rule: Literal) {
-  if not holds { panic(rule) }
-}
 
 // Returns false if it's refused.
 fn change_to(blocks: Int) -> Bool {

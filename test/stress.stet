@@ -4,6 +4,7 @@ import cores
 import magazines { Block, Cache, Depot, Settings, with_cache }
 import queue
 import random
+import ./helpers { ensure }
 
 const block_size = 256
 const threads = 8
@@ -19,10 +20,6 @@ locked port Buffers = Depot<block_size>
 locked port Wire = queue.Queue<Batch> { handle }
 
 fn wire(take request: queue.Request<Batch>) -> queue.Response<Batch> { Wire.handle(request) }
-
-fn ensure(holds: Bool, rule: Literal) {
-  if not holds { panic(rule) }
-}
 
 // A live block has its batch's mark at both ends, and a free one has zeros there.
 fn replace_mark(edit block: Block<block_size>, from: u64, to: u64) {
