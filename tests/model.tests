@@ -373,11 +373,25 @@ test "it agrees with the model" (
   follow(Settings { threads, allowance, min_capacity, max_capacity: 20, visit_threshold }, steps)
 }
 
-// Generated lists are short, and seldom shrink a thread that has grown several times.
-test "it agrees with the model through a long day" (seed: u8) {
+// Generated lists are short, and seldom shrink a thread that has grown several times. So this
+// follows 300 steps, for each of which `draw` is given a thread.
+fn follow_long_day(
+  seed: u8,
+  allowance: Int,
+  visit_threshold: Int,
+  draw: fn(edit random.Rng, Thread) -> Step,
+) {
   var rng = random.new(seed)
   steps = List<Step>.filled_by(300, _ => {
     thread = rng.below(threads)
+    draw(edit rng, thread)
+  })
+
+  follow(Settings { threads, allowance, min_capacity: 2, visit_threshold }, steps)
+}
+
+test "it agrees with the model through a long day" (seed: u8) {
+  follow_long_day(seed, allowance: 60, visit_threshold: 4, (edit rng, thread) => {
     match rng.below(40) {
       0..=11 => :allocate(thread, 1 + rng.below(40))
       12..=24 => :free(thread, 1 + rng.below(40))
@@ -386,14 +400,10 @@ test "it agrees with the model through a long day" (seed: u8) {
       else => :trim(rng.below(9))
     }
   })
-
-  follow(Settings { threads, allowance: 60, min_capacity: 2, visit_threshold: 4 }, steps)
 }
 
 test "it agrees with the model through a long day near its limit" (seed: u8) {
-  var rng = random.new(seed)
-  steps = List<Step>.filled_by(300, _ => {
-    thread = rng.below(threads)
+  follow_long_day(seed, allowance: 40, visit_threshold: seed % 5, (edit rng, thread) => {
     match rng.below(40) {
       0..=3 => :allocate(thread, 1 + rng.below(20))
       4..=11 => :try_allocate(thread, 1 + rng.below(40))
@@ -405,14 +415,10 @@ test "it agrees with the model through a long day near its limit" (seed: u8) {
       else => :trim(rng.below(9))
     }
   })
-
-  follow(Settings { threads, allowance: 40, min_capacity: 2, visit_threshold: seed % 5 }, steps)
 }
 
 test "it agrees with the model through a long day of changes to the allowance" (seed: u8) {
-  var rng = random.new(seed)
-  steps = List<Step>.filled_by(300, _ => {
-    thread = rng.below(threads)
+  follow_long_day(seed, allowance: 12, visit_threshold: seed % 5, (edit rng, thread) => {
     match rng.below(40) {
       0..=7 => :allocate(thread, 1 + rng.below(40))
       8..=10 => :try_allocate(thread, 1 + rng.below(40))
@@ -423,8 +429,6 @@ test "it agrees with the model through a long day of changes to the allowance" (
       else => :reopen(thread)
     }
   })
-
-  follow(Settings { threads, allowance: 12, min_capacity: 2, visit_threshold: seed % 5 }, steps)
 }
 
 // The magazines here grow large enough for blocks to be prefetched.
