@@ -114,15 +114,6 @@ test "each call that locks panics on a depot that granted another capacity" {
   expect report == wrong_depot
 }
 
-test "a cache that's given the wrong depot panics" {
-  sim.allow_panics(1)
-  expect tasks.isolated(() => {
-    with Buffers = Depot<8>.new(one_grows_to_2), Others = Depot<8>.new(one_grows_to_2) {
-      with_cache(Buffers, 0, (edit cache) => { _ = cache.allocate(Others) })
-    }
-  }) fails tasks.StopReport(_)
-}
-
 test "a cache can't outgrow its depot's allowance by visiting a roomier depot" {
   sim.allow_panics(1)
   report = panic_message(() => {
@@ -160,7 +151,9 @@ fn Past.cache(self, depot: port Depot<8>) -> Cache<8> {
 test "no depot serves another's cache, however alike the two are" (ours: Past, other: Past) {
   sim.allow_panics(1)
   call = each(Call.all)
-  theirs = each(ours, other)
+
+  // In the second of these, the wrong depot has no cache open for our thread.
+  theirs = each(ours, Past { ..ours, thread: 1 - ours.thread }, other)
   report = panic_message(() => {
     with Buffers = ours.depot(), Others = theirs.depot() {
       live = with_cache(Buffers, 2, (edit cache) => allocate(Buffers, edit cache, 99))
