@@ -2,7 +2,7 @@
 import magazines { Block, Cache, Depot, Settings, set_limit, with_cache }
 import sim
 import tasks
-import ./helpers { usual }
+import ./helpers { held, peak, refusals, surge, total, usual, visits }
 
 locked port Buffers = Depot<512>
 
@@ -40,6 +40,37 @@ test "if the try is refused, the work isn't run" with Buffers = Depot<512>.new(u
   })
 
   expect outcome is none and not has_run and Buffers.stats().threads[0].refusals == 1
+}
+
+test "a try that's refused with no lock doesn't run the work either, and shows at the checkpoint"
+    with Buffers = Depot<512>.new(usual) {
+  set_limit(Buffers, 0)
+  with_cache(Buffers, 0, (edit cache) => {
+    surge(Buffers, edit cache, 1)
+    var runs = 0
+    for _ in 0..3 {
+      expect cache.try_with_block(Buffers, (edit _, edit _) => { runs += 1 }) is none
+    }
+
+    expect runs == 0 and visits(Buffers, 0) == 1 and refusals(Buffers, 0) == 0
+    cache.checkpoint(Buffers)
+    expect visits(Buffers, 0) == 1 and refusals(Buffers, 0) == 3 and total(Buffers) == 1
+  })
+}
+
+test "a failure that passes through two lendings frees both blocks"
+    with Buffers = Depot<512>.new(usual) {
+  set_limit(Buffers, 2)
+  with_cache(Buffers, 0, (edit cache) => {
+    for number in 0..1000 {
+      expect cache.try_with_block(Buffers, (edit inner, edit _) => {
+        inner.try_with_block(Buffers, (edit _, edit _) => { fail BadMessage { number } })
+      }) fails BadMessage(failure) and failure.number == number
+    }
+
+    expect held(cache) == 2 and visits(Buffers, 0) == 1
+    expect total(Buffers) == 2 and peak(Buffers) == 2
+  })
 }
 
 test "a refusal inside the work isn't taken for the work's own"

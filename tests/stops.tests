@@ -4,9 +4,10 @@ import magazines {
 }
 import sim
 import tasks
-import ./helpers { Handoff, Wire, allocate, free, in_depot, surge, total, usual }
+import ./helpers { Handoff, Wire, allocate, free, in_depot, open, surge, total, usual }
 
 locked port Buffers = Depot<8>
+locked port Messages = Depot<512>
 
 // There's enough for just one of the two threads to grow, to 16.
 const one_grows_to_16 = Settings { threads: 2, allowance: 34, min_capacity: 1, visit_threshold: 0 }
@@ -254,6 +255,34 @@ test "an opening notes the excess that's left after the write-off"
     expect total(Buffers) == 2 and cache.try_allocate(Buffers) is not none
     expect cache.try_allocate(Buffers) is none
   })
+}
+
+test "a stopped cache from `Cache.open` stays open, and isn't written off"
+    with Messages = Depot<512>.new(usual) {
+  sim.allow_panics(1)
+  expect tasks.isolated(() => {
+    var cache = open(Messages, 0)
+    _live = allocate(Messages, edit cache, 100)
+    panic("a bad message")
+  }) fails tasks.StopReport(_)
+
+  expect with_cache(Messages, 0, (edit _) => {}) fails :already_open
+  expect with_cache(Messages, 1, (edit _) => {}) succeeds
+  stats = Messages.stats()
+  expect stats.total == 112 and stats.written_off == 0
+  expect stats.threads[0].capacity == 16 and stats.granted == 48
+}
+
+test "a block that's lost after its `with_cache` has ended stays in the total"
+    with Messages = Depot<512>.new(usual) {
+  sim.allow_panics(1)
+  expect tasks.isolated(() => {
+    block = with_cache(Messages, 0, (edit cache) => cache.allocate(Messages))
+    if block.bytes()[0] == 0 { panic("a bad message") }
+  }) fails tasks.StopReport(_)
+
+  with_cache(Messages, 0, (edit _) => {})
+  expect total(Messages) == 8 and in_depot(Messages) == 7 and Messages.stats().written_off == 0
 }
 
 type Act = allocate(u8) | try_allocate(u8) | free(u8) | checkpoint
