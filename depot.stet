@@ -5,56 +5,27 @@ part of magazines
 pub port type Depot<n> {
   internal readonly allowance: Allowance,
   internal readonly stock: Stock<n>,
-  // Each thread's ticket, while its cache is open.
-  internal readonly tickets: List<Ticket?>,
-  internal readonly usage: List<Usage>,
+  // One for each thread, in the order of their numbers.
+  internal readonly accounts: List<Account>,
   internal readonly blocks_made: Int = 0,
   internal readonly meter: Meter,
   internal readonly dry_visits: Int = 0,
 }
-  claim @usage.size == @allowance.shares.size and @tickets.size == @usage.size
-  claim every thread, ticket in @tickets {
-    @allowance.shares[thread].is_open == (ticket is not none)
+  claim @accounts.size == @allowance.shares.size
+  claim every thread, account in @accounts {
+    @allowance.shares[thread].is_open == (account.ticket is not none)
   }
 
   // While the total is over the limit, no block is idle here.
   claim if @meter.limit is some(limit) and @meter.total > limit { @stock.count() == 0 }
   claim @meter.total + @meter.written_off <= @blocks_made
 
-// What a cache shows to its depot. No two caches get the same key, even from different depots.
-internal data Ticket {
-  thread: Size,
-  key: tasks.Notify,
-  // The request, or other unit of work, that the cache won't outlive. A cache that a program keeps
-  // for itself has none, since it may be passed from one to the next.
-  unit: tasks.UnitId?,
-}
-
-internal fn Ticket.is_abandoned(self) -> Bool {
-  claim if @unit is none { not result }
-
-  @unit is some(unit) and unit.has_ended()
-}
-
-// What's kept about a thread, apart from its share of the allowance.
-internal data Usage {
-  visits: Int = 0,
-  refusals: Int = 0,
-  idle_blocks: Int = 0,
-  // What its open cache has got at visits, less what it has given up at visits and checkpoints.
-  blocks_out: Int = 0,
-  // All threads' dry visits, as of this one's last checkpoint or opening. Comparing counts saves a
-  // dry visit from having to mark every thread.
-  dry_visits_seen: Int = 0,
-}
-
 // Returns a depot for blocks of n bytes. It starts with none, and they're made as they're needed.
 pub fn Depot.new<n>(settings: Settings) -> Depot<n> fails BadSettings {
   Depot {
     allowance: Allowance.new(settings),
     stock: Stock.new(),
-    tickets: List.filled(settings.threads, none),
-    usage: List.filled(settings.threads, Usage {}),
+    accounts: List.filled(settings.threads, Account.new()),
     meter: Meter.new(),
   }
 }
@@ -64,16 +35,18 @@ pub fn Depot.new<n>(settings: Settings) -> Depot<n> fails BadSettings {
 pub fn Depot.stats<n>(self) -> Stats {
   claim result.depot_idle_bytes == n * @stock.count()
   claim result.granted == result.threads.sum(thread => 2 * thread.capacity)
-  claim result.threads.size == @usage.size
-  claim every thread, stats in result.threads { stats.idle_bytes == n * @usage[thread].idle_blocks }
+  claim result.threads.size == @accounts.size
+  claim every thread, stats in result.threads {
+    stats.idle_bytes == n * @accounts[thread].idle_blocks
+  }
 
   Stats {
-    threads: List.filled_by(@usage.size, thread => ThreadStats {
+    threads: List.filled_by(@accounts.size, thread => ThreadStats {
       is_open: @allowance.shares[thread].is_open,
       capacity: @allowance.shares[thread].capacity,
-      depot_visits: @usage[thread].visits,
-      refusals: @usage[thread].refusals,
-      idle_bytes: @usage[thread].idle_blocks * n,
+      depot_visits: @accounts[thread].visits,
+      refusals: @accounts[thread].refusals,
+      idle_bytes: @accounts[thread].idle_blocks * n,
     }),
     allowance: @allowance.settings.allowance,
     granted: @allowance.granted,
@@ -146,16 +119,21 @@ internal fn Depot.open<n>(edit self, thread: Int, unit: tasks.UnitId?) -> Cache<
   claim if succeeds { result.is_empty() and @has_granted(thread, result.pair) }
 
   // The stopped work's blocks have already gone back to the heap.
-  if @tickets.get(thread) is some(some(earlier)) and earlier.is_abandoned() {
-    @meter.write_off(@usage[thread].blocks_out)
-    @release(thread)
+  if @accounts.get(thread) is some(stopped)
+      and stopped.ticket is some(earlier)
+      and earlier.is_abandoned() {
+    @meter.write_off(stopped.blocks_out)
+    @release(thread, stopped.refusals)
   }
 
   pair = Pair<n>.new(@allowance.open(thread))
   ticket = Ticket { thread, key: tasks.Notify.new(), unit }
-  @tickets[thread] = ticket
-  @usage[thread].dry_visits_seen = @dry_visits
-  Cache { ticket, pair, memo: Memo { excess: @meter.excess(), refusals: @usage[thread].refusals } }
+  @accounts[thread].open(ticket, @dry_visits)
+  Cache {
+    ticket,
+    pair,
+    memo: Memo { excess: @meter.excess(), refusals: @accounts[thread].refusals },
+  }
 }
 
 // A visit by a thread whose magazines are both empty. Returns how many new blocks it has booked.
@@ -182,25 +160,37 @@ internal fn Depot.trade_empty<n>(
   claim result >= 0 and (pair.can_pop() or result > 0) == not (is_try and old @is_dry())
 
   thread = @holder_of(ticket, pair)
-  new_blocks = if @is_dry() {
-    // Larger magazines wouldn't have helped, so the allowance isn't told of this visit.
-    @dry_visits += 1
-    if is_try { memo.refusals += 1 }
-    if is_try { 0 } else { 1 }
-  } else {
-    pair.trade_empty(edit @stock, @allowance.visit(thread, @meter.limit))
-    @meter.allowed(pair.capacity - pair.size())
+  if @is_dry() { return @visit_dry(thread, edit memo, is_try) }
+
+  pair.trade_empty(edit @stock, @allowance.visit(thread, @meter.limit))
+  new_blocks = @meter.allowed(pair.capacity - pair.size())
+  @book_new_blocks(new_blocks)
+  @settle(thread, :allocation, brought: 0, kept: pair.size() + new_blocks, edit memo)
+  new_blocks
+}
+
+// Refuses a try, or books one block for an ordinary allocation, and returns how many it has booked.
+// Larger magazines wouldn't have helped, so the allowance isn't told of this visit.
+fn Depot.visit_dry<n>(edit self, thread: Size, edit memo: Memo, is_try: Bool) -> Int {
+  proved require @is_dry()
+
+  @dry_visits += 1
+  if is_try {
+    memo.refusals += 1
+    @settle(thread, :refused_try, brought: 0, kept: 0, edit memo)
+    return 0
   }
 
-  @blocks_made += new_blocks
-  @meter.add(new_blocks)
-  @usage[thread].visits += 1
-  @usage[thread].blocks_out += pair.size() + new_blocks
+  @book_new_blocks(1)
+  @settle(thread, :allocation, brought: 0, kept: 1, edit memo)
+  1
+}
 
-  // One is about to be allocated, unless the try was refused.
-  @usage[thread].idle_blocks = max(pair.size() + new_blocks - 1, 0)
-  @catch_up(thread, edit memo)
-  new_blocks
+fn Depot.book_new_blocks<n>(edit self, count: Int) {
+  proved require count == 0 or (count > 0 and @stock.count() == 0)
+
+  @blocks_made += count
+  @meter.add(count)
 }
 
 // It has no block to give, and the limit allows no new one.
@@ -218,13 +208,10 @@ internal fn Depot.trade_full<n>(
   claim not pair.is_full()
 
   thread = @holder_of(ticket, pair)
-  held = pair.size()
+  brought = pair.size()
   pair.trade_full(edit @stock, @allowance.visit(thread, @meter.limit))
-  @usage[thread].visits += 1
-  @usage[thread].blocks_out -= held - pair.size()
-  @usage[thread].idle_blocks = pair.size() + 1  // One is about to be freed.
   removed = remove_excess(edit @stock, edit @meter)
-  @catch_up(thread, edit memo)
+  @settle(thread, :free, brought, kept: pair.size(), edit memo)
   removed
 }
 
@@ -247,7 +234,7 @@ internal fn Depot.checkpoint<n>(
   claim if not (old pair).is_full() { not pair.is_full() }
 
   thread = @holder_of(ticket, pair)
-  held = pair.size()
+  brought = pair.size()
   capacity = @allowance.checkpoint(thread, @meter.limit)
   if @must_hand_in(thread) {
     pair.shrink(edit @stock, capacity, keep: @allowance.settings.min_capacity)
@@ -255,23 +242,28 @@ internal fn Depot.checkpoint<n>(
     pair.shrink(edit @stock, capacity, keep: capacity)
   }
 
-  @usage[thread].dry_visits_seen = @dry_visits
-  @usage[thread].blocks_out -= held - pair.size()
-  @usage[thread].idle_blocks = pair.size()
   removed = remove_excess(edit @stock, edit @meter)
-  @catch_up(thread, edit memo)
+  @settle(thread, :checkpoint, brought, kept: pair.size(), edit memo)
   removed
 }
 
-// This comes last in a visit or a checkpoint, once the total has stopped moving.
-fn Depot.catch_up<n>(edit self, thread: Size, edit memo: Memo) {
-  @usage[thread].refusals = memo.refusals
+// Brings the thread's account and its memo up to date. Every visit and checkpoint ends with this,
+// once the total has stopped moving.
+fn Depot.settle<n>(
+  edit self,
+  thread: Size,
+  errand: Errand,
+  brought: Int,
+  kept: Int,
+  edit memo: Memo,
+) {
+  @accounts[thread].record(errand, brought, kept, memo.refusals, @dry_visits)
   memo.excess = @meter.excess()
 }
 
 // Blocks are scarce, so the thread mustn't keep more than it needs in order to alternate.
 fn Depot.must_hand_in<n>(self, thread: Size) -> Bool {
-  @meter.excess() > 0 or @dry_visits > @usage[thread].dry_visits_seen
+  @meter.excess() > 0 or @dry_visits > @accounts[thread].dry_visits_seen
 }
 
 internal fn Depot.close<n>(
@@ -283,25 +275,26 @@ internal fn Depot.close<n>(
   claim @has_same_blocks(pair, old self, old pair, apart_from: result) and pair.is_empty()
 
   thread = @holder_of(ticket, pair)
-  @release(thread)
-  @usage[thread].refusals = memo.refusals
+  @release(thread, memo.refusals)
   pair.unload(edit @stock)
   remove_excess(edit @stock, edit @meter)
 }
 
-// Frees the thread's number, and all but its smallest share.
-fn Depot.release<n>(edit self, thread: Size) {
+// Frees the thread's number, and all but its smallest share. `refusals` is the latest count that's
+// known, which for stopped work is the one in its account.
+fn Depot.release<n>(edit self, thread: Size, refusals: Int) {
   @allowance.close(thread)
-  @tickets[thread] = none
-  @usage[thread].idle_blocks = 0
-  @usage[thread].blocks_out = 0
+  @accounts[thread].close(refusals)
 }
 
 // Returns the thread that this depot gave the ticket to. Two depots of one block size have the same
 // type, so a caller can mix them up.
+//
+// The ticket alone catches that. Comparing the capacities is for the proofs: each of the depot's
+// methods is proved for any ticket with any pair, and nothing else says that they're one cache's.
 fn Depot.holder_of<n>(self, ticket: Ticket, pair: Pair<n>) -> Size {
-  is_ours = @tickets.get(ticket.thread) is some(issued)
-    and issued == ticket
+  is_ours = @accounts.get(ticket.thread) is some(account)
+    and account.ticket == ticket
     and @allowance.shares[ticket.thread].capacity == pair.capacity
   if not is_ours {
     panic("a cache was used with a depot other than the one that opened it")
@@ -330,9 +323,9 @@ spec fn Depot.has_same_blocks<n>(
 
 // Both the statistics and the allowance have counted just one more visit by this thread.
 spec fn Depot.has_counted_visit<n>(self, earlier: Depot<n>, thread: Int) -> Bool {
-  0 <= thread < @usage.size
-    and @usage.size == earlier.usage.size
-    and @usage[thread].visits == earlier.usage[thread].visits + 1
+  0 <= thread < @accounts.size
+    and @accounts.size == earlier.accounts.size
+    and @accounts[thread].visits == earlier.accounts[thread].visits + 1
     and @allowance.shares[thread].visits_since_checkpoint
       == earlier.allowance.shares[thread].visits_since_checkpoint + 1
 }

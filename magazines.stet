@@ -6,6 +6,7 @@ pub module
 part depot, cache
 
 import tasks
+import ./account { Account, Errand, Ticket }
 import ./allowance { Allowance }
 import ./block { Magazine }
 import ./memo { Memo }

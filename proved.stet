@@ -3,10 +3,11 @@
 part laws/watched, laws/program, laws/limited, laws/sizes
 
 import tasks
+import ./account { Ticket }
 import ./allowance { fits_under, wanted_below }
 import ./block { Magazine }
 import ./magazines {
-  BadSettings, Block, Cache, CannotOpen, CannotSetAllowance, Depot, Limit, Settings, Stats, Ticket,
+  BadSettings, Block, Cache, CannotOpen, CannotSetAllowance, Depot, Limit, Settings, Stats,
 }
 import ./memo { Memo }
 import ./meter { Meter }

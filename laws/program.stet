@@ -34,14 +34,14 @@ pub type Program {
     share = @watched.depot.allowance.shares[thread]
     share.is_open == (slot is not none)
       and share.capacity == capacity_of(slot, @watched.depot.allowance.settings)
-      and @watched.depot.usage[thread].idle_blocks == @seen[thread].held
-      and @watched.depot.tickets[thread] == slot?.ticket
+      and @watched.depot.accounts[thread].idle_blocks == @seen[thread].held
+      and @watched.depot.accounts[thread].ticket == slot?.ticket
       and if slot is some(cache) { cache.ticket.thread == thread } else { @seen[thread].held == 0 }
   }
 
   // A thread goes by the excess that it last saw, and the depot by the refusals that it last saw.
   claim every thread, slot in @slots {
-    @watched.depot.usage[thread].refusals == @seen[thread].refusals
+    @watched.depot.accounts[thread].refusals == @seen[thread].refusals
       and if slot is some(cache) {
         cache.noted_excess() == @seen[thread].excess and cache.refusals() == @refusals[thread]
       } else {
@@ -51,7 +51,7 @@ pub type Program {
 
   // The depot's count of what a cache has out agrees with its thread's allocations and frees.
   claim every thread, slot in @slots {
-    @watched.depot.usage[thread].blocks_out
+    @watched.depot.accounts[thread].blocks_out
       == if slot is some(cache) { @in_hand[thread] + cache.blocks().size } else { 0 }
   }
 
@@ -169,7 +169,7 @@ pub fn Program.open(edit self, thread: Int, unit: tasks.UnitId? = none) fails Ca
 
   if replace(edit @slots[thread], cache) is some(earlier) {
     @lost.push(earlier)
-    @refusals[thread] = @watched.depot.usage[thread].refusals
+    @refusals[thread] = @watched.depot.accounts[thread].refusals
   }
 
   @in_hand[thread] = 0

@@ -20,9 +20,9 @@ pub type WatchedDepot {
   // What has left the depot for the heap, other than by a trim.
   shed: ProofOnly<Count> = proof_only(Count { blocks: 0 }),
 }
-  claim @tallies.size == @depot.usage.size
+  claim @tallies.size == @depot.accounts.size
   claim every thread, tally in @tallies {
-    @depot.usage[thread].visits == tally.total
+    @depot.accounts[thread].visits == tally.total
       and @depot.allowance.shares[thread].visits_since_checkpoint == tally.since_checkpoint
       and @depot.allowance.shares[thread].visits_toward_growth == tally.since_growth
       and @depot.allowance.shares[thread].is_waiting == tally.is_waiting
@@ -30,7 +30,7 @@ pub type WatchedDepot {
         or (tally.since_checkpoint == 0 and not tally.is_waiting))
   }
   claim every thread, tally in @tallies {
-    unseen = @depot.dry_visits - @depot.usage[thread].dry_visits_seen
+    unseen = @depot.dry_visits - @depot.accounts[thread].dry_visits_seen
     unseen >= 0 and if @depot.allowance.shares[thread].is_open { tally.was_any_dry == (unseen > 0) }
   }
 
