@@ -1,6 +1,17 @@
-// The depot's books for one thread, apart from its share of the allowance. Only the three methods
-// here change them, and each writes out every field, so that a new field can't be forgotten.
+// The depot's books for one thread, apart from its share of the allowance. Only `open`, `record`
+// and `close` change them, and each writes out every field, so that a new field can't be forgotten.
 import tasks
+
+pub type CannotOpen = no_such_thread | already_open
+
+pub CannotOpen is Shown {
+  fn text(self) -> Text {
+    match self {
+      :no_such_thread => "a thread's number must be from 0 to one less than the depot's threads"
+      :already_open => "that thread already has a cache open"
+    }
+  }
+}
 
 // What a cache shows to its depot.
 internal data Ticket {
@@ -53,6 +64,8 @@ internal fn Account.new() -> Account {
     dry_visits_seen: 0,
   }
 }
+
+internal fn Account.is_open(self) -> Bool { @ticket is not none }
 
 internal fn Account.open(edit self, ticket: Ticket, dry_visits: Int) {
   self = Account {

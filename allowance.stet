@@ -7,7 +7,6 @@ import ./waiting { Waiting, room_at, room_below }
 // A thread's share of the allowance, which is two magazines of this capacity.
 internal data Share {
   capacity: Capacity,
-  is_open: Bool = false,
   visits_since_checkpoint: Int = 0,
   // The same, but it also starts again when the magazines grow. Each doubling is earned afresh.
   visits_toward_growth: Int = 0,
@@ -53,17 +52,6 @@ internal type Allowance {
       }
     }
   }
-
-pub type CannotOpen = no_such_thread | already_open
-
-pub CannotOpen is Shown {
-  fn text(self) -> Text {
-    match self {
-      :no_such_thread => "a thread's number must be from 0 to one less than the depot's threads"
-      :already_open => "that thread already has a cache open"
-    }
-  }
-}
 
 // `below_granted` has how many blocks were granted, which is the lowest that would have worked.
 pub type CannotSetAllowance = too_small | below_granted(Int)
@@ -118,23 +106,6 @@ internal fn Allowance.set(edit self, blocks: Int) fails CannotSetAllowance {
   @settings = settings
 }
 
-// Returns the capacity that the thread starts with.
-internal fn Allowance.open(edit self, thread: Int) -> Capacity fails CannotOpen {
-  // Nothing that other threads have done can keep one from opening.
-  claim succeeds == (0 <= thread < @shares.size and not old @shares[thread].is_open)
-  claim if fails { @shares == old @shares }
-  claim if succeeds {
-    result == @shares[thread].capacity
-      and @shares[thread] == Share { ..old @shares[thread], is_open: true }
-      and only_changed(old @shares, @shares, thread)
-  }
-
-  edit share = @shares.get(thread) else fail :no_such_thread
-  if share.is_open { fail :already_open }
-  share.is_open = true
-  share.capacity
-}
-
 // Counts a visit to the depot, and returns the thread's capacity from now on.
 internal fn Allowance.visit(edit self, thread: Size, limit: Limit? = none) -> Capacity {
   require thread < @shares.size
@@ -148,7 +119,7 @@ internal fn Allowance.visit(edit self, thread: Size, limit: Limit? = none) -> Ca
   claim result == if has_earned_more and had_room { 2 * earlier.capacity } else { earlier.capacity }
   claim @shares[thread].is_waiting
     == if has_earned_more { not had_room } else { earlier.is_waiting }
-  claim @shares[thread].capacity == result and @shares[thread].is_open == earlier.is_open
+  claim @shares[thread].capacity == result
   claim @shares[thread].visits_since_checkpoint == earlier.visits_since_checkpoint + 1
 
   // It never takes the room that a smaller waiting thread needs.
@@ -206,7 +177,6 @@ internal fn Allowance.checkpoint(edit self, thread: Size, limit: Limit? = none) 
   claim result == if gives_back or gives_way { earlier.capacity / 2 } else { earlier.capacity }
   claim @shares[thread] == Share {
     capacity: result,
-    is_open: earlier.is_open,
     is_waiting: earlier.is_waiting and earlier.visits_since_checkpoint > @settings.visit_threshold,
   }
 

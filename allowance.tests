@@ -34,21 +34,6 @@ test "huge settings are refused without an overflow" {
   expect Allowance.new(settings) fails :allowance_too_small
 }
 
-test "the smallest allowance lets every thread open" {
-  var allowance = Allowance.new(Settings { threads: 3, allowance: 48 })
-  for thread in 0..3 { expect allowance.open(thread) == 8 }
-  expect allowance.granted == 48
-}
-
-test "a thread has one cache at a time" {
-  var allowance = Allowance.new(Settings { threads: 2, allowance: 99 })
-  expect allowance.open(each(-1, 2)) fails :no_such_thread
-  _ = allowance.open(1)
-  expect allowance.open(1) fails :already_open
-  allowance.close(1)
-  expect allowance.open(1) == 8
-}
-
 // Makes some visits, and returns the capacity after each.
 fn Allowance.visit_times(edit self, thread: Size, count: Size) -> List<Int> {
   List.filled_by(count, _ => Int(@visit(thread)))
@@ -70,7 +55,7 @@ test "growth stops at the allowance, and leaves a latecomer its smallest share" 
   var allowance =
     Allowance.new(Settings { threads: 2, allowance: each(80, 95), visit_threshold: 0 })
   expect allowance.visit_times(0, 4) == [16, 32, 32, 32]
-  expect allowance.open(1) == 8
+  expect allowance.shares[1].capacity == 8
   expect allowance.visit(1) == 8 and allowance.granted == 80
 }
 

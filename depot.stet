@@ -12,9 +12,6 @@ pub port type Depot<n> {
   internal readonly dry_visits: Int = 0,
 }
   claim @accounts.size == @allowance.shares.size
-  claim every thread, account in @accounts {
-    @allowance.shares[thread].is_open == (account.ticket is not none)
-  }
 
   // While the total is over the limit, no block is idle here.
   claim if @meter.limit is some(limit) and @meter.total > limit { @stock.count() == 0 }
@@ -42,7 +39,7 @@ pub fn Depot.stats<n>(self) -> Stats {
 
   Stats {
     threads: List.filled_by(@accounts.size, thread => ThreadStats {
-      is_open: @allowance.shares[thread].is_open,
+      is_open: @accounts[thread].is_open(),
       capacity: @allowance.shares[thread].capacity,
       depot_visits: @accounts[thread].visits,
       refusals: @accounts[thread].refusals,
@@ -113,20 +110,26 @@ fn remove_excess<n>(edit stock: Stock<n>, edit meter: Meter) -> List<Magazine<n>
 
 internal fn Depot.open<n>(edit self, thread: Int, unit: tasks.UnitId?) -> Cache<n> fails CannotOpen
     uses tasks {
-  claim succeeds
-    == (0 <= thread < @allowance.shares.size
-      and (not old @allowance.shares[thread].is_open or Ticket.is_abandoned returned true))
-  claim if succeeds { result.is_empty() and @has_granted(thread, result.pair) }
+  spec was_open = old @accounts.get(thread) is some(before) and before.is_open()
 
-  // The stopped work's blocks have already gone back to the heap.
-  if @accounts.get(thread) is some(stopped)
-      and stopped.ticket is some(earlier)
-      and earlier.is_abandoned() {
-    @meter.write_off(stopped.blocks_out)
-    @release(thread, stopped.refusals)
+  // Nothing that other threads have done can keep one from opening.
+  claim succeeds
+    == (0 <= thread < @accounts.size and (not was_open or Ticket.is_abandoned returned true))
+  claim if succeeds { result.is_empty() and @has_granted(thread, result.pair) }
+  claim if succeeds { @accounts[thread].is_open() }
+  claim if fails { identical(self, old self) }
+  claim if not was_open { identical(@allowance, old @allowance) }
+
+  books = @accounts.get(thread) else fail :no_such_thread
+  if books.ticket is some(earlier) {
+    if not earlier.is_abandoned() { fail :already_open }
+
+    // The stopped work's blocks have already gone back to the heap.
+    @meter.write_off(books.blocks_out)
+    @release(thread, books.refusals)
   }
 
-  pair = Pair<n>.new(@allowance.open(thread))
+  pair = Pair<n>.new(@allowance.shares[thread].capacity)
   ticket = Ticket { thread, key: tasks.Notify.new(), unit }
   @accounts[thread].open(ticket, @dry_visits)
   Cache {
@@ -293,8 +296,8 @@ fn Depot.release<n>(edit self, thread: Size, refusals: Int) {
 // The ticket alone catches that. Comparing the capacities is for the proofs: each of the depot's
 // methods is proved for any ticket with any pair, and nothing else says that they're one cache's.
 fn Depot.holder_of<n>(self, ticket: Ticket, pair: Pair<n>) -> Size {
-  is_ours = @accounts.get(ticket.thread) is some(account)
-    and account.ticket == ticket
+  is_ours = @accounts.get(ticket.thread) is some(books)
+    and books.ticket == ticket
     and @allowance.shares[ticket.thread].capacity == pair.capacity
   if not is_ours {
     panic("a cache was used with a depot other than the one that opened it")

@@ -19,7 +19,7 @@ import ./stock { Stock, blocks_in, copies_in }
 pub type Block<n> = block.Block<n>
 pub type Settings = settings.Settings
 pub type BadSettings = settings.BadSettings
-pub type CannotOpen = allowance.CannotOpen
+pub type CannotOpen = account.CannotOpen
 pub type CannotSetAllowance = allowance.CannotSetAllowance
 pub type Limit = meter.Limit
 pub type Stats = statistics.Stats

@@ -32,7 +32,7 @@ pub type Program {
   // The depot's books describe the real caches.
   claim every thread, slot in @slots {
     share = @watched.depot.allowance.shares[thread]
-    share.is_open == (slot is not none)
+    @watched.depot.accounts[thread].is_open() == (slot is not none)
       and share.capacity == capacity_of(slot, @watched.depot.allowance.settings)
       and @watched.depot.accounts[thread].idle_blocks == @seen[thread].held
       and @watched.depot.accounts[thread].ticket == slot?.ticket

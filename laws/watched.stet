@@ -26,12 +26,12 @@ pub type WatchedDepot {
       and @depot.allowance.shares[thread].visits_since_checkpoint == tally.since_checkpoint
       and @depot.allowance.shares[thread].visits_toward_growth == tally.since_growth
       and @depot.allowance.shares[thread].is_waiting == tally.is_waiting
-      and (@depot.allowance.shares[thread].is_open
+      and (@depot.accounts[thread].is_open()
         or (tally.since_checkpoint == 0 and not tally.is_waiting))
   }
   claim every thread, tally in @tallies {
     unseen = @depot.dry_visits - @depot.accounts[thread].dry_visits_seen
-    unseen >= 0 and if @depot.allowance.shares[thread].is_open { tally.was_any_dry == (unseen > 0) }
+    unseen >= 0 and if @depot.accounts[thread].is_open() { tally.was_any_dry == (unseen > 0) }
   }
 
 pub fn WatchedDepot.new(settings: Settings) -> WatchedDepot fails BadSettings {

@@ -1,6 +1,6 @@
 // Which settings and thread numbers a depot accepts, and what it says of the others.
 import magazines { Depot, Settings, with_cache }
-import ./helpers { held, surge, total, usual, visits }
+import ./helpers { held, open_all, surge, total, usual, visits }
 
 locked port Buffers = Depot<512>
 
@@ -19,6 +19,22 @@ test "making a depot reports the first setting that can't work" {
   expect failure_of(Settings { ..usual, allowance: 31 })
     == "allowance must be at least 2 * min_capacity * threads"
   expect failure_of(Settings { ..usual, allowance: 32 }) is none
+}
+
+test "the smallest allowance lets every thread open"
+    with Buffers = Depot<512>.new(Settings { threads: 3, allowance: 48 }) {
+  caches = open_all(Buffers, 3)
+  expect caches.all(cache => cache.capacity() == 8) and Buffers.stats().granted == 48
+  for cache in take caches { cache.close(Buffers) }
+}
+
+test "a thread has one cache at a time" with Buffers = Depot<512>.new(usual) {
+  expect with_cache(Buffers, each(-1, 2), (edit _) => {}) fails :no_such_thread
+  with_cache(Buffers, 1, (edit _) => {
+    expect with_cache(Buffers, 1, (edit _) => {}) fails :already_open
+  })
+
+  expect with_cache(Buffers, 1, (edit cache) => cache.capacity()) == 8
 }
 
 test "an opening that fails says why, and changes nothing" with Buffers = Depot<512>.new(usual) {
