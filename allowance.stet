@@ -107,7 +107,7 @@ internal fn Allowance.set(edit self, blocks: Int) fails CannotSetAllowance {
 }
 
 // Counts a visit to the depot, and returns the thread's capacity from now on.
-internal fn Allowance.visit(edit self, thread: Size, limit: Limit? = none) -> Capacity {
+internal fn Allowance.visit(edit self, thread: Size, limit: Limit?) -> Capacity {
   require thread < @shares.size
 
   spec earlier = old @shares[thread]
@@ -137,31 +137,24 @@ internal fn Allowance.visit(edit self, thread: Size, limit: Limit? = none) -> Ca
   @shares[thread].visits_since_checkpoint += 1
   @shares[thread].visits_toward_growth += 1
   share = @shares[thread]
-  if share.visits_toward_growth > @settings.visit_threshold
-      and share.capacity <= @settings.max_capacity / 2
-      and @fits(2 * share.capacity, limit) {
-    if @has_room(share.capacity) {
-      if share.is_waiting { @waiting.remove(share.capacity) }
-      @granted += 2 * share.capacity
-      @shares[thread] = Share {
-        ..share,
-        capacity: 2 * share.capacity,
-        visits_toward_growth: 0,
-        is_waiting: false,
-      }
-    } else if not share.is_waiting {
-      // The total can't overflow, since it's no more than those threads have been granted.
-      prove wanted_at(@shares, share.capacity) + 2 * share.capacity <= @granted
-      @waiting.add(share.capacity)
-      @shares[thread].is_waiting = true
-    }
+  if not @has_earned_doubling(share, limit) { return share.capacity }
+
+  if @has_room(share.capacity) {
+    @replace_share(thread, Share {
+      ..share,
+      capacity: 2 * share.capacity,
+      visits_toward_growth: 0,
+      is_waiting: false,
+    })
+  } else if not share.is_waiting {
+    @replace_share(thread, Share { ..share, is_waiting: true })
   }
 
   @shares[thread].capacity
 }
 
 // Starts a new period for the thread, and returns its capacity from now on.
-internal fn Allowance.checkpoint(edit self, thread: Size, limit: Limit? = none) -> Capacity {
+internal fn Allowance.checkpoint(edit self, thread: Size, limit: Limit?) -> Capacity {
   require thread < @shares.size
 
   spec earlier = old @shares[thread]
@@ -193,31 +186,11 @@ internal fn Allowance.checkpoint(edit self, thread: Size, limit: Limit? = none) 
     nothing_between(earlier.capacity, other.capacity, @settings.min_capacity)
   }
 
-  // No total can overflow, even if this thread moves to the one below.
-  prove wanted_at(@shares, earlier.capacity) <= @granted
-  prove wanted_at(@shares, earlier.capacity / 2) + wanted_at(@shares, earlier.capacity) <= @granted
-
-  is_in_the_way = @is_in_the_way(@shares[thread].capacity)
-  is_too_large = not @fits(@shares[thread].capacity, limit)
-  edit share = @shares[thread]
-  if share.is_waiting { @waiting.remove(share.capacity) }
-
-  // Halving doubles the visits of a thread that only allocates or only frees. From a quarter of the
-  // threshold, that still leaves it well below. But one whose bursts only just fit its magazines
-  // goes from no visits to many, and so shrinks and grows by turns.
-  is_quiet = share.visits_since_checkpoint <= @settings.visit_threshold / 4
-  if is_in_the_way
-      or ((is_quiet or is_too_large) and share.capacity / 2 >= @settings.min_capacity) {
-    smaller = share.capacity / 2
-    @granted -= 2 * (share.capacity - smaller)
-    share.capacity = smaller
-  }
-
-  if share.visits_since_checkpoint <= @settings.visit_threshold { share.is_waiting = false }
-  if share.is_waiting { @waiting.add(share.capacity) }
-  share.visits_since_checkpoint = 0
-  share.visits_toward_growth = 0
-  share.capacity
+  share = @shares[thread]
+  capacity = if @must_halve(share, limit) { share.capacity / 2 } else { share.capacity }
+  is_waiting = share.is_waiting and share.visits_since_checkpoint > @settings.visit_threshold
+  @replace_share(thread, Share { capacity, is_waiting })
+  capacity
 }
 
 // Takes back all but the smallest share.
@@ -227,9 +200,42 @@ internal fn Allowance.close(edit self, thread: Size) {
   claim @shares[thread] == Share { capacity: @settings.min_capacity }
   claim only_changed(old @shares, @shares, thread)
 
-  if @shares[thread].is_waiting { @waiting.remove(@shares[thread].capacity) }
-  @granted -= 2 * (@shares[thread].capacity - @settings.min_capacity)
-  @shares[thread] = Share { capacity: @settings.min_capacity }
+  @replace_share(thread, Share { capacity: @settings.min_capacity })
+}
+
+// Every change to a capacity or a wait comes through here, which keeps the two totals in step.
+fn Allowance.replace_share(edit self, thread: Size, share: Share) {
+  proved require thread < @shares.size and @can_replace(@shares[thread], share)
+
+  earlier = @shares[thread]
+  if earlier.is_waiting { @waiting.remove(earlier.capacity) }
+  if share.is_waiting { @waiting.add(share.capacity) }
+  @granted += 2 * (share.capacity - earlier.capacity)
+  @shares[thread] = share
+}
+
+// The thread has passed the threshold, and the doubled capacity is allowed. It may still lack room.
+fn Allowance.has_earned_doubling(self, share: Share, limit: Limit?) -> Bool {
+  share.visits_toward_growth > @settings.visit_threshold
+    and share.capacity <= @settings.max_capacity / 2
+    and @fits(2 * share.capacity, limit)
+}
+
+// Whether a thread is halved at its checkpoint.
+fn Allowance.must_halve(self, share: Share, limit: Limit?) -> Bool {
+  // This needs no check of `min_capacity`. A thread gives way only to one that has at most a
+  // quarter of its capacity, and even that one has `min_capacity`.
+  if @is_in_the_way(share.capacity) { return true }
+
+  share.capacity / 2 >= @settings.min_capacity
+    and (@is_quiet(share) or not @fits(share.capacity, limit))
+}
+
+// Halving doubles the visits of a thread that only allocates or only frees. From a quarter of the
+// threshold, that still leaves it well below. But one whose bursts only just fit its magazines goes
+// from no visits to many, and so shrinks and grows by turns.
+fn Allowance.is_quiet(self, share: Share) -> Bool {
+  share.visits_since_checkpoint <= @settings.visit_threshold / 4
 }
 
 // Whether every thread could have this capacity, and their magazines still hold at most half of the
@@ -274,6 +280,16 @@ internal spec fn fits_under(limit: Limit?, capacity: Int, threads: Int) -> Bool 
 
 spec fn Allowance.can_double(self, capacity: Int) -> Bool {
   @granted + 2 * capacity + wanted_below(@shares, capacity) <= @settings.allowance
+}
+
+// The claims on Allowance would still hold with `share` in place of `earlier`.
+spec fn Allowance.can_replace(self, earlier: Share, share: Share) -> Bool {
+  @granted + 2 * (share.capacity - earlier.capacity) <= @settings.allowance
+    and @settings.min_capacity <= share.capacity <= @settings.max_capacity
+    and is_doubled_from(share.capacity, @settings.min_capacity)
+    and 0 <= share.visits_toward_growth <= share.visits_since_checkpoint
+    and (share.capacity <= earlier.capacity
+      or share.visits_since_checkpoint > @settings.visit_threshold)
 }
 
 // What it takes for every waiting thread that's smaller than this to double once.

@@ -36,7 +36,7 @@ test "huge settings are refused without an overflow" {
 
 // Makes some visits, and returns the capacity after each.
 fn Allowance.visit_times(edit self, thread: Size, count: Size) -> List<Int> {
-  List.filled_by(count, _ => Int(@visit(thread)))
+  List.filled_by(count, _ => Int(@visit(thread, limit: none)))
 }
 
 test "each doubling takes one more visit than the threshold" {
@@ -56,7 +56,7 @@ test "growth stops at the allowance, and leaves a latecomer its smallest share" 
     Allowance.new(Settings { threads: 2, allowance: each(80, 95), visit_threshold: 0 })
   expect allowance.visit_times(0, 4) == [16, 32, 32, 32]
   expect allowance.shares[1].capacity == 8
-  expect allowance.visit(1) == 8 and allowance.granted == 80
+  expect allowance.visit(1, limit: none) == 8 and allowance.granted == 80
 }
 
 test "a thread that was refused grows once another has closed" {
@@ -64,7 +64,7 @@ test "a thread that was refused grows once another has closed" {
   expect allowance.visit_times(0, 2) == [8, 16]
   expect allowance.visit_times(1, 2) == [8, 8]
   allowance.close(0)
-  expect allowance.visit(1) == 16 and allowance.granted == 48
+  expect allowance.visit(1, limit: none) == 16 and allowance.granted == 48
 }
 
 test "growth toward the largest Int doesn't overflow" {
@@ -77,18 +77,18 @@ test "growth toward the largest Int doesn't overflow" {
 test "a checkpoint halves a thread that made at most a quarter of the threshold's visits" {
   var allowance = Allowance.new(Settings { threads: 1, allowance: 999 })
   _ = allowance.visit_times(0, 18)
-  expect allowance.checkpoint(0) == 32
+  expect allowance.checkpoint(0, limit: none) == 32
   visits = each(0..=8)
   _ = allowance.visit_times(0, visits)
   capacity = if visits <= 2 { 16 } else { 32 }
-  expect allowance.checkpoint(0) == capacity and allowance.granted == 2 * capacity
+  expect allowance.checkpoint(0, limit: none) == capacity and allowance.granted == 2 * capacity
 }
 
 test "visits don't add up across checkpoints" {
   var allowance = Allowance.new(Settings { threads: 1, allowance: 999 })
   for _ in 0..5 {
     expect allowance.visit_times(0, 8).last() == 8
-    expect allowance.checkpoint(0) == 8
+    expect allowance.checkpoint(0, limit: none) == 8
   }
 }
 
@@ -104,7 +104,7 @@ test "a thread waits from the visit that earns a doubling, unless it's at the la
   var allowance = crowded()
   expect allowance.shares[0].capacity == 32 and not allowance.shares[0].is_waiting
   for visits in 1..=6 {
-    expect allowance.visit(1) == 8 and allowance.shares[1].is_waiting == (visits > 4)
+    expect allowance.visit(1, limit: none) == 8 and allowance.shares[1].is_waiting == (visits > 4)
   }
 }
 
@@ -122,7 +122,7 @@ test "a wait ends with a period that has no more visits than the threshold" {
   visits = each(0..=6)
   for count in [5, visits] {
     _ = allowance.visit_times(1, count)
-    _ = allowance.checkpoint(1)
+    _ = allowance.checkpoint(1, limit: none)
     expect allowance.shares[1].is_waiting == (count > 4)
   }
 }
@@ -137,30 +137,30 @@ test "a thread leaves room for a smaller waiting thread, but not for its equal" 
   })
 
   expect allowance.visit_times(0, 2) == [2, 4]
-  for thread in 1..=3 { expect allowance.visit(thread) == 2 }
-  expect allowance.visit(4) == 1 and allowance.visit(2) == 2
+  for thread in 1..=3 { expect allowance.visit(thread, limit: none) == 2 }
+  expect allowance.visit(4, limit: none) == 1 and allowance.visit(2, limit: none) == 2
 
   // This frees 6, of which thread 4 needs 2.
   allowance.close(0)
-  expect allowance.visit(1) == 4
+  expect allowance.visit(1, limit: none) == 4
 
   // Now there are 4, which would do for thread 2 if thread 4 weren't waiting.
   allowance.close(3)
-  expect allowance.visit(2) == 2 and allowance.granted == 18
+  expect allowance.visit(2, limit: none) == 2 and allowance.granted == 18
   allowance.close(4)
-  expect allowance.visit(2) == 4
+  expect allowance.visit(2, limit: none) == 4
 }
 
 test "a checkpoint halves once, even if the thread is both quiet and in the way" {
   var allowance = crowded()
-  expect allowance.checkpoint(0) == 32
+  expect allowance.checkpoint(0, limit: none) == 32
   _ = allowance.visit_times(1, 5)
-  expect allowance.checkpoint(0) == 16
+  expect allowance.checkpoint(0, limit: none) == 16
 }
 
 test "a checkpoint halves once, even if the thread doesn't fit either" {
   var allowance = crowded()
-  if each(false, true) { expect allowance.checkpoint(0) == 32 }
+  if each(false, true) { expect allowance.checkpoint(0, limit: none) == 32 }
   _ = allowance.visit_times(1, each(0, 5))
   expect allowance.checkpoint(0, limit: each(0, 255)) == 16
   expect allowance.checkpoint(1, limit: 0) == 8
@@ -169,7 +169,7 @@ test "a checkpoint halves once, even if the thread doesn't fit either" {
 test "after its checkpoint, a waiting thread has to pass the threshold again" {
   var allowance = crowded()
   _ = allowance.visit_times(1, 5)
-  expect allowance.checkpoint(0) == 16 and allowance.checkpoint(1) == 8
+  expect allowance.checkpoint(0, limit: none) == 16 and allowance.checkpoint(1, limit: none) == 8
   expect allowance.visit_times(1, 5) == [8, 8, 8, 8, 16]
 }
 
