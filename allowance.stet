@@ -2,7 +2,7 @@
 import ./meter { Limit }
 import ./pair { Capacity }
 import ./settings { BadSettings, Settings }
-import ./waiting { Waiting, room_at, room_below }
+import ./waiting { Waiting, recorded_need_at, recorded_need_below }
 
 // A thread's share of the allowance, which is two magazines of this capacity.
 internal data Share {
@@ -36,10 +36,10 @@ internal type Allowance {
 
   // The totals are those of the threads that really are waiting.
   claim every capacity: Int {
-    room_at(@waiting.needs, capacity) == wanted_at(@shares, capacity)
+    recorded_need_at(@waiting.needs, capacity) == need_at(@shares, capacity)
   }
   claim every capacity: Int {
-    room_below(@waiting.needs, capacity) == wanted_below(@shares, capacity)
+    recorded_need_below(@waiting.needs, capacity) == need_below(@shares, capacity)
   }
 
   claim every method except [set] { @settings == old @settings }
@@ -111,14 +111,15 @@ internal fn Allowance.visit(edit self, thread: Size, limit: Limit?) -> Capacity 
   require thread < @shares.size
 
   spec earlier = old @shares[thread]
-  spec has_earned_more = earlier.visits_toward_growth + 1 > old @settings.visit_threshold
+  spec has_earned_doubling = earlier.visits_toward_growth + 1 > old @settings.visit_threshold
     and 2 * earlier.capacity <= old @settings.max_capacity
     and fits_under(limit, 2 * earlier.capacity, old @settings.threads)
   spec had_room = (old self).can_double(earlier.capacity)
 
-  claim result == if has_earned_more and had_room { 2 * earlier.capacity } else { earlier.capacity }
+  claim result
+    == if has_earned_doubling and had_room { 2 * earlier.capacity } else { earlier.capacity }
   claim @shares[thread].is_waiting
-    == if has_earned_more { not had_room } else { earlier.is_waiting }
+    == if has_earned_doubling { not had_room } else { earlier.is_waiting }
   claim @shares[thread].capacity == result
   claim @shares[thread].visits_since_checkpoint == earlier.visits_since_checkpoint + 1
 
@@ -129,7 +130,7 @@ internal fn Allowance.visit(edit self, thread: Size, limit: Limit?) -> Capacity 
     }
   }
 
-  // The count starts again when the magazines grow. A thread that's refused keeps it.
+  // The count starts again when the magazines grow. A thread that has to wait keeps it.
   claim @shares[thread].visits_toward_growth
     == if result > earlier.capacity { 0 } else { earlier.visits_toward_growth + 1 }
   claim only_changed(old @shares, @shares, thread)
@@ -252,8 +253,8 @@ fn Allowance.has_room(self, capacity: Capacity) -> Bool {
   claim result == @can_double(capacity)
   claim never panics
 
-  prove wanted_below(@shares, capacity) <= @granted
-  capacity <= (@settings.allowance - @granted - @waiting.needed_below(capacity)) / 2
+  prove need_below(@shares, capacity) <= @granted
+  capacity <= (@settings.allowance - @granted - @waiting.need_below(capacity)) / 2
 }
 
 // Whether a thread of this capacity has to give way. It doesn't for one that has half as much,
@@ -266,11 +267,11 @@ fn Allowance.is_in_the_way(self, capacity: Capacity) -> Bool {
   prove every other in @shares {
     if other.is_waiting { @waiting.has(other.capacity) }
   } by {
-    prove wanted_at(@shares, other.capacity) > 0
+    prove need_at(@shares, other.capacity) > 0
   }
 
   @waiting.needs.any(
-    need => need.room > 0 and need.capacity <= capacity / 4 and not @has_room(need.capacity)
+    need => need.blocks > 0 and need.capacity <= capacity / 4 and not @has_room(need.capacity)
   )
 }
 
@@ -279,7 +280,7 @@ internal spec fn fits_under(limit: Limit?, capacity: Int, threads: Int) -> Bool 
 }
 
 spec fn Allowance.can_double(self, capacity: Int) -> Bool {
-  @granted + 2 * capacity + wanted_below(@shares, capacity) <= @settings.allowance
+  @granted + 2 * capacity + need_below(@shares, capacity) <= @settings.allowance
 }
 
 // The claims on Allowance would still hold with `share` in place of `earlier`.
@@ -292,8 +293,8 @@ spec fn Allowance.can_replace(self, earlier: Share, share: Share) -> Bool {
       or share.visits_since_checkpoint > @settings.visit_threshold)
 }
 
-// What it takes for every waiting thread that's smaller than this to double once.
-internal spec fn wanted_below(shares: [Share], capacity: Int) -> Int {
+// What the waiting threads that are smaller than this need, for each to double once.
+internal spec fn need_below(shares: [Share], capacity: Int) -> Int {
   shares.sum(share => if share.is_waiting and share.capacity < capacity {
     2 * share.capacity
   } else {
@@ -301,7 +302,7 @@ internal spec fn wanted_below(shares: [Share], capacity: Int) -> Int {
   })
 }
 
-spec fn wanted_at(shares: [Share], capacity: Int) -> Int {
+spec fn need_at(shares: [Share], capacity: Int) -> Int {
   shares.sum(share => if share.is_waiting and share.capacity == capacity {
     2 * share.capacity
   } else {

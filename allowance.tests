@@ -59,7 +59,7 @@ test "growth stops at the allowance, and leaves a latecomer its smallest share" 
   expect allowance.visit(1, limit: none) == 8 and allowance.granted == 80
 }
 
-test "a thread that was refused grows once another has closed" {
+test "a thread that had to wait grows once another has closed" {
   var allowance = Allowance.new(Settings { threads: 2, allowance: 48, visit_threshold: 1 })
   expect allowance.visit_times(0, 2) == [8, 16]
   expect allowance.visit_times(1, 2) == [8, 8]

@@ -21,10 +21,10 @@ internal fn Cache.open_in<n>(depot: port Depot<n>, thread: Int, unit: tasks.Unit
 // Returns a block, even if that takes the depot over its limit. It visits the depot only if both
 // magazines are empty.
 pub inline fn Cache.allocate<n>(edit self, depot: port Depot<n>) -> Block<n> {
-  claim Cache.refill.calls.size == Int(old @is_empty()) and Cache.make_room never called
+  claim Cache.refill.calls.size == Int(old @is_empty()) and Cache.make_space never called
   claim if not old @is_empty() { identical(old @blocks(), @blocks() + [result]) }
 
-  // It leaves room, so a free that follows needs no visit.
+  // It leaves space, so a free that follows needs no visit.
   claim not @is_full()
 
   @pair.pop() else @refill_and_pop(depot)
@@ -34,7 +34,7 @@ pub inline fn Cache.allocate<n>(edit self, depot: port Depot<n>) -> Block<n> {
 // also does, with no visit, if the thread holds blocks but no more than the total was over the
 // limit at its latest visit, checkpoint or opening.
 pub inline fn Cache.try_allocate<n>(edit self, depot: port Depot<n>) -> Block<n>? {
-  claim Cache.refill.calls.size == Int(old @is_empty()) and Cache.make_room never called
+  claim Cache.refill.calls.size == Int(old @is_empty()) and Cache.make_space never called
   claim if not old @is_empty() {
     if (old @blocks()).size > old @noted_excess() {
       result is some(block) and identical(old @blocks(), @blocks() + [block])
@@ -43,7 +43,7 @@ pub inline fn Cache.try_allocate<n>(edit self, depot: port Depot<n>) -> Block<n>
     }
   }
 
-  // If it gets a block it leaves room, so a free that follows needs no visit.
+  // If it gets a block it leaves space, so a free that follows needs no visit.
   claim result is none or not @is_full()
 
   // The first test saves the usual try from counting its blocks.
@@ -58,13 +58,13 @@ pub inline fn Cache.try_allocate<n>(edit self, depot: port Depot<n>) -> Block<n>
 // Takes back a block, which any thread may have allocated. It visits the depot only if both
 // magazines are full.
 pub inline fn Cache.free<n>(edit self, depot: port Depot<n>, take block: Block<n>) {
-  claim Cache.make_room.calls.size == Int(old @is_full()) and Cache.refill never called
+  claim Cache.make_space.calls.size == Int(old @is_full()) and Cache.refill never called
   claim if not old @is_full() { identical(@blocks(), old @blocks() + [block]) }
 
   // It leaves that block on top, so an allocation that follows needs no visit.
   claim @blocks().last() is some(newest) and identical(newest, block)
 
-  if @pair.can_push() { @pair.push(block) } else { @make_room_and_push(depot, block) }
+  if @pair.can_push() { @pair.push(block) } else { @make_space_and_push(depot, block) }
 }
 
 // Tries for a block, lends its bytes to `work`, and frees it whether `work` returns or fails.
@@ -148,10 +148,10 @@ simd fn Cache.try_refill_and_pop<n>(edit self, depot: port Depot<n>) -> Block<n>
   @pair.pop()
 }
 
-simd fn Cache.make_room_and_push<n>(edit self, depot: port Depot<n>, take block: Block<n>) {
-  if @pair.is_full() { @make_room(depot) }
+simd fn Cache.make_space_and_push<n>(edit self, depot: port Depot<n>, take block: Block<n>) {
+  if @pair.is_full() { @make_space(depot) }
 
-  // If the magazines have just grown, the loaded one has room again.
+  // If the magazines have just grown, the loaded one has space again.
   if not @pair.can_push() { @pair.swap() }
   @pair.push(block)
 }
@@ -170,7 +170,7 @@ inline fn Cache.refill<n>(edit self, depot: port Depot<n>, is_try: Bool) {
   @pair.top_up(new_blocks)
 }
 
-inline fn Cache.make_room<n>(edit self, depot: port Depot<n>) {
+inline fn Cache.make_space<n>(edit self, depot: port Depot<n>) {
   _ = depot.trade_full(@ticket, edit @pair, edit @memo)
   @pair.reserve()
 }

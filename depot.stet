@@ -60,10 +60,11 @@ pub fn Depot.stats<n>(self) -> Stats {
 // how many went. Without this, the depot keeps all that its largest surge needed.
 pub fn trim<n>(depot: port Depot<n>, keep: Size) -> ignorable Int {
   // They're dropped here, where that doesn't hold up other threads.
-  depot.remove_surplus(keep).sum(magazine => magazine.size)
+  depot.remove_for_trim(keep).sum(magazine => magazine.size)
 }
 
-internal fn Depot.remove_surplus<n>(edit self, keep: Size) -> List<Magazine<n>> {
+// Takes out all but `keep` of the idle blocks, whatever the limit is.
+internal fn Depot.remove_for_trim<n>(edit self, keep: Size) -> List<Magazine<n>> {
   claim @stock.count() == min(keep, old @stock.count())
   claim @stock.count() + blocks_in(result) == old @stock.count()
   claim every block: Block<n> {
@@ -232,7 +233,7 @@ internal fn Depot.checkpoint<n>(
   // It reaches the allowance just once, and isn't a visit.
   claim Allowance.checkpoint.calls.size == 1 and Allowance.visit never called
 
-  // It takes away neither the last block nor the last of the room.
+  // It takes away neither the last block nor the last of the space.
   claim if not (old pair).is_empty() { not pair.is_empty() }
   claim if not (old pair).is_full() { not pair.is_full() }
 
@@ -240,9 +241,9 @@ internal fn Depot.checkpoint<n>(
   brought = pair.size()
   capacity = @allowance.checkpoint(thread, @meter.limit)
   if @must_hand_in(thread) {
-    pair.shrink(edit @stock, capacity, keep: @allowance.settings.min_capacity)
+    pair.keep_newest(edit @stock, capacity, keep: @allowance.settings.min_capacity)
   } else if capacity < pair.capacity {
-    pair.shrink(edit @stock, capacity, keep: capacity)
+    pair.keep_newest(edit @stock, capacity, keep: capacity)
   }
 
   removed = remove_excess(edit @stock, edit @meter)

@@ -162,7 +162,8 @@ test "statistics show each thread's visits and idle bytes" with Buffers = new_de
   expect stats.depot_idle_bytes == 12 * 16
 }
 
-test "trimming releases only the depot's surplus" with Buffers = new_depot() {
+test "trimming releases only the depot's blocks, apart from those that it's told to keep"
+    with Buffers = new_depot() {
   with_cache(Buffers, 0, (edit cache) => {
     surge(Buffers, edit cache, 40)
     expect trim(Buffers, keep: 32) == 0

@@ -133,9 +133,15 @@ internal fn Pair.trade_full<n>(edit self, edit stock: Stock<n>, capacity: Capaci
   @previous = stock.trade_full(@previous.take())
 }
 
-// Keeps the newest blocks, up to `keep` of them, and gives the rest to the stock. That leaves both
-// a block and room for one, so a thread that's alternating needs no visit after it.
-internal fn Pair.shrink<n>(edit self, edit stock: Stock<n>, capacity: Capacity, keep: Capacity) {
+// Keeps the newest blocks, up to `keep` of them, and gives the rest to the stock. `capacity` is
+// smaller if the thread is halved, and the same if it only hands in. Either way, that leaves both a
+// block and space for one, so a thread that's alternating needs no visit after it.
+internal fn Pair.keep_newest<n>(
+  edit self,
+  edit stock: Stock<n>,
+  capacity: Capacity,
+  keep: Capacity,
+) {
   require keep <= capacity
 
   claim @size() == min(old @size(), keep)
@@ -152,7 +158,7 @@ internal fn Pair.shrink<n>(edit self, edit stock: Stock<n>, capacity: Capacity, 
   stock.add(blocks)
 }
 
-// Makes room for every block that the magazines may hold, so that a push never uses the heap.
+// Makes space for every block that the magazines may hold, so that a push never uses the heap.
 internal fn Pair.reserve<n>(edit self) {
   claim identical(self, old self)
 

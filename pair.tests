@@ -42,7 +42,7 @@ test "new blocks only make up what the stock lacked" {
   expect taker.size() == 3
 }
 
-test "shrinking keeps the newest blocks, and leaves room for more" {
+test "shrinking keeps the newest blocks, and leaves space for more" {
   var stock = Stock<1>.new(), pair = Pair<1>.new(4)
   count = each(1..=8)
   for number in 0..count {
@@ -51,7 +51,7 @@ test "shrinking keeps the newest blocks, and leaves room for more" {
     pair.put(block)
   }
 
-  pair.shrink(edit stock, 2, keep: 2)
+  pair.keep_newest(edit stock, 2, keep: 2)
   expect pair.size() == min(count, 2) and stock.size() == count - pair.size()
   expect not pair.is_full() and pair.get().bytes()[0] == count - 1
 }
@@ -74,12 +74,12 @@ test "a pair acts as one plain stack" (capacity: Small, steps: List<Step>) {
         expect pair.get().bytes().load_le64(0) == plain.pop()
       }
       :shrink(smaller) => {
-        pair.shrink(edit stock, smaller, keep: smaller)
+        pair.keep_newest(edit stock, smaller, keep: smaller)
         plain = copy plain.last_items(smaller)
       }
       :hand_in(most) => {
         keep = min(most, pair.capacity)
-        pair.shrink(edit stock, pair.capacity, keep)
+        pair.keep_newest(edit stock, pair.capacity, keep)
         plain = copy plain.last_items(keep)
       }
     }

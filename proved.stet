@@ -4,7 +4,7 @@ part laws/watched, laws/program, laws/limited, laws/sizes
 
 import tasks
 import ./account { Ticket }
-import ./allowance { fits_under, wanted_below }
+import ./allowance { fits_under, need_below }
 import ./block { Magazine }
 import ./magazines {
   BadSettings, Block, Cache, CannotOpen, CannotSetAllowance, Depot, Limit, Settings, Stats,
@@ -38,7 +38,7 @@ pub fn try_allocate(edit cache: Cache<block_size>) -> Block<block_size>? {
   cache.try_allocate(Buffers)
 }
 
-// A free takes the lock once if the thread has no room, and otherwise not at all.
+// A free takes the lock once if the thread has no space, and otherwise not at all.
 pub fn free(edit cache: Cache<block_size>, take block: Block<block_size>) {
   claim never uses Buffers except [Buffers.trade_full]
   claim Buffers.trade_full.calls.size == Int(old cache.is_full())

@@ -53,7 +53,7 @@ test "a surge doesn't leave all its empty magazines behind" {
   expect stock.shelves.map(shelf => shelf.empty.size) == [max_empty_magazines]
 }
 
-test "a surplus leaves in whole magazines, apart from the remainder" {
+test "blocks for the heap leave in whole magazines, apart from the remainder" {
   var stock = Stock<8>.new()
   for from in [0, 3, 6] { _ = stock.trade_full(numbered(from, from + 3)) }
   expect stock.remove_magazines(7).map(numbers) == [[6, 7, 8], [3, 4, 5], [2]]

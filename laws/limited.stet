@@ -60,7 +60,7 @@ pub fn Limited.new(settings: Settings, limit: Limit) -> Limited fails BadSetting
 
 pub fn Limited.try_allocate(edit self, thread: Size) -> Block<block_size>? {
   require @program.has_cache(thread)
-  proved require @program.counts_have_room(thread)
+  proved require @program.counts_cannot_overflow(thread)
 
   // With one thread, a try succeeds exactly when fewer blocks than the limit are live.
   claim if @program.slots.size == 1 { (result is not none) == (old @program.live < @limit) }
@@ -70,14 +70,14 @@ pub fn Limited.try_allocate(edit self, thread: Size) -> Block<block_size>? {
 
 pub fn Limited.allocate(edit self, thread: Size) -> Block<block_size> {
   require @program.has_cache(thread)
-  proved require @program.counts_have_room(thread)
+  proved require @program.counts_cannot_overflow(thread)
 
   @program.allocate(thread)
 }
 
 pub fn Limited.free(edit self, thread: Size, take block: Block<block_size>) {
   require @program.has_cache(thread), @program.live > 0
-  proved require @program.counts_have_room(thread)
+  proved require @program.counts_cannot_overflow(thread)
 
   @program.free(thread, block)
 }

@@ -72,7 +72,7 @@ pub type Program {
     @slots.size == old @slots.size and every thread in 0..@slots.size {
       if @capacity(thread) > (old self).capacity(thread) {
         @watched.tallies[thread].since_checkpoint > @settings().visit_threshold
-          and @has_earned_more(old self, thread)
+          and @has_passed_threshold(old self, thread)
       }
     }
   }
@@ -178,7 +178,7 @@ pub fn Program.open(edit self, thread: Int, unit: tasks.UnitId? = none) fails Ca
 
 pub fn Program.allocate(edit self, thread: Size) -> Block<block_size> {
   require @has_cache(thread)
-  proved require @counts_have_room(thread)
+  proved require @counts_cannot_overflow(thread)
 
   claim never panics
 
@@ -220,7 +220,7 @@ pub fn Program.allocate(edit self, thread: Size) -> Block<block_size> {
 
 pub fn Program.try_allocate(edit self, thread: Size) -> Block<block_size>? {
   require @has_cache(thread)
-  proved require @counts_have_room(thread)
+  proved require @counts_cannot_overflow(thread)
 
   claim never panics
   claim (result is none)
@@ -263,7 +263,7 @@ pub fn Program.try_allocate(edit self, thread: Size) -> Block<block_size>? {
 
 pub fn Program.free(edit self, thread: Size, take freed: Block<block_size>) {
   require @has_cache(thread)
-  proved require @counts_have_room(thread)
+  proved require @counts_cannot_overflow(thread)
 
   claim never panics
 
@@ -500,7 +500,7 @@ spec fn Program.capacity(self, thread: Int) -> Int {
 }
 
 // No count is about to overflow.
-spec fn Program.counts_have_room(self, thread: Int) -> Bool {
+spec fn Program.counts_cannot_overflow(self, thread: Int) -> Bool {
   most = Int.max_value()
   @watched.tallies.get(thread) is some(tally)
     and max(tally.total, tally.since_checkpoint) < most
@@ -520,7 +520,7 @@ spec fn Program.granted(self) -> Int { @slots.sum(slot => 2 * capacity_of(slot, 
 
 // The thread has just made a visit that wasn't dry, which took its count toward growth above the
 // threshold.
-spec fn Program.has_earned_more(self, earlier: Program, thread: Int) -> Bool {
+spec fn Program.has_passed_threshold(self, earlier: Program, thread: Int) -> Bool {
   @watched.tallies.get(thread) is some(now)
     and earlier.watched.tallies.get(thread) is some(before)
     and now.total == before.total + 1
@@ -535,8 +535,8 @@ spec fn Program.is_waiting(self, thread: Int) -> Bool {
 // The allowance covers this thread's doubling, and one for each smaller waiting thread. The claims
 // on Program and WatchedDepot tie the shares to the real capacities and waits.
 spec fn Program.has_room(self, thread: Int) -> Bool {
-  wanted = wanted_below(@watched.depot.allowance.shares, @capacity(thread))
-  @granted() + 2 * @capacity(thread) + wanted <= @settings().allowance
+  need = need_below(@watched.depot.allowance.shares, @capacity(thread))
+  @granted() + 2 * @capacity(thread) + need <= @settings().allowance
 }
 
 spec fn Program.fits(self, capacity: Int) -> Bool { fits_under(@limit, capacity, @slots.size) }
@@ -549,7 +549,7 @@ spec fn Program.has_grown_if_earned(self, earlier: Program, thread: Int) -> Bool
   doubled = 2 * earlier.capacity(thread)
   may_double = doubled <= @settings().max_capacity and @fits(doubled) and earlier.has_room(thread)
   @capacity(thread)
-    == if @has_earned_more(earlier, thread) and may_double {
+    == if @has_passed_threshold(earlier, thread) and may_double {
       doubled
     } else {
       earlier.capacity(thread)

@@ -42,20 +42,24 @@ pub fn WatchedDepot.new(settings: Settings) -> WatchedDepot fails BadSettings {
 fn Tally.after_visit(self, depot: Depot<block_size>, before: Int, after: Int) -> Tally {
   settings = depot.allowance.settings
   has_grown = after > before
-  has_earned_more = @since_growth + 1 > settings.visit_threshold
-    and before <= settings.max_capacity / 2
-    and (if depot.meter.limit is some(limit) {
-      before <= limit / 8 / settings.threads
-    } else {
-      true
-    })
+
+  // The doubled capacity fits if `4 * (2 * before) * threads <= limit`, which is where the 8 comes
+  // from. This divides, since the product could overflow.
+  fits = if depot.meter.limit is some(limit) {
+    before <= limit / 8 / settings.threads
+  } else {
+    true
+  }
+
+  has_earned_doubling =
+    @since_growth + 1 > settings.visit_threshold and before <= settings.max_capacity / 2 and fits
 
   Tally {
     ..self,
     total: @total + 1,
     since_checkpoint: @since_checkpoint + 1,
     since_growth: if has_grown { 0 } else { @since_growth + 1 },
-    is_waiting: (@is_waiting or has_earned_more) and not has_grown,
+    is_waiting: (@is_waiting or has_earned_doubling) and not has_grown,
   }
 }
 
@@ -69,8 +73,8 @@ fn Tally.after_checkpoint(self, settings: Settings) -> Tally {
 // What outlasts a checkpoint, and even the cache.
 fn Tally.carried_on(self) -> Tally { Tally { total: @total } }
 
-fn count_shed(edit shed: ProofOnly<Count>, excess: [Magazine<block_size>]) {
-  shed = proof_only(Count { blocks: shed.blocks + blocks_in(excess) })
+fn count_shed(edit shed: ProofOnly<Count>, removed: [Magazine<block_size>]) {
+  shed = proof_only(Count { blocks: shed.blocks + blocks_in(removed) })
 }
 
 // Each operation is passed on unchanged.
@@ -109,10 +113,10 @@ WatchedDepot is Buffers {
     edit memo: Memo,
   ) -> List<Magazine<block_size>> {
     capacity = pair.capacity
-    excess = @depot.trade_full(ticket, edit pair, edit memo)
+    removed = @depot.trade_full(ticket, edit pair, edit memo)
     @tallies[ticket.thread] = @tallies[ticket.thread].after_visit(@depot, capacity, pair.capacity)
-    count_shed(edit @shed, excess)
-    excess
+    count_shed(edit @shed, removed)
+    removed
   }
 
   fn checkpoint(
@@ -121,10 +125,10 @@ WatchedDepot is Buffers {
     edit pair: Pair<block_size>,
     edit memo: Memo,
   ) -> List<Magazine<block_size>> {
-    excess = @depot.checkpoint(ticket, edit pair, edit memo)
+    removed = @depot.checkpoint(ticket, edit pair, edit memo)
     @tallies[ticket.thread] = @tallies[ticket.thread].after_checkpoint(@depot.allowance.settings)
-    count_shed(edit @shed, excess)
-    excess
+    count_shed(edit @shed, removed)
+    removed
   }
 
   fn close(
@@ -133,24 +137,24 @@ WatchedDepot is Buffers {
     edit pair: Pair<block_size>,
     memo: Memo,
   ) -> List<Magazine<block_size>> {
-    excess = @depot.close(ticket, edit pair, memo)
+    removed = @depot.close(ticket, edit pair, memo)
     @tallies[ticket.thread] = @tallies[ticket.thread].carried_on()
-    count_shed(edit @shed, excess)
-    excess
+    count_shed(edit @shed, removed)
+    removed
   }
 
   fn change_limit(edit self, limit: Limit?) -> List<Magazine<block_size>> {
-    excess = @depot.change_limit(limit)
-    count_shed(edit @shed, excess)
-    excess
+    removed = @depot.change_limit(limit)
+    count_shed(edit @shed, removed)
+    removed
   }
 
   fn change_allowance(edit self, blocks: Int) fails CannotSetAllowance {
     @depot.change_allowance(blocks)
   }
 
-  fn remove_surplus(edit self, keep: Size) -> List<Magazine<block_size>> {
-    @depot.remove_surplus(keep)
+  fn remove_for_trim(edit self, keep: Size) -> List<Magazine<block_size>> {
+    @depot.remove_for_trim(keep)
   }
 
   fn stats(self) -> Stats { @depot.stats() }

@@ -9,7 +9,7 @@ locked port Buffers = Depot<8>
 // There's enough for just one of the two threads to grow, to 8.
 const one_grows_to_8 = Settings { threads: 2, allowance: 18, min_capacity: 1, visit_threshold: 0 }
 
-// Thread 0 takes all that it can, and then thread 1 is refused, and is waiting.
+// Thread 0 takes all that it can, and then thread 1 earns a doubling that it has to wait for.
 fn with_latecomer(work: fn(edit Cache<8>, edit Cache<8>)) {
   with_cache(Buffers, 0, (edit early) => with_cache(Buffers, 1, (edit late) => {
     _ = allocate(Buffers, edit early, 7)
