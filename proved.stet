@@ -1,6 +1,6 @@
 // Laws about the calls that reach a locked depot. This file is only here for its proofs, and the
 // package's users can't import it.
-part laws/watched, laws/program, laws/limited, laws/sizes
+part laws/watched, laws/program, laws/terms, laws/limited, laws/sizes
 
 import tasks
 import ./account { Ticket }
