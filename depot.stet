@@ -16,6 +16,7 @@ pub port type Depot<n> {
   // While the total is over the limit, no block is idle here.
   claim if @meter.limit is some(limit) and @meter.total > limit { @stock.count() == 0 }
   claim @meter.total + @meter.written_off <= @blocks_made
+  claim @dry_visits >= 0
 
 // Returns a depot for blocks of n bytes. It starts with none, and they're made as they're needed.
 pub fn Depot.new<n>(settings: Settings) -> Depot<n> fails BadSettings {
