@@ -48,7 +48,9 @@ pub fn free(edit cache: Cache<block_size>, take block: Block<block_size>) {
 
 pub data Problem { code: Int }
 
-// A generic function's claims are proved for the work that it's given, so this gives any.
+// This has no claims of its own. It's here so that those of `Cache.try_with_block` are proved for
+// any work. Stet proves a generic function only for the closures that it's called with, and this
+// calls it with one about which nothing is known, except that it may fail.
 pub fn lend(
   edit cache: Cache<block_size>,
   work: fn(edit Cache<block_size>, edit [u8; block_size]) -> Int fails Problem,

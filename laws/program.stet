@@ -1,12 +1,14 @@
 // Any program that uses the package, as its threads' calls in any order. Each method makes one real
-// call, so the claims on the type hold whatever has been called so far.
+// call, so the claims on the type hold whatever has been called so far. Those come first, then
+// the calls in the order of a cache's life, and then the calls that need no cache. The terms that
+// the claims use are in terms.stet.
 part of proved
 
 // A thread's cache, if it has one open.
 type Slot = Cache<block_size>?
 
 // How things stood with a thread just after its latest opening, visit, checkpoint or close.
-spec data Seen { held: Int, excess: Int, refusals: Int }
+spec data Seen { visits: Int, held: Int, excess: Int, refusals: Int }
 
 pub type Program {
   watched: WatchedDepot,
@@ -39,6 +41,9 @@ pub type Program {
       and if slot is some(cache) { cache.ticket.thread == thread } else { @seen[thread].held == 0 }
   }
 
+  // Each visit has been seen.
+  claim every thread, tally in @watched.tallies { @seen[thread].visits == tally.total }
+
   // A thread goes by the excess that it last saw, and the depot by the refusals that it last saw.
   claim every thread, slot in @slots {
     @watched.depot.accounts[thread].refusals == @seen[thread].refusals
@@ -65,18 +70,6 @@ pub type Program {
       + @watched.shed.blocks
       + @lost.sum(slot => blocks_of(slot).size)
 
-  claim every method except [set_allowance] { @settings() == old @settings() }
-
-  // Whatever is called, a thread receives more only at a visit that puts it above the threshold.
-  claim every method {
-    @slots.size == old @slots.size and every thread in 0..@slots.size {
-      if @capacity(thread) > (old self).capacity(thread) {
-        @watched.tallies[thread].since_checkpoint > @settings().visit_threshold
-          and @has_passed_threshold(old self, thread)
-      }
-    }
-  }
-
   // The total and the peak follow the blocks that are made, given back and written off.
   claim every method {
     fall = @given_back() - old @given_back() + @written_off() - old @written_off()
@@ -92,6 +85,19 @@ pub type Program {
     shed == 0 or (@limit is some(limit) and 0 < shed <= old @total() - limit)
   }
 
+  // Only `set_allowance` changes a setting.
+  claim every method except [set_allowance] { @settings() == old @settings() }
+
+  // Whatever is called, a thread receives more only at a visit that puts it above the threshold.
+  claim every method {
+    @slots.size == old @slots.size and every thread in 0..@slots.size {
+      if @capacity(thread) > (old self).capacity(thread) {
+        @watched.tallies[thread].since_checkpoint > @settings().visit_threshold
+          and @has_passed_threshold(old self, thread)
+      }
+    }
+  }
+
 // The real magazines stay within the allowance, and hold no more than they were granted.
 pub proof fn stays_within_allowance(program: Program) {
   claim program.granted() == program.watched.depot.allowance.granted
@@ -103,9 +109,10 @@ pub proof fn stays_within_allowance(program: Program) {
 
 pub fn Program.new(settings: Settings) -> Program fails BadSettings {
   claim succeeds == (settings.problem() is none)
-  claim if succeeds { result.settings() == settings and result.made() == 0 }
   claim if succeeds {
-    result.limit is none
+    result.settings() == settings
+      and result.limit is none
+      and result.made() == 0
       and result.total() == 0
       and result.peak() == 0
       and result.written_off() == 0
@@ -117,7 +124,7 @@ pub fn Program.new(settings: Settings) -> Program fails BadSettings {
   Program {
     watched,
     slots,
-    seen: proof_only(slots.map(_ => Seen { held: 0, excess: 0, refusals: 0 })),
+    seen: proof_only(slots.map(_ => Seen { visits: 0, held: 0, excess: 0, refusals: 0 })),
     refusals: List.filled(settings.threads, 0),
     in_hand: List.filled(settings.threads, 0),
   }
@@ -128,37 +135,39 @@ pub fn Program.open(edit self, thread: Int, unit: tasks.UnitId? = none) fails Ca
   spec was_open = (old self).has_cache(thread)
 
   claim never panics
-  claim if not was_open { succeeds == (0 <= thread < @slots.size) }
 
-  // A thread's cache is replaced only if the work that held it has ended, and then it always is.
-  claim if was_open {
-    succeeds
-      == (old @slots[thread] is some(earlier) and Ticket.is_abandoned(earlier.ticket) returned true)
+  // A thread that has no cache can always open one. One that has is given another only if the work
+  // that held it has ended, and then it always is.
+  claim succeeds
+    == if was_open {
+      old @slots[thread] is some(earlier) and Ticket.is_abandoned(earlier.ticket) returned true
+    } else {
+      0 <= thread < @slots.size
+    }
+
+  // The new cache is empty and as small as can be, and has noted the excess.
+  claim if succeeds {
+    @has_cache(thread)
+      and @slots[thread] is some(opened)
+      and opened.ticket.unit == unit
+      and @held(thread) == 0
+      and @capacity(thread) == @settings().min_capacity
+      and @seen[thread].excess == excess_of(@watched.depot.meter)
   }
 
-  claim if fails or not was_open {
-    @has_same_free_blocks(old self) and identical(@lost, old @lost) and @total() == old @total()
-  }
-
-  // What the stopped work had, live or free, leaves the total, and nothing else does.
+  // If it takes a cache back, what the stopped work had, live or free, is written off. Otherwise no
+  // block is.
   claim if succeeds and was_open {
     gone = old @in_hand[thread] + (old self).held(thread)
     @total() == max(old @total() - max(gone, 0), 0)
+  } else {
+    @has_same_free_blocks(old self) and identical(@lost, old @lost) and @total() == old @total()
   }
 
   claim @written_off() == old @written_off() + old @total() - @total()
+
+  // It touches neither the depot's blocks nor any other cache.
   claim identical(@watched.depot.stock, old @watched.depot.stock)
-  claim if succeeds {
-    @has_cache(thread)
-      and @capacity(thread) == @settings().min_capacity
-      and @slots[thread] is some(opened)
-      and opened.ticket.unit == unit
-  }
-
-  claim if succeeds {
-    @held(thread) == 0 and @seen[thread].excess == excess_of(@watched.depot.meter)
-  }
-
   claim every other, slot in @slots {
     (succeeds and other == thread) or identical(slot, old @slots[other])
   }
@@ -173,7 +182,7 @@ pub fn Program.open(edit self, thread: Int, unit: tasks.UnitId? = none) fails Ca
   }
 
   @in_hand[thread] = 0
-  see(edit @seen, thread, @slots[thread], @watched.depot.meter, @refusals[thread])
+  see(edit @seen, thread, @slots[thread], @watched, @refusals[thread])
 }
 
 pub fn Program.allocate(edit self, thread: Size) -> Block<block_size> {
@@ -209,12 +218,8 @@ pub fn Program.allocate(edit self, thread: Size) -> Block<block_size> {
   edit cache = @slots[thread] else panic("the thread has a cache")
   @live += 1
   @in_hand[thread] += 1
-  visits = @watched.tallies[thread].total
   block = with Buffers = edit @watched { cache.allocate(Buffers) }
-  if @watched.tallies[thread].total > visits {
-    see(edit @seen, thread, @slots[thread], @watched.depot.meter, @refusals[thread])
-  }
-
+  see_if_visited(edit @seen, thread, @slots[thread], @watched, @refusals[thread])
   block
 }
 
@@ -245,7 +250,6 @@ pub fn Program.try_allocate(edit self, thread: Size) -> Block<block_size>? {
 
   proof stays_within_allowance(self)
   edit cache = @slots[thread] else panic("the thread has a cache")
-  visits = @watched.tallies[thread].total
   block = with Buffers = edit @watched { cache.try_allocate(Buffers) }
   if block is not none {
     @live += 1
@@ -254,10 +258,7 @@ pub fn Program.try_allocate(edit self, thread: Size) -> Block<block_size>? {
     @refusals[thread] += 1
   }
 
-  if @watched.tallies[thread].total > visits {
-    see(edit @seen, thread, @slots[thread], @watched.depot.meter, @refusals[thread])
-  }
-
+  see_if_visited(edit @seen, thread, @slots[thread], @watched, @refusals[thread])
   block
 }
 
@@ -287,11 +288,16 @@ pub fn Program.free(edit self, thread: Size, take freed: Block<block_size>) {
   edit cache = @slots[thread] else panic("the thread has a cache")
   @live -= 1
   @in_hand[thread] -= 1
-  visits = @watched.tallies[thread].total
   with Buffers = edit @watched { cache.free(Buffers, freed) }
-  if @watched.tallies[thread].total > visits {
-    see(edit @seen, thread, @slots[thread], @watched.depot.meter, @refusals[thread])
-  }
+  see_if_visited(edit @seen, thread, @slots[thread], @watched, @refusals[thread])
+}
+
+pub fn Program.idle_bytes(self, thread: Size) -> Int {
+  require @has_cache(thread)
+
+  claim result == block_size * @held(thread)
+
+  @slots[thread]?.idle_bytes() else panic("the thread has a cache")
 }
 
 pub fn Program.checkpoint(edit self, thread: Size) {
@@ -356,7 +362,7 @@ pub fn Program.checkpoint(edit self, thread: Size) {
   proof stays_within_allowance(self)
   edit cache = @slots[thread] else panic("the thread has a cache")
   with Buffers = edit @watched { cache.checkpoint(Buffers) }
-  see(edit @seen, thread, @slots[thread], @watched.depot.meter, @refusals[thread])
+  see(edit @seen, thread, @slots[thread], @watched, @refusals[thread])
 }
 
 pub fn Program.close(edit self, thread: Size) {
@@ -374,7 +380,7 @@ pub fn Program.close(edit self, thread: Size) {
 
   cache = @slots[thread].take() else panic("the thread has a cache")
   with Buffers = edit @watched { cache.close(Buffers) }
-  see(edit @seen, thread, @slots[thread], @watched.depot.meter, @refusals[thread])
+  see(edit @seen, thread, @slots[thread], @watched, @refusals[thread])
 }
 
 pub fn Program.trim(edit self, keep: Size) {
@@ -445,18 +451,38 @@ pub fn Program.stats(edit self) -> Stats {
   with Buffers = edit @watched { Buffers.stats() }
 }
 
-pub fn Program.idle_bytes(self, thread: Size) -> Int {
-  require @has_cache(thread)
+// Records how things now stand with a thread that has just been to the depot. It's given fields
+// and not the Program, whose claims don't hold again until this is done.
+fn see(
+  edit seen: ProofOnly<List<Seen>>,
+  thread: Size,
+  slot: Slot,
+  watched: WatchedDepot,
+  refusals: Int,
+) {
+  proved require thread < seen.size, thread < watched.tallies.size
 
-  claim result == block_size * @held(thread)
+  spec now = Seen {
+    visits: watched.tallies[thread].total,
+    held: blocks_of(slot).size,
+    excess: excess_of(watched.depot.meter),
+    refusals,
+  }
 
-  @slots[thread]?.idle_bytes() else panic("the thread has a cache")
+  seen = proof_only(seen.with_item_at(thread, now))
 }
 
-// Records how things now stand with a thread that has just been to the depot.
-fn see(edit seen: ProofOnly<List<Seen>>, thread: Size, slot: Slot, meter: Meter, refusals: Int) {
-  proved require thread < seen.size
+// The same, after an allocation, a try or a free, which may not have reached the depot.
+fn see_if_visited(
+  edit seen: ProofOnly<List<Seen>>,
+  thread: Size,
+  slot: Slot,
+  watched: WatchedDepot,
+  refusals: Int,
+) {
+  proved require thread < seen.size, thread < watched.tallies.size
 
-  spec now = Seen { held: blocks_of(slot).size, excess: excess_of(meter), refusals }
-  seen = proof_only(seen.with_item_at(thread, now))
+  spec earlier = seen
+  see(edit seen, thread, slot, watched, refusals)
+  seen = proof_only(if seen[thread].visits > earlier[thread].visits { seen } else { earlier })
 }
