@@ -259,6 +259,9 @@ pub fn Program.try_allocate(edit self, thread: Size) -> Block<block_size>? {
   }
 
   see_if_visited(edit @seen, thread, @slots[thread], @watched, @refusals[thread])
+
+  // The allowance judges room by what's on its books, and `has_left_room` by the real magazines.
+  proof stays_within_allowance(self)
   block
 }
 
