@@ -1,5 +1,5 @@
 // The depot's books for one thread, apart from its share of the allowance. Only `open`, `record`
-// and `close` change them, and each writes out every field, so that a new field can't be forgotten.
+// and `close` change them.
 import tasks
 
 pub type CannotOpen = no_such_thread | already_open
@@ -88,14 +88,11 @@ internal fn Account.record(
   refusals: Int,
   dry_visits: Int,
 ) {
-  self = Account {
-    visits: @visits + Int(errand.is_visit),
-    refusals,
-    ticket: @ticket,
-    idle_blocks: kept + errand.last_change,
-    blocks_out: @blocks_out + (kept - brought),
-    dry_visits_seen: if errand is :checkpoint { dry_visits } else { @dry_visits_seen },
-  }
+  if errand.is_visit { @visits += 1 }
+  @refusals = refusals
+  @idle_blocks = kept + errand.last_change
+  @blocks_out += kept - brought
+  if errand is :checkpoint { @dry_visits_seen = dry_visits }
 }
 
 internal fn Account.close(edit self, refusals: Int) {

@@ -205,7 +205,7 @@ internal fn Allowance.close(edit self, thread: Size) {
 }
 
 // Every change to a capacity or a wait comes through here, which keeps the two totals in step.
-fn Allowance.replace_share(edit self, thread: Size, share: Share) {
+inline fn Allowance.replace_share(edit self, thread: Size, share: Share) {
   proved require thread < @shares.size and @can_replace(@shares[thread], share)
 
   earlier = @shares[thread]

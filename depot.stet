@@ -155,6 +155,9 @@ internal fn Depot.trade_empty<n>(
   claim @has_same_blocks(pair, old self, old pair, apart_from: [])
   claim @has_granted(ticket.thread, pair)
   claim if not old @is_dry() { @has_counted_visit(old self, ticket.thread) }
+  claim @has_settled(old self, ticket.thread, memo, got: pair.size() + result)
+  claim @accounts[ticket.thread].idle_blocks == max(pair.size() + result - 1, 0)
+  claim memo.refusals == old memo.refusals + Int(is_try and old @is_dry())
 
   // New blocks are made only when the depot has run out, and only to fill one magazine.
   claim @blocks_made == old @blocks_made or @stock.count() == 0
@@ -210,6 +213,8 @@ internal fn Depot.trade_full<n>(
 ) -> List<Magazine<n>> {
   claim @has_same_blocks(pair, old self, old pair, apart_from: result)
   claim @has_granted(ticket.thread, pair) and @has_counted_visit(old self, ticket.thread)
+  claim @has_settled(old self, ticket.thread, memo, got: pair.size() - (old pair).size())
+  claim @accounts[ticket.thread].idle_blocks == pair.size() + 1
   claim not pair.is_full()
 
   thread = @holder_of(ticket, pair)
@@ -333,6 +338,21 @@ spec fn Depot.has_counted_visit<n>(self, earlier: Depot<n>, thread: Int) -> Bool
     and @accounts[thread].visits == earlier.accounts[thread].visits + 1
     and @allowance.shares[thread].visits_since_checkpoint
       == earlier.allowance.shares[thread].visits_since_checkpoint + 1
+}
+
+// After a visit at which the thread got this many blocks, its account and its memo are up to date,
+// and no other account has changed.
+spec fn Depot.has_settled<n>(self, earlier: Depot<n>, thread: Int, memo: Memo, got: Int) -> Bool {
+  0 <= thread < @accounts.size
+    and @accounts.size == earlier.accounts.size
+    and @accounts[thread].ticket == earlier.accounts[thread].ticket
+    and @accounts[thread].visits == earlier.accounts[thread].visits + 1
+    and @accounts[thread].blocks_out == earlier.accounts[thread].blocks_out + got
+    and @accounts[thread].refusals == memo.refusals
+    and memo.excess == @meter.excess()
+    and every other, books in @accounts {
+      other == thread or identical(books, earlier.accounts[other])
+    }
 }
 
 // The magazines have the capacity that's on the books, and hold no more than that.

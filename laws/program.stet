@@ -219,6 +219,15 @@ pub fn Program.allocate(edit self, thread: Size) -> Block<block_size> {
   @live += 1
   @in_hand[thread] += 1
   block = with Buffers = edit @watched { cache.allocate(Buffers) }
+  prove @watched.tallies[thread].total == @seen[thread].visits + Int((old self).held(thread) == 0)
+  prove cache.refusals() == @refusals[thread]
+  prove cache.noted_excess()
+    == if (old self).held(thread) == 0 {
+      excess_of(@watched.depot.meter)
+    } else {
+      @seen[thread].excess
+    }
+
   see_if_visited(edit @seen, thread, @slots[thread], @watched, @refusals[thread])
   block
 }
@@ -465,14 +474,7 @@ fn see(
 ) {
   proved require thread < seen.size, thread < watched.tallies.size
 
-  spec now = Seen {
-    visits: watched.tallies[thread].total,
-    held: blocks_of(slot).size,
-    excess: excess_of(watched.depot.meter),
-    refusals,
-  }
-
-  seen = proof_only(seen.with_item_at(thread, now))
+  seen = proof_only(seen.with_item_at(thread, seen_now(thread, slot, watched, refusals)))
 }
 
 // The same, after an allocation, a try or a free, which may not have reached the depot.
@@ -485,7 +487,16 @@ fn see_if_visited(
 ) {
   proved require thread < seen.size, thread < watched.tallies.size
 
-  spec earlier = seen
-  see(edit seen, thread, slot, watched, refusals)
-  seen = proof_only(if seen[thread].visits > earlier[thread].visits { seen } else { earlier })
+  spec has_visited = watched.tallies[thread].total > seen[thread].visits
+  spec now = if has_visited { seen_now(thread, slot, watched, refusals) } else { seen[thread] }
+  seen = proof_only(seen.with_item_at(thread, now))
+}
+
+spec fn seen_now(thread: Int, slot: Slot, watched: WatchedDepot, refusals: Int) -> Seen {
+  Seen {
+    visits: watched.tallies[thread].total,
+    held: blocks_of(slot).size,
+    excess: excess_of(watched.depot.meter),
+    refusals,
+  }
 }
