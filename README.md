@@ -1,8 +1,12 @@
 # magazines
-A block allocator for threads that have sharp surges, such as a payment switch's. Each thread allocates from two *magazines*, which are small stacks of free blocks, and takes no lock to do so. When both are empty or both are full, it swaps one with a locked *depot*. A thread that visits the depot often earns larger magazines from an overall allowance, and a quiet one gives capacity back at its checkpoints. So does a busy one that's in a latecomer's way. A limit on the blocks lets a switch shed load.
+This package allocates buffers of one size, called *blocks*, for threads that have sharp surges, such as a payment switch's. The usual allocation takes no lock.
+
+Each thread has a *cache* of two *magazines*, which are small stacks of free blocks. When both are empty or both are full, the thread makes a *visit* to a shared, locked *depot*, and swaps one. A thread that visits often gets larger magazines, out of an overall *allowance*. One that goes quiet gives that capacity back at its *checkpoints*, which are calls that it makes at a regular interval. You can also set a *limit* on the blocks, so that an overloaded switch declines work and keeps running.
 
 ## Using it
 Add the package with `stet add PATH-TO-THIS-FOLDER local/magazines`, and put the line `may use tasks` under its entry in your package.stet. It needs that to tell caches apart, and starts no task.
+
+Make one depot, open a cache on each thread, and allocate and free through that:
 
 ```stet
 import cores
@@ -12,8 +16,9 @@ import local/magazines { Depot, Settings, with_cache }
 locked port Buffers = Depot<512>
 
 fn main() {
+  // Four threads use the depot, and their magazines may hold 4,096 blocks between them.
   with Buffers = Depot<512>.new(Settings { threads: 4, allowance: 4096 }) {
-    cores.each(4, thread => with_cache(Buffers, thread, (edit cache) => {
+    reports = cores.map([0, 1, 2, 3], thread => with_cache(Buffers, thread, (edit cache) => {
       for message in 0..100_000 {
         var buffer = cache.allocate(Buffers)
         buffer.bytes()[..4].copy_from("0200")
@@ -23,43 +28,102 @@ fn main() {
         if message % 1000 == 0 { cache.checkpoint(Buffers) }
       }
 
-      stats = Buffers.stats().threads[thread]
-      Console.print("thread {thread}: visits {stats.depot_visits}, idle bytes {stats.idle_bytes}")
+      Buffers.stats().threads[thread]
     }))
+
+    for thread, stats in reports {
+      Console.print("thread {thread}: visits {stats.depot_visits}, idle bytes {stats.idle_bytes}")
+    }
   }
 }
 ```
+It prints this. Each thread took the lock for just one of its 100,000 allocations, and has eight free blocks in hand.
 
+```
+thread 0: visits 1, idle bytes 4096
+thread 1: visits 1, idle bytes 4096
+thread 2: visits 1, idle bytes 4096
+thread 3: visits 1, idle bytes 4096
+```
+
+To watch magazines grow and shrink through a day, run `stet build demo/main.stet -o tmp/demo && tmp/demo`.
+
+There are four things to know from the start:
+- **A reused block isn't wiped,** so `fill(0)` one that held a secret. A new block is all zeros.
+- **Make checkpoints regularly on every thread.** One that sleeps keeps its capacity and its blocks.
+- **Hold a cache for the life of its thread, and not in a pool's worker, a server's request or background job, or a `tasks.isolated` call.** A surge there is from 10 to 6,000 times as slow (see "Where a cache is slow").
+- **Give each call the depot that opened its cache.** With another, the next call that takes the lock panics, which ends the program. A call that takes no lock doesn't notice.
+
+## What's proved
+These are proved for any number of threads on one depot of 512-byte blocks, making any calls in any order, one whole call at a time.
+
+- **No block goes missing.** Every block that was made is in use, in one thread's magazines, in the depot, given back to the heap, or lost with work that was stopped. No call duplicates a free block or writes to it. New blocks are zeroed, and are made only when the depot has run out.
+- **The usual calls take no lock.** An allocation takes it only if the thread has no free block, and a free only if the thread has no space. So alternating the two visits the depot only on the first call, if at all, and neither a checkpoint nor a new allowance spoils that. Between visits and checkpoints, blocks come back newest first.
+- **The magazines stay within the allowance,** even when you change it, and none holds more than its capacity. Whatever the others do, a thread that has no cache can open one.
+- **Only a thread that visits often gets larger magazines.** Threads grow, shrink and wait for one another exactly when "How magazines change size" says.
+- **An allocation that may be refused never takes the depot over its limit.** It's refused, and blocks are made and given back for the limit's sake, exactly when "How the limit works" says.
+- **Idle blocks can't use up the limit,** if you set it as "Shedding load" advises, before any allocation, and neither change it nor lose blocks. A visit then finds the depot empty and at its limit only when at least half that many blocks are in use.
+- **A block that's lent to work is freed once,** whether the work returns or fails.
+- **Blocks that a panic in `with_cache` loses stop counting** when their thread opens again, if the work neither passed on a block nor was handed one.
+- **Making a depot and changing its allowance fail exactly when this page says,** and a change alters that one setting and nothing else. A trim leaves the depot with `keep` blocks, or all that it had if that's fewer.
+- **The statistics are right,** and so is `cache.idle_bytes()`.
+- **Opening, allocating, freeing, a checkpoint and closing don't panic** on the cache's own depot, unless a count overflows 64 bits or memory runs out. Nor do `set_allowance`, `set_limit` and `trim`, except that a negative limit panics, and so does a `keep` that's negative or over 2^56.
+
+## What's only tested
+- **Other block sizes.** Stet proves one size at a time. For 0, 1 and 4,096 bytes, `stet prove` covers only each function's own claims. A test against a model checks whole programs at 0, 1, 8 and 4,096 bytes, and follows every block by a serial number, as far as its size allows. To prove all of the above for your size, run `slow/sizes.sh 1500`.
+- **Calls that overlap.** The proofs rely on the runtime's lock, but real calls overlap in the work that each does on its own magazines. That's tested in simulated orders, and by up to eight real threads that surge, overload a limit and change the allowance. `stats()` on another thread may count a visit, and its new blocks, just before that call finishes. Likewise, it counts memory as given back just before it goes.
+- **Busy threads settle** at sizes that are within a factor of two. The proofs cover each step on the way, and tests draw the settings, limits, changes to the allowance and orders of calls.
+- **Work that fails or is stopped.** It's only tested that `with_cache` closes its cache when the work fails, and that a thread can open again once its stopped work has really ended, and no sooner. A stop in the middle of a call can leave blocks counted that were never made, and it's only tested that those stop counting too. So is that lent work runs only with a block, and that its result or failure reaches the caller.
+- **Memory.** The proofs count blocks and capacity, and not bytes. A magazine reserves a pointer for each block that it could hold, so **a huge `min_capacity` can run out of memory whatever the limit is.** That a limited switch with a huge `allowance` and `max_capacity` stays within a few megabytes is tested.
+- **One owner for each block.** The proofs tell blocks apart by their bytes, and count a dropped one as still in use. It's the compiler that refuses a double free, a use after a free, and a cache that isn't closed, and a script checks that it still does.
+- **A block can be freed to another depot.** That `stats()` doesn't panic is only tested too.
+- **A worker that's a thread is about as fast as `main`.** The other times on this page were only measured by hand, and so was that other threads aren't held up while memory goes back.
+
+## Calls and settings
 | Call | What it does | Takes the lock |
 |-|-|-|
-| `cache.allocate(depot)` | Returns a block. It's never refused, since blocks are made when the depot runs out, even over its limit. | If both magazines are empty |
-| `cache.try_allocate(depot)` | The same, but returns none if it would have to make a block over the limit, or use one that's over it (see below). | If both are empty |
-| `cache.free(depot, block)` | Takes back a block, which any thread may have allocated. | If both are full |
-| `cache.try_with_block(depot, work)` | Tries for a block, lends it to `work`, and frees it whether that returns or fails. Returns `work`'s result, or none if the try is refused (see below). | As the try and the free do |
-| `block.bytes()` | The block's memory. **A reused block isn't wiped,** so `fill(0)` one that held a secret. | No |
-| `cache.capacity()`, `cache.idle_bytes()` | The size of each magazine, and the memory that they hold now. | No |
-| `cache.checkpoint(depot)` | Ends the thread's period for counting visits, and halves its magazines if it was quiet, has to give way, or doesn't fit the limit. It also hands in blocks if they're scarce, and notes the excess. | Yes |
-| `depot.stats()` | Each thread's visits, refusals, capacity and idle bytes, and the depot's own figures, including `allowance`, `granted`, `limit`, `total`, `peak` and `written_off`. Idle bytes and refusals are as of that thread's latest visit, checkpoint or close. | Yes |
-| `trim(depot, keep)` | Gives the depot's idle blocks back to the heap, apart from `keep` of them. | Yes |
-| `set_limit(depot, limit)` | Sets the limit to a number of blocks, 0 or more, or lifts it if given `none`. It needs no cache. | Yes |
-| `set_allowance(depot, blocks)` | Raises or lowers the allowance, or fails and changes nothing (see below). It needs no cache. | Yes |
 | `with_cache(depot, thread, work)` | Opens a thread's cache for `work`, and closes it afterward. To keep one yourself, use `Cache.open` and `cache.close`. | Yes |
+| `cache.allocate(depot)` | Returns a block. It's never refused, since blocks are made when the depot runs out, even over its limit. | If both magazines are empty |
+| `cache.try_allocate(depot)` | Makes a *try*, which is an allocation that returns none if the limit refuses it. | If both are empty |
+| `cache.free(depot, block)` | Takes back a block, which any thread may have allocated. | If both are full |
+| `cache.try_with_block(depot, work)` | Tries for a block, lends it to `work`, and frees it afterward. | As the try and the free do |
+| `block.bytes()` | Gives the block's memory, to read or to write. | No |
+| `cache.capacity()`, `cache.idle_bytes()` | Return the size of each magazine, and the memory that they hold now. | No |
+| `cache.checkpoint(depot)` | Ends the thread's period for counting visits, and gives back capacity or blocks if it should. | Yes |
+| `depot.stats()` | Returns each thread's visits, refused tries, capacity and idle bytes, and the depot's own figures. | Yes |
+| `trim(depot, keep)` | Gives the depot's idle blocks back to the heap, apart from `keep` of them, and returns how many went. | Yes |
+| `set_limit(depot, limit)` | Sets the limit to a number of blocks, 0 or more, or lifts it if given `none`. A depot starts with none. | Yes |
+| `set_allowance(depot, blocks)` | Raises or lowers the allowance. | Yes |
+
+The last four need no cache. Only an allocation, a try or a free that takes the lock counts as a visit.
 
 | Setting | Default | Meaning |
 |-|-|-|
-| `threads` | | How many threads there are. They're numbered from 0. |
+| `threads` | | How many threads there are, which is at least 1. They're numbered from 0. |
 | `allowance` | | How many blocks all magazines can hold together. It has to cover `2 * min_capacity * threads`. It's the only setting that can be changed later. |
-| `min_capacity`, `max_capacity` | 8, 1024 | The limits on one magazine, in blocks. |
-| `visit_threshold` | 8 | Magazines double when a thread makes more visits than this between two checkpoints, if they'd still fit the limit and it has room (see below). They halve at a checkpoint if it made at most a quarter as many. |
+| `min_capacity`, `max_capacity` | 8, 1024 | The bounds on one magazine, in blocks. A cache opens at `min_capacity`, which is from 1 to `max_capacity`. |
+| `visit_threshold` | 8 | How many visits a thread can make between two checkpoints before its magazines grow. It can't be negative. |
+
+In the statistics, a thread's idle bytes and refusals are as of its latest visit, checkpoint or close. Refusals since then are lost if its work is stopped. `granted` is how much of the allowance the threads have now. The `total` rises by one for each block that's made, and falls by one for each that the depot gives back to the heap or writes off (see "Stopped work"), but never below 0. The `peak` is the highest total so far.
 
 A pattern that takes `Stats` apart needs `..`, as in `Stats { total, peak, .. } = Buffers.stats()`. One that names every field stops building whenever a statistic is added, as `written_off` was.
 
-Hold a cache for the life of its thread, and **not in a pool's worker, a server's request or background job, or a `tasks.isolated` call.** There the runtime copies the blocks, which makes a surge from 10 to 6,000 times as slow (see "Where a cache is slow"). If you do open one there, use `with_cache`. When a panic or a request's limit stops its work, the blocks that it held go back to the heap, and the thread's next open takes back its capacity and writes those blocks off (see below). A cache from `Cache.open` would stay open for good. Call `trim` and `set_limit` outside those places too, since the blocks that they give back are first copied into the work's own memory.
+## How magazines change size
+A capacity *fits* if there's no limit, or if `4 * capacity * threads` is no more than the limit. That stops magazines from keeping most of the blocks idle.
 
-demo/main.stet shows magazines growing and shrinking through a day: `stet build demo/main.stet -o tmp/demo && tmp/demo`.
+**Magazines double at a visit.** A thread *earns* a doubling at a visit that puts it above the threshold, counting since its last checkpoint or doubling, if the doubled capacity fits and is within `max_capacity`. It then doubles if it has *room*, which means that the allowance covers what's granted, its own doubling, and one doubling for each smaller thread that's waiting.
+
+A thread is *waiting* from a visit at which it earns a doubling but has no room. It stops when it doubles, when its cache is closed or taken back, or at a checkpoint of its own that ends a period with no more visits than the threshold. Waiting earns nothing by itself.
+
+**Magazines halve at their thread's checkpoint,** down to `min_capacity`. That happens just once at each, if any of these is true:
+- The thread was *quiet*, which means that its visits in that period came to at most a quarter of the threshold.
+- Its capacity doesn't fit.
+- It has to *give way* to a waiting thread that has at most a quarter of its capacity, and has no room.
+
+A thread that's halved keeps its newest blocks, up to one new magazine's worth, and the depot gets the rest.
 
 ## Shedding load
-Use `try_allocate` for work that you can decline, and `allocate` for what you owe. Here an issuer has stalled:
+Set a limit on the total. Then use `try_allocate` for work that you can decline, and `allocate` for what you owe. Here an issuer has stalled:
 
 ```stet
 import local/magazines { Block, Depot, Settings, set_limit, with_cache }
@@ -98,27 +162,20 @@ fn main() {
 ```
 It prints `accepted 1000, declined 4000`, and then `total 1000, peak 2000`.
 
-- A depot's *total* rises by one for each block that's made. It falls by one for each that the depot gives back to the heap or writes off, but never below 0. The *peak* is the highest total so far. A depot starts with no *limit*.
-- A capacity *fits* if there's no limit, or if `4 * capacity * threads` is no more than the limit. A thread earns a doubling only if the doubled capacity fits, so that magazines can't keep most of the blocks idle. At its checkpoint, a thread above `min_capacity` whose capacity doesn't fit is halved as a quiet one is, and only once whatever its reasons. Setting the limit resizes nothing.
-- A visit for blocks takes the depot's first, and makes only as many as the limit allows. It's *dry* if the depot has no block, and the total is at or over the limit. A try is then refused, and an ordinary allocation makes just one block.
-- A dry visit counts in the statistics, but not toward the threshold or against being quiet. It never doubles a thread, or starts or ends its wait.
-- At the end of each visit, checkpoint or opening, a thread notes the *excess*: how far the total is then over the limit, or 0. A try by a thread that holds free blocks gets one only if it holds more than that. Otherwise it's refused, with no lock and no visit. So a decline's buffer lets no new payment in.
-- Such a refusal reaches the statistics at the thread's next visit, checkpoint or close, and may be lost if its work is stopped first.
-- At its checkpoint a thread *hands in* if the total is over the limit, or if any thread has made a dry visit since this cache's last checkpoint or opening. It keeps its newest blocks, up to `min_capacity` of them, and the depot gets the rest.
-- While the total is over the limit, the depot keeps no idle block. The call that lowers the limit or brings blocks gives them back to the heap, after it has let go of the lock.
-
-**Set the limit to at least `4 * min_capacity * threads`.** The magazines then hold at most half of it, so a visit is dry only when at least half is live. Magazines that grew before it was set take a few checkpoints to fit. A lower one is allowed, but idle blocks can then keep every try refused.
-
-**A thread can act on old news until its next visit or checkpoint,** since nothing else changes what it noted, not even a new limit. So its tries can still be refused after the limit is raised or lifted. They can also still get blocks after it's lowered, or after other threads have gone over it, including blocks that those made and this one freed. Make checkpoints regularly on every thread.
+**Set the limit to at least `4 * min_capacity * threads`.** The magazines then hold at most half of it. Setting it resizes nothing, so magazines that grew beforehand take a few checkpoints to fit. A lower limit is allowed, but idle blocks can then keep every try refused.
 
 **The depot can't see a block that's dropped, or freed to another depot.** Such a block stays in its maker's total, and adds to no other. Raising the limit makes up for it.
 
-### Stopped work
-When a panic or a request's limit stops a `with_cache`, that thread's next open takes the cache back, and *writes off* its blocks. The total falls by those that the cache got at its visits, less those that it gave up at visits and checkpoints. That never raises the total, or takes it below 0, and the opening then notes the excess. `stats().written_off` is how far the total has ever fallen this way.
+### How the limit works
+- A visit for blocks takes the depot's first, and then fills a magazine as far as the limit allows. It's *dry* if the depot has no block, and the total is at or over the limit. A try is then refused, and an ordinary allocation makes just one block.
+- A dry visit counts in the statistics, but not toward the threshold or against being quiet. It never doubles a thread, or starts or ends its wait.
+- At the end of each visit, checkpoint or opening, a thread notes the *excess*, which is how far the total is then over the limit, or 0. A try by a thread that holds free blocks gets one only if it holds more than that. Otherwise it's refused, with no lock and no visit. So a decline's buffer lets no new payment in.
+- At its checkpoint a thread *hands in* if the total is over the limit, or if any thread has made a dry visit since this cache's last checkpoint or opening. It keeps its newest blocks, up to `min_capacity` of them, and the depot gets the rest.
+- While the total is over the limit, the depot keeps no idle block. The call that lowers the limit or brings blocks gives back to the heap no more than it takes to reach the limit. It does that after it has let go of the lock: lowering the limit by 2 million blocks took 110 to 140 ms, and no other call waited more than 3 ms.
 
-That's exact for work that kept its blocks to itself. The depot can't know which blocks went, so it miscounts in two cases, and the error lasts:
-- **The work passed blocks on.** They're written off though they still exist, so the total is too low, and tries can get that many more than the limit. A cache that has long accepted payments for another thread to free takes the total all the way to 0.
-- **The work was handed some,** by another thread or an earlier cache. The total stays too high by up to that many, as it does for dropped blocks.
+If the limit is set before any allocation and never changed, and no block is lost, two more things follow, and are proved. The magazines together have capacity for at most half the limit, or `2 * min_capacity * threads` if that's more, however large `allowance` and `max_capacity` are. And with one thread, a try succeeds exactly when fewer blocks than the limit are in use. With more that isn't so, since each keeps free blocks of its own.
+
+**A thread can act on old news until its next visit or checkpoint,** since nothing else changes the excess that it noted, not even a new limit. So its tries can still be refused after the limit is raised or lifted. They can also still get blocks after it's lowered, or after other threads have gone over it, including blocks that those made and this one freed.
 
 ## Work that can fail
 A function that fails drops the blocks that it holds, and those stay in the total until they use up the limit. So give work that can fail a lent block:
@@ -159,15 +216,16 @@ fn main() {
 ```
 It prints `failed 2000, declined 0, total 8`.
 
-The work's first argument is the cache, which it can use meanwhile, and its second is the block's bytes. Its failure reaches the caller once the block has been freed. If the try is refused, the work isn't run, and the call returns none. A block that the work allocates for itself is still its own to free.
+The work's first argument is the cache, which it can use meanwhile, and its second is the block's bytes. The call returns the work's result, or passes on its failure once the block has been freed. If the try is refused, the work isn't run, and the call returns none. A block that the work allocates for itself is still its own to free.
 
-## Sharing the allowance
-- A thread is *waiting* from a visit at which it has earned a doubling that `max_capacity` allows and that fits, but has no room for it. It stops when it doubles, when its cache is closed or taken back, or at a checkpoint of its own that ends a period with no more visits than the threshold.
-- A thread *has room* if the allowance covers what's granted, its own doubling, and one doubling for each smaller waiting thread. It doubles only if it has room.
-- At its own checkpoint, a thread *gives way* if a waiting thread has at most a quarter of its capacity, and has no room. It's halved just as a quiet one is, and only once if it's both.
-- Waiting earns nothing by itself. The thread still doubles only at a visit that puts it above the threshold.
+### Stopped work
+If a panic or a request's limit can stop the work, open its cache with `with_cache`. **A cache from `Cache.open` would stay open for good.**
 
-So threads that all stay above the threshold and keep making checkpoints settle, with none holding more than twice another's capacity.
+The blocks that stopped work held go back to the heap. That thread's next open takes the cache back, with its capacity, and *writes off* its blocks. The total falls by those that the cache got at its visits, less those that it gave up at visits and checkpoints. That never raises the total, or takes it below 0. `stats().written_off` is how far the total has ever fallen this way.
+
+That's exact for work that kept its blocks to itself. The depot can't know which blocks went, so it miscounts in two cases, and the error lasts:
+- **The work passed blocks on.** They're written off though they still exist, so the total is too low, and tries can get that many more than the limit. A cache that has long accepted payments for another thread to free takes the total all the way to 0.
+- **The work was handed some,** by another thread or an earlier cache. The total stays too high by up to that many, as it does for dropped blocks.
 
 ## Changing the allowance
 Any thread can call `set_allowance` while the switch runs. Here it's raised for the busy hours, and lowered for the night:
@@ -206,9 +264,9 @@ fn main() {
 ```
 It prints `allowance 4096, granted 2048`, and then `allowance 64, granted 64`.
 
-- A change fails with `:too_small` if a new depot would refuse that allowance. Otherwise it fails with `:below_granted(granted)` if more than that is granted now, since the allowance always has to cover what's granted.
-- **So a lowering may have to wait.** Quiet threads give capacity back at their checkpoints. One that stays busy, sleeps or was stopped can keep it out of reach for as long as that lasts.
-- A change resizes no magazine, ends no wait and isn't a visit. From then on, whether a thread has room is judged by the new allowance.
+- A change fails with `:too_small` if a new depot would reject that allowance. Otherwise it fails with `:below_granted(granted)` if more than that is granted now. One that fails changes nothing.
+- **So a lowering may have to wait** until quiet threads have given capacity back. One that stays busy, sleeps or was stopped can keep it out of reach for as long as that lasts.
+- A change resizes no magazine and ends no wait. From then on, whether a thread has room is judged by the new allowance.
 - A lowering frees no memory by itself. The blocks that shrinking threads give up go to the depot, and `trim` gives those back to the heap.
 
 ## Speed
@@ -230,6 +288,8 @@ Work that a panic can stop by itself has a heap of its own. Stet copies whatever
 - A pool's worker, from `tasks.workers` or `feed_workers`, even one that keeps its cache for life.
 - A server's request, connection or background job, since a server runs those in pools.
 - A call of `tasks.isolated` or `tasks.isolated_yielding`.
+
+**Call `trim` and `set_limit` outside those places too,** since the blocks that they give back are first copied into the work's own memory.
 
 These are nanoseconds for an allocation and its free, in surges of 5,000 with a checkpoint after each, from bench/places.stet:
 
@@ -298,67 +358,14 @@ fn main() {
 ```
 It prints `0 blocks are still out`. The isolated call can read blocks but not change them, so have it return what to write. A panic anywhere else in such a worker ends the program.
 
-## What's proved
-These are proved for any number of threads on one depot of 512-byte blocks, making any calls in any order, one whole call at a time. The claims are in proved.stet and laws/, and their gaps are under "Where the proofs stop".
+## Working on the package
+Run `stet test --fix` after each edit. A change has to pass `stet prove --thorough`, and then `stet test --thorough --scripts`, which take a few minutes together. If it touches a claim or proved code, run `slow/sizes.sh` too. That proves the laws again for blocks of 0, 1 and 4,096 bytes, and takes over a minute for each.
 
-**Blocks**
-- Every block that was made is live, in one thread's magazines, in the depot, given back to the heap, or lost with work that was stopped. No call duplicates a free block or writes to it. One goes back to the heap only by a trim, or because the total is over the limit.
-- New blocks are zeroed, and are made only when the depot has run out. The depot's count of them is exact.
-- `try_with_block` makes one try, and returns none exactly when that's refused. Otherwise it makes one free, whether the work returns or fails. That the work runs only with a block, and that its result or failure reaches the caller, is only tested.
-- Between its visits and checkpoints, a thread's blocks come back newest first.
-- A trim leaves the depot with `keep` blocks, or all that it had if that's fewer, and returns how many went.
+| Where | What belongs there |
+|-|-|
+| x.tests, beside x.stet | Tests of that one module, which can see its private parts. |
+| tests/ | Tests through the package's calls, with a file for each subject. The model is in model.tests, and what the tests share is in helpers.tests. |
+| test/ | Scripts, for what needs real threads, a full load or the compiler. One runs the examples on this page. |
+| proved.stet and laws/ | Claims about several calls or whole programs. A claim about one function goes in that function. |
 
-**The lock**
-- An allocation or a try takes the lock once if the thread holds no free block, and a free takes it once if the thread has no room. Otherwise they don't take it.
-- From any state, alternating one allocation and one free visits the depot only on the first call, if at all.
-- A thread that holds a free block can alternate either kind of allocation with a free, and makes no visit. Its tries aren't refused if it holds more than its noted excess.
-- A checkpoint never takes a thread's last free block or the last of its room, even if it hands in.
-- All of that holds however often the allowance changes.
-
-**The limit**
-- With no lost blocks, and a limit that's set before any allocation and never changed:
-  - If the limit is at least `4 * min_capacity * threads`, a visit is dry only when at least half as many blocks as the limit are live.
-  - The magazines together have capacity for at most half the limit, or `2 * min_capacity * threads` if that's more, however large `allowance` and `max_capacity` are.
-  - With one thread, a try succeeds exactly when fewer blocks than the limit are live. With more threads that isn't so, since each keeps free blocks of its own, and can act on old news.
-- A try never raises the total above the limit. It's refused exactly at a dry visit, or when its thread holds free blocks but no more than its noted excess. One that gets a block leaves its thread at least its noted excess of free blocks.
-- A thread's noted excess is how far the total was over the limit at the end of its latest visit, checkpoint or opening.
-- An ordinary allocation makes exactly one block at a dry visit. Any other visit for blocks fills a magazine as far as the limit allows.
-- The total and the peak follow the blocks that are made, given back and written off, as "Shedding load" says.
-- Taking back a stopped cache lowers the total by the blocks that it held, plus its allocations less its frees, but never raises it or takes it below 0. So if the work neither passed on a block nor was handed one, none that it lost stays in the total. Nothing else is written off.
-- Whenever the total is over the limit, the depot holds no idle block. It gives back no more than it takes to reach the limit, unless you trim it.
-- A thread hands in at just the checkpoints that "Shedding load" names, and then keeps its newest blocks, up to `min_capacity`.
-
-**Capacity**
-- `Depot.new` accepts exactly the settings that have a thread, a `min_capacity` from 1 to `max_capacity`, a threshold that isn't negative, and enough allowance.
-- The threads' magazines together never have more capacity than the current allowance, and none holds more than its capacity.
-- Magazines grow only at a visit that puts their thread above the threshold, counting its real visits since its last checkpoint or doubling, apart from dry ones. They then do double, if `max_capacity` allows it, the doubled capacity fits and the thread has room.
-- A thread starts and stops waiting just as "Sharing the allowance" says. After a thread doubles, each waiting thread that was smaller than it has room.
-- A quiet thread is halved at its checkpoint, all the way down to `min_capacity`, and so is one that has to give way or whose capacity doesn't fit. Any other keeps its capacity. Unless it hands in, a halved thread keeps its newest blocks, up to one new magazine's worth, and any other keeps them all.
-- A thread that isn't halved at its checkpoint has at most twice the capacity of any waiting thread that has no room.
-- Whatever the others do, a thread that has no cache open can open one, with `min_capacity`.
-
-**Changing the allowance**
-- A change is refused exactly when it's too small for a new depot or less than is granted, and gives the right reason. One that works changes that setting and nothing else.
-- One that's refused changes nothing. Setting the allowance to what it already is always works, and changes nothing either.
-- Changing a new depot's allowance gives the very depot that would have been made with it.
-
-**Statistics and panics**
-- `stats()` gives each thread's real visits and capacity, and its refusals and the bytes that it held just after its latest visit, checkpoint or close. Refusals that were lost with stopped work are left out. Its figures for the depot, including the allowance, the limit, the total, the peak and what's written off, are right too, and so is `cache.idle_bytes()`.
-- Opening, allocating, trying, freeing, a checkpoint and closing don't panic on the cache's own depot, unless a count overflows 64 bits or memory runs out. The same goes for `set_allowance`, `set_limit` and `trim`, except that a negative limit panics, and so does a `keep` that's negative or over 2^56.
-
-### Where the proofs stop
-- **Block sizes.** Stet proves one size at a time. `stet prove` covers all of the above for 512 bytes. For 0, 1 and 4,096 it proves only each function's own claims, and the drawn tests in tests/model.tests check whole programs. slow/sizes.sh proves all of the laws at those sizes, but takes over a minute for each, so it's run by hand. For yours, run `slow/sizes.sh 1500`.
-- **Overlapping calls.** The proofs rely on the runtime's lock. Real calls overlap in the work that each does on its own magazines, which is only tested. So `stats()` on another thread may count a visit, and its new blocks, just before that call finishes. Likewise, the total falls just before the memory goes back.
-- **Stopped work.** The proofs assume that a cache is taken back only once its work has really ended, which is only tested. They don't cover a stop in the middle of a call, which can leave blocks in the total that were never made. That those are written off too is only tested.
-- **Memory.** The proofs count blocks and capacity, and not bytes. A magazine reserves a pointer for each block that it could hold, so a huge `min_capacity` can run out of memory whatever the limit is. That a limited switch with a huge `allowance` and `max_capacity` stays within a few megabytes is only tested.
-- **Two owners.** The proofs tell blocks apart by their bytes. That a live block has one owner is up to the compiler, which refuses a double free, a use after a free, and a cache that isn't closed. test/misuse.sh checks that it still does.
-- **Dropped blocks.** One that's dropped instead of freed still counts as live.
-
-## What's only tested, or checked at run time
-- `with_cache` closes its cache even if the work fails, a thread can open again after that work was stopped, and a block can be freed to another depot. Those are tested. That `stats()` doesn't panic is only tested too.
-- That busy threads settle is only tested, with drawn settings, changes to the allowance, limits and orders of calls, and with a latecomer's full load in test/latecomer.stet. The proofs cover each step on the way.
-- Threads that act at the same time are tested in simulated orders, and by eight real threads in test/stress.stet. In test/overload.stet, four real threads make 2 million tries at a limit of 100,000. In test/declines.stet, one makes a million, and gives each decline its own buffer. In test/allowance_changes.stet, eight keep changing the allowance while they surge.
-- That a worker which is a thread is about as fast as `main` is tested in test/workers.stet. The costs in the slow places were only measured by hand.
-- That other threads aren't held up while memory goes back was only measured by hand. Lowering the limit by 2 million blocks took 110 to 140 ms, and no other call waited more than 3 ms.
-- A test against a model, in tests/model.tests, checks the counts and the statistics a second way, and follows every block by a serial number, as far as its size allows. It draws steps for blocks of 0, 1, 8 and 4,096 bytes.
-- Each visit, checkpoint and close checks that this depot opened the cache, and panics if not, which ends the program. A call that takes no lock doesn't touch the depot, and so doesn't check it.
+NOTES.md has the rules that must always hold, and the small ones that this page leaves out.

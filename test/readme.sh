@@ -20,8 +20,8 @@ run_example() {
 
 run_example 1
 for thread in 0 1 2 3; do
-  grep -x "thread $thread: visits 1, idle bytes 4096" output
-done
+  echo "thread $thread: visits 1, idle bytes 4096"
+done | diff - output
 
 run_example 2
 diff - output <<END
