@@ -216,7 +216,7 @@ fn main() {
 ```
 It prints `failed 2000, declined 0, total 8`.
 
-The work's first argument is the cache, which it can use meanwhile, and its second is the block's bytes. The call returns the work's result, or passes on its failure once the block has been freed. If the try is refused, the work isn't run, and the call returns none. A block that the work allocates for itself is still its own to free.
+The work's first argument is the cache, which it can use meanwhile, and its second is the block's bytes, so it can't free the block, keep it or pass it on. The call returns the work's result, or passes on its failure once the block has been freed. If the try is refused, the work isn't run, and the call returns none. A block that the work allocates for itself is still its own to free.
 
 ### Stopped work
 If a panic or a request's limit can stop the work, open its cache with `with_cache`. **A cache from `Cache.open` would stay open for good.**
