@@ -1,5 +1,6 @@
 // What the threads share. A program makes a `locked port` from a Depot, so each method here runs
-// with the lock held.
+// with the lock held. Its tests and claims can name even the internal methods, as the port's
+// operations, so renaming one can stop it from building.
 part of magazines
 
 pub port type Depot<n> {
@@ -61,11 +62,11 @@ pub fn Depot.stats<n>(self) -> Stats {
 // how many went. Without this, the depot keeps all that its largest surge needed.
 pub fn trim<n>(depot: port Depot<n>, keep: Size) -> ignorable Int {
   // They're dropped here, where that doesn't hold up other threads.
-  depot.remove_for_trim(keep).sum(magazine => magazine.size)
+  depot.remove_surplus(keep).sum(magazine => magazine.size)
 }
 
-// Takes out all but `keep` of the idle blocks, whatever the limit is.
-internal fn Depot.remove_for_trim<n>(edit self, keep: Size) -> List<Magazine<n>> {
+// The locked part of a trim. It takes out all but `keep` of the idle blocks, whatever the limit is.
+internal fn Depot.remove_surplus<n>(edit self, keep: Size) -> List<Magazine<n>> {
   claim @stock.count() == min(keep, old @stock.count())
   claim @stock.count() + blocks_in(result) == old @stock.count()
   claim every block: Block<n> {
@@ -85,7 +86,7 @@ pub fn set_limit<n>(depot: port Depot<n>, limit: Limit?) { _ = depot.change_limi
 
 internal fn Depot.change_limit<n>(edit self, limit: Limit?) -> List<Magazine<n>> {
   @meter.limit = limit
-  remove_excess(edit @stock, edit @meter)
+  shed_to_limit(edit @stock, edit @meter)
 }
 
 // Sets how many blocks all threads' magazines can hold together. It fails, and changes nothing, if
@@ -103,7 +104,7 @@ internal fn Depot.change_allowance<n>(edit self, blocks: Int) fails CannotSetAll
 
 // Takes out idle blocks until the total is at the limit, or there are none left. Each call that
 // lowers the limit or adds to the stock returns these, so that they're dropped outside the lock.
-fn remove_excess<n>(edit stock: Stock<n>, edit meter: Meter) -> List<Magazine<n>> {
+fn shed_to_limit<n>(edit stock: Stock<n>, edit meter: Meter) -> List<Magazine<n>> {
   if meter.excess() == 0 { return [] }
   removed = stock.remove_magazines(meter.excess())
   meter.remove(removed.sum(magazine => magazine.size))
@@ -220,7 +221,7 @@ internal fn Depot.trade_full<n>(
   thread = @holder_of(ticket, pair)
   brought = pair.size()
   pair.trade_full(edit @stock, @allowance.visit(thread, @meter.limit))
-  removed = remove_excess(edit @stock, edit @meter)
+  removed = shed_to_limit(edit @stock, edit @meter)
   @settle(thread, :free, brought, kept: pair.size(), edit memo)
   removed
 }
@@ -252,7 +253,7 @@ internal fn Depot.checkpoint<n>(
     pair.keep_newest(edit @stock, capacity, keep: capacity)
   }
 
-  removed = remove_excess(edit @stock, edit @meter)
+  removed = shed_to_limit(edit @stock, edit @meter)
   @settle(thread, :checkpoint, brought, kept: pair.size(), edit memo)
   removed
 }
@@ -287,7 +288,7 @@ internal fn Depot.close<n>(
   thread = @holder_of(ticket, pair)
   @release(thread, memo.refusals)
   pair.unload(edit @stock)
-  remove_excess(edit @stock, edit @meter)
+  shed_to_limit(edit @stock, edit @meter)
 }
 
 // Frees the thread's number, and all but its smallest share. `refusals` is the latest count that's

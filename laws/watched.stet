@@ -153,8 +153,8 @@ WatchedDepot is Buffers {
     @depot.change_allowance(blocks)
   }
 
-  fn remove_for_trim(edit self, keep: Size) -> List<Magazine<block_size>> {
-    @depot.remove_for_trim(keep)
+  fn remove_surplus(edit self, keep: Size) -> List<Magazine<block_size>> {
+    @depot.remove_surplus(keep)
   }
 
   fn stats(self) -> Stats { @depot.stats() }
